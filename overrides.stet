@@ -1,0 +1,60 @@
+// A change to some of a word's bits, as one mask to clear and one to set.
+
+must not panic
+
+// The masks never overlap. So they can be applied in either order, as by a device with a register
+// for each, and two overrides that do the same thing are equal.
+pub type Override { pub readonly clear: u64, pub readonly set: u64 } where (clear & set) == 0
+
+pub Override is Equal
+
+// Clears one mask and then sets the other, so a bit that's in both ends up set.
+pub fn Override.new(clear: u64 = 0, set: u64 = 0) -> Override {
+  claim every word: u64 { result.apply(word) == ((word & ~clear) | set) }
+
+  Override { clear: clear & ~set, set }
+}
+
+// The bits that it decides.
+pub fn Override.mask(self) -> u64 { @clear | @set }
+
+pub fn Override.apply(self, word: u64) -> u64 {
+  claim (result & @clear) == 0 and (result & @set) == @set
+  claim (result & ~(@clear | @set)) == (word & ~(@clear | @set))
+
+  (word & ~@clear) | @set
+}
+
+// Whether the word already has all that this override asks for.
+pub fn Override.holds_in(self, word: u64) -> Bool {
+  claim result == (@apply(word) == word)
+
+  (word & @mask()) == @set
+}
+
+// The one override that does what this one and then the later one would do.
+pub fn Override.then(self, later: Override) -> Override {
+  claim every word: u64 { result.apply(word) == later.apply(@apply(word)) }
+
+  Override { clear: (@clear & ~later.set) | later.clear, set: later.apply(@set) }
+}
+
+// The one override that does what a whole stack would do, from its first item to its last.
+pub fn Override.fold(stack: [Override]) -> Override {
+  claim every word: u64 { result.apply(word) == applied_in_order(stack, word) }
+  claim never allocates
+
+  var folded = Override()
+  for done, later in stack {
+    invariant every word: u64 { folded.apply(word) == applied_in_order(stack[..done], word) }
+
+    folded = folded.then(later)
+  }
+
+  folded
+}
+
+spec fn applied_in_order(stack: [Override], word: u64) -> u64 {
+  last = stack.last() else return word
+  last.apply(applied_in_order(stack[..stack.size - 1], word))
+}
