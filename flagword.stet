@@ -2,6 +2,43 @@
 
 pub module
 
+must only panic explicitly
+
+import ./names { Names }
 import ./overrides
 
 pub type Override = overrides.Override
+pub type NameProblem = names.NameProblem
+
+pub type Declaration =
+  // One bit.
+  | flag(name: Text, mask: u64)
+  // A field that holds a number, counted from the mask's lowest bit, and names for its values.
+  | mode(name: Text, mask: u64, values: List<(Text, u64)>)
+
+// `declaration` is a position in the list that was given to Schema.new.
+pub data SchemaError { declaration: Size, problem: NameProblem }
+
+SchemaError is Shown {
+  fn text(self) -> Text { "declaration {@declaration}: {@problem}" }
+}
+
+// The names and rules of one kind of option word. It can be a constant, and then a mistake in a
+// declaration stops the build.
+pub type Schema { names: Names }
+
+pub fn Schema.new(declarations: [Declaration]) -> Schema fails SchemaError {
+  var known = Names()
+  for position, declaration in declarations {
+    {
+      match declaration {
+        :flag(name, mask) => known.add_flag(name, mask)
+        :mode(name, mask, values) => known.add_mode(name, mask, values)
+      }
+    } catch problem {
+      fail SchemaError { declaration: position, problem }
+    }
+  }
+
+  Schema { names: known }
+}

@@ -1,0 +1,105 @@
+// The names that an author gives to the parts of a word.
+
+must only panic explicitly
+
+import ./fields
+import ./overrides { Override }
+
+pub type NameProblem =
+  | bad_name(Text)
+  | duplicate_name(Text)
+  | not_one_bit
+  | empty_mask
+  | overlaps(Text)
+  | value_too_large(Text)
+
+NameProblem is Shown {
+  fn text(self) -> Text {
+    match self {
+      :bad_name(name) => "\"{name}\" can't be a name"
+      :duplicate_name(name) => "\"{name}\" is declared twice"
+      :not_one_bit => "a flag's mask must have exactly one bit"
+      :empty_mask => "a mode's mask must have at least one bit"
+      :overlaps(name) => "its mask overlaps that of \"{name}\""
+      :value_too_large(name) => "the value \"{name}\" doesn't fit in the mode's mask"
+    }
+  }
+}
+
+// A mode's values are kept as they appear in the word, and not as the numbers that were declared.
+type Mode { mask: u64, bits_of: Map<Text, u64> }
+
+type Field { name: Text, mask: u64 }
+
+// A switch is a name that's turned on by itself, and off with a minus sign.
+type Meaning = switch(on: Override, off: Override) | mode(Mode)
+
+pub type Names { fields: List<Field>, meanings: Map<Text, Meaning> }
+
+pub fn Names.new() -> Names { Names { fields: [], meanings: Map() } }
+
+pub fn Names.add_flag(edit self, name: Str, mask: u64) fails NameProblem {
+  if not mask.is_power_of_two() { fail :not_one_bit }
+  @add_field(name, mask, :switch(Override(set: mask), Override(clear: mask)))
+}
+
+pub fn Names.add_mode(edit self, name: Str, mask: u64, values: [(Text, u64)]) fails NameProblem {
+  if mask == 0 { fail :empty_mask }
+
+  var mode = Mode { mask, bits_of: Map() }
+  for (value, number) in values {
+    if not is_name(value) { fail :bad_name(value) }
+    if mode.bits_of.has(value) { fail :duplicate_name(value) }
+    mode.bits_of[value] = fields.deposit(number, mask) else fail :value_too_large(value)
+  }
+
+  @add_field(name, mask, :mode(mode))
+}
+
+fn Names.add_field(edit self, name: Str, mask: u64, take meaning: Meaning) fails NameProblem {
+  @check_new_name(name)
+  if @fields.first_where(field => (field.mask & mask) != 0) is some(other) {
+    fail :overlaps(other.name)
+  }
+
+  @meanings[name] = meaning
+  @fields.push(Field { name, mask })
+}
+
+fn Names.check_new_name(self, name: Str) fails NameProblem {
+  if not is_name(name) { fail :bad_name(name) }
+  if @meanings.has(name) { fail :duplicate_name(name) }
+}
+
+const not_in_names = ascii_set_where(c => c <= ' ' or c is '|' | ',' | '=' | 0x7f)
+
+// Anything can be a name, unless it would be read back as something else.
+fn is_name(text: Str) -> Bool {
+  first = text.get(0) else return false
+  first is not '+' | '-' and text.find_in(not_in_names) is none and parse_number(text) is none
+}
+
+// A decimal can't have a leading zero, since C would read it as octal and most people wouldn't.
+fn parse_number(text: [u8]) -> u64? {
+  match text {
+    ['0', 'x' | 'X', ..] => parse_digits(text[2..], 16)
+    ['0', 'o' | 'O', ..] => parse_digits(text[2..], 8)
+    ['0', 'b' | 'B', ..] => parse_digits(text[2..], 2)
+    ['0', _, ..] => none
+    else => parse_digits(text, 10)
+  }
+}
+
+// std's parse_digits returns an Int, which has no room for a word's top bit.
+fn parse_digits(digits: [u8], radix: Int) -> u64? {
+  require 2 <= radix <= 16
+
+  if digits.is_empty() { return none }
+  var number: u64 = 0
+  for digit in digits {
+    shifted = try number.checked_mul(u64(radix))
+    number = try shifted.checked_add(u64(try digit.to_digit(radix)))
+  }
+
+  number
+}
