@@ -9,6 +9,8 @@ import ./overrides
 
 pub type Override = overrides.Override
 pub type NameProblem = names.NameProblem
+pub type ParseError = names.ParseError
+pub type ParseProblem = names.ParseProblem
 
 pub type Declaration =
   // One bit.
@@ -41,4 +43,15 @@ pub fn Schema.new(declarations: [Declaration]) -> Schema fails SchemaError {
   }
 
   Schema { names: known }
+}
+
+// Reads an expression as a change to a word. Where two terms disagree, the later one wins.
+pub fn Schema.parse_override(self, expression: Str) -> Override fails ParseError {
+  @names.parse(expression)
+}
+
+// Reads an expression as a whole word, in which any bit that it doesn't set is 0. It doesn't check
+// the rules.
+pub fn Schema.parse(self, expression: Str) -> u64 fails ParseError {
+  @parse_override(expression).apply(0)
 }

@@ -23,3 +23,74 @@ test problem_with {
   :mode("level", 0x6, [("a", 1), ("a", 2)])      => :duplicate_name("a")
   :mode("level", 0x6, [("2", 1)])                => :bad_name("2")
 }
+
+const files = Schema([
+  :flag("read", 0x1),
+  :flag("write", 0x2),
+  :flag("exec", 0x4),
+  :flag("append", 0x8),
+  :mode("sync", 0x30, [("data", 1), ("full", 2), ("all", 2)]),
+  :flag("create", 0x40),
+  :flag("truncate", 0x80),
+  :mode("level", 0x9100, []),  // Its bits are apart, and its values have no names.
+])
+
+fn word_of(expression: Str) -> u64 { files.parse(expression) }
+
+test word_of {
+  ""                                => 0
+  " \t\n"                           => 0
+  "0"                               => 0
+  "read|write"                      => 0x3
+  " read , + write | sync = full\n" => 0x23
+  "sync=all"                        => 0x20
+  "sync=3"                          => 0x30
+  "level=5"                         => 0x8100
+  "read|0x8000000000000000"         => 0x8000_0000_0000_0001
+  "sync=full|sync=data"             => 0x10
+  "0xff|-write|-sync|-0x80"         => 0x4d
+}
+
+test "an expression as an override mentions only its own bits" {
+  expect files.parse_override("read,-write") == Override(clear: 0x2, set: 0x1)
+  expect files.parse_override("sync=data") == Override(clear: 0x20, set: 0x10)
+  expect files.parse_override("-sync") == Override(clear: 0x30)
+  expect files.parse_override("") == Override()
+}
+
+fn parse_problem(expression: Str) -> (Int, ParseProblem)? {
+  _ = files.parse(expression) catch error { return (error.at, error.problem) }
+  none
+}
+
+test parse_problem {
+  "read|"               => (5, :missing_name)
+  "read||write"         => (5, :missing_name)
+  "-"                   => (0, :missing_name)
+  "=full"               => (0, :missing_name)
+  " read | wirte"       => (8, :unknown_name)
+  "READ"                => (0, :unknown_name)
+  "read write"          => (0, :unknown_name)
+  "--read"              => (0, :unknown_name)
+  "full"                => (0, :unknown_name)
+  "é|read"              => (0, :unknown_name)
+  "0644"                => (0, :bad_number)
+  "0x10000000000000000" => (0, :bad_number)
+  "sync"                => (0, :missing_value)
+  "sync= "              => (0, :missing_value)
+  "read=1"              => (0, :unexpected_value)
+  "1=1"                 => (0, :unexpected_value)
+  "-sync=full"          => (0, :unexpected_value)
+  "sync=fast"           => (0, :unknown_value)
+  "sync=full=1"         => (0, :unknown_value)
+  "sync=4"              => (0, :value_too_large)
+}
+
+test "a parse error quotes the term that's wrong" {
+  _ = files.parse("read | sync=fast | write") catch error {
+    expect "{error}" == `can't read "sync=fast" at byte 7: the mode has no such value`
+    return
+  }
+
+  expect false
+}

@@ -2,6 +2,8 @@
 
 must only panic explicitly
 
+part parsing
+
 import ./fields
 import ./overrides { Override }
 
@@ -77,29 +79,4 @@ const not_in_names = ascii_set_where(c => c <= ' ' or c is '|' | ',' | '=' | 0x7
 fn is_name(text: Str) -> Bool {
   first = text.get(0) else return false
   first is not '+' | '-' and text.find_in(not_in_names) is none and parse_number(text) is none
-}
-
-// A decimal can't have a leading zero, since C would read it as octal and most people wouldn't.
-fn parse_number(text: [u8]) -> u64? {
-  match text {
-    ['0', 'x' | 'X', ..] => parse_digits(text[2..], 16)
-    ['0', 'o' | 'O', ..] => parse_digits(text[2..], 8)
-    ['0', 'b' | 'B', ..] => parse_digits(text[2..], 2)
-    ['0', _, ..] => none
-    else => parse_digits(text, 10)
-  }
-}
-
-// std's parse_digits returns an Int, which has no room for a word's top bit.
-fn parse_digits(digits: [u8], radix: Int) -> u64? {
-  require 2 <= radix <= 16
-
-  if digits.is_empty() { return none }
-  var number: u64 = 0
-  for digit in digits {
-    shifted = try number.checked_mul(u64(radix))
-    number = try shifted.checked_add(u64(try digit.to_digit(radix)))
-  }
-
-  number
 }

@@ -1,0 +1,100 @@
+// Reads expressions such as "read | sync=full | -append | 0x100".
+
+part of names
+
+pub table ParseProblem | message: Str {
+  missing_name         | "a name or a number is missing"
+  unknown_name         | "nothing has that name"
+  bad_number           | "that isn't a 64-bit number such as 9, 0x1f, 0o17 or 0b11"
+  missing_value        | "a mode needs a value"
+  unexpected_value     | "only a mode that's being set can have a value"
+  unknown_value        | "the mode has no such value"
+  value_too_large      | "the number doesn't fit in the mode"
+}
+
+// `at` is where the term starts in the expression, in bytes.
+pub data ParseError { at: Size, term: Text, problem: ParseProblem }
+
+ParseError is Shown {
+  fn text(self) -> Text { "can't read \"{@term}\" at byte {@at}: {@problem.message}" }
+}
+
+const separators = ascii_set("|,")
+
+// Folds an expression's terms from left to right.
+pub fn Names.parse(self, expression: Str) -> Override fails ParseError {
+  var folded = Override(), rest = expression.trim_start()
+  if rest.is_empty() { return folded }
+
+  loop {
+    decreases rest.size
+
+    (padded, after) = rest.cut_in(separators)
+    term = padded.trim_end()
+    folded = folded.then(@parse_term(term) catch problem {
+      fail ParseError { at: expression.size - rest.size, term, problem }
+    })
+
+    rest = (after else return folded).trim_start()
+  }
+}
+
+fn Names.parse_term(self, term: Str) -> Override fails ParseProblem {
+  is_off = term.starts_with("-")
+  unsigned = if is_off { term.trim_prefix("-") } else { term.trim_prefix("+") }
+  (padded, value) = unsigned.cut('=')
+  name = padded.trim()
+
+  match @meanings.get(name) {
+    some(:mode(mode)) if not is_off => {
+      bits = mode.parse_value((value else fail :missing_value).trim_start())
+      Override(clear: mode.mask, set: bits)
+    }
+    some(_) if value is not none => fail :unexpected_value
+    some(:mode(mode)) => Override(clear: mode.mask)
+    some(:switch(on, off)) => if is_off { off } else { on }
+    none => {
+      if name.is_empty() { fail :missing_name }
+      bits = parse_number(name) else fail unless_numeric(name, :unknown_name)
+      if value is not none { fail :unexpected_value }
+      if is_off { Override(clear: bits) } else { Override(set: bits) }
+    }
+  }
+}
+
+fn Mode.parse_value(self, value: Str) -> u64 fails ParseProblem {
+  if @bits_of.get(value) is some(bits) { return bits }
+  if value.is_empty() { fail :missing_value }
+  number = parse_number(value) else fail unless_numeric(value, :unknown_value)
+  fields.deposit(number, @mask) else fail :value_too_large
+}
+
+// Something unknown that starts with a digit was probably meant as a number.
+fn unless_numeric(text: Str, problem: ParseProblem) -> ParseProblem {
+  if text.get(0) is some('0'..='9') { :bad_number } else { problem }
+}
+
+// A decimal can't have a leading zero, since C would read it as octal and most people wouldn't.
+fn parse_number(text: [u8]) -> u64? {
+  match text {
+    ['0', 'x' | 'X', ..] => parse_digits(text[2..], 16)
+    ['0', 'o' | 'O', ..] => parse_digits(text[2..], 8)
+    ['0', 'b' | 'B', ..] => parse_digits(text[2..], 2)
+    ['0', _, ..] => none
+    else => parse_digits(text, 10)
+  }
+}
+
+// std's parse_digits returns an Int, which has no room for a word's top bit.
+fn parse_digits(digits: [u8], radix: Int) -> u64? {
+  require 2 <= radix <= 16
+
+  if digits.is_empty() { return none }
+  var number: u64 = 0
+  for digit in digits {
+    shifted = try number.checked_mul(u64(radix))
+    number = try shifted.checked_add(u64(try digit.to_digit(radix)))
+  }
+
+  number
+}
