@@ -8,7 +8,7 @@ import ./names { Names }
 import ./overrides
 
 pub type Override = overrides.Override
-pub type NameProblem = names.NameProblem
+pub type SchemaProblem = names.SchemaProblem
 pub type ParseError = names.ParseError
 pub type ParseProblem = names.ParseProblem
 
@@ -17,9 +17,11 @@ pub type Declaration =
   | flag(name: Text, mask: u64)
   // A field that holds a number, counted from the mask's lowest bit, and names for its values.
   | mode(name: Text, mask: u64, values: List<(Text, u64)>)
+  // A name for an expression, which may use any flag or mode, and the aliases before it.
+  | alias(name: Text, expression: Text)
 
 // `declaration` is a position in the list that was given to Schema.new.
-pub data SchemaError { declaration: Size, problem: NameProblem }
+pub data SchemaError { declaration: Size, problem: SchemaProblem }
 
 SchemaError is Shown {
   fn text(self) -> Text { "declaration {@declaration}: {@problem}" }
@@ -31,18 +33,24 @@ pub type Schema { names: Names }
 
 pub fn Schema.new(declarations: [Declaration]) -> Schema fails SchemaError {
   var known = Names()
-  for position, declaration in declarations {
-    {
-      match declaration {
-        :flag(name, mask) => known.add_flag(name, mask)
-        :mode(name, mask, values) => known.add_mode(name, mask, values)
-      }
-    } catch problem {
-      fail SchemaError { declaration: position, problem }
-    }
-  }
+  declare_each(declarations, declaration => match declaration {
+    :flag(name, mask) => known.add_flag(name, mask)
+    :mode(name, mask, values) => known.add_mode(name, mask, values)
+    else => {}
+  })
+
+  declare_each(declarations, declaration => {
+    if declaration is :alias(name, expression) { known.add_alias(name, expression) }
+  })
 
   Schema { names: known }
+}
+
+fn declare_each(declarations: [Declaration], declare: fn(Declaration) fails SchemaProblem)
+    fails SchemaError {
+  for position, declaration in declarations {
+    declare(declaration) catch problem { fail SchemaError { declaration: position, problem } }
+  }
 }
 
 // Reads an expression as a change to a word. Where two terms disagree, the later one wins.

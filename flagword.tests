@@ -1,5 +1,5 @@
 // Declares a flag and a mode, and then one more thing.
-fn problem_with(declaration: Declaration) -> NameProblem? {
+fn problem_with(declaration: Declaration) -> SchemaProblem? {
   _ = Schema([:flag("read", 0x1), :mode("sync", 0x30, []), declaration]) catch error {
     expect error.declaration == 2
     return error.problem
@@ -22,6 +22,9 @@ test problem_with {
   :mode("level", 0x6, [("max", 4)])              => :value_too_large("max")
   :mode("level", 0x6, [("a", 1), ("a", 2)])      => :duplicate_name("a")
   :mode("level", 0x6, [("2", 1)])                => :bad_name("2")
+  :alias("safe", "read|sync=2")                  => none
+  :alias("read", "sync=2")                       => :duplicate_name("read")
+  :alias("loop", "loop")                         => :bad_expression(ParseError { at: 0, term: "loop", problem: :unknown_name })
 }
 
 const files = Schema([
@@ -33,6 +36,10 @@ const files = Schema([
   :flag("create", 0x40),
   :flag("truncate", 0x80),
   :mode("level", 0x9100, []),  // Its bits are apart, and its values have no names.
+  :alias("rw", "read|write"),
+  :alias("rx", "read|exec"),
+  :alias("journal", "rw|append|sync=data"),
+  :alias("frozen", "-write|-append|-truncate|read"),
 ])
 
 fn word_of(expression: Str) -> u64 { files.parse(expression) }
@@ -93,4 +100,18 @@ test "a parse error quotes the term that's wrong" {
   }
 
   expect false
+}
+
+test "an alias stands for its expression" {
+  expect files.parse("journal|-read") == 0x1a
+  expect files.parse_override("frozen") == Override(clear: 0x8a, set: 0x1)
+}
+
+test "a minus sign turns off what an alias turns on, and resets the whole of a mode" {
+  expect files.parse_override("-journal") == Override(clear: 0x3b)
+  expect files.parse_override("-frozen") == Override(clear: 0x1)
+}
+
+test "an alias can use a flag that's declared after it" {
+  expect Schema([:alias("old_name", "new_name"), :flag("new_name", 0x4)]).parse("old_name") == 0x4
 }

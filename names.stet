@@ -7,15 +7,16 @@ part parsing
 import ./fields
 import ./overrides { Override }
 
-pub type NameProblem =
+pub type SchemaProblem =
   | bad_name(Text)
   | duplicate_name(Text)
   | not_one_bit
   | empty_mask
   | overlaps(Text)
   | value_too_large(Text)
+  | bad_expression(ParseError)
 
-NameProblem is Shown {
+SchemaProblem is Shown {
   fn text(self) -> Text {
     match self {
       :bad_name(name) => "\"{name}\" can't be a name"
@@ -24,6 +25,7 @@ NameProblem is Shown {
       :empty_mask => "a mode's mask must have at least one bit"
       :overlaps(name) => "its mask overlaps that of \"{name}\""
       :value_too_large(name) => "the value \"{name}\" doesn't fit in the mode's mask"
+      :bad_expression(error) => "{error}"
     }
   }
 }
@@ -40,12 +42,12 @@ pub type Names { fields: List<Field>, meanings: Map<Text, Meaning> }
 
 pub fn Names.new() -> Names { Names { fields: [], meanings: Map() } }
 
-pub fn Names.add_flag(edit self, name: Str, mask: u64) fails NameProblem {
+pub fn Names.add_flag(edit self, name: Str, mask: u64) fails SchemaProblem {
   if not mask.is_power_of_two() { fail :not_one_bit }
   @add_field(name, mask, :switch(Override(set: mask), Override(clear: mask)))
 }
 
-pub fn Names.add_mode(edit self, name: Str, mask: u64, values: [(Text, u64)]) fails NameProblem {
+pub fn Names.add_mode(edit self, name: Str, mask: u64, values: [(Text, u64)]) fails SchemaProblem {
   if mask == 0 { fail :empty_mask }
 
   var mode = Mode { mask, bits_of: Map() }
@@ -58,7 +60,21 @@ pub fn Names.add_mode(edit self, name: Str, mask: u64, values: [(Text, u64)]) fa
   @add_field(name, mask, :mode(mode))
 }
 
-fn Names.add_field(edit self, name: Str, mask: u64, take meaning: Meaning) fails NameProblem {
+// The flags and modes have to be added first.
+pub fn Names.add_alias(edit self, name: Str, expression: Str) fails SchemaProblem {
+  @check_new_name(name)
+  on = @parse(expression) catch error { fail SchemaProblem.bad_expression(error) }
+
+  // Turning it off resets the whole of a mode, since clearing part could leave some other value.
+  var turned_on = on.set
+  for field in @fields {
+    if (field.mask & on.set) != 0 { turned_on |= field.mask }
+  }
+
+  @meanings[name] = :switch(on, Override(clear: turned_on))
+}
+
+fn Names.add_field(edit self, name: Str, mask: u64, take meaning: Meaning) fails SchemaProblem {
   @check_new_name(name)
   if @fields.first_where(field => (field.mask & mask) != 0) is some(other) {
     fail :overlaps(other.name)
@@ -68,7 +84,7 @@ fn Names.add_field(edit self, name: Str, mask: u64, take meaning: Meaning) fails
   @fields.push(Field { name, mask })
 }
 
-fn Names.check_new_name(self, name: Str) fails NameProblem {
+fn Names.check_new_name(self, name: Str) fails SchemaProblem {
   if not is_name(name) { fail :bad_name(name) }
   if @meanings.has(name) { fail :duplicate_name(name) }
 }
