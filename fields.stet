@@ -20,3 +20,18 @@ pub fn deposit(number: u64, mask: u64) -> u64? {
 
   bits
 }
+
+// Gathers the word's bits under the mask into a number, which undoes `deposit`.
+pub fn extract(word: u64, mask: u64) -> u64 {
+  var number: u64 = 0, digit: u64 = 1, places = mask
+  while (word & places) != 0 {
+    decreases places
+
+    later_places = places & (places - 1)
+    if (word & (places ^ later_places)) != 0 { number |= digit }
+    places = later_places
+    digit <<%= 1
+  }
+
+  number
+}

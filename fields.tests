@@ -6,3 +6,7 @@ test deposit {
   1, 0x8000_0000_0000_0000         => 0x8000_0000_0000_0000
   u64.max_value(), u64.max_value() => u64.max_value()
 }
+
+test "a field's number puts the same bits back" (word: u64, mask: u64) {
+  expect deposit(extract(word, mask), mask) == (word & mask)
+}

@@ -63,3 +63,15 @@ pub fn Schema.parse_override(self, expression: Str) -> Override fails ParseError
 pub fn Schema.parse(self, expression: Str) -> u64 fails ParseError {
   @parse_override(expression).apply(0)
 }
+
+// Writes any word as an expression that `parse` turns back into the same bits. It uses the aliases
+// that fit, from the broadest down, and skips one only if those before it have said all that it
+// would.
+pub fn Schema.format(self, word: u64) -> Text {
+  var out = ""
+  @format_to(edit out, word)
+  out
+}
+
+// Like `format`, but appends to a text, whose memory can be reused.
+pub fn Schema.format_to(self, edit out: Text, word: u64) { @names.format_to(edit out, word) }

@@ -115,3 +115,42 @@ test "a minus sign turns off what an alias turns on, and resets the whole of a m
 test "an alias can use a flag that's declared after it" {
   expect Schema([:alias("old_name", "new_name"), :flag("new_name", 0x4)]).parse("old_name") == 0x4
 }
+
+fn text_of(word: u64) -> Text { files.format(word) }
+
+test text_of {
+  0                     => "0"
+  0x2                   => "write"
+  0x3                   => "rw"
+  0x7                   => "rw|rx"
+  0x1b                  => "journal"
+  0x1f                  => "journal|rx"
+  0x2b                  => "rw|append|sync=full"
+  0x41                  => "frozen|create"
+  0x30                  => "sync=3"
+  0x8140                => "create|level=5"
+  0x200                 => "0x200"
+  0x8000_0000_0000_0202 => "write|0x8000000000000200"
+}
+
+test "a mode is printed at 0 only if that value has a name" {
+  schema = Schema([:mode("access", 0x3, [("read", 0)]), :mode("sync", 0xc, [("data", 1)])])
+  expect schema.format(0) == "access=read"
+}
+
+test "format_to keeps what the text already has" {
+  var out = "was "
+  files.format_to(edit out, 0)
+  out.add(", now ")
+  files.format_to(edit out, 0x43)
+  expect out == "was 0, now rw|create"
+}
+
+test "every 16-bit word parses back from its text" {
+  for word in 0..1 << 16 { expect files.parse(files.format(u64(word))) == u64(word) }
+}
+
+test "a mode can fill the whole word" (word: u64) {
+  schema = Schema([:mode("all", u64.max_value(), [])])
+  expect schema.parse(schema.format(word)) == word
+}

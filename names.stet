@@ -2,7 +2,7 @@
 
 must only panic explicitly
 
-part parsing
+part parsing, printing
 
 import ./fields
 import ./overrides { Override }
@@ -33,31 +33,46 @@ SchemaProblem is Shown {
 // A mode's values are kept as they appear in the word, and not as the numbers that were declared.
 type Mode { mask: u64, bits_of: Map<Text, u64> }
 
-type Field { name: Text, mask: u64 }
+// A flag or a mode. Only a mode has `value_names`, whose keys are the bits in the word.
+type Field { name: Text, mask: u64, value_names: Map<u64, Text>? }
+
+type Alias { name: Text, meaning: Override }
 
 // A switch is a name that's turned on by itself, and off with a minus sign.
 type Meaning = switch(on: Override, off: Override) | mode(Mode)
 
-pub type Names { fields: List<Field>, meanings: Map<Text, Meaning> }
+pub type Names {
+  meanings: Map<Text, Meaning> = Map(),
+  aliases: List<Alias> = [],  // The broadest come first, and ties are in the order declared.
+  fields: List<Field> = [],
+  field_of_bit: [Size; 64] = [0; 64],  // An index into `fields`, for each bit in `named`.
+  named: u64 = 0,
+  printed_when_zero: u64 = 0,  // The bits of the modes that have a name for 0.
+}
 
-pub fn Names.new() -> Names { Names { fields: [], meanings: Map() } }
+pub fn Names.new() -> Names { Names {} }
 
 pub fn Names.add_flag(edit self, name: Str, mask: u64) fails SchemaProblem {
   if not mask.is_power_of_two() { fail :not_one_bit }
-  @add_field(name, mask, :switch(Override(set: mask), Override(clear: mask)))
+  meaning: Meaning = :switch(Override(set: mask), Override(clear: mask))
+  @add_field(Field { name, mask, value_names: none }, meaning)
 }
 
 pub fn Names.add_mode(edit self, name: Str, mask: u64, values: [(Text, u64)]) fails SchemaProblem {
   if mask == 0 { fail :empty_mask }
 
-  var mode = Mode { mask, bits_of: Map() }
+  var mode = Mode { mask, bits_of: Map() }, value_names = Map<u64, Text>()
   for (value, number) in values {
     if not is_name(value) { fail :bad_name(value) }
     if mode.bits_of.has(value) { fail :duplicate_name(value) }
-    mode.bits_of[value] = fields.deposit(number, mask) else fail :value_too_large(value)
+    bits = fields.deposit(number, mask) else fail :value_too_large(value)
+    mode.bits_of[value] = bits
+    if not value_names.has(bits) { value_names[bits] = value }
   }
 
-  @add_field(name, mask, :mode(mode))
+  has_zero = value_names.has(0)
+  @add_field(Field { name, mask, value_names }, :mode(mode))
+  if has_zero { @printed_when_zero |= mask }
 }
 
 // The flags and modes have to be added first.
@@ -72,16 +87,25 @@ pub fn Names.add_alias(edit self, name: Str, expression: Str) fails SchemaProble
   }
 
   @meanings[name] = :switch(on, Override(clear: turned_on))
+
+  breadth = on.mask().count_ones()
+  place = @aliases.partition_point(other => other.meaning.mask().count_ones() >= breadth)
+  @aliases.insert(place, Alias { name, meaning: on })
 }
 
-fn Names.add_field(edit self, name: Str, mask: u64, take meaning: Meaning) fails SchemaProblem {
-  @check_new_name(name)
-  if @fields.first_where(field => (field.mask & mask) != 0) is some(other) {
+fn Names.add_field(edit self, take field: Field, take meaning: Meaning) fails SchemaProblem {
+  @check_new_name(field.name)
+  if @fields.first_where(other => (other.mask & field.mask) != 0) is some(other) {
     fail :overlaps(other.name)
   }
 
-  @meanings[name] = meaning
-  @fields.push(Field { name, mask })
+  for bit in 0..64 {
+    if ((field.mask >> bit) & 1) == 1 { @field_of_bit[bit] = @fields.size }
+  }
+
+  @named |= field.mask
+  @meanings[field.name] = meaning
+  @fields.push(field)
 }
 
 fn Names.check_new_name(self, name: Str) fails SchemaProblem {
