@@ -6,12 +6,15 @@ must only panic explicitly
 
 import ./names { Names }
 import ./overrides
+import ./rules { Rule, Rulebook }
 
 pub type Override = overrides.Override
 pub type SchemaProblem = names.SchemaProblem
 pub type ParseError = names.ParseError
 pub type ParseProblem = names.ParseProblem
 
+// An option in a rule is one term of an expression, such as "write", "-write", "sync=full" or an
+// alias. A word has the option if applying that term would change nothing.
 pub type Declaration =
   // One bit.
   | flag(name: Text, mask: u64)
@@ -19,6 +22,11 @@ pub type Declaration =
   | mode(name: Text, mask: u64, values: List<(Text, u64)>)
   // A name for an expression, which may use any flag or mode, and the aliases before it.
   | alias(name: Text, expression: Text)
+  | requires(option: Text, needed: Text)
+  | requires_any(option: Text, alternatives: List<Text>)
+  | excludes(option: Text, other: Text)
+  // An option that's never allowed, such as a mode's reserved value.
+  | forbids(option: Text)
 
 // `declaration` is a position in the list that was given to Schema.new.
 pub data SchemaError { declaration: Size, problem: SchemaProblem }
@@ -29,27 +37,64 @@ SchemaError is Shown {
 
 // The names and rules of one kind of option word. It can be a constant, and then a mistake in a
 // declaration stops the build.
-pub type Schema { names: Names }
+pub type Schema { names: Names, rulebook: Rulebook, sources: List<Source> }
+  where sources.size == rulebook.rules.size
+
+// Where a rule was declared, and how it reads.
+type Source { declaration: Size, wording: Text }
 
 pub fn Schema.new(declarations: [Declaration]) -> Schema fails SchemaError {
   var known = Names()
-  declare_each(declarations, declaration => match declaration {
+  declare_each(declarations, (_, declaration) => match declaration {
     :flag(name, mask) => known.add_flag(name, mask)
     :mode(name, mask, values) => known.add_mode(name, mask, values)
     else => {}
   })
 
-  declare_each(declarations, declaration => {
+  declare_each(declarations, (_, declaration) => {
     if declaration is :alias(name, expression) { known.add_alias(name, expression) }
   })
 
-  Schema { names: known }
+  var declared = List<Rule>(), sources = List<Source>()
+  declare_each(declarations, (position, declaration) => {
+    (rule, wording) = rule_of(declaration, known) else return
+    declared.push(rule)
+    sources.push(Source { declaration: position, wording })
+  })
+
+  Schema { names: known, rulebook: Rulebook(declared), sources }
 }
 
-fn declare_each(declarations: [Declaration], declare: fn(Declaration) fails SchemaProblem)
+// The rule that a declaration makes, if any, and its wording.
+fn rule_of(declaration: Declaration, known: Names) -> (Rule, Text)? fails SchemaProblem {
+  match declaration {
+    :flag(..) | :mode(..) | :alias(..) => none
+    :requires(option, needed) => {
+      (parse_rule(known, [option], [needed]), "{option} requires {needed}")
+    }
+    :requires_any(option, alternatives) => {
+      if alternatives.is_empty() { fail :no_alternatives }
+      (parse_rule(known, [option], alternatives), "{option} requires {alternatives.join(" or ")}")
+    }
+    :excludes(option, other) =>
+      (parse_rule(known, [option, other], []), "{option} excludes {other}")
+    :forbids(option) => (parse_rule(known, [option], []), "{option} is forbidden")
+  }
+}
+
+fn parse_rule(known: Names, triggers: [Text], remedies: [Text]) -> Rule fails SchemaProblem {
+  Rule {
+    triggers: triggers.map(option => known.parse_option(option)),
+    remedies: remedies.map(option => known.parse_option(option)),
+  }
+}
+
+fn declare_each(declarations: [Declaration], declare: fn(Size, Declaration) fails SchemaProblem)
     fails SchemaError {
   for position, declaration in declarations {
-    declare(declaration) catch problem { fail SchemaError { declaration: position, problem } }
+    declare(position, declaration) catch problem {
+      fail SchemaError { declaration: position, problem }
+    }
   }
 }
 
@@ -75,3 +120,27 @@ pub fn Schema.format(self, word: u64) -> Text {
 
 // Like `format`, but appends to a text, whose memory can be reused.
 pub fn Schema.format_to(self, edit out: Text, word: u64) { @names.format_to(edit out, word) }
+
+// Whether the word keeps every rule.
+pub fn Schema.allows(self, word: u64) -> Bool {
+  claim result == not @rulebook.rules.any(rule => rule.is_broken_by(word))
+  claim never allocates
+
+  @rulebook.first_broken(word) is none
+}
+
+// `declaration` is the rule's position in the list that was given to Schema.new.
+pub data Violation { declaration: Size, rule: Text }
+
+Violation is Shown {
+  fn text(self) -> Text { @rule }
+}
+
+// Fails with the first declared rule that the word breaks.
+pub fn Schema.check(self, word: u64) fails Violation {
+  claim fails == @rulebook.rules.any(rule => rule.is_broken_by(word))
+
+  broken = @rulebook.first_broken(word) else return
+  source = @sources[broken]
+  fail Violation { declaration: source.declaration, rule: source.wording }
+}

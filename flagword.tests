@@ -25,6 +25,11 @@ test problem_with {
   :alias("safe", "read|sync=2")                  => none
   :alias("read", "sync=2")                       => :duplicate_name("read")
   :alias("loop", "loop")                         => :bad_expression(ParseError { at: 0, term: "loop", problem: :unknown_name })
+  :requires("read", "sync=1")                    => none
+  :requires("read", "write")                     => :bad_expression(ParseError { at: 0, term: "write", problem: :unknown_name })
+  :excludes("read", "sync=1|sync=2")             => :not_one_option("sync=1|sync=2")
+  :forbids(" ")                                  => :not_one_option(" ")
+  :requires_any("read", [])                      => :no_alternatives
 }
 
 const files = Schema([
@@ -40,6 +45,12 @@ const files = Schema([
   :alias("rx", "read|exec"),
   :alias("journal", "rw|append|sync=data"),
   :alias("frozen", "-write|-append|-truncate|read"),
+  :requires("truncate", "write"),
+  :requires_any("create", ["write", "append"]),
+  :excludes("truncate", "append"),
+  :forbids("sync=3"),
+  :requires("level=7", "journal"),
+  :excludes("-read", "exec"),
 ])
 
 fn word_of(expression: Str) -> u64 { files.parse(expression) }
@@ -153,4 +164,33 @@ test "every 16-bit word parses back from its text" {
 test "a mode can fill the whole word" (word: u64) {
   schema = Schema([:mode("all", u64.max_value(), [])])
   expect schema.parse(schema.format(word)) == word
+}
+
+fn objection_to(expression: Str) -> Text? {
+  word = files.parse(expression)
+  files.check(word) catch violation {
+    expect not files.allows(word)
+    return "{violation}"
+  }
+
+  expect files.allows(word)
+  none
+}
+
+test objection_to {
+  "0"                         => none
+  "0xff00000000000000"        => none
+  "truncate|write"            => none
+  "create|append"             => none
+  "level=7|journal"           => none
+  "truncate"                  => "truncate requires write"
+  "create|read"               => "create requires write or append"
+  "rw|truncate|append"        => "truncate excludes append"
+  "sync=3"                    => "sync=3 is forbidden"
+  "level=7|journal|sync=full" => "level=7 requires journal"
+  "exec"                      => "-read excludes exec"
+}
+
+test "of several broken rules, the first one declared is named" {
+  expect files.check(files.parse("sync=3|truncate|append")) fails Violation { declaration: 12, .. }
 }

@@ -15,6 +15,8 @@ pub type SchemaProblem =
   | overlaps(Text)
   | value_too_large(Text)
   | bad_expression(ParseError)
+  | not_one_option(Text)
+  | no_alternatives
 
 SchemaProblem is Shown {
   fn text(self) -> Text {
@@ -26,6 +28,8 @@ SchemaProblem is Shown {
       :overlaps(name) => "its mask overlaps that of \"{name}\""
       :value_too_large(name) => "the value \"{name}\" doesn't fit in the mode's mask"
       :bad_expression(error) => "{error}"
+      :not_one_option(text) => "a rule needs exactly one option in place of \"{text}\""
+      :no_alternatives => "the list of alternatives is empty"
     }
   }
 }
