@@ -129,18 +129,29 @@ pub fn Schema.allows(self, word: u64) -> Bool {
   @rulebook.first_broken(word) is none
 }
 
-// `declaration` is the rule's position in the list that was given to Schema.new.
-pub data Violation { declaration: Size, rule: Text }
+pub data Violation {
+  declaration: Size,  // The rule's position in the list that was given to Schema.new.
+  rule: Text,         // Such as "truncate requires write".
+  found: Text,        // What the word has where the rule looks, such as "-write|truncate".
+}
 
 Violation is Shown {
-  fn text(self) -> Text { @rule }
+  fn text(self) -> Text { "{@rule}, but the word has {@found}" }
 }
 
 // Fails with the first declared rule that the word breaks.
 pub fn Schema.check(self, word: u64) fails Violation {
   claim fails == @rulebook.rules.any(rule => rule.is_broken_by(word))
+  claim if fails Violation(violation) {
+    any index, source in @sources {
+      source.declaration == violation.declaration
+        and source.wording == violation.rule
+        and @rulebook.rules[index].is_broken_by(word)
+    }
+  }
 
   broken = @rulebook.first_broken(word) else return
   source = @sources[broken]
-  fail Violation { declaration: source.declaration, rule: source.wording }
+  found = @names.describe(word, @rulebook.rules[broken].mask())
+  fail Violation { declaration: source.declaration, rule: source.wording, found }
 }

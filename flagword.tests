@@ -29,6 +29,7 @@ test problem_with {
   :requires("read", "write")                     => :bad_expression(ParseError { at: 0, term: "write", problem: :unknown_name })
   :excludes("read", "sync=1|sync=2")             => :not_one_option("sync=1|sync=2")
   :forbids(" ")                                  => :not_one_option(" ")
+  :forbids("0")                                  => :not_one_option("0")
   :requires_any("read", [])                      => :no_alternatives
 }
 
@@ -183,14 +184,19 @@ test objection_to {
   "truncate|write"            => none
   "create|append"             => none
   "level=7|journal"           => none
-  "truncate"                  => "truncate requires write"
-  "create|read"               => "create requires write or append"
-  "rw|truncate|append"        => "truncate excludes append"
-  "sync=3"                    => "sync=3 is forbidden"
-  "level=7|journal|sync=full" => "level=7 requires journal"
-  "exec"                      => "-read excludes exec"
+  "truncate"                  => "truncate requires write, but the word has -write|truncate"
+  "create|read"               => "create requires write or append, but the word has -write|-append|create"
+  "rw|truncate|append"        => "truncate excludes append, but the word has append|truncate"
+  "sync=3"                    => "sync=3 is forbidden, but the word has sync=3"
+  "level=7|journal|sync=full" => "level=7 requires journal, but the word has read|write|append|sync=full|level=7"
+  "exec"                      => "-read excludes exec, but the word has -read|exec"
 }
 
 test "of several broken rules, the first one declared is named" {
   expect files.check(files.parse("sync=3|truncate|append")) fails Violation { declaration: 12, .. }
+}
+
+test "an explanation covers bits with no name" {
+  schema = Schema([:flag("read", 0x1), :requires("read", "0x30")])
+  expect schema.check(0x111) fails Violation { found: "read|0x10|-0x20", .. }
 }

@@ -42,8 +42,9 @@ pub fn Names.parse(self, expression: Str) -> Override fails ParseError {
 // Reads one side of a rule. It can't have several terms, because "a|b" would look like "a or b"
 // there, and mean "a and b".
 pub fn Names.parse_option(self, text: Str) -> Override fails SchemaProblem {
-  if text.trim().is_empty() or text.find_in(separators) is not none { fail :not_one_option(text) }
-  @parse(text) catch error { fail SchemaProblem.bad_expression(error) }
+  option = @parse(text) catch error { fail SchemaProblem.bad_expression(error) }
+  if option.mask() == 0 or text.find_in(separators) is not none { fail :not_one_option(text) }
+  option
 }
 
 fn Names.parse_term(self, term: Str) -> Override fails ParseProblem {

@@ -35,6 +35,27 @@ pub fn Names.format_to(self, edit out: Text, word: u64) {
   if out.size == start { out.push('0') }
 }
 
+// Says what a word has under a mask, including what's off. It names the whole of any mode that the
+// mask touches, and uses no aliases, since they would hide which part is missing.
+pub fn Names.describe(self, word: u64, mask: u64) -> Text {
+  var out = ""
+  for field in @fields {
+    if (field.mask & mask) == 0 { continue }
+    separate(edit out, 0)
+    if field.value_names is none and (word & field.mask) == 0 { out.push('-') }
+    field.format_to(edit out, word)
+  }
+
+  unnamed = mask & ~@named
+  for (sign, bits) in [("", unnamed & word), ("-", unnamed & ~word)] {
+    if bits == 0 { continue }
+    separate(edit out, 0)
+    out.add("{sign}0x{bits.hex(1)}")
+  }
+
+  out
+}
+
 fn separate(edit out: Text, start: Size) {
   if out.size > start { out.push('|') }
 }

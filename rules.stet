@@ -13,6 +13,14 @@ pub fn Rule.is_broken_by(self, word: u64) -> Bool {
     and not @remedies.any(option => option.holds_in(word))
 }
 
+// The bits that the rule looks at.
+pub fn Rule.mask(self) -> u64 {
+  var mask: u64 = 0
+  for option in @triggers { mask |= option.mask() }
+  for option in @remedies { mask |= option.mask() }
+  mask
+}
+
 pub type Rulebook { pub readonly rules: List<Rule> }
 
 pub fn Rulebook.new(take rules: List<Rule>) -> Rulebook { Rulebook { rules } }
