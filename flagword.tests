@@ -200,3 +200,13 @@ test "an explanation covers bits with no name" {
   schema = Schema([:flag("read", 0x1), :requires("read", "0x30")])
   expect schema.check(0x111) fails Violation { found: "read|0x10|-0x20", .. }
 }
+
+fn schema_error(declaration: Declaration) -> Text {
+  _ = Schema([:flag("read", 0x1), declaration]) catch error { return "{error}" }
+  ""
+}
+
+test schema_error {
+  :flag("write", 0x1) => `declaration 1: its mask overlaps that of "read"`
+  :forbids("raed")    => `declaration 1: can't read "raed" at byte 0: nothing has that name`
+}

@@ -1,0 +1,210 @@
+// Makes up whole schemas, and compares the package with a model that works one bit at a time.
+import flagword { Declaration, Override, Schema, Violation }
+import random { Rng }
+
+// An expression, and the bits that it turns on or off, in order.
+data Term { text: Text, steps: List<(Int, Bool)> }
+
+// The rules are kept as they were declared, and their options are looked up in `terms`.
+data Model {
+  declarations: List<Declaration> = [],
+  terms: List<Term> = [],
+  aliases: List<Term> = [],
+  allowed: u64 = 0,  // A word that keeps every rule.
+}
+
+fn is_on(word: u64, bit: Int) -> Bool { ((word >> bit) & 1) == 1 }
+
+fn Term.apply(self, word: u64) -> u64 {
+  var changed = word
+  for (bit, on) in @steps {
+    if is_on(changed, bit) != on { changed ^= u64(1) << bit }
+  }
+
+  changed
+}
+
+fn Term.bits(self) -> Set<Int> { Set.of(@steps.map(step => step.0)) }
+
+fn Model.has(self, word: u64, option: Str) -> Bool {
+  term = @terms.first_where(term => term.text == option) else panic("the option was made up here")
+  term.apply(word) == word
+}
+
+fn Model.breaks(self, word: u64, declaration: Declaration) -> Bool {
+  match declaration {
+    :flag(..) | :mode(..) | :alias(..) => false
+    :requires(option, needed) => @has(word, option) and not @has(word, needed)
+    :requires_any(option, others) =>
+      @has(word, option) and others.all(other => not @has(word, other))
+    :excludes(option, other) => @has(word, option) and @has(word, other)
+    :forbids(option) => @has(word, option)
+  }
+}
+
+fn any_word(edit rng: Rng) -> u64 { (u64(rng.below(1 << 32)) << 32) | u64(rng.below(1 << 32)) }
+
+fn Model.any_term(self, edit rng: Rng) -> Term { @terms[rng.below(@terms.size)] }
+
+fn Model.any_expression(self, edit rng: Rng) -> Term {
+  terms = List.filled_by(1 + rng.below(4), _ => @any_term(edit rng))
+  Term { text: terms.map(term => term.text).join("|"), steps: terms.flat_map(term => term.steps) }
+}
+
+fn Model.add_switch(edit self, name: Str, bits: [Int]) {
+  @terms.push(Term { text: name, steps: bits.map(bit => (bit, true)) })
+  @terms.push(Term { text: "-{name}", steps: bits.map(bit => (bit, false)) })
+}
+
+fn Model.add_mode(edit self, edit rng: Rng, name: Str, mask: u64, bits: [Int]) {
+  var values = List<(Text, u64)>()
+  for number in 0..1 << bits.size {
+    is_named = rng.below(2) == 0
+    if is_named { values.push(("v{number}", u64(number))) }
+    steps = List.filled_by(bits.size, digit => (bits[digit], is_on(u64(number), digit)))
+    @terms.push(Term { text: if is_named { "{name}=v{number}" } else { "{name}={number}" }, steps })
+  }
+
+  @declarations.push(:mode(name, mask, values))
+}
+
+// Deals the bits out to flags, modes and numbers with no name, in order or scattered.
+fn Model.add_fields(edit self, edit rng: Rng) {
+  var free = List.filled_by(64, bit => bit)
+  if rng.below(2) == 0 { rng.shuffle(edit free) }
+  for field in 0..1 + rng.below(64) {
+    if free.is_empty() { return }
+    kind = rng.below(6)
+    width = if kind < 4 { 1 } else { min(1 + rng.below(3), free.size) }
+    bits = free.split_off(free.size - width).sorted()
+    mask = Term { text: "", steps: bits.map(bit => (bit, true)) }.apply(0)
+    match kind {
+      4 => @add_mode(edit rng, "mode{field}", mask, bits)
+      5 => @add_switch("{mask}", bits)
+      else => {
+        @declarations.push(:flag("flag{field}", mask))
+        @add_switch("flag{field}", bits)
+      }
+    }
+  }
+}
+
+fn Model.any_rule(self, edit rng: Rng) -> Declaration {
+  option = @any_term(edit rng).text
+  match rng.below(10) {
+    0 => :forbids(option)
+    1..=3 => :requires(option, @any_term(edit rng).text)
+    4..=6 => :excludes(option, @any_term(edit rng).text)
+    else => :requires_any(option, List.filled_by(1 + rng.below(3), _ => @any_term(edit rng).text))
+  }
+}
+
+fn any_model(edit rng: Rng, max_rules: Int) -> Model {
+  var model = Model { allowed: any_word(edit rng) }
+  model.add_fields(edit rng)
+  for number in 0..rng.below(12) {
+    expression = model.any_expression(edit rng)
+    alias = Term { text: "alias{number}", steps: expression.steps }
+    model.declarations.push(:alias(alias.text, expression.text))
+    model.terms.push(alias)
+    model.aliases.push(alias)
+  }
+
+  // If the rules were left to chance, every word would break one of the first few.
+  for _ in 0..rng.below(max_rules + 1) {
+    rule = model.any_rule(edit rng)
+    if not model.breaks(model.allowed, rule) {
+      model.declarations.insert(rng.below(model.declarations.size + 1), rule)
+    }
+  }
+
+  model
+}
+
+// Words that an alias or a rule is likely to match, or just miss.
+fn Model.words(self, edit rng: Rng) -> List<u64> {
+  var words: List<u64> = [0, u64.max_value(), @allowed]
+  for _ in 0..6 {
+    words.push(any_word(edit rng))
+    words.push(@allowed ^ (u64(1) << rng.below(64)))
+    words.push(@any_expression(edit rng).apply(@allowed))
+    words.push(@any_expression(edit rng).apply(0))
+  }
+
+  words
+}
+
+test "any word parses back from its text" (seed: u32) {
+  var rng = random.new(seed)
+  model = any_model(edit rng, 0)
+  schema = Schema(model.declarations)
+  for word in model.words(edit rng) { expect schema.parse(schema.format(word)) == word }
+}
+
+test "a folded stack of expressions does what their terms do in order" (seed: u32, word: u64) {
+  var rng = random.new(seed)
+  model = any_model(edit rng, 0)
+  schema = Schema(model.declarations)
+
+  var stack = List<Override>(), expected = word
+  for _ in 0..6 {
+    expression = model.any_expression(edit rng)
+    stack.push(schema.parse_override(expression.text))
+    expected = expression.apply(expected)
+    expect Override.fold(stack).apply(word) == expected
+  }
+}
+
+test "an alias is printed just when it fits, and broader ones leave some of it unsaid" (seed: u32) {
+  var rng = random.new(seed)
+  model = any_model(edit rng, 0)
+  schema = Schema(model.declarations)
+  broadest_first = model.aliases.sorted_by(alias => -alias.bits().size)
+
+  for word in model.words(edit rng) {
+    var said = Set<Int>(), expected = List<Text>()
+    for alias in broadest_first {
+      if alias.apply(word) != word or said.has_all(alias.bits()) { continue }
+      said.add_all(alias.bits())
+      expected.push(alias.text)
+    }
+
+    text = schema.format(word)
+    printed = text.split('|').list()
+    expect printed.first_items(expected.size).join("|") == expected.join("|")
+
+    // No other term repeats what the aliases said, or is untrue of the word.
+    for rest in printed[expected.size..] {
+      expect not rest.starts_with("alias")
+      if model.terms.first_where(term => term.text == rest) is some(term) {
+        expect term.apply(word) == word and not said.has_all(term.bits())
+      }
+    }
+  }
+}
+
+test "a word is rejected just when it breaks a rule, and the first is named" (seed: u32) {
+  set_time_limit(120s)
+  var rng = random.new(seed)
+  model = any_model(edit rng, 250)
+  schema = Schema(model.declarations)
+
+  for word in model.words(edit rng) {
+    expected = model.declarations.find_where(declaration => model.breaks(word, declaration))
+    violation = violation_of(schema, word)
+    expect violation?.declaration == expected
+    expect schema.allows(word) == (expected is none)
+
+    // The explanation is true of the word, and any word that it's true of breaks the rule.
+    if violation is some(Violation { declaration, found, .. }) {
+      described = schema.parse_override(found)
+      expect described.apply(word) == word
+      expect model.breaks(described.apply(any_word(edit rng)), model.declarations[declaration])
+    }
+  }
+}
+
+fn violation_of(schema: Schema, word: u64) -> Violation? {
+  schema.check(word) catch violation { return violation }
+  none
+}
