@@ -2,6 +2,7 @@
 
 must not panic
 
+import hint
 import ./overrides { Override }
 
 // Every kind of rule takes this form. A word breaks it by having all of the triggers and none of
@@ -21,13 +22,180 @@ pub fn Rule.mask(self) -> u64 {
   mask
 }
 
-pub type Rulebook { pub readonly rules: List<Rule> }
+// Whether the bits under `known` are enough to show that a word keeps the rule.
+fn Rule.is_settled_by(self, bits: u64, known: u64) -> Bool {
+  @triggers.any(option => ((bits ^ option.set) & option.mask() & known) != 0)
+    or @remedies.any(option => (option.mask() & ~known) == 0 and option.holds_in(bits))
+}
 
-pub fn Rulebook.new(take rules: List<Rule>) -> Rulebook { Rulebook { rules } }
+// Tests up to 64 rules at once. For each value of each of a word's 8 bytes, it has a mask of the
+// rules which that byte doesn't settle. A word can only break a rule that's in all 8 of its masks.
+type Sieve { unsettled: [[u64; 256]; 8] }
 
-pub fn Rulebook.first_broken(self, word: u64) -> Size? {
-  claim if result is some(found) { found < @rules.size and @rules[found].is_broken_by(word) }
-  claim every earlier in 0..(result else @rules.size) { not @rules[earlier].is_broken_by(word) }
+fn Sieve.new(rules: [Rule]) -> Sieve {
+  require 1 <= rules.size <= 64
+  claim is_table_for(result.unsettled, rules)
 
-  @rules.find_where(rule => rule.is_broken_by(word))
+  var unsettled = [[u64.max_value() >> (64 - rules.size); 256]; 8]
+  for lane, rule in rules {
+    invariant is_table_for(unsettled, rules)
+
+    for place in 0..8 {
+      invariant is_table_for(unsettled, rules)
+
+      known = u64(0xff) << (8 * place)
+      if (rule.mask() & known) == 0 { continue }
+      for byte in 0..256 {
+        invariant is_table_for(unsettled, rules)
+
+        if rule.is_settled_by(u64(byte) << (8 * place), known) {
+          unsettled[place][byte] &= ~(u64(1) << lane)
+        }
+      }
+    }
+  }
+
+  Sieve { unsettled }
+}
+
+// A mask of the rules that the word may break. The only false alarms are for a rule whose remedy
+// spans bytes, as an alias can.
+fn Sieve.suspects(self, word: u64) -> u64 {
+  var suspects = u64.max_value()
+  for place in 0..8 { suspects &= @unsettled[place][u8.wrap(word >> (8 * place))] }
+  suspects
+}
+
+fn Sieve.first_broken(self, rules: [Rule], word: u64) -> Size? {
+  proved require rules.size <= 64 and is_table_for(@unsettled, rules)
+  claim is_first_broken(result, rules, word)
+
+  var suspects = @suspects(word)
+  proof sieve_misses_nothing(self, rules, word)
+  while suspects != 0 {
+    invariant every lane in 0..64 { is_right_about(lane, suspects, rules, word) }
+    decreases suspects
+
+    lowest = suspects.trailing_zeros()
+    proof lowest_bit(suspects)
+    if rules[lowest].is_broken_by(word) { return lowest }
+    suspects &= suspects - 1
+  }
+
+  none
+}
+
+pub type Rulebook { pub readonly rules: List<Rule>, sieves: List<Sieve> }
+  claim @sieves.size == @rules.size.ceil_div(64)
+  claim every group, sieve in @sieves { is_table_for(sieve.unsettled, group_of(@rules, group)) }
+
+fn group_of(rules: [Rule], group: Size) -> [Rule] {
+  require 64 * group < rules.size
+
+  rules[64 * group..min(64 * group + 64, rules.size)]
+}
+
+pub fn Rulebook.new(take rules: List<Rule>) -> Rulebook {
+  claim result.rules == rules
+
+  sieves = List.filled_by(rules.size.ceil_div(64), group => Sieve(group_of(rules, group)))
+  Rulebook { rules, sieves }
+}
+
+pub inline fn Rulebook.first_broken(self, word: u64) -> Size? {
+  claim is_first_broken(result, @rules, word)
+
+  // Most schemas have one sieve and most words pass, which this handles without setting up a loop.
+  if @sieves is [only] and only.suspects(word) == 0 {
+    proof sieve_misses_nothing(only, group_of(@rules, 0), word)
+    return none
+  }
+
+  @search(word)
+}
+
+fn Rulebook.search(self, word: u64) -> Size? {
+  claim is_first_broken(result, @rules, word)
+
+  hint.no_inline()
+  for group, sieve in @sieves {
+    invariant every earlier in 0..min(64 * group, @rules.size) {
+      not @rules[earlier].is_broken_by(word)
+    }
+
+    if sieve.first_broken(group_of(@rules, group), word) is some(lane) { return 64 * group + lane }
+  }
+
+  none
+}
+
+// The rest of this file is only for the proofs.
+
+// Whether `found` is the first rule that the word breaks, or none if it breaks no rule.
+spec fn is_first_broken(found: Size?, rules: [Rule], word: u64) -> Bool {
+  index = found else return not rules.any(rule => rule.is_broken_by(word))
+  index < rules.size
+    and rules[index].is_broken_by(word)
+    and every earlier in 0..index { not rules[earlier].is_broken_by(word) }
+}
+
+// A mask has no bit past the last rule, and leaves a rule out only if its byte settles it.
+spec fn is_table_for(unsettled: [[u64; 256]; 8], rules: [Rule]) -> Bool {
+  every place in 0..8 {
+    every byte in 0..256 {
+      every lane in 0..64 {
+        if has_bit(unsettled[place][byte], lane) {
+          lane < rules.size
+        } else {
+          lane >= rules.size
+            or rules[lane].is_settled_by(u64(byte) <<% (8 * place), u64(0xff) <<% (8 * place))
+        }
+      }
+    }
+  }
+}
+
+// A suspect is one of the rules, and the word keeps any rule that isn't a suspect.
+spec fn is_right_about(lane: Size, suspects: u64, rules: [Rule], word: u64) -> Bool {
+  if has_bit(suspects, lane) {
+    lane < rules.size
+  } else {
+    lane >= rules.size or not rules[lane].is_broken_by(word)
+  }
+}
+
+proof fn sieve_misses_nothing(sieve: Sieve, rules: [Rule], word: u64) {
+  require is_table_for(sieve.unsettled, rules)
+  claim every lane in 0..64 { is_right_about(lane, sieve.suspects(word), rules, word) } by {
+    lane_is_right(sieve, rules, word, lane)
+  }
+}
+
+proof fn lane_is_right(sieve: Sieve, rules: [Rule], word: u64, lane: Size) {
+  require is_table_for(sieve.unsettled, rules), lane < 64
+  claim is_right_about(lane, sieve.suspects(word), rules, word)
+
+  if lane < rules.size {
+    prove every place in 0..8 {
+      has_bit(sieve.unsettled[place][u8.wrap(word >> (8 * place))], lane)
+        or not rules[lane].is_broken_by(word)
+    } by {
+      known = u64(0xff) <<% (8 * place)
+      prove (u64(u8.wrap(word >> (8 * place))) <<% (8 * place)) == (word & known) by bits
+      settled_is_kept(rules[lane], word, known)
+    }
+  }
+}
+
+proof fn settled_is_kept(rule: Rule, word: u64, known: u64) {
+  claim if rule.is_settled_by(word & known, known) { not rule.is_broken_by(word) }
+}
+
+proof fn lowest_bit(mask: u64) {
+  require mask != 0
+  claim has_bit(mask, mask.trailing_zeros())
+  claim every lane in 0..mask.trailing_zeros() { not has_bit(mask, lane) }
+  claim every lane in 0..64 {
+    has_bit(mask & (mask - 1), lane) == (has_bit(mask, lane) and lane != mask.trailing_zeros())
+  }
 }
