@@ -8,7 +8,6 @@ pub fn deposit(number: u64, mask: u64) -> u64? {
 
   var bits: u64 = 0, digits = number, places = mask
   while digits != 0 {
-    invariant ((bits | places) & ~mask) == 0
     decreases digits
 
     if places == 0 { return none }

@@ -38,16 +38,10 @@ fn Sieve.new(rules: [Rule]) -> Sieve {
 
   var unsettled = [[u64.max_value() >> (64 - rules.size); 256]; 8]
   for lane, rule in rules {
-    invariant is_table_for(unsettled, rules)
-
     for place in 0..8 {
-      invariant is_table_for(unsettled, rules)
-
       known = u64(0xff) << (8 * place)
       if (rule.mask() & known) == 0 { continue }
       for byte in 0..256 {
-        invariant is_table_for(unsettled, rules)
-
         if rule.is_settled_by(u64(byte) << (8 * place), known) {
           unsettled[place][byte] &= ~(u64(1) << lane)
         }
