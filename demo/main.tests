@@ -1,0 +1,25 @@
+import system { FakeEnv, FakeLog, FakeStdout }
+
+// The exit code, and the lines that were printed.
+fn run_demo(arguments: List<Text>) -> (u8, List<Text>) {
+  var stdout = FakeStdout.new()
+  code = with Console = edit stdout, Log = FakeLog.new(), Env = FakeEnv { arguments } { main() }
+  (code, stdout.out.utf8_lossy().lines().map(line => "{line}"))
+}
+
+test "later arguments override earlier ones" {
+  (code, lines) = run_demo(["log", "-append, truncate", "-close-on-exec | 0x4000"])
+  expect code == 0
+  expect lines == ["clear 0x80402, set 0x4241", "0x4241 is overwrite|0x4000"]
+}
+
+test "a word that breaks a rule is explained" {
+  (code, lines) = run_demo(["log", "truncate"])
+  expect code == 1
+  expect lines.last() == "rejected: append excludes truncate, but the word has truncate|append"
+}
+
+test "a misspelled name prints no word" {
+  (code, lines) = run_demo(["lgo"])
+  expect code == 2 and lines.is_empty()
+}
