@@ -107,7 +107,7 @@ test parse_problem {
 
 test "a parse error quotes the term that's wrong" {
   _ = files.parse("read | sync=fast | write") catch error {
-    expect "{error}" == `can't read "sync=fast" at byte 7: the mode has no such value`
+    expect "{error}" == "can't read 'sync=fast' at byte 7: the mode has no such value"
     return
   }
 
@@ -207,6 +207,6 @@ fn schema_error(declaration: Declaration) -> Text {
 }
 
 test schema_error {
-  :flag("write", 0x1) => `declaration 1: its mask overlaps that of "read"`
-  :forbids("raed")    => `declaration 1: can't read "raed" at byte 0: nothing has that name`
+  :flag("write", 0x1) => "declaration 1: its mask overlaps that of 'read'"
+  :forbids("raed")    => "declaration 1: can't read 'raed' at byte 0: nothing has that name"
 }

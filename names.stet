@@ -21,14 +21,14 @@ pub type SchemaProblem =
 SchemaProblem is Shown {
   fn text(self) -> Text {
     match self {
-      :bad_name(name) => "\"{name}\" can't be a name"
-      :duplicate_name(name) => "\"{name}\" is declared twice"
+      :bad_name(name) => "'{name}' can't be a name"
+      :duplicate_name(name) => "'{name}' is declared twice"
       :not_one_bit => "a flag's mask must have exactly one bit"
       :empty_mask => "a mode's mask must have at least one bit"
-      :overlaps(name) => "its mask overlaps that of \"{name}\""
-      :value_too_large(name) => "the value \"{name}\" doesn't fit in the mode's mask"
+      :overlaps(name) => "its mask overlaps that of '{name}'"
+      :value_too_large(name) => "the value '{name}' doesn't fit in the mode's mask"
       :bad_expression(error) => "{error}"
-      :not_one_option(text) => "a rule needs exactly one option in place of \"{text}\""
+      :not_one_option(text) => "a rule needs exactly one option in place of '{text}'"
       :no_alternatives => "the list of alternatives is empty"
     }
   }

@@ -16,7 +16,7 @@ pub table ParseProblem | message: Str {
 pub data ParseError { at: Size, term: Text, problem: ParseProblem }
 
 ParseError is Shown {
-  fn text(self) -> Text { "can't read \"{@term}\" at byte {@at}: {@problem.message}" }
+  fn text(self) -> Text { "can't read '{@term}' at byte {@at}: {@problem.message}" }
 }
 
 const separators = ascii_set("|,")
