@@ -55,6 +55,8 @@ pub fn Schema.new(declarations: [Declaration]) -> Schema fails SchemaError {
     if declaration is :alias(name, expression) { known.add_alias(name, expression) }
   })
 
+  known.put_broadest_first()
+
   var declared = List<Rule>(), sources = List<Source>()
   declare_each(declarations, (position, declaration) => {
     (rule, wording) = rule_of(declaration, known) else return

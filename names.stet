@@ -47,7 +47,7 @@ type Meaning = switch(on: Override, off: Override) | mode(Mode)
 
 pub type Names {
   meanings: Map<Text, Meaning> = Map(),
-  aliases: List<Alias> = [],  // The broadest come first, and ties are in the order declared.
+  aliases: List<Alias> = [],  // In the order that printing tries them.
   fields: List<Field> = [],
   field_of_bit: [Size; 64] = [0; 64],  // An index into `fields`, for each bit in `named`.
   named: u64 = 0,
@@ -91,10 +91,12 @@ pub fn Names.add_alias(edit self, name: Str, expression: Str) fails SchemaProble
   }
 
   @meanings[name] = :switch(on, Override(clear: turned_on))
+  @aliases.push(Alias { name, meaning: on })
+}
 
-  breadth = on.mask().count_ones()
-  place = @aliases.partition_point(other => other.meaning.mask().count_ones() >= breadth)
-  @aliases.insert(place, Alias { name, meaning: on })
+// Call this after the last alias is added. Ties stay in the order that they were declared.
+pub fn Names.put_broadest_first(edit self) {
+  @aliases.sort_by(alias => -alias.meaning.mask().count_ones())
 }
 
 fn Names.add_field(edit self, take field: Field, take meaning: Meaning) fails SchemaProblem {
