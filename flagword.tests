@@ -210,3 +210,25 @@ test schema_error {
   :flag("write", 0x1) => "declaration 1: its mask overlaps that of 'read'"
   :forbids("raed")    => "declaration 1: can't read 'raed' at byte 0: nothing has that name"
 }
+
+// Declaring may refuse the name, but a name that it accepts must never be misread.
+fn expect_round_trips(name: Text) {
+  declarations: List<Declaration> = match each(0..3) {
+    0 => [:flag(name, 0x1)]
+    1 => [:mode(name, 0x3, [(name, 1)])]
+    else => [:alias(name, "0x3")]
+  }
+
+  schema = Schema(declarations) catch error {
+    expect error.problem == :bad_name(name)
+    return
+  }
+
+  for word in 0..8 { expect schema.parse(schema.format(u64(word))) == u64(word) }
+}
+
+test "odd names parse back" {
+  expect_round_trips(each("größe", "a-b", "4k", "0", "2", "02", "0x", "0x4", "0b1", "!a", "\u{a0}"))
+}
+
+test "made-up names parse back" (name: Text) { expect_round_trips(name) }
