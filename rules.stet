@@ -10,6 +10,10 @@ import ./overrides { Override }
 pub data Rule { triggers: List<Override>, remedies: List<Override> }
 
 pub fn Rule.is_broken_by(self, word: u64) -> Bool {
+  claim result
+    == ((every option in @triggers { option.apply(word) == word })
+      and (every option in @remedies { option.apply(word) != word }))
+
   @triggers.all(option => option.holds_in(word))
     and not @remedies.any(option => option.holds_in(word))
 }
