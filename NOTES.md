@@ -13,3 +13,20 @@
 4. A word that breaks one of my rules never passes the check.
 5. An override leaves alone every bit that it doesn't mention.
 6. A word is printed with the broadest aliases that fit it, and never with one that doesn't fit.
+
+## Other rules
+- An alias's breadth is the number of bits that it decides, on or off. Of two that are as broad, the
+  one declared first is printed first.
+- An alias that fits is left out only if those printed before it decide all of its bits. So an alias
+  for a single flag is printed in place of that flag.
+- After the aliases come flags and modes from the lowest bit up, and then unnamed bits as one hex
+  number. A word with nothing to say prints as `0`.
+- A mode at 0 is printed only if 0 has a name. Of two names for one value, the first is printed.
+- A blank expression is 0, or no change. An empty term, as in `read||write`, is refused.
+- A decimal with a leading zero, such as `0644`, is refused, since it might be meant as octal.
+- Names are case-sensitive. A name can't be a number, start with `+` or `-`, or contain `|`, `,`,
+  `=`, an ASCII space or an ASCII control character.
+- Flags and modes can't share a bit. They and the aliases can't share a name.
+- In a rule, `-rw` means that all of what `rw` turns on is off, and not just that some of it is.
+- A rule's option has to decide at least one bit, and `requires_any` needs at least one alternative.
+- Rules that contradict each other are accepted, and reject the words that break them.
