@@ -71,7 +71,7 @@ rules. The words that it parses and prints have about eight options each.
 | `Schema(declarations)` | Makes a schema, or fails with a `SchemaError` | 130 µs |
 | `schema.parse(text)`, `parse_override(text)` | Reads a word or an `Override`, or fails with a `ParseError`. It doesn't check the rules | 210 ns |
 | `schema.format(word)`, `format_to(edit out, word)` | Prints the aliases that fit, broadest first, and then whatever they leave unsaid | 180 ns, 130 ns |
-| `schema.allows(word)` | Says whether the word keeps every rule | Under 4 ns if so, or 17 ns |
+| `schema.allows(word)` | Says whether the word keeps every rule | 4 ns if so, or 19 ns |
 | `schema.check(word)` | Like `allows`, but fails with a `Violation` that explains the first broken rule | 90 ns to explain |
 | `Override(clear: a, set: b)`, `apply(word)`, `holds_in(word)` | Makes an override from masks, applies it, or tests whether a word already has it | |
 | `Override.fold(stack)`, `a.then(b)` | Combines overrides into one, whose `clear` and `set` masks never overlap | 1 ns each |

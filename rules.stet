@@ -2,7 +2,6 @@
 
 must not panic
 
-import hint
 import ./overrides { Override }
 
 // Every kind of rule takes this form. A word breaks it by having all of the triggers and none of
@@ -115,7 +114,6 @@ pub inline fn Rulebook.first_broken(self, word: u64) -> Size? {
 fn Rulebook.search(self, word: u64) -> Size? {
   claim is_first_broken(result, @rules, word)
 
-  hint.no_inline()
   for group, sieve in @sieves {
     invariant every earlier in 0..min(64 * group, @rules.size) {
       not @rules[earlier].is_broken_by(word)
