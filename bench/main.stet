@@ -1,80 +1,88 @@
-// Times each call on a schema that uses all 64 bits, and the check with more and more rules.
+// Times each call by itself: on the load's schema and traffic, and then on tiny and unusual input.
 import flagword { Declaration, Override, Schema }
-import random { Rng }
 import extra/timing
+import ./sample { Traffic }
 
-const flag_count = 48
-const mode_count = 8
-
-fn any_word(edit rng: Rng) -> u64 { (u64(rng.below(1 << 32)) << 32) | u64(rng.below(1 << 32)) }
-
-fn declare_names() -> List<Declaration> {
-  var declarations = List<Declaration>()
-  for bit in 0..flag_count { declarations.push(:flag("flag{bit}", u64(1) << bit)) }
-  for mode in 0..mode_count {
-    mask = u64(3) << (flag_count + 2 * mode)
-    declarations.push(:mode("mode{mode}", mask, [("low", 1), ("high", 2)]))
-  }
-
-  for alias in 0..12 {
-    first = 4 * alias
-    declarations.push(:alias("alias{alias}", "flag{first}|flag{first + 1}|flag{first + 2}"))
-  }
-
-  declarations
+// Each rule is set off by one of the high flags, and is kept by any word that has flags 0 to 7.
+fn many_rules(count: Size) -> List<Declaration> {
+  List.filled_by(64, bit => Declaration.flag("flag{bit}", u64(1) << bit))
+    + List.filled_by(count, rule => Declaration.requires("flag{8 + rule % 56}", "flag{rule % 8}"))
 }
 
-// Each rule is set off by one flag, and is kept by any word that has flags 0 to 7 and lacks 8
-// to 15.
-fn declare_rules(edit rng: Rng, count: Size) -> List<Declaration> {
-  List.filled_by(count, _ => {
-    option = "flag{16 + rng.below(flag_count - 16)}"
-    match rng.below(3) {
-      0 => Declaration.requires(option, "flag{rng.below(8)}")
-      1 => Declaration.excludes(option, "flag{8 + rng.below(8)}")
-      else => Declaration.requires_any(option, ["mode0=high", "flag{rng.below(8)}"])
-    }
-  })
+// Names that are long or aren't ASCII, a wide mode and a mode with gaps.
+fn odd_names() -> List<Declaration> {
+  [
+    :flag("größe", 0x1),
+    :flag("a_flag_whose_name_is_much_longer_than_most_are", 0x2),
+    :mode("wide", 0xff_ff00, [("low", 1), ("high", 60_000)]),
+    :mode("apart", 0x1_0100_0004, [("both", 5)]),
+  ]
+}
+
+fn many_names(count: Size) -> List<Declaration> {
+  [Declaration.mode("id", 0xffff_ffff, List.filled_by(count, id => ("value{id}", u64(id))))]
+    + List.filled_by(count, id => Declaration.alias("alias{id}", "id=value{id}"))
 }
 
 fn main() {
-  var rng = random.new(1)
-  words = List.filled_by(4096, _ => (any_word(edit rng) & ~u64(0xffff)) | 0xff)
-  declarations = [8, 64, 1024].map(count => declare_names() + declare_rules(edit rng, count))
-  schemas = declarations.map(list => Schema(list))
-  schema = schemas[1]
+  schema = Schema(sample.declarations())
+  traffic = Traffic(schema)
+  words = traffic.calls.map(call => traffic.word_of(call, schema))
+  allowed = timing.inputs(words.filter(word => schema.allows(word)))
+  rejected = timing.inputs(words.filter(word => not schema.allows(word)))
+  expressions = timing.inputs(traffic.expressions)
+  stacks = timing.inputs(traffic.calls.map(call => (Int(call.overrides[0]) / 2, Int(call.depth))))
+  to_declare = timing.inputs([sample.declarations()])
 
-  // About eight options each, as people would write them.
-  sparse = List.filled_by(4096, _ => any_word(edit rng) & any_word(edit rng) & any_word(edit rng))
-  texts = sparse.map(word => schema.format(word))
-  stacks = texts.map(text => schema.parse_override(text)).chunks(8).map(stack => copy stack)
+  (tiny, strict) = (Schema([:flag("read", 0x1)]), Schema(many_rules(1024)))
+  (odd, large) = (Schema(odd_names()), Schema(many_names(10_000)))
+  (ones, twos) = (timing.inputs([u64(1)]), timing.inputs([2]))
+  kept_words = timing.inputs(words.map(word => word | 0xff))
+  odd_words = timing.inputs(words.map(word => word & 0x1_01ff_ff07))
+  ids = timing.inputs(List.filled_by(10_000, id => u64(id)))
+  (tiny_texts, odd_texts, number_texts, long_texts) = (
+    timing.inputs(["read"]),
+    timing.inputs(["größe, wide = high, a_flag_whose_name_is_much_longer_than_most_are"]),
+    timing.inputs(["0x100|wide=77|-4|apart=3"]),
+    timing.inputs([traffic.expressions.join("|")]),
+  )
 
-  allowed = timing.inputs(words)
-  rejected = timing.inputs(words.map(word => word ^ 0xffff).filter(word => not schema.allows(word)))
-  (to_format, to_parse, to_fold) =
-    (timing.inputs(sparse), timing.inputs(texts), timing.inputs(stacks))
-  to_declare = timing.inputs([declarations[1]])
+  (to_declare_tiny, to_declare_large) =
+    (timing.inputs([many_rules(0)[..1].list()]), timing.inputs([many_names(10_000)]))
   var out = ""
   report = timing.run((edit bench) => {
-    bench.time("allows, 8 rules", allowed, word => schemas[0].allows(word))
-    bench.time("allows, 64 rules", allowed, word => schemas[1].allows(word))
-    bench.time("allows, 1024 rules", allowed, word => schemas[2].allows(word))
+    bench.time("fold 2 to 6", stacks, ((at, depth)) => Override.fold(traffic.pool[at..at + depth]))
+    bench.time("allows", allowed, word => schema.allows(word))
     bench.time("allows, rejecting", rejected, word => schema.allows(word))
     bench.time("check, explaining", rejected, word => {
       schema.check(word) catch violation { return violation.found }
       ""
     })
 
-    bench.time("fold 8", to_fold, stack => Override.fold(stack))
-    bench.time("parse", to_parse, text => schema.parse(text))
-    bench.time("format", to_format, word => schema.format(word))
-    bench.time("format_to", to_format, word => {
+    bench.time("parse", expressions, text => schema.parse(text))
+    bench.time("format", allowed, word => schema.format(word))
+    bench.time("format_to", allowed, word => {
       out.clear()
       schema.format_to(edit out, word)
       out.size
     })
 
-    bench.time("declare, 64 rules", to_declare, list => Schema(list).allows(0))
+    bench.time("declare", to_declare, list => Schema(list).allows(0))
+
+    bench.time("tiny: fold 2", twos, depth => Override.fold(traffic.pool[..depth]))
+    bench.time("tiny: parse", tiny_texts, text => tiny.parse(text))
+    bench.time("tiny: format", ones, word => tiny.format(word))
+    bench.time("tiny: declare", to_declare_tiny, list => Schema(list).allows(0))
+
+    bench.time("unusual: fold 1,000", twos, half => Override.fold(traffic.pool[..500 * half]))
+    bench.time("unusual: allows, 1,024 rules", kept_words, word => strict.allows(word))
+    bench.time("unusual: parse odd names", odd_texts, text => odd.parse(text))
+    bench.time("unusual: parse numbers", number_texts, text => odd.parse(text))
+    bench.time("unusual: parse 9,000 terms", long_texts, text => schema.parse(text))
+    bench.time("unusual: format odd names", odd_words, word => odd.format(word))
+    bench.time("unusual: format 64 flags", ones, one => strict.format(0 -% one))
+    bench.time("unusual: format, 10,000 aliases", ids, word => large.format(word))
+    bench.time("unusual: declare 20,000 names", to_declare_large, list => Schema(list).allows(0))
   })
 
   Console.print(report.text())
