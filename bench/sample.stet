@@ -106,7 +106,7 @@ pub data Traffic {
   calls: List<Call>,  // Too many for a branch predictor to learn.
 }
 
-pub fn Traffic.new(schema: Schema) -> Traffic {
+pub fn Traffic.new(schema: Schema, call_count: Size = 50_000) -> Traffic {
   words = vocabulary()
   var rng = random.new(2), defaults = List<u64>()
   while defaults.size < 100 {
@@ -120,7 +120,7 @@ pub fn Traffic.new(schema: Schema) -> Traffic {
 
   expressions = List.filled_by(2000, _ => words.any_expression(edit rng, 1 + rng.below(8)))
   var traffic = Traffic { defaults, pool, expressions, calls: [] }
-  traffic.calls = List.filled_by(50_000, _ => traffic.any_call(edit rng, schema))
+  traffic.calls = List.filled_by(call_count, _ => traffic.any_call(edit rng, schema))
   traffic
 }
 

@@ -1,0 +1,192 @@
+// The package as it was before it was tuned, with maps, lists and one loop for each job. It only
+// takes valid declarations. It shares no code with the package, and should stay that way.
+import flagword { Declaration, Override, ParseError, ParseProblem, Violation }
+
+type Mode { mask: u64, values: List<(Text, u64)> }
+type Field { name: Text, mask: u64, mode: Mode? }
+type Meaning = switch(on: Override, off: Override) | mode(Mode)
+type Rule { declaration: Size, wording: Text, triggers: List<Override>, remedies: List<Override> }
+
+pub type PlainSchema {
+  meanings: Map<Text, Meaning> = Map(),
+  fields: List<Field> = [],
+  aliases: List<(Text, Override)> = [],
+  rules: List<Rule> = [],
+}
+
+pub fn PlainSchema.new(declarations: [Declaration]) -> PlainSchema {
+  var plain = PlainSchema {}
+  for declaration in declarations {
+    if declaration is :flag(name, mask) {
+      plain.meanings[name] = :switch(Override(set: mask), Override(clear: mask))
+      plain.fields.push(Field { name, mask, mode: none })
+    } else if declaration is :mode(name, mask, values) {
+      plain.meanings[name] = :mode(Mode { mask, values })
+      plain.fields.push(Field { name, mask, mode: Mode { mask, values } })
+    }
+  }
+
+  for declaration in declarations {
+    :alias(name, expression) = declaration else continue
+    on = plain.parse_override(expression)
+    var turned_on = on.set
+    for field in plain.fields {
+      if (field.mask & on.set) != 0 { turned_on |= field.mask }
+    }
+
+    plain.meanings[name] = :switch(on, Override(clear: turned_on))
+    plain.aliases.push((name, on))
+  }
+
+  plain.aliases.sort_by(alias => -alias.1.mask().count_ones())
+  for position, declaration in declarations {
+    match declaration {
+      :flag(..) | :mode(..) | :alias(..) => {}
+      :requires(a, b) => plain.add_rule(position, "{a} requires {b}", [a], [b])
+      :requires_any(a, b) => plain.add_rule(position, "{a} requires {b.join(" or ")}", [a], b)
+      :excludes(a, b) => plain.add_rule(position, "{a} excludes {b}", [a, b], [])
+      :forbids(a) => plain.add_rule(position, "{a} is forbidden", [a], [])
+    }
+  }
+
+  plain
+}
+
+fn PlainSchema.add_rule(edit self, declaration: Size, wording: Str, given: [Text], needed: [Text]) {
+  triggers = given.map(option => @parse_override(option))
+  remedies = needed.map(option => @parse_override(option))
+  @rules.push(Rule { declaration, wording, triggers, remedies })
+}
+
+const separators = ascii_set("|,")
+
+pub fn PlainSchema.parse_override(self, expression: Str) -> Override fails ParseError {
+  var clear: u64 = 0, set: u64 = 0, rest = expression.trim_start()
+  if rest.is_empty() { return Override() }
+
+  loop {
+    (padded, after) = rest.cut_in(separators)
+    term = padded.trim_end()
+    change = @parse_term(term) catch problem {
+      fail ParseError { at: expression.size - rest.size, term, problem }
+    }
+
+    (clear, set) = (clear | change.clear, (set & ~change.clear) | change.set)
+    rest = (after else return Override(clear, set)).trim_start()
+  }
+}
+
+fn PlainSchema.parse_term(self, term: Str) -> Override fails ParseProblem {
+  is_off = term.starts_with("-")
+  unsigned = if is_off { term.trim_prefix("-") } else { term.trim_prefix("+") }
+  (padded, value) = unsigned.cut('=')
+  name = padded.trim()
+
+  match @meanings.get(name) {
+    some(:mode(mode)) if not is_off => {
+      bits = mode.parse_value((value else fail :missing_value).trim_start())
+      Override(clear: mode.mask, set: bits)
+    }
+    some(_) if value is not none => fail :unexpected_value
+    some(:mode(mode)) => Override(clear: mode.mask)
+    some(:switch(on, off)) => if is_off { off } else { on }
+    none => {
+      if name.is_empty() { fail :missing_name }
+      bits = parse_number(name) else fail unless_numeric(name, :unknown_name)
+      if value is not none { fail :unexpected_value }
+      if is_off { Override(clear: bits) } else { Override(set: bits) }
+    }
+  }
+}
+
+fn Mode.parse_value(self, value: Str) -> u64 fails ParseProblem {
+  if value.is_empty() { fail :missing_value }
+  named = @values.first_where(named => named.0 == value)
+  var number = named?.1 else parse_number(value) else fail unless_numeric(value, :unknown_value)
+  var bits: u64 = 0
+  for bit in bits_of(@mask) {
+    bits |= (number & 1) << bit
+    number >>= 1
+  }
+
+  if number != 0 { fail :value_too_large }
+  bits
+}
+
+fn unless_numeric(text: Str, problem: ParseProblem) -> ParseProblem {
+  if text.get(0) is some('0'..='9') { :bad_number } else { problem }
+}
+
+fn parse_number(text: [u8]) -> u64? {
+  match text {
+    ['0', 'x' | 'X', ..] => text[2..].parse_digits_u64(16)
+    ['0', 'o' | 'O', ..] => text[2..].parse_digits_u64(8)
+    ['0', 'b' | 'B', ..] => text[2..].parse_digits_u64(2)
+    ['0', _, ..] => none
+    else => text.parse_digits_u64(10)
+  }
+}
+
+fn bits_of(mask: u64) -> List<Int> {
+  List.filled_by(64, bit => bit).filter(bit => ((mask >> bit) & 1) == 1)
+}
+
+fn Mode.number_in(self, word: u64) -> u64 {
+  var number: u64 = 0
+  for digit, bit in bits_of(@mask) { number |= ((word >> bit) & 1) << digit }
+  number
+}
+
+fn Mode.name_in(self, word: u64) -> Text? {
+  number = @number_in(word)
+  @values.first_where(named => named.1 == number)?.0
+}
+
+fn Field.format(self, word: u64) -> Text {
+  mode = @mode else return if (word & @mask) == 0 { "-{@name}" } else { @name }
+  "{@name}={mode.name_in(word) else "{mode.number_in(word)}"}"
+}
+
+fn PlainSchema.unnamed(self) -> u64 {
+  var unnamed = u64.max_value()
+  for field in @fields { unnamed &= ~field.mask }
+  unnamed
+}
+
+pub fn PlainSchema.format(self, word: u64) -> Text {
+  var terms = List<Text>(), said: u64 = 0
+  for (name, meaning) in @aliases {
+    if meaning.apply(word) == word and (meaning.mask() & ~said) != 0 {
+      terms.push(name)
+      said |= meaning.mask()
+    }
+  }
+
+  for bit in bits_of(~said) {
+    field = @fields.first_where(field => ((field.mask & ~said) >> bit) & 1 == 1) else continue
+    is_named_zero = field.mode is some(mode) and mode.name_in(0) is not none
+    if ((word >> bit) & 1) == 1 or is_named_zero {
+      terms.push(field.format(word))
+      said |= field.mask
+    }
+  }
+
+  unnamed = word & @unnamed() & ~said
+  if unnamed != 0 { terms.push("0x{unnamed.hex(1)}") }
+  if terms.is_empty() { "0" } else { terms.join("|") }
+}
+
+pub fn PlainSchema.violation(self, word: u64) -> Violation? {
+  rule = try @rules.first_where(rule => {
+    rule.triggers.all(option => option.apply(word) == word)
+      and rule.remedies.all(option => option.apply(word) != word)
+  })
+
+  var mask: u64 = 0
+  for option in rule.triggers + rule.remedies { mask |= option.mask() }
+  var terms = @fields.filter(field => (field.mask & mask) != 0).map(field => field.format(word))
+  unnamed = mask & @unnamed()
+  if (unnamed & word) != 0 { terms.push("0x{(unnamed & word).hex(1)}") }
+  if (unnamed & ~word) != 0 { terms.push("-0x{(unnamed & ~word).hex(1)}") }
+  Violation { declaration: rule.declaration, rule: rule.wording, found: terms.join("|") }
+}

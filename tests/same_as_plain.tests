@@ -1,0 +1,168 @@
+// Compares every answer, to the byte, with the plain version's.
+import flagword { Declaration, Override, ParseError, Schema, Violation }
+import random { Rng }
+import ./plain { PlainSchema }
+import ../bench/sample { Traffic }
+
+data Pair { fast: Schema, plain: PlainSchema }
+
+fn Pair.new(declarations: [Declaration]) -> Pair {
+  Pair { fast: Schema(declarations), plain: PlainSchema(declarations) }
+}
+
+type Reading = read_as(Override) | refused(ParseError)
+
+fn reading(parse: fn() -> Override fails ParseError) -> Reading {
+  :read_as(parse() catch error { return :refused(error) })
+}
+
+fn Pair.compare_text(self, text: Str) {
+  expect reading(() => @fast.parse_override(text)) == reading(() => @plain.parse_override(text))
+}
+
+fn violation_of(schema: Schema, word: u64) -> Violation? {
+  schema.check(word) catch violation { return violation }
+  none
+}
+
+fn Pair.compare_word(self, word: u64) {
+  text = @plain.format(word)
+  expect @fast.format(word) == text
+  expect @fast.parse(text) == word
+
+  var appended = "é|"
+  @fast.format_to(edit appended, word)
+  expect appended == "é|{text}"
+
+  violation = @plain.violation(word)
+  expect violation_of(@fast, word) == violation
+  expect @fast.allows(word) == (violation is none)
+}
+
+test "the benchmark's calls get the plain answers" {
+  set_time_limit(120s)
+  pair = Pair(sample.declarations())
+  traffic = Traffic(pair.fast, call_count: 2000)
+  for text in traffic.expressions { pair.compare_text(text) }
+  for call in traffic.calls { pair.compare_word(traffic.word_of(call, pair.fast)) }
+}
+
+// A schema in the making, with the terms that it can read so far.
+data Draft { declarations: List<Declaration> = [], terms: List<Text> = [], name_count: Size = 0 }
+
+fn any_word(edit rng: Rng) -> u64 { (u64(rng.below(1 << 32)) << 32) | u64(rng.below(1 << 32)) }
+
+fn pick(edit rng: Rng, choices: [Text]) -> Text { choices[rng.below(choices.size)] }
+
+// Names of every length up to 70 bytes, which differ only in a number somewhere inside them.
+fn Draft.any_name(edit self, edit rng: Rng) -> Text {
+  @name_count += 1
+  longest = [2, 8, 8, 16, 33][rng.below(5)]
+  letter = pick(edit rng, ["n", "n", "n", "n", "n", "n", "ö", "n-"])
+  "{"a".repeat(rng.below(longest))}{letter}{@name_count}{"z".repeat(rng.below(longest))}"
+}
+
+fn Draft.add_mode(edit self, edit rng: Rng, name: Str, mask: u64) {
+  largest = u64.max_value() >> (64 - mask.count_ones())
+  values = List.filled_by(rng.below(6), _ => {
+    (@any_name(edit rng), any_word(edit rng) & largest & [0, 3, largest][rng.below(3)])
+  })
+
+  @declarations.push(:mode(name, mask, values))
+  for (value, _) in values { @terms.push("{name}={value}") }
+  @terms.extend(["-{name}", "{name}=0", "{name}={any_word(edit rng) & largest}"])
+}
+
+// Deals the bits out to flags, narrow and wide modes, and numbers, in order or scattered.
+fn Draft.add_fields(edit self, edit rng: Rng) {
+  var free = List.filled_by(64, bit => bit)
+  if rng.below(3) == 0 { rng.shuffle(edit free) }
+  while not free.is_empty() {
+    kind = rng.below(10)
+    width = if kind < 7 { 1 } else { min(1 + rng.below([4, 4, 12][rng.below(3)]), free.size) }
+    var mask: u64 = 0
+    for bit in free.split_off(free.size - width) { mask |= u64(1) << bit }
+    name = @any_name(edit rng)
+    if kind < 7 {
+      @declarations.push(:flag(name, mask))
+      @terms.extend([name, "+{name}", "-{name}"])
+    } else if kind < 9 {
+      @add_mode(edit rng, name, mask)
+    } else {
+      @terms.extend(["{mask}", "-0x{mask.hex(1)}", "0b1{"0".repeat(rng.below(64))}"])
+    }
+  }
+}
+
+fn Draft.any_expression(self, edit rng: Rng, most_terms: Size) -> Text {
+  var text = pick(edit rng, @terms)
+  for _ in 0..rng.below(most_terms) {
+    text.add(pick(edit rng, ["|", "|", ",", " | ", ", ", "\t|\n  "]))
+    text.add(pick(edit rng, @terms))
+  }
+
+  text
+}
+
+fn any_draft(edit rng: Rng) -> Draft {
+  var draft = Draft {}
+  draft.add_fields(edit rng)
+  for _ in 0..rng.below([4, 30, 80][rng.below(3)]) {
+    name = draft.any_name(edit rng)
+    draft.declarations.push(:alias(name, draft.any_expression(edit rng, 4)))
+    draft.terms.push(name)
+  }
+
+  for _ in 0..rng.below([3, 10, 80][rng.below(3)]) {
+    options = List.filled_by(4, _ => pick(edit rng, draft.terms))
+    draft.declarations.push(match rng.below(4) {
+      0 => :requires(options[0], options[1])
+      1 => :requires_any(options[0], options[1..].list())
+      2 => :excludes(options[0], options[1])
+      else => :forbids(options[0])
+    })
+  }
+
+  draft
+}
+
+// Puts a stray character into the text, or in place of one of its own.
+fn garbled(edit rng: Rng, text: Str) -> Text {
+  chars = text.char_list()
+  at = rng.below(chars.size + 1)
+  stray = pick(edit rng, ["", " ", "  ", "|", ",", "=", "-", "+", "0", "z", "é", "\u{0}", "\u{b}"])
+  after = chars[min(at + rng.below(2), chars.size)..]
+  Text.from_chars(chars[..at]) + stray + Text.from_chars(after)
+}
+
+test "made-up schemas read good and garbled expressions as the plain version does" (seed: u32) {
+  set_time_limit(120s)
+  var rng = random.new(seed)
+  draft = any_draft(edit rng)
+  pair = Pair(draft.declarations)
+  for _ in 0..20 {
+    text = draft.any_expression(edit rng, [1, 8, 40][rng.below(3)])
+    pair.compare_text(text)
+    pair.compare_text("-{text}")
+    pair.compare_text(text.replace("=", pick(edit rng, [" =", "= ", " = "])))
+    pair.compare_text(text + pick(edit rng, [" ", "|", ", ", "\u{0}"]))
+    pair.compare_text(garbled(edit rng, text))
+  }
+}
+
+test "made-up schemas print and explain words as the plain version does" (seed: u32) {
+  set_time_limit(120s)
+  var rng = random.new(seed)
+  draft = any_draft(edit rng)
+  pair = Pair(draft.declarations)
+  pair.compare_word(0)
+  pair.compare_word(u64.max_value())
+  for _ in 0..6 {
+    pair.compare_word(any_word(edit rng))
+    pair.compare_word(pair.plain.parse_override(draft.any_expression(edit rng, 8)).set)
+  }
+}
+
+test "any text is read as the plain version reads it" (text: Text) {
+  Pair([:flag("a", 0x1), :mode("b", 0x6, [("a", 1)]), :alias("c", "a|b=2")]).compare_text(text)
+}
