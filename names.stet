@@ -4,8 +4,10 @@ must only panic explicitly
 
 part parsing, printing
 
+import masks
 import ./fields
 import ./overrides { Override }
+import ./terms { Term, row_size }
 
 pub type SchemaProblem =
   | bad_name(Text)
@@ -40,7 +42,7 @@ type Mode { mask: u64, bits_of: Map<Text, u64> }
 // A flag or a mode. Only a mode has `value_names`, whose keys are the bits in the word.
 type Field { name: Text, mask: u64, value_names: Map<u64, Text>? }
 
-type Alias { name: Text, meaning: Override }
+type Alias { name: Text, meaning: Override, term: Size }
 
 // A switch is a name that's turned on by itself, and off with a minus sign.
 type Meaning = switch(on: Override, off: Override) | mode(Mode)
@@ -49,9 +51,13 @@ pub type Names {
   meanings: Map<Text, Meaning> = Map(),
   aliases: List<Alias> = [],  // In the order that printing tries them.
   fields: List<Field> = [],
-  field_of_bit: [Size; 64] = [0; 64],  // An index into `fields`, for each bit in `named`.
+  field_of_bit: [u8; 64] = [0; 64],  // An index into `fields`, for each bit in `named`.
   named: u64 = 0,
   printed_when_zero: u64 = 0,  // The bits of the modes that have a name for 0.
+  terms: List<Term> = [terms.blank],
+  places: [Place; 64] = [Place {}; 64],
+  lower_bits: u64 = 0,  // All but the top bit of each narrow mode.
+  alias_blocks: List<AliasBlock> = [],
 }
 
 pub fn Names.new() -> Names { Names {} }
@@ -91,12 +97,14 @@ pub fn Names.add_alias(edit self, name: Str, expression: Str) fails SchemaProble
   }
 
   @meanings[name] = :switch(on, Override(clear: turned_on))
-  @aliases.push(Alias { name, meaning: on })
+  @aliases.push(Alias { name, meaning: on, term: @terms.size })
+  @terms.push(Term(name))
 }
 
 // Call this after the last alias is added. Ties stay in the order that they were declared.
 pub fn Names.put_broadest_first(edit self) {
   @aliases.sort_by(alias => -alias.meaning.mask().count_ones())
+  @alias_blocks = @aliases.chunks(block_size).map(aliases => AliasBlock(aliases))
 }
 
 fn Names.add_field(edit self, take field: Field, take meaning: Meaning) fails SchemaProblem {
@@ -106,11 +114,12 @@ fn Names.add_field(edit self, take field: Field, take meaning: Meaning) fails Sc
   }
 
   for bit in 0..64 {
-    if ((field.mask >> bit) & 1) == 1 { @field_of_bit[bit] = @fields.size }
+    if ((field.mask >> bit) & 1) == 1 { @field_of_bit[bit] = u8(@fields.size) }
   }
 
   @named |= field.mask
   @meanings[field.name] = meaning
+  @spell_out(field)
   @fields.push(field)
 }
 

@@ -2,37 +2,138 @@
 
 part of names
 
+// A mode is narrow if it has no gaps and at most this many bits. Each of its values gets a term.
+const narrow_width = 4
+
+// A word's term for a field is `first_term + ((word >> shift) & value_mask)`. That's the blank term
+// for a mode that isn't narrow.
+type Place { first_term: u16 = 0, shift: Shift = 0, value_mask: u8 = 0 }
+type Shift = u8 where it < 64
+
+fn Names.spell_out(edit self, field: Field) {
+  require field.mask != 0
+
+  shift = field.mask.trailing_zeros()
+  largest = field.mask >> shift
+  if largest >= 1 << narrow_width or not (largest + 1).is_power_of_two() { return }
+
+  value_mask = if field.value_names is none { u8(0) } else { u8(largest) }
+  top = field.mask.bit_width() - 1
+  @places[top] = Place { first_term: u16(@terms.size), shift: Shift(shift), value_mask }
+  @lower_bits |= field.mask & (field.mask >> 1)
+  for value in 0..=Int(value_mask) {
+    var text = ""
+    field.format_to(edit text, u64(value) << shift)
+    @terms.push(Term(text))
+  }
+}
+
+const block_size = 32
+
+// The masks of some aliases, side by side so that they can be tested together.
+type AliasBlock { masks: [u64; block_size], sets: [u64; block_size] }
+
+fn AliasBlock.new(aliases: [Alias]) -> AliasBlock {
+  require aliases.size <= block_size
+
+  // No word fits a spare lane.
+  var block = AliasBlock { masks: [0; block_size], sets: [1; block_size] }
+  for lane, alias in aliases {
+    (block.masks[lane], block.sets[lane]) = (alias.meaning.mask(), alias.meaning.set)
+  }
+
+  block
+}
+
+inline fn AliasBlock.fitting(self, word: u64) -> u32 {
+  masks.bitmask_x32(lane => (word & @masks[lane]) == @sets[lane])
+}
+
+const line_size = 256
+
+// Terms gather in a line on the stack, each followed by `|`, and go to the text in one piece.
+type Line = [Ascii; line_size + row_size + 2]
+type Used = Int where 0 <= it <= line_size + row_size + 1
+
+inline fn put(edit line: Line, edit used: Used, term: Term) {
+  require used <= line_size
+
+  for k in 0..row_size { line[used + k] = term.row[k] }
+  line[used + term.size] = '|'
+  used += Int(term.size) + 1
+}
+
 // Appends the aliases that fit, then the other flags and modes from the lowest bit up, and then the
 // bits that have no name. Every term agrees with the word, so it doesn't matter that some overlap.
-pub fn Names.format_to(self, edit out: Text, word: u64) {
+pub simd fn Names.format_to(self, edit out: Text, word: u64) {
   start = out.size
+  var line: Line = [0; line_size + row_size + 2], used: Used = 0
 
   var said: u64 = 0
-  for alias in @aliases {
-    if alias.meaning.holds_in(word) and (alias.meaning.mask() & ~said) != 0 {
-      separate(edit out, start)
-      out.add(alias.name)
-      said |= alias.meaning.mask()
+  for number, block in @alias_blocks {
+    var fitting = block.fitting(word)
+    while fitting != 0 {
+      decreases fitting
+
+      lane = fitting.trailing_zeros()
+      fitting &= fitting - 1
+      if (block.masks[lane] & ~said) == 0 { continue }
+      said |= block.masks[lane]
+      alias = @aliases[block_size * number + lane]
+      term = @terms[alias.term]
+      if term.size == 0 or used > line_size {
+        out.add(line[..used].as_str())
+        used = 0
+        out.add(alias.name)
+        out.push('|')
+      } else {
+        put(edit line, edit used, term)
+      }
     }
   }
 
-  var pending = (word | @printed_when_zero) & @named & ~said
+  var pending = @top_bits((word | @printed_when_zero) & @named & ~said)
   while pending != 0 {
     decreases pending
 
-    field = @field_at(pending.trailing_zeros())
-    separate(edit out, start)
-    field.format_to(edit out, word)
-    pending &= ~field.mask & (pending - 1)
+    bit = pending.trailing_zeros()
+    pending &= pending - 1
+    term = @term_at(bit, word)
+    if term.size == 0 or used > line_size {
+      out.add(line[..used].as_str())
+      used = 0
+      field = @field_at(bit)
+      field.format_to(edit out, word)
+      out.push('|')
+      pending &= ~field.mask
+    } else {
+      put(edit line, edit used, term)
+    }
   }
 
   unnamed = word & ~@named & ~said
   if unnamed != 0 {
-    separate(edit out, start)
+    out.add(line[..used].as_str())
     out.add("0x{unnamed.hex(1)}")
+  } else if used > 0 {
+    out.add(line[..used - 1].as_str())
+  } else if out.size > start {
+    _ = out.pop()
+  } else {
+    out.push('0')
   }
+}
 
-  if out.size == start { out.push('0') }
+// Moves any bits in a narrow mode to its top bit, by a carry, so that one bit stands for the mode.
+fn Names.top_bits(self, bits: u64) -> u64 {
+  (((bits & @lower_bits) + @lower_bits) | bits) & ~@lower_bits
+}
+
+inline fn Names.term_at(self, bit: Int, word: u64) -> read Term {
+  require 0 <= bit < 64
+
+  place = @places[bit]
+  @terms[Int(place.first_term) + Int(u8.wrap(word >> place.shift) & place.value_mask)]
 }
 
 // Says what a word has under a mask, including what's off. It names the whole of any mode that the
