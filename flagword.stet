@@ -55,7 +55,7 @@ pub fn Schema.new(declarations: [Declaration]) -> Schema fails SchemaError {
     if declaration is :alias(name, expression) { known.add_alias(name, expression) }
   })
 
-  known.put_broadest_first()
+  known.finish()
 
   var declared = List<Rule>(), sources = List<Source>()
   declare_each(declarations, (position, declaration) => {

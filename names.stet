@@ -5,9 +5,10 @@ must only panic explicitly
 part parsing, printing
 
 import masks
+import ./window
 import ./fields
 import ./overrides { Override }
-import ./terms { Term, row_size }
+import ./terms { Index, Term, row_size }
 
 pub type SchemaProblem =
   | bad_name(Text)
@@ -55,6 +56,7 @@ pub type Names {
   named: u64 = 0,
   printed_when_zero: u64 = 0,  // The bits of the modes that have a name for 0.
   terms: List<Term> = [terms.blank],
+  index: Index = Index.empty(),
   places: [Place; 64] = [Place {}; 64],
   lower_bits: u64 = 0,  // All but the top bit of each narrow mode.
   alias_blocks: List<AliasBlock> = [],
@@ -98,13 +100,15 @@ pub fn Names.add_alias(edit self, name: Str, expression: Str) fails SchemaProble
 
   @meanings[name] = :switch(on, Override(clear: turned_on))
   @aliases.push(Alias { name, meaning: on, term: @terms.size })
-  @terms.push(Term(name))
+  @terms.push(Term(name, on))
+  @terms.push(Term("-{name}", Override(clear: turned_on)))
 }
 
 // Call this after the last alias is added. Ties stay in the order that they were declared.
-pub fn Names.put_broadest_first(edit self) {
+pub fn Names.finish(edit self) {
   @aliases.sort_by(alias => -alias.meaning.mask().count_ones())
   @alias_blocks = @aliases.chunks(block_size).map(aliases => AliasBlock(aliases))
+  @index = Index(@terms)
 }
 
 fn Names.add_field(edit self, take field: Field, take meaning: Meaning) fails SchemaProblem {

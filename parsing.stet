@@ -23,20 +23,45 @@ const separators = ascii_set("|,")
 
 // Folds an expression's terms from left to right.
 pub fn Names.parse(self, expression: Str) -> Override fails ParseError {
-  var folded = Override(), rest = expression.trim_start()
-  if rest.is_empty() { return folded }
-
-  loop {
-    decreases rest.size
-
-    (padded, after) = rest.cut_in(separators)
-    term = padded.trim_end()
-    folded = folded.then(@parse_term(term) catch problem {
-      fail ParseError { at: expression.size - rest.size, term, problem }
-    })
-
-    rest = (after else return folded).trim_start()
+  // Filling a window takes longer than reading one short term without it.
+  if expression.size <= 8 and expression.find_in(separators) is none {
+    return @parse_slowly(expression, 0, expression.size)
   }
+
+  @parse_by_window(expression)
+}
+
+simd fn Names.parse_by_window(self, expression: Str) -> Override fails ParseError {
+  var folded = Override(), base: Size = 0
+  while base <= expression.size {
+    var bytes = window.empty, from: Size = 0
+    var ends = window.fill(edit bytes, expression.bytes[base..])
+    while ends.next() is some(to) {
+      (start, size) = window.trimmed(bytes, from, to)
+      known = @index.find(@terms, bytes, start, size)
+      folded = folded.then(known else @parse_slowly(expression, base + from, base + to))
+      from = to + 1
+    }
+
+    // This term is longer than a window.
+    if from == 0 {
+      to = base + expression.bytes[base..].find_in_or_end(separators)
+      folded = folded.then(@parse_slowly(expression, base, to))
+      base = to + 1
+    }
+
+    base += from
+  }
+
+  folded
+}
+
+// Reads any term, with any space around it, or says what's wrong with it.
+fn Names.parse_slowly(self, expression: Str, from: Size, to: Size) -> Override fails ParseError {
+  rest = expression[from..to].trim_start()
+  if rest.is_empty() and to - from == expression.size { return Override() }
+  term = rest.trim_end()
+  @parse_term(term) catch problem { fail ParseError { at: to - rest.size, term, problem } }
 }
 
 // Reads one side of a rule. It can't have several terms, because "a|b" would look like "a or b"

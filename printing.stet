@@ -17,14 +17,23 @@ fn Names.spell_out(edit self, field: Field) {
   largest = field.mask >> shift
   if largest >= 1 << narrow_width or not (largest + 1).is_power_of_two() { return }
 
-  value_mask = if field.value_names is none { u8(0) } else { u8(largest) }
   top = field.mask.bit_width() - 1
-  @places[top] = Place { first_term: u16(@terms.size), shift: Shift(shift), value_mask }
+  @places[top] = Place {
+    first_term: u16(@terms.size),
+    shift: Shift(shift),
+    value_mask: u8(largest),
+  }
+
   @lower_bits |= field.mask & (field.mask >> 1)
-  for value in 0..=Int(value_mask) {
+  for value in 0..=Int(largest) {
+    bits = u64(value) << shift
     var text = ""
-    field.format_to(edit text, u64(value) << shift)
-    @terms.push(Term(text))
+    field.format_to(edit text, bits)
+    @terms.push(Term(text, Override(clear: field.mask, set: bits)))
+  }
+
+  if field.value_names is not none {
+    @terms.push(Term("-{field.name}", Override(clear: field.mask)))
   }
 }
 
@@ -143,7 +152,6 @@ pub fn Names.describe(self, word: u64, mask: u64) -> Text {
   for field in @fields {
     if (field.mask & mask) == 0 { continue }
     separate(edit out, 0)
-    if field.value_names is none and (word & field.mask) == 0 { out.push('-') }
     field.format_to(edit out, word)
   }
 
@@ -168,6 +176,7 @@ fn Names.field_at(self, bit: Int) -> read Field {
 }
 
 fn Field.format_to(self, edit out: Text, word: u64) {
+  if @value_names is none and (word & @mask) == 0 { out.push('-') }
   out.add(@name)
   value_names = @value_names else return
   out.push('=')

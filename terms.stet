@@ -1,20 +1,83 @@
-// Terms that are spelled out ahead of time, each in a row that one instruction can copy.
+// Terms that are spelled out ahead of time, each in a row that one instruction can copy or compare.
 
 must only panic explicitly
+
+import masks
+import ./overrides { Override }
 
 pub const row_size = 32
 
 pub type TermSize = u8 where it <= row_size
 
 // A term that's too long for a row, or isn't ASCII, is blank. Its size is 0.
-pub type Term { pub readonly row: [Ascii; row_size], pub readonly size: TermSize }
+pub type Term {
+  pub readonly row: [Ascii; row_size],
+  pub readonly size: TermSize,
+  pub readonly meaning: Override,
+}
 
-pub const blank = Term { row: [0; row_size], size: 0 }
+pub const blank = Term { row: [0; row_size], size: 0, meaning: Override() }
 
-pub fn Term.new(text: Str) -> Term {
+pub fn Term.new(text: Str, meaning: Override) -> Term {
   if text.size > row_size { return blank }
   letters = text.bytes.ascii() else return blank
   var row: [Ascii; row_size] = [0; row_size]
   row[..letters.size].copy_from(letters)
-  Term { row, size: TermSize(letters.size) }
+  Term { row, size: TermSize(letters.size), meaning }
+}
+
+const slot_bits = 12
+const seed_count = 32
+
+// Finds a term with one probe. It misses one that lost its slot to another or isn't among the first
+// 256, so a miss only means that the caller has to look in the slow way.
+pub type Index { seed: u64 = 0, slots: [u8; 1 << slot_bits] = [0; 1 << slot_bits] }
+
+pub fn Index.empty() -> Index { Index {} }
+
+// Tries seeds, and keeps the one with which the fewest terms lose their slots.
+pub fn Index.new(terms: [Term]) -> Index {
+  keys = terms.first_items(256).map(term => key_of(term.row, 0, term.size))
+  var best = Index {}, fewest_lost = keys.size + 1, seed: u64 = 1
+  for _ in 0..seed_count {
+    seed *%= 0x9e37_79b9_7f4a_7c15
+    var index = Index { seed }, lost: Size = 0
+    for id, key in keys {
+      if terms[id].size == 0 { continue }
+      edit slot = index.slots[index.slot_of(key)]
+      if slot == 0 { slot = u8(id) } else { lost += 1 }
+    }
+
+    if lost < fewest_lost { (best, fewest_lost) = (index, lost) }
+    if lost == 0 { break }
+  }
+
+  best
+}
+
+// For each size, the bytes of an 8-byte load that belong to the term.
+const own_bytes: List<u64> = List.filled_by(row_size + 1, size => {
+  if size < 8 { (u64(1) << (8 * size)) - 1 } else { u64.max_value() }
+})
+
+// Mixes a term's size with its first and last 8 bytes.
+inline fn key_of(bytes: [u8], start: Size, size: Size) -> u64 {
+  require size <= row_size, start + row_size <= bytes.size
+
+  head = bytes.load_le64(start) & own_bytes[size]
+  tail = bytes.load_le64(start + max(size - 8, 0)) & own_bytes[size]
+  head +% tail.rotate_left(29) +% u64(size)
+}
+
+inline fn Index.slot_of(self, key: u64) -> Size { Size((key *% @seed) >> (64 - slot_bits)) }
+
+// The meaning of the term that has just these bytes. A whole row has to be there to load.
+pub inline fn Index.find(self, terms: [Term], bytes: [u8], start: Size, size: Int) -> Override? {
+  require start + row_size <= bytes.size
+
+  if size < 1 or size > row_size { return none }
+  term = try terms.get(@slots[@slot_of(key_of(bytes, start, size))])
+  same = masks.bitmask_x32(k => bytes[start + k] == term.row[k])
+  if term.size != size or (~same).trailing_zeros() < size { return none }
+  term.meaning
 }
