@@ -40,9 +40,27 @@ pub fn Override.then(self, later: Override) -> Override {
 }
 
 // The one override that does what a whole stack would do, from its first item to its last.
-pub fn Override.fold(stack: [Override]) -> Override {
-  claim every word: u64 { result.apply(word) == applied_in_order(stack, word) }
+pub inline fn Override.fold(stack: [Override]) -> Override {
+  tested claim every word: u64 { result.apply(word) == applied_in_order(stack, word) }
   claim never allocates
+
+  size = stack.size
+  if size < 2 or size > 6 { return fold_by_loop(stack) }
+
+  // A loop's end is hard to predict, so this takes the first three and the last three. They may
+  // overlap, since applying the same overrides again changes nothing.
+  first = fold_three(stack[0], stack[1], stack[min(2, size - 1)])
+  last = fold_three(stack[max(size - 3, 0)], stack[size - 2], stack[size - 1])
+  Override(clear: first.0 | last.0, set: (first.1 & ~last.0) | last.1)
+}
+
+// All that any of them clears, and what's set in the end.
+fn fold_three(a: Override, b: Override, c: Override) -> (u64, u64) {
+  (a.clear | b.clear | c.clear, c.apply(b.apply(a.set)))
+}
+
+fn fold_by_loop(stack: [Override]) -> Override {
+  claim every word: u64 { result.apply(word) == applied_in_order(stack, word) }
 
   var folded = Override()
   for done, later in stack {

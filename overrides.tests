@@ -19,3 +19,12 @@ test "a folded stack does what its parts do in order" (masks: List<(u64, u64)>, 
   for (clear, set) in masks { expected = (expected & ~clear) | set }
   expect Override.fold(masks.map(((clear, set)) => Override(clear, set))).apply(word) == expected
 }
+
+test "each item of a stack counts, and outranks those before it" {
+  size = each(1..10)
+  stack =
+    List.filled_by(size, at => Override(clear: u64.max_value() <<% at, set: u64(0x10001) << at))
+  var expected: u64 = 0
+  for change in stack { expected = change.apply(expected) }
+  expect Override.fold(stack) == Override(clear: u64.max_value(), set: expected)
+}
