@@ -4,7 +4,7 @@ pub module
 
 must only panic explicitly
 
-import ./names { Names }
+import ./names { Names, Parts }
 import ./overrides
 import ./rules { Rule, Rulebook }
 
@@ -40,8 +40,8 @@ SchemaError is Shown {
 pub type Schema { names: Names, rulebook: Rulebook, sources: List<Source> }
   where sources.size == rulebook.rules.size
 
-// Where a rule was declared, and how it reads.
-type Source { declaration: Size, wording: Text }
+// Where a rule was declared, how it reads, and what it looks at.
+type Source { declaration: Size, wording: Text, parts: Parts }
 
 pub fn Schema.new(declarations: [Declaration]) -> Schema fails SchemaError {
   var known = Names()
@@ -60,8 +60,8 @@ pub fn Schema.new(declarations: [Declaration]) -> Schema fails SchemaError {
   var declared = List<Rule>(), sources = List<Source>()
   declare_each(declarations, (position, declaration) => {
     (rule, wording) = rule_of(declaration, known) else return
+    sources.push(Source { declaration: position, wording, parts: known.parts_under(rule.mask()) })
     declared.push(rule)
-    sources.push(Source { declaration: position, wording })
   })
 
   Schema { names: known, rulebook: Rulebook(declared), sources }
@@ -154,6 +154,6 @@ pub fn Schema.check(self, word: u64) fails Violation {
 
   broken = @rulebook.first_broken(word) else return
   source = @sources[broken]
-  found = @names.describe(word, @rulebook.rules[broken].mask())
+  found = @names.describe(word, source.parts)
   fail Violation { declaration: source.declaration, rule: source.wording, found }
 }

@@ -7,8 +7,9 @@ part parsing, printing
 import masks
 import ./window
 import ./fields
+import ./line { Line }
 import ./overrides { Override }
-import ./terms { Index, Term, row_size }
+import ./terms { Index, Term }
 
 pub type SchemaProblem =
   | bad_name(Text)

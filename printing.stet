@@ -58,25 +58,11 @@ inline fn AliasBlock.fitting(self, word: u64) -> u32 {
   masks.bitmask_x32(lane => (word & @masks[lane]) == @sets[lane])
 }
 
-const line_size = 256
-
-// Terms gather in a line on the stack, each followed by `|`, and go to the text in one piece.
-type Line = [Ascii; line_size + row_size + 2]
-type Used = Int where 0 <= it <= line_size + row_size + 1
-
-inline fn put(edit line: Line, edit used: Used, term: Term) {
-  require used <= line_size
-
-  for k in 0..row_size { line[used + k] = term.row[k] }
-  line[used + term.size] = '|'
-  used += Int(term.size) + 1
-}
-
 // Appends the aliases that fit, then the other flags and modes from the lowest bit up, and then the
 // bits that have no name. Every term agrees with the word, so it doesn't matter that some overlap.
 pub simd fn Names.format_to(self, edit out: Text, word: u64) {
   start = out.size
-  var line: Line = [0; line_size + row_size + 2], used: Used = 0
+  var line = Line()
 
   var said: u64 = 0
   for number, block in @alias_blocks {
@@ -89,15 +75,7 @@ pub simd fn Names.format_to(self, edit out: Text, word: u64) {
       if (block.masks[lane] & ~said) == 0 { continue }
       said |= block.masks[lane]
       alias = @aliases[block_size * number + lane]
-      term = @terms[alias.term]
-      if term.size == 0 or used > line_size {
-        out.add(line[..used].as_str())
-        used = 0
-        out.add(alias.name)
-        out.push('|')
-      } else {
-        put(edit line, edit used, term)
-      }
+      if not line.add(edit out, @terms[alias.term]) { out.add("{alias.name}|") }
     }
   }
 
@@ -107,30 +85,17 @@ pub simd fn Names.format_to(self, edit out: Text, word: u64) {
 
     bit = pending.trailing_zeros()
     pending &= pending - 1
-    term = @term_at(bit, word)
-    if term.size == 0 or used > line_size {
-      out.add(line[..used].as_str())
-      used = 0
+    if not line.add(edit out, @term_at(bit, word)) {
       field = @field_at(bit)
       field.format_to(edit out, word)
       out.push('|')
       pending &= ~field.mask
-    } else {
-      put(edit line, edit used, term)
     }
   }
 
   unnamed = word & ~@named & ~said
-  if unnamed != 0 {
-    out.add(line[..used].as_str())
-    out.add("0x{unnamed.hex(1)}")
-  } else if used > 0 {
-    out.add(line[..used - 1].as_str())
-  } else if out.size > start {
-    _ = out.pop()
-  } else {
-    out.push('0')
-  }
+  if unnamed != 0 { line.add_hex(edit out, unnamed) }
+  line.finish(edit out, start)
 }
 
 // Moves any bits in a narrow mode to its top bit, by a carry, so that one bit stands for the mode.
@@ -145,28 +110,37 @@ inline fn Names.term_at(self, bit: Int, word: u64) -> read Term {
   @terms[Int(place.first_term) + Int(u8.wrap(word >> place.shift) & place.value_mask)]
 }
 
-// Says what a word has under a mask, including what's off. It names the whole of any mode that the
-// mask touches, and uses no aliases, since they would hide which part is missing.
-pub fn Names.describe(self, word: u64, mask: u64) -> Text {
-  var out = ""
-  for field in @fields {
-    if (field.mask & mask) == 0 { continue }
-    separate(edit out, 0)
-    field.format_to(edit out, word)
+// The parts of a word that a mask touches: a bit for each of `fields`, and the bits with no name.
+pub type Parts { fields: u64, unnamed: u64 }
+
+pub fn Names.parts_under(self, mask: u64) -> Parts {
+  var touched: u64 = 0
+  for number, field in @fields {
+    if (field.mask & mask) != 0 { touched |= u64(1) << number }
   }
 
-  unnamed = mask & ~@named
-  for (sign, bits) in [("", unnamed & word), ("-", unnamed & ~word)] {
-    if bits == 0 { continue }
-    separate(edit out, 0)
-    out.add("{sign}0x{bits.hex(1)}")
-  }
-
-  out
+  Parts { fields: touched, unnamed: mask & ~@named }
 }
 
-fn separate(edit out: Text, start: Size) {
-  if out.size > start { out.push('|') }
+// Says what a word has in some parts, including what's off. It uses no aliases, since they would
+// hide which part is missing.
+pub simd fn Names.describe(self, word: u64, parts: Parts) -> Text {
+  var out = "", line = Line(), pending = parts.fields
+  while pending != 0 {
+    decreases pending
+
+    field = @fields[pending.trailing_zeros()]
+    pending &= pending - 1
+    if not line.add(edit out, @term_at(field.mask.bit_width() - 1, word)) {
+      field.format_to(edit out, word)
+      out.push('|')
+    }
+  }
+
+  if (parts.unnamed & word) != 0 { line.add_hex(edit out, parts.unnamed & word) }
+  if (parts.unnamed & ~word) != 0 { line.add_hex(edit out, parts.unnamed & ~word, negated: true) }
+  line.finish(edit out, 0)
+  out
 }
 
 fn Names.field_at(self, bit: Int) -> read Field {

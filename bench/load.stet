@@ -58,5 +58,5 @@ fn main() {
 
   elapsed = Clock.monotonic() - start
   Console.print("{totals}")
-  Console.print("{(elapsed.float_seconds() * 1e9 / F64(call_count)).to_fixed(1)} ns a call")
+  Log.line("{call_count} calls took {elapsed}")
 }
