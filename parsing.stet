@@ -75,6 +75,10 @@ pub fn Names.parse_option(self, text: Str) -> Override fails SchemaProblem {
 fn Names.parse_term(self, term: Str) -> Override fails ParseProblem {
   is_off = term.starts_with("-")
   unsigned = if is_off { term.trim_prefix("-") } else { term.trim_prefix("+") }
+
+  // No name is a number, so there's no need to look for one.
+  if parse_number(unsigned) is some(bits) { return change_by_number(bits, is_off) }
+
   (padded, value) = unsigned.cut('=')
   name = padded.trim()
 
@@ -90,16 +94,22 @@ fn Names.parse_term(self, term: Str) -> Override fails ParseProblem {
       if name.is_empty() { fail :missing_name }
       bits = parse_number(name) else fail unless_numeric(name, :unknown_name)
       if value is not none { fail :unexpected_value }
-      if is_off { Override(clear: bits) } else { Override(set: bits) }
+      change_by_number(bits, is_off)
     }
   }
 }
 
+fn change_by_number(bits: u64, is_off: Bool) -> Override {
+  if is_off { Override(clear: bits) } else { Override(set: bits) }
+}
+
 fn Mode.parse_value(self, value: Str) -> u64 fails ParseProblem {
-  if @bits_of.get(value) is some(bits) { return bits }
   if value.is_empty() { fail :missing_value }
-  number = parse_number(value) else fail unless_numeric(value, :unknown_value)
-  fields.deposit(number, @mask) else fail :value_too_large
+  if parse_number(value) is some(number) {
+    return fields.deposit(number, @mask) else fail :value_too_large
+  }
+
+  @bits_of.get(value) else fail unless_numeric(value, :unknown_value)
 }
 
 // Something unknown that starts with a digit was probably meant as a number.
@@ -108,7 +118,11 @@ fn unless_numeric(text: Str, problem: ParseProblem) -> ParseProblem {
 }
 
 // A decimal can't have a leading zero, since C would read it as octal and most people wouldn't.
-fn parse_number(text: [u8]) -> u64? {
+inline fn parse_number(text: [u8]) -> u64? {
+  if text.get(0) is some('0'..='9') { parse_numeral(text) } else { none }
+}
+
+fn parse_numeral(text: [u8]) -> u64? {
   match text {
     ['0', 'x' | 'X', ..] => parse_digits(text[2..], 16)
     ['0', 'o' | 'O', ..] => parse_digits(text[2..], 8)
