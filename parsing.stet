@@ -34,7 +34,7 @@ pub fn Names.parse(self, expression: Str) -> Override fails ParseError {
 simd fn Names.parse_by_window(self, expression: Str) -> Override fails ParseError {
   var folded = Override(), base: Size = 0
   while base <= expression.size {
-    var bytes = window.empty, from: Size = 0
+    var bytes = window.empty(), from: Size = 0
     var ends = window.fill(edit bytes, expression.bytes[base..])
     while ends.next() is some(to) {
       (start, size) = window.trimmed(bytes, from, to)

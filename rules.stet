@@ -27,17 +27,30 @@ pub fn Rule.mask(self) -> u64 {
 
 // Whether the bits under `known` are enough to show that a word keeps the rule.
 fn Rule.is_settled_by(self, bits: u64, known: u64) -> Bool {
-  @triggers.any(option => ((bits ^ option.set) & option.mask() & known) != 0)
+  @triggers.any(option => not agrees(option, bits, known))
     or @remedies.any(option => (option.mask() & ~known) == 0 and option.holds_in(bits))
 }
 
-// Tests up to 64 rules at once. For each value of each of a word's 8 bytes, it has a mask of the
-// rules which that byte doesn't settle. A word can only break a rule that's in all 8 of its masks.
-type Sieve { unsettled: [[u64; 256]; 8] }
+// The first remedy whose bits span bytes, as an alias's can. No single byte can show that it holds.
+fn Rule.wide_remedy(self) -> Override? {
+  claim if result is some(option) { @remedies.has(option) }
 
-fn Sieve.new(rules: [Rule]) -> Sieve {
+  @remedies.first_where(option => {
+    option.mask().trailing_zeros() / 8 < (option.mask().bit_width() - 1) / 8
+  })
+}
+
+// Whether the bits under `known` are as the option wants them.
+fn agrees(option: Override, bits: u64, known: u64) -> Bool {
+  ((bits ^ option.set) & option.mask() & known) == 0
+}
+
+// A mask of rules for each value of each of a word's 8 bytes.
+type Table = [[u64; 256]; 8]
+
+// The rules that each byte doesn't settle.
+fn unsettled_table(rules: [Rule]) -> Table {
   require 1 <= rules.size <= 64
-  claim is_table_for(result.unsettled, rules)
 
   var unsettled = [[u64.max_value() >> (64 - rules.size); 256]; 8]
   for lane, rule in rules {
@@ -52,19 +65,70 @@ fn Sieve.new(rules: [Rule]) -> Sieve {
     }
   }
 
-  Sieve { unsettled }
+  unsettled
 }
 
-// A mask of the rules that the word may break. The only false alarms are for a rule whose remedy
-// spans bytes, as an alias can.
-fn Sieve.suspects(self, word: u64) -> u64 {
-  var suspects = u64.max_value()
-  for place in 0..8 { suspects &= @unsettled[place][u8.wrap(word >> (8 * place))] }
-  suspects
+// The rules whose wide remedy each byte agrees with.
+fn remedied_table(rules: [Rule]) -> Table {
+  require rules.size <= 64
+
+  var remedied = [[u64(0); 256]; 8]
+  for lane, rule in rules {
+    remedy = rule.wide_remedy() else continue
+    for place in 0..8 {
+      for byte in 0..256 {
+        if agrees(remedy, u64(byte) << (8 * place), u64(0xff) << (8 * place)) {
+          remedied[place][byte] |= u64(1) << lane
+        }
+      }
+    }
+  }
+
+  remedied
+}
+
+// Tests up to 64 rules at once. A word can only break a rule that all 8 of its bytes leave
+// unsettled, and whose wide remedy they don't all agree with. A byte's two masks are side by side,
+// so that they share an index and a cache line.
+type Sieve { masks: [[u64; 512]; 8] }
+
+fn Sieve.new(rules: [Rule]) -> Sieve {
+  require 1 <= rules.size <= 64
+  tested claim is_table_for(result.masks, rules)
+
+  (unsettled, remedied) = (unsettled_table(rules), remedied_table(rules))
+  var masks = [[u64(0); 512]; 8]
+  for place in 0..8 {
+    for byte in 0..256 {
+      masks[place][2 * byte] = unsettled[place][byte]
+      masks[place][2 * byte + 1] = remedied[place][byte]
+    }
+  }
+
+  Sieve { masks }
+}
+
+// Twice the word's byte at a place, in two instructions.
+fn doubled_byte(word: u64, place: Size) -> Size {
+  require place < 8
+
+  Size(word.rotate_right(8 * place + 63) & 0x1fe)
+}
+
+// A mask of the rules that the word may break. The only false alarms are for a rule with more than
+// one wide remedy.
+inline fn Sieve.suspects(self, word: u64) -> u64 {
+  var unsettled = u64.max_value(), remedied = u64.max_value()
+  for place in 0..8 {
+    unsettled &= @masks[place][doubled_byte(word, place)]
+    remedied &= @masks[place][doubled_byte(word, place) + 1]
+  }
+
+  unsettled & ~remedied
 }
 
 fn Sieve.first_broken(self, rules: [Rule], word: u64) -> Size? {
-  proved require rules.size <= 64 and is_table_for(@unsettled, rules)
+  proved require rules.size <= 64 and is_table_for(@masks, rules)
   claim is_first_broken(result, rules, word)
 
   var suspects = @suspects(word)
@@ -84,7 +148,7 @@ fn Sieve.first_broken(self, rules: [Rule], word: u64) -> Size? {
 
 pub type Rulebook { pub readonly rules: List<Rule>, sieves: List<Sieve> }
   claim @sieves.size == @rules.size.ceil_div(64)
-  claim every group, sieve in @sieves { is_table_for(sieve.unsettled, group_of(@rules, group)) }
+  claim every group, sieve in @sieves { is_table_for(sieve.masks, group_of(@rules, group)) }
 
 fn group_of(rules: [Rule], group: Size) -> [Rule] {
   require 64 * group < rules.size
@@ -135,18 +199,34 @@ spec fn is_first_broken(found: Size?, rules: [Rule], word: u64) -> Bool {
     and every earlier in 0..index { not rules[earlier].is_broken_by(word) }
 }
 
-// A mask has no bit past the last rule, and leaves a rule out only if its byte settles it.
-spec fn is_table_for(unsettled: [[u64; 256]; 8], rules: [Rule]) -> Bool {
+spec fn is_table_for(masks: [[u64; 512]; 8], rules: [Rule]) -> Bool {
   every place in 0..8 {
     every byte in 0..256 {
-      every lane in 0..64 {
-        if has_bit(unsettled[place][byte], lane) {
-          lane < rules.size
-        } else {
-          lane >= rules.size
-            or rules[lane].is_settled_by(u64(byte) <<% (8 * place), u64(0xff) <<% (8 * place))
-        }
-      }
+      is_unsettled_mask(masks[place][2 * byte], rules, place, byte)
+        and is_remedied_mask(masks[place][2 * byte + 1], rules, place, byte)
+    }
+  }
+}
+
+// It has no bit past the last rule, and leaves a rule out only if the byte settles it.
+spec fn is_unsettled_mask(mask: u64, rules: [Rule], place: Size, byte: Size) -> Bool {
+  every lane in 0..64 {
+    if has_bit(mask, lane) {
+      lane < rules.size
+    } else {
+      lane >= rules.size
+        or rules[lane].is_settled_by(u64.wrap(byte) <<% (8 * place), u64(0xff) <<% (8 * place))
+    }
+  }
+}
+
+// It has a rule only if the byte agrees with that rule's wide remedy.
+spec fn is_remedied_mask(mask: u64, rules: [Rule], place: Size, byte: Size) -> Bool {
+  every lane in 0..64 {
+    if has_bit(mask, lane) {
+      lane < rules.size
+        and rules[lane].wide_remedy() is some(remedy)
+        and agrees(remedy, u64.wrap(byte) <<% (8 * place), u64(0xff) <<% (8 * place))
     }
   }
 }
@@ -161,19 +241,19 @@ spec fn is_right_about(lane: Size, suspects: u64, rules: [Rule], word: u64) -> B
 }
 
 proof fn sieve_misses_nothing(sieve: Sieve, rules: [Rule], word: u64) {
-  require is_table_for(sieve.unsettled, rules)
+  require is_table_for(sieve.masks, rules)
   claim every lane in 0..64 { is_right_about(lane, sieve.suspects(word), rules, word) } by {
     lane_is_right(sieve, rules, word, lane)
   }
 }
 
 proof fn lane_is_right(sieve: Sieve, rules: [Rule], word: u64, lane: Size) {
-  require is_table_for(sieve.unsettled, rules), lane < 64
+  require is_table_for(sieve.masks, rules), lane < 64
   claim is_right_about(lane, sieve.suspects(word), rules, word)
 
   if lane < rules.size {
     prove every place in 0..8 {
-      has_bit(sieve.unsettled[place][u8.wrap(word >> (8 * place))], lane)
+      has_bit(sieve.masks[place][doubled_byte(word, place)], lane)
         or not rules[lane].is_broken_by(word)
     } by {
       known = u64(0xff) <<% (8 * place)

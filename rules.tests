@@ -12,9 +12,16 @@ test "a word that keeps its rules leaves no suspects, wherever the options are" 
   expect sieve.suspects(first) == 0b01 and sieve.suspects(first | second) == 0b10
 }
 
+test "a remedy that spans bytes leaves no suspect, unless part of it is missing" {
+  remedy = u64(0x0100_0400_0000_0080)
+  sieve = Sieve([Rule { triggers: [on(0x1)], remedies: [on(0x2), on(remedy)] }])
+  expect sieve.suspects(0x1 | remedy) == 0
+  expect sieve.suspects(0x1 | (remedy & ~(u64(1) << each(7, 42, 56)))) == 0b1
+}
+
 test "a false alarm neither rejects a word nor hides a later rule" {
   rulebook = Rulebook([
-    Rule { triggers: [on(0x1)], remedies: [on(0x180)] },
+    Rule { triggers: [on(0x1)], remedies: [on(0x3_c000), on(0x180)] },
     Rule { triggers: [on(0x2)], remedies: [] },
   ])
 

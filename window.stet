@@ -11,7 +11,7 @@ pub const window_size = 128
 // loaded wherever a term starts.
 pub type Window = [u8; window_size + row_size + 4]
 
-pub const empty: Window = [0; window_size + row_size + 4]
+pub inline fn empty() -> Window { [0; window_size + row_size + 4] }
 
 // A bit for each place in a window where a term ends.
 pub type Ends { low: u64, high: u64 }

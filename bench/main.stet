@@ -36,6 +36,8 @@ fn main() {
 
   (tiny, strict) = (Schema([:flag("read", 0x1)]), Schema(many_rules(1024)))
   (odd, large) = (Schema(odd_names()), Schema(many_names(10_000)))
+  by_alias = Schema(many_rules(0) + [:alias("wide", "flag0|flag63"), :requires("flag1", "wide")])
+  alias_words = timing.inputs(words.map(word => u64(word.count_ones() & 2) | 0x8000_0000_0000_0001))
   (ones, twos) = (timing.inputs([u64(1)]), timing.inputs([2]))
   kept_words = timing.inputs(words.map(word => word | 0xff))
   odd_words = timing.inputs(words.map(word => word & 0x1_01ff_ff07))
@@ -76,6 +78,7 @@ fn main() {
 
     bench.time("unusual: fold 1,000", twos, half => Override.fold(traffic.pool[..500 * half]))
     bench.time("unusual: allows, 1,024 rules", kept_words, word => strict.allows(word))
+    bench.time("unusual: allows, half by alias", alias_words, word => by_alias.allows(word))
     bench.time("unusual: parse odd names", odd_texts, text => odd.parse(text))
     bench.time("unusual: parse numbers", number_texts, text => odd.parse(text))
     bench.time("unusual: parse 9,000 terms", long_texts, text => schema.parse(text))
