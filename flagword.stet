@@ -64,6 +64,8 @@ pub fn Schema.new(declarations: [Declaration]) -> Schema fails SchemaError {
     declared.push(rule)
   })
 
+  declared.shrink_to_fit()
+  sources.shrink_to_fit()
   Schema { names: known, rulebook: Rulebook(declared), sources }
 }
 

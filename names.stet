@@ -42,12 +42,12 @@ SchemaProblem is Shown {
 type Mode { mask: u64, bits_of: Map<Text, u64> }
 
 // A flag or a mode. Only a mode has `value_names`, whose keys are the bits in the word.
-type Field { name: Text, mask: u64, value_names: Map<u64, Text>? }
+type Field { name: Text, mask: u64, value_names: Box<Map<u64, Text>>? }
 
 type Alias { name: Text, meaning: Override, term: Size }
 
 // A switch is a name that's turned on by itself, and off with a minus sign.
-type Meaning = switch(on: Override, off: Override) | mode(Mode)
+type Meaning = switch(on: Override, off: Override) | mode(Box<Mode>)
 
 pub type Names {
   meanings: Map<Text, Meaning> = Map(),
@@ -84,7 +84,7 @@ pub fn Names.add_mode(edit self, name: Str, mask: u64, values: [(Text, u64)]) fa
   }
 
   has_zero = value_names.has(0)
-  @add_field(Field { name, mask, value_names }, :mode(mode))
+  @add_field(Field { name, mask, value_names: Box.of(value_names) }, :mode(Box.of(mode)))
   if has_zero { @printed_when_zero |= mask }
 }
 
@@ -102,7 +102,9 @@ pub fn Names.add_alias(edit self, name: Str, expression: Str) fails SchemaProble
   @meanings[name] = :switch(on, Override(clear: turned_on))
   @aliases.push(Alias { name, meaning: on, term: @terms.size })
   @terms.push(Term(name, on))
-  @terms.push(Term("-{name}", Override(clear: turned_on)))
+
+  // This one is never printed, so it's only of use if the index will have it.
+  if @terms.size < terms.max_indexed { @terms.push(Term("-{name}", Override(clear: turned_on))) }
 }
 
 // Call this after the last alias is added. Ties stay in the order that they were declared.
@@ -110,6 +112,11 @@ pub fn Names.finish(edit self) {
   @aliases.sort_by(alias => -alias.meaning.mask().count_ones())
   @alias_blocks = @aliases.chunks(block_size).map(aliases => AliasBlock(aliases))
   @index = Index(@terms)
+  @meanings.shrink_to_fit()
+  @aliases.shrink_to_fit()
+  @alias_blocks.shrink_to_fit()
+  @fields.shrink_to_fit()
+  @terms.shrink_to_fit()
 }
 
 fn Names.add_field(edit self, take field: Field, take meaning: Meaning) fails SchemaProblem {

@@ -26,18 +26,19 @@ pub fn Term.new(text: Str, meaning: Override) -> Term {
   Term { row, size: TermSize(letters.size), meaning }
 }
 
+pub const max_indexed = 256
 const slot_bits = 12
 const seed_count = 32
 
 // Finds a term with one probe. It misses one that lost its slot to another or isn't among the first
-// 256, so a miss only means that the caller has to look in the slow way.
+// `max_indexed`, so a miss only means that the caller has to look in the slow way.
 pub type Index { seed: u64 = 0, slots: [u8; 1 << slot_bits] = [0; 1 << slot_bits] }
 
 pub fn Index.empty() -> Index { Index {} }
 
 // Tries seeds, and keeps the one with which the fewest terms lose their slots.
 pub fn Index.new(terms: [Term]) -> Index {
-  keys = terms.first_items(256).map(term => key_of(term.row, 0, term.size))
+  keys = terms.first_items(max_indexed).map(term => key_of(term.row, 0, term.size))
   var best = Index {}, fewest_lost = keys.size + 1, seed: u64 = 1
   for _ in 0..seed_count {
     seed *%= 0x9e37_79b9_7f4a_7c15
