@@ -42,7 +42,7 @@ SchemaProblem is Shown {
 type Mode { mask: u64, bits_of: Map<Text, u64> }
 
 // A flag or a mode. Only a mode has `value_names`, whose keys are the bits in the word.
-type Field { name: Text, mask: u64, value_names: Box<Map<u64, Text>>? }
+type Field { name: Text, mask: u64, value_names: Box<Map<u64, Text>>? } where mask != 0
 
 type Alias { name: Text, meaning: Override, term: Size }
 
@@ -59,9 +59,9 @@ pub type Names {
   terms: List<Term> = [terms.blank],
   index: Index = Index.empty(),
   places: [Place; 64] = [Place {}; 64],
-  lower_bits: u64 = 0,  // All but the top bit of each narrow mode.
+  lower_bits: LowerBits = 0,  // All but the top bit of each narrow mode.
   alias_blocks: List<AliasBlock> = [],
-}
+} where fields.size <= 64
 
 pub fn Names.new() -> Names { Names {} }
 
@@ -125,14 +125,15 @@ fn Names.add_field(edit self, take field: Field, take meaning: Meaning) fails Sc
     fail :overlaps(other.name)
   }
 
+  if @fields.size == 64 { panic("64 fields leave no bit for another") }
   for bit in 0..64 {
     if ((field.mask >> bit) & 1) == 1 { @field_of_bit[bit] = u8(@fields.size) }
   }
 
   @named |= field.mask
   @meanings[field.name] = meaning
-  @spell_out(field)
   @fields.push(field)
+  @spell_out(field)
 }
 
 fn Names.check_new_name(self, name: Str) fails SchemaProblem {

@@ -41,7 +41,7 @@ pub fn Override.then(self, later: Override) -> Override {
 
 // The one override that does what a whole stack would do, from its first item to its last.
 pub inline fn Override.fold(stack: [Override]) -> Override {
-  tested claim every word: u64 { result.apply(word) == applied_in_order(stack, word) }
+  claim every word: u64 { result.apply(word) == applied_in_order(stack, word) }
   claim never allocates
 
   size = stack.size
@@ -51,6 +51,17 @@ pub inline fn Override.fold(stack: [Override]) -> Override {
   // overlap, since applying the same overrides again changes nothing.
   first = fold_three(stack[0], stack[1], stack[min(2, size - 1)])
   last = fold_three(stack[max(size - 3, 0)], stack[size - 2], stack[size - 1])
+  prove every word: u64 {
+    applied_in_order(stack, word) == three_applied(
+      stack[max(size - 3, 0)],
+      stack[size - 2],
+      stack[size - 1],
+      three_applied(stack[0], stack[1], stack[min(2, size - 1)], word),
+    )
+  } by {
+    overlap_is_harmless(stack, word)
+  }
+
   Override(clear: first.0 | last.0, set: (first.1 & ~last.0) | last.1)
 }
 
@@ -75,4 +86,53 @@ fn fold_by_loop(stack: [Override]) -> Override {
 spec fn applied_in_order(stack: [Override], word: u64) -> u64 {
   last = stack.last() else return word
   last.apply(applied_in_order(stack[..stack.size - 1], word))
+}
+
+spec fn three_applied(a: Override, b: Override, c: Override, word: u64) -> u64 {
+  c.apply(b.apply(a.apply(word)))
+}
+
+proof fn overlap_is_harmless(stack: [Override], word: u64) {
+  require 2 <= stack.size <= 6
+
+  spec size = stack.size
+  spec halfway = three_applied(stack[0], stack[1], stack[min(2, size - 1)], word)
+
+  claim applied_in_order(stack, word)
+    == three_applied(stack[max(size - 3, 0)], stack[size - 2], stack[size - 1], halfway)
+
+  prove every done in 0..size {
+    applied_in_order(stack[..done + 1], word)
+      == stack[done].apply(applied_in_order(stack[..done], word))
+  }
+
+  prove applied_in_order(stack[..2], word) == stack[1].apply(stack[0].apply(word))
+  if size == 2 {
+    again(stack[0], stack[1], stack[1], word)
+  } else {
+    prove applied_in_order(stack[..3], word) == halfway
+    again(stack[0], stack[1], stack[2], word)
+    prove applied_in_order(stack, word) == three_applied(
+      stack[size - 3],
+      stack[size - 2],
+      stack[size - 1],
+      applied_in_order(stack[..size - 3], word),
+    )
+    if size == 4 {
+      again(stack[1], stack[2], stack[3], stack[0].apply(word))
+    } else if size == 5 {
+      again(stack[2], stack[3], stack[4], stack[1].apply(stack[0].apply(word)))
+    }
+  }
+}
+
+// Applying the first one, two or three beforehand changes nothing.
+proof fn again(a: Override, b: Override, c: Override, word: u64) {
+  spec once = three_applied(a, b, c, word)
+
+  claim three_applied(a, b, c, a.apply(word)) == once
+  claim three_applied(a, b, c, b.apply(a.apply(word))) == once
+  claim three_applied(a, b, c, once) == once
+  claim b.apply(b.apply(word)) == b.apply(word)
+  claim three_applied(a, a, b, three_applied(a, b, b, word)) == b.apply(a.apply(word))
 }

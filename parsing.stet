@@ -58,7 +58,8 @@ simd fn Names.parse_by_window(self, expression: Str) -> Override fails ParseErro
 
 // Reads any term, with any space around it, or says what's wrong with it.
 fn Names.parse_slowly(self, expression: Str, from: Size, to: Size) -> Override fails ParseError {
-  rest = expression[from..to].trim_start()
+  padded = expression.slice(from, to) else panic("a term lies between two separators")
+  rest = padded.trim_start()
   if rest.is_empty() and to - from == expression.size { return Override() }
   term = rest.trim_end()
   @parse_term(term) catch problem { fail ParseError { at: to - rest.size, term, problem } }

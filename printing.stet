@@ -9,17 +9,16 @@ const narrow_width = 4
 // for a mode that isn't narrow.
 type Place { first_term: u16 = 0, shift: Shift = 0, value_mask: u8 = 0 }
 type Shift = u8 where it < 64
+type LowerBits = u64 where it < 1 << 63
 
 fn Names.spell_out(edit self, field: Field) {
-  require field.mask != 0
-
   shift = field.mask.trailing_zeros()
   largest = field.mask >> shift
   if largest >= 1 << narrow_width or not (largest + 1).is_power_of_two() { return }
 
   top = field.mask.bit_width() - 1
   @places[top] = Place {
-    first_term: u16(@terms.size),
+    first_term: u16.of(@terms.size) else panic("fields come first, and have under 1,000 terms"),
     shift: Shift(shift),
     value_mask: u8(largest),
   }
@@ -74,8 +73,8 @@ pub simd fn Names.format_to(self, edit out: Text, word: u64) {
       fitting &= fitting - 1
       if (block.masks[lane] & ~said) == 0 { continue }
       said |= block.masks[lane]
-      alias = @aliases[block_size * number + lane]
-      if not line.add(edit out, @terms[alias.term]) { out.add("{alias.name}|") }
+      alias = @aliases.get(block_size * number + lane) else panic("a spare lane never fits")
+      if not line.add(edit out, @term(alias.term)) { out.add("{alias.name}|") }
     }
   }
 
@@ -107,7 +106,11 @@ inline fn Names.term_at(self, bit: Int, word: u64) -> read Term {
   require 0 <= bit < 64
 
   place = @places[bit]
-  @terms[Int(place.first_term) + Int(u8.wrap(word >> place.shift) & place.value_mask)]
+  @term(Int(place.first_term) + Int(u8.wrap(word >> place.shift) & place.value_mask))
+}
+
+inline fn Names.term(self, id: Int) -> read Term {
+  @terms.get(id) else panic("the term was spelled out when its name was declared")
 }
 
 // The parts of a word that a mask touches: a bit for each of `fields`, and the bits with no name.
@@ -129,7 +132,7 @@ pub simd fn Names.describe(self, word: u64, parts: Parts) -> Text {
   while pending != 0 {
     decreases pending
 
-    field = @fields[pending.trailing_zeros()]
+    field = @fields.get(pending.trailing_zeros()) else panic("the parts are of these names")
     pending &= pending - 1
     if not line.add(edit out, @term_at(field.mask.bit_width() - 1, word)) {
       field.format_to(edit out, word)

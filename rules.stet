@@ -51,6 +51,9 @@ type Table = [[u64; 256]; 8]
 // The rules that each byte doesn't settle.
 fn unsettled_table(rules: [Rule]) -> Table {
   require 1 <= rules.size <= 64
+  claim every place in 0..8 {
+    every byte in 0..256 { is_unsettled_mask(result[place][byte], rules, place, byte) }
+  }
 
   var unsettled = [[u64.max_value() >> (64 - rules.size); 256]; 8]
   for lane, rule in rules {
@@ -71,6 +74,9 @@ fn unsettled_table(rules: [Rule]) -> Table {
 // The rules whose wide remedy each byte agrees with.
 fn remedied_table(rules: [Rule]) -> Table {
   require rules.size <= 64
+  claim every place in 0..8 {
+    every byte in 0..256 { is_remedied_mask(result[place][byte], rules, place, byte) }
+  }
 
   var remedied = [[u64(0); 256]; 8]
   for lane, rule in rules {
@@ -94,23 +100,38 @@ type Sieve { masks: [[u64; 512]; 8] }
 
 fn Sieve.new(rules: [Rule]) -> Sieve {
   require 1 <= rules.size <= 64
-  tested claim is_table_for(result.masks, rules)
+  claim is_table_for(result.masks, rules)
 
   (unsettled, remedied) = (unsettled_table(rules), remedied_table(rules))
   var masks = [[u64(0); 512]; 8]
   for place in 0..8 {
-    for byte in 0..256 {
-      masks[place][2 * byte] = unsettled[place][byte]
-      masks[place][2 * byte + 1] = remedied[place][byte]
-    }
+    masks[place] = side_by_side(unsettled[place], remedied[place])
   }
 
   Sieve { masks }
 }
 
+fn side_by_side(evens: [u64; 256], odds: [u64; 256]) -> [u64; 512] {
+  claim every byte in 0..256 {
+    result[2 * byte] == evens[byte] and result[2 * byte + 1] == odds[byte]
+  }
+
+  var both = [u64(0); 512]
+  for byte in 0..256 {
+    invariant every done in 0..byte {
+      both[2 * done] == evens[done] and both[2 * done + 1] == odds[done]
+    }
+
+    (both[2 * byte], both[2 * byte + 1]) = (evens[byte], odds[byte])
+  }
+
+  both
+}
+
 // Twice the word's byte at a place, in two instructions.
 fn doubled_byte(word: u64, place: Size) -> Size {
   require place < 8
+  claim result == 2 * Int(u8.wrap(word >> (8 * place))) by { cases place }
 
   Size(word.rotate_right(8 * place + 63) & 0x1fe)
 }
@@ -251,20 +272,77 @@ proof fn lane_is_right(sieve: Sieve, rules: [Rule], word: u64, lane: Size) {
   require is_table_for(sieve.masks, rules), lane < 64
   claim is_right_about(lane, sieve.suspects(word), rules, word)
 
-  if lane < rules.size {
-    prove every place in 0..8 {
-      has_bit(sieve.masks[place][doubled_byte(word, place)], lane)
-        or not rules[lane].is_broken_by(word)
-    } by {
-      known = u64(0xff) <<% (8 * place)
-      prove (u64(u8.wrap(word >> (8 * place))) <<% (8 * place)) == (word & known) by bits
-      settled_is_kept(rules[lane], word, known)
+  suspects_by_lane(sieve, word, lane)
+  prove every place in 0..8 {
+    if has_bit(sieve.masks[place][doubled_byte(word, place)], lane) {
+      lane < rules.size
+    } else {
+      lane >= rules.size or not rules[lane].is_broken_by(word)
     }
+  } by {
+    unsettled_is_right(sieve.masks[place][doubled_byte(word, place)], rules, word, place, lane)
   }
+
+  if lane < rules.size and every place in 0..8 {
+    has_bit(sieve.masks[place][doubled_byte(word, place) + 1], lane)
+  } {
+    prove every place in 0..8 { is_remedied_at(rules[lane], word, place) } by {
+      remedied_is_right(sieve.masks[place][doubled_byte(word, place) + 1], rules, word, place, lane)
+    }
+
+    remedied_is_kept(rules[lane], word)
+  }
+}
+
+proof fn suspects_by_lane(sieve: Sieve, word: u64, lane: Size) {
+  require lane < 64
+  claim has_bit(sieve.suspects(word), lane)
+    == ((every place in 0..8 { has_bit(sieve.masks[place][doubled_byte(word, place)], lane) })
+      and not (every place in 0..8 {
+        has_bit(sieve.masks[place][doubled_byte(word, place) + 1], lane)
+      }))
+}
+
+proof fn unsettled_is_right(mask: u64, rules: [Rule], word: u64, place: Size, lane: Size) {
+  require place < 8, lane < 64, is_unsettled_mask(mask, rules, place, u8.wrap(word >> (8 * place)))
+  claim if has_bit(mask, lane) {
+    lane < rules.size
+  } else {
+    lane >= rules.size or not rules[lane].is_broken_by(word)
+  }
+
+  byte_in_place(word, place)
+  if lane < rules.size {
+    settled_is_kept(rules[lane], word, u64(0xff) <<% (8 * place))
+  }
+}
+
+proof fn remedied_is_right(mask: u64, rules: [Rule], word: u64, place: Size, lane: Size) {
+  require place < 8, lane < 64, is_remedied_mask(mask, rules, place, u8.wrap(word >> (8 * place)))
+  require has_bit(mask, lane), lane < rules.size
+  claim is_remedied_at(rules[lane], word, place)
+
+  byte_in_place(word, place)
+}
+
+proof fn byte_in_place(word: u64, place: Size) {
+  require place < 8
+  claim (u64(u8.wrap(word >> (8 * place))) <<% (8 * place))
+    == (word & (u64(0xff) <<% (8 * place))) by bits
+}
+
+spec fn is_remedied_at(rule: Rule, word: u64, place: Size) -> Bool {
+  known = u64(0xff) <<% (8 * place)
+  rule.wide_remedy() is some(remedy) and agrees(remedy, word & known, known)
 }
 
 proof fn settled_is_kept(rule: Rule, word: u64, known: u64) {
   claim if rule.is_settled_by(word & known, known) { not rule.is_broken_by(word) }
+}
+
+proof fn remedied_is_kept(rule: Rule, word: u64) {
+  require every place in 0..8 { is_remedied_at(rule, word, place) }
+  claim not rule.is_broken_by(word)
 }
 
 proof fn lowest_bit(mask: u64) {
