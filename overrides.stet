@@ -110,14 +110,7 @@ proof fn overlap_is_harmless(stack: [Override], word: u64) {
   if size == 2 {
     again(stack[0], stack[1], stack[1], word)
   } else {
-    prove applied_in_order(stack[..3], word) == halfway
     again(stack[0], stack[1], stack[2], word)
-    prove applied_in_order(stack, word) == three_applied(
-      stack[size - 3],
-      stack[size - 2],
-      stack[size - 1],
-      applied_in_order(stack[..size - 3], word),
-    )
     if size == 4 {
       again(stack[1], stack[2], stack[3], stack[0].apply(word))
     } else if size == 5 {

@@ -118,10 +118,6 @@ fn side_by_side(evens: [u64; 256], odds: [u64; 256]) -> [u64; 512] {
 
   var both = [u64(0); 512]
   for byte in 0..256 {
-    invariant every done in 0..byte {
-      both[2 * done] == evens[done] and both[2 * done + 1] == odds[done]
-    }
-
     (both[2 * byte], both[2 * byte + 1]) = (evens[byte], odds[byte])
   }
 
@@ -131,7 +127,7 @@ fn side_by_side(evens: [u64; 256], odds: [u64; 256]) -> [u64; 512] {
 // Twice the word's byte at a place, in two instructions.
 fn doubled_byte(word: u64, place: Size) -> Size {
   require place < 8
-  claim result == 2 * Int(u8.wrap(word >> (8 * place))) by { cases place }
+  claim result == 2 * Int(u8.wrap(word >> (8 * place)))
 
   Size(word.rotate_right(8 * place + 63) & 0x1fe)
 }
@@ -321,8 +317,6 @@ proof fn remedied_is_right(mask: u64, rules: [Rule], word: u64, place: Size, lan
   require place < 8, lane < 64, is_remedied_mask(mask, rules, place, u8.wrap(word >> (8 * place)))
   require has_bit(mask, lane), lane < rules.size
   claim is_remedied_at(rules[lane], word, place)
-
-  byte_in_place(word, place)
 }
 
 proof fn byte_in_place(word: u64, place: Size) {
