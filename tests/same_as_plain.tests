@@ -166,3 +166,25 @@ test "made-up schemas print and explain words as the plain version does" (seed: 
 test "any text is read as the plain version reads it" (text: Text) {
   Pair([:flag("a", 0x1), :mode("b", 0x6, [("a", 1)]), :alias("c", "a|b=2")]).compare_text(text)
 }
+
+test "a term is read the same wherever it falls in a long text" {
+  set_time_limit(120s)
+  (fits, too_long) = ("r".repeat(32), "r".repeat(33))
+  pair = Pair([:flag("a", 0x1), :flag(fits, 0x2), :flag(too_long, 0x4), :flag("ö", 0x8)])
+  last = each("", "-a", "+-a", "a ", "a\u{0}", "ö", "0x10", "nope", fits, too_long)
+  for size in 0..270 {
+    pair.compare_text("{" ".repeat(size)}{last}")
+    pair.compare_text("a{" ".repeat(size)}|{last}")
+    pair.compare_text("{" ".repeat(size % 2)}{"a,".repeat(size / 2)}{last}")
+  }
+}
+
+test "a word is printed the same wherever its line fills up" {
+  set_time_limit(120s)
+  size = each(1..35)
+  flags = List.filled_by(48, bit => Declaration.flag("{bit}x".pad_end(size, 'x'), u64(1) << bit))
+  pair = Pair(flags + [:alias("all", "0xffffffffffffffff"), :requires("0x1", "all")])
+  for count in 1..=48 {
+    pair.compare_word(((u64(1) << count) - 1) | 0xa5a5_0000_0000_0000)
+  }
+}
