@@ -63,22 +63,32 @@ Terms are separated by `|` or `,`, and apply from left to right.
 | `0x100`, `-0x100` | Sets or clears bits by number, which can also be written `256`, `0o400` or `0b100000000` |
 
 ## Calls
-The times are from bench/main.stet on one x86-64 core, with 48 flags, 8 modes, 12 aliases and 64
-rules. The words that it parses and prints have about eight options each.
+The times are from bench/main.stet on one x86-64 core, with 40 flags, 6 modes, 20 aliases and 60
+rules. It parses expressions of 1 to 8 terms, and prints words of about 10 options. That schema takes
+about 80 KB.
 
 | Call | What it does | Time |
 |-|-|-:|
-| `Schema(declarations)` | Makes a schema, or fails with a `SchemaError` | 130 µs |
-| `schema.parse(text)`, `parse_override(text)` | Reads a word or an `Override`, or fails with a `ParseError`. It doesn't check the rules | 210 ns |
-| `schema.format(word)`, `format_to(edit out, word)` | Prints the aliases that fit, broadest first, and then whatever they leave unsaid | 180 ns, 130 ns |
-| `schema.allows(word)` | Says whether the word keeps every rule | 4 ns if so, or 19 ns |
-| `schema.check(word)` | Like `allows`, but fails with a `Violation` that explains the first broken rule | 90 ns to explain |
+| `Schema(declarations)` | Makes a schema, or fails with a `SchemaError` | 170 µs |
+| `schema.parse(text)`, `parse_override(text)` | Reads a word or an `Override`, or fails with a `ParseError`. It doesn't check the rules | 57 ns |
+| `schema.format(word)`, `format_to(edit out, word)` | Prints the aliases that fit, broadest first, and then whatever they leave unsaid | 75 ns, 69 ns |
+| `schema.allows(word)` | Says whether the word keeps every rule | 5 ns if so, or 17 ns |
+| `schema.check(word)` | Like `allows`, but fails with a `Violation` that explains the first broken rule | 50 ns to explain |
 | `Override(clear: a, set: b)`, `apply(word)`, `holds_in(word)` | Makes an override from masks, applies it, or tests whether a word already has it | |
-| `Override.fold(stack)`, `a.then(b)` | Combines overrides into one, whose `clear` and `set` masks never overlap | 1 ns each |
+| `Override.fold(stack)`, `a.then(b)` | Combines overrides into one, whose `clear` and `set` masks never overlap | 6 ns for 2 to 6, or 1 ns each |
 
-A check looks up one mask for each of the word's 8 bytes and ANDs them, which tests 64 rules at once
-with a 16 KB table. A rule is looked at by itself only if it's broken, or if it applies to the word
-and needs an alias, a mode or a number whose bits span two bytes or more.
+A check looks up two masks for each of the word's 8 bytes and ANDs them, which tests 64 rules at once
+with a 32 KB table. A rule is looked at by itself only if it's broken, or if it applies to the word
+and has several alternatives whose bits each span two bytes or more.
+
+Parsing and printing are fastest for ASCII terms of up to 32 bytes, and for modes of up to 4 bits with
+no gaps, since a schema spells those out when it's declared. Parsing indexes the first 255 spellings,
+counting `write` and `-write` as two. Any other term gives the same answers, at about 25 ns each.
+
+bench/load.stet serves a mix of all these calls, at about 35 ns each. package.counts holds its branch
+counts, which make it 3% faster. Take them again after changing the busy code:
+
+    stet build bench/load.stet --profile --for-package -o tmp/load -- tmp/load
 
 ## What's proved
 - A folded override does to every word exactly what its parts would do in order, and an override
@@ -86,8 +96,9 @@ and needs an alias, a mode or a number whose bits span two bytes or more.
 - Given the masks that the rules were turned into, a word is rejected exactly when it breaks one of
   them, and the rule that's named is one that it breaks.
 - `allows` and `fold` never allocate.
-- No index or arithmetic in the package can panic. Printing has one check at run time, that a named
-  bit belongs to a flag or a mode.
+- No index or arithmetic in the package can panic, apart from a few of its own assumptions that are
+  checked at run time: that the fields and spellings fit their tables, that a position it stored
+  leads to a field, an alias or a spelling, and that a term lies between two separators.
 
 ## What's only tested
 These are compared with a bit-by-bit model on made-up schemas, as well as with examples:
@@ -96,5 +107,6 @@ These are compared with a bit-by-bit model on made-up schemas, as well as with e
   of the first broken rule.
 - What an explanation says the word has is true, and is enough to break the rule.
 
-The wording of rules and errors, and the refusal of bad declarations and expressions, are tested by
-examples.
+Every parse, parse error, printed word and explanation is also compared, to the byte, with a plain
+version in tests/plain.tests, on the benchmark's calls and on made-up schemas and garbled
+expressions. The refusal of bad declarations, and the wording of errors, are tested by examples.
