@@ -5,9 +5,15 @@ must not panic
 // Spreads a number's bits over the mask, from the lowest up. Returns none if it doesn't fit.
 pub fn deposit(number: u64, mask: u64) -> u64? {
   claim if result is some(bits) { (bits & ~mask) == 0 }
+  claim result == spread(number, mask)
 
   var bits: u64 = 0, digits = number, places = mask
   while digits != 0 {
+    invariant match spread(digits, places) {
+      some(later) => spread(number, mask) == (bits | later)
+      none => spread(number, mask) is none
+    }
+
     decreases digits
 
     if places == 0 { return none }
@@ -22,15 +28,94 @@ pub fn deposit(number: u64, mask: u64) -> u64? {
 
 // Gathers the word's bits under the mask into a number, which undoes `deposit`.
 pub fn extract(word: u64, mask: u64) -> u64 {
+  claim result == gathered(word, mask)
+
   var number: u64 = 0, digit: u64 = 1, places = mask
   while (word & places) != 0 {
+    invariant number + digit * gathered(word, places) == gathered(word, mask)
+    invariant (word & places) == 0 or (digit.is_power_of_two() and number < digit)
     decreases places
 
     later_places = places & (places - 1)
+    prove (number | digit) == number + digit by bits
+    prove digit == 1 << 63 or (digit <<% 1).is_power_of_two() by bits
     if (word & (places ^ later_places)) != 0 { number |= digit }
     places = later_places
     digit <<%= 1
   }
 
   number
+}
+
+// The number's lowest bit goes in the mask's lowest place, and the rest go in the later ones.
+pub spec fn spread(number: Int, mask: u64) -> u64? {
+  decreases mask
+
+  if number == 0 { return 0 }
+  if mask == 0 { return none }
+  later_places = mask & (mask - 1)
+  later = try spread(number / 2, later_places)
+  if number % 2 == 1 { later | (mask ^ later_places) } else { later }
+}
+
+pub spec fn gathered(word: u64, mask: u64) -> Int {
+  decreases mask
+  claim 0 <= result < 1 << (64 - mask.trailing_zeros())
+  claim (result == 0) == ((word & mask) == 0)
+
+  if mask == 0 { return 0 }
+  later_places = mask & (mask - 1)
+  prove later_places.trailing_zeros() > mask.trailing_zeros() by bits
+  2 * gathered(word, later_places) + Int((word & (mask ^ later_places)) != 0)
+}
+
+// Whatever the other bits of the word are, a field gives back the number that was put there.
+pub proof fn extract_undoes_deposit(number: u64, mask: u64, word: u64) {
+  claim if deposit(number, mask) == (word & mask) { extract(word, mask) == number }
+
+  gathers_back(number, mask, word)
+}
+
+// So a field's number always fits it.
+pub proof fn deposit_undoes_extract(word: u64, mask: u64) {
+  claim deposit(extract(word, mask), mask) == (word & mask)
+
+  spreads_back(word, mask)
+}
+
+proof fn gathers_back(number: u64, mask: u64, word: u64) {
+  decreases mask
+  claim if spread(number, mask) is some(bits) {
+    (bits & ~mask) == 0 and (bits != (word & mask) or gathered(word, mask) == number)
+  }
+
+  if mask != 0 and number != 0 {
+    later_places = mask & (mask - 1)
+    lowest = mask ^ later_places
+    gathers_back(number / 2, later_places, word)
+    if spread(number / 2, later_places) is some(later) {
+      prove if (later | lowest) == (word & mask) {
+        later == (word & later_places) and (word & lowest) != 0
+      } by bits
+
+      prove if later == (word & mask) {
+        later == (word & later_places) and (word & lowest) == 0
+      } by bits
+    }
+  }
+}
+
+pub proof fn spreads_back(word: u64, mask: u64) {
+  decreases mask
+  claim spread(gathered(word, mask), mask) == (word & mask)
+
+  if (word & mask) != 0 {
+    later_places = mask & (mask - 1)
+    lowest = mask ^ later_places
+    spreads_back(word, later_places)
+    prove gathered(word, mask) / 2 == gathered(word, later_places)
+    prove (gathered(word, mask) % 2 == 1) == ((word & lowest) != 0)
+    prove (word & mask)
+      == ((word & later_places) | (if (word & lowest) != 0 { lowest } else { 0 })) by bits
+  }
 }
