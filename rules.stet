@@ -3,6 +3,7 @@
 must not panic
 
 import ./overrides { Override }
+import ./proofs/bit_facts { lowest_bit }
 
 // Every kind of rule takes this form. A word breaks it by having all of the triggers and none of
 // the remedies.
@@ -337,13 +338,4 @@ proof fn settled_is_kept(rule: Rule, word: u64, known: u64) {
 proof fn remedied_is_kept(rule: Rule, word: u64) {
   require every place in 0..8 { is_remedied_at(rule, word, place) }
   claim not rule.is_broken_by(word)
-}
-
-proof fn lowest_bit(mask: u64) {
-  require mask != 0
-  claim has_bit(mask, mask.trailing_zeros())
-  claim every lane in 0..mask.trailing_zeros() { not has_bit(mask, lane) }
-  claim every lane in 0..64 {
-    has_bit(mask & (mask - 1), lane) == (has_bit(mask, lane) and lane != mask.trailing_zeros())
-  }
 }

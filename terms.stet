@@ -18,7 +18,13 @@ pub type Term {
 
 pub const blank = Term { row: [0; row_size], size: 0, meaning: Override() }
 
+pub spec fn Term.text(self) -> [u8] { @row[..@size] }
+
 pub fn Term.new(text: Str, meaning: Override) -> Term {
+  claim if result.size > 0 { result.text() == text and result.meaning == meaning }
+  claim (result.size > 0)
+    == (1 <= text.size <= row_size and every byte in text.bytes { byte < 128 })
+
   if text.size > row_size { return blank }
   letters = text.bytes.ascii() else return blank
   var row: [Ascii; row_size] = [0; row_size]
@@ -75,10 +81,17 @@ inline fn Index.slot_of(self, key: u64) -> Size { Size((key *% @seed) >> (64 - s
 // The meaning of the term that has just these bytes. A whole row has to be there to load.
 pub inline fn Index.find(self, terms: [Term], bytes: [u8], start: Size, size: Int) -> Override? {
   require start + row_size <= bytes.size
+  claim if result is some(meaning) {
+    1 <= size <= row_size and any term in terms {
+      term.text() == bytes[start..start + size] and term.meaning == meaning
+    }
+  }
 
   if size < 1 or size > row_size { return none }
   term = try terms.get(@slots[@slot_of(key_of(bytes, start, size))])
   same = masks.bitmask_x32(k => bytes[start + k] == term.row[k])
   if term.size != size or (~same).trailing_zeros() < size { return none }
+  prove every k in 0..size { has_bit(same, k) }
+  prove term.text() == bytes[start..start + size]
   term.meaning
 }
