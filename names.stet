@@ -2,7 +2,7 @@
 
 must only panic explicitly
 
-part parsing, printing
+part grammar, parsing, printing, proofs/reading
 
 import masks
 import ./window
@@ -48,9 +48,10 @@ type Alias { name: Text, meaning: Override, term: Size }
 
 // A switch is a name that's turned on by itself, and off with a minus sign.
 type Meaning = switch(on: Override, off: Override) | mode(Box<Mode>)
+type Meanings = Map<Text, Meaning>
 
 pub type Names {
-  meanings: Map<Text, Meaning> = Map(),
+  meanings: Meanings = Map(),
   aliases: List<Alias> = [],  // In the order that printing tries them.
   fields: List<Field> = [],
   field_of_bit: [u8; 64] = [0; 64],  // An index into `fields`, for each bit in `named`.
@@ -62,6 +63,7 @@ pub type Names {
   lower_bits: LowerBits = 0,  // All but the top bit of each narrow mode.
   alias_blocks: List<AliasBlock> = [],
 } where fields.size <= 64
+  claim has_safe_names(@meanings)
 
 pub fn Names.new() -> Names { Names {} }
 
@@ -76,6 +78,8 @@ pub fn Names.add_mode(edit self, name: Str, mask: u64, values: [(Text, u64)]) fa
 
   var mode = Mode { mask, bits_of: Map() }, value_names = Map<u64, Text>()
   for (value, number) in values {
+    invariant has_safe_values(mode.bits_of)
+
     if not is_name(value) { fail :bad_name(value) }
     if mode.bits_of.has(value) { fail :duplicate_name(value) }
     bits = fields.deposit(number, mask) else fail :value_too_large(value)
@@ -120,6 +124,8 @@ pub fn Names.finish(edit self) {
 }
 
 fn Names.add_field(edit self, take field: Field, take meaning: Meaning) fails SchemaProblem {
+  proved require if meaning is :mode(mode) { has_safe_values(mode.bits_of) }
+
   @check_new_name(field.name)
   if @fields.first_where(other => (other.mask & field.mask) != 0) is some(other) {
     fail :overlaps(other.name)
@@ -145,6 +151,8 @@ const not_in_names = ascii_set_where(c => c <= ' ' or c is '|' | ',' | '=' | 0x7
 
 // Anything can be a name, unless it would be read back as something else.
 fn is_name(text: Str) -> Bool {
+  claim result == (is_safe_name(text) and not text.bytes.has(0x7f))
+
   first = text.get(0) else return false
   first is not '+' | '-' and text.find_in(not_in_names) is none and parse_number(text) is none
 }

@@ -74,18 +74,35 @@ pub fn Names.parse_option(self, text: Str) -> Override fails SchemaProblem {
 }
 
 fn Names.parse_term(self, term: Str) -> Override fails ParseProblem {
+  claim if succeeds {
+    read_term(@meanings, term) == result
+  } else {
+    read_term(@meanings, term) is none
+  }
+
   is_off = term.starts_with("-")
   unsigned = if is_off { term.trim_prefix("-") } else { term.trim_prefix("+") }
 
   // No name is a number, so there's no need to look for one.
+  proof {
+    unfold read_term(@meanings, term)
+    prove term.size == 0 or unsigned == term.bytes[Int(term[0] == '-' or term[0] == '+')..]
+    prove is_off == (term.size > 0 and term[0] == '-')
+    number_is_solid(unsigned)
+    solid_is_trimmed(unsigned)
+  }
+
   if parse_number(unsigned) is some(bits) { return change_by_number(bits, is_off) }
 
   (padded, value) = unsigned.cut('=')
   name = padded.trim()
+  prove if @meanings.has(name) {
+    is_safe_name(name) and name.size > 0 and read_number(name) is none
+  }
 
   match @meanings.get(name) {
     some(:mode(mode)) if not is_off => {
-      bits = mode.parse_value((value else fail :missing_value).trim_start())
+      bits = mode.parse_value((value else fail :missing_value).trim())
       Override(clear: mode.mask, set: bits)
     }
     some(_) if value is not none => fail :unexpected_value
@@ -105,6 +122,14 @@ fn change_by_number(bits: u64, is_off: Bool) -> Override {
 }
 
 fn Mode.parse_value(self, value: Str) -> u64 fails ParseProblem {
+  proved require has_safe_values(@bits_of)
+  spec bits = match read_number(value) {
+    some(number) => fields.spread(number, @mask)
+    none => @bits_of.get(value)
+  }
+
+  claim if succeeds { bits == result } else { bits is none }
+
   if value.is_empty() { fail :missing_value }
   if parse_number(value) is some(number) {
     return fields.deposit(number, @mask) else fail :value_too_large
@@ -120,6 +145,8 @@ fn unless_numeric(text: Str, problem: ParseProblem) -> ParseProblem {
 
 // A decimal can't have a leading zero, since C would read it as octal and most people wouldn't.
 inline fn parse_number(text: [u8]) -> u64? {
+  claim result == read_number(text)
+
   if text.get(0) is some('0'..='9') { parse_numeral(text) } else { none }
 }
 
@@ -136,10 +163,16 @@ fn parse_numeral(text: [u8]) -> u64? {
 // std's parse_digits returns an Int, which has no room for a word's top bit.
 fn parse_digits(digits: [u8], radix: Int) -> u64? {
   require 2 <= radix <= 16
+  claim result == read_digits(digits, radix)
 
   if digits.is_empty() { return none }
   var number: u64 = 0
-  for digit in digits {
+  for at, digit in digits {
+    invariant number == value_of_digits(digits[..at], radix)
+    invariant every earlier in 0..at { digit_of(digits[earlier]) < radix }
+
+    proof valued_on(digits, radix, at + 1)
+    prove value_of_digits(digits[..at + 1], radix) == number * radix + digit_of(digit)
     shifted = try number.checked_mul(u64(radix))
     number = try shifted.checked_add(u64(try digit.to_digit(radix)))
   }

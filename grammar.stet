@@ -1,0 +1,101 @@
+// What an expression means, put as plainly as possible. It's only for claims: parsing is proved to
+// give these answers, and printing to write what they read back.
+
+part of names
+
+// The change that an expression makes, or none if it has to be refused.
+pub spec fn Names.reading(self, text: [u8]) -> Override? { read_expression(@meanings, text) }
+
+spec fn read_expression(meanings: Meanings, text: [u8]) -> Override? {
+  if text.trim().size == 0 { Override() } else { read_terms(meanings, text) }
+}
+
+spec fn read_terms(meanings: Meanings, text: [u8]) -> Override? {
+  opaque
+
+  decreases text.size
+
+  end = text.find_where(byte => is_separator(byte)) else return read_term(meanings, text.trim())
+  in_order(read_term(meanings, text[..end].trim()), read_terms(meanings, text[end + 1..]))
+}
+
+spec fn is_separator(byte: u8) -> Bool { byte == '|' or byte == ',' }
+
+spec fn in_order(first: Override?, second: Override?) -> Override? { (try first).then(try second) }
+
+spec fn read_term(meanings: Meanings, term: [u8]) -> Override? {
+  opaque
+
+  if term.size == 0 { return none }
+  is_off = term[0] == '-'
+  (name, value) = term[Int(is_off or term[0] == '+')..].cut('=')
+  match value {
+    some(text) => if is_off { none } else { read_setting(meanings, name.trim(), text.trim()) }
+    none => read_name(meanings, name.trim(), is_off)
+  }
+}
+
+spec fn read_name(meanings: Meanings, name: [u8], is_off: Bool) -> Override? {
+  if read_number(name) is some(bits) {
+    return if is_off { Override(clear: bits) } else { Override(set: bits) }
+  }
+
+  match try meanings.get(name) {
+    :switch(on, off) => if is_off { off } else { on }
+    :mode(mode) => if is_off { Override(clear: mode.mask) } else { none }
+  }
+}
+
+spec fn read_setting(meanings: Meanings, name: [u8], value: [u8]) -> Override? {
+  :mode(mode) = try meanings.get(name) else return none
+  bits = match read_number(value) {
+    some(number) => try fields.spread(number, mode.mask)
+    none => try mode.bits_of.get(value)
+  }
+
+  Override(clear: mode.mask, set: bits)
+}
+
+spec fn read_number(text: [u8]) -> u64? {
+  opaque
+
+  if text.size < 2 or text[0] != '0' { return read_digits(text, 10) }
+  match text[1] {
+    'x' | 'X' => read_digits(text[2..], 16)
+    'o' | 'O' => read_digits(text[2..], 8)
+    'b' | 'B' => read_digits(text[2..], 2)
+    else => none
+  }
+}
+
+spec fn read_digits(digits: [u8], radix: Int) -> u64? {
+  if digits.size == 0 or digits.any(digit => digit_of(digit) >= radix) { return none }
+  number = value_of_digits(digits, radix)
+  if 0 <= number < 1 << 64 { u64(number) } else { none }
+}
+
+// It has nothing that ends a term, or that's trimmed from one.
+spec fn is_solid(text: [u8]) -> Bool {
+  text.size > 0 and every byte in text { byte > ' ' and not is_separator(byte) }
+}
+
+// It can't be taken for anything but a name.
+spec fn is_safe_name(text: [u8]) -> Bool {
+  opaque
+
+  is_solid(text)
+    and text[0] != '+'
+    and text[0] != '-'
+    and not text.has('=')
+    and read_number(text) is none
+}
+
+spec fn has_safe_names(meanings: Meanings) -> Bool {
+  every name, meaning in meanings {
+    is_safe_name(name) and if meaning is :mode(mode) { has_safe_values(mode.bits_of) }
+  }
+}
+
+spec fn has_safe_values(bits_of: Map<Text, u64>) -> Bool {
+  every name, _ in bits_of { is_safe_name(name) }
+}
