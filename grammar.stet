@@ -40,6 +40,7 @@ spec fn read_name(meanings: Meanings, name: [u8], is_off: Bool) -> Override? {
     return if is_off { Override(clear: bits) } else { Override(set: bits) }
   }
 
+  if not is_utf8(name) { return none }
   match try meanings.get(name) {
     :switch(on, off) => if is_off { off } else { on }
     :mode(mode) => if is_off { Override(clear: mode.mask) } else { none }
@@ -47,6 +48,7 @@ spec fn read_name(meanings: Meanings, name: [u8], is_off: Bool) -> Override? {
 }
 
 spec fn read_setting(meanings: Meanings, name: [u8], value: [u8]) -> Override? {
+  if not is_utf8(name) or not is_utf8(value) { return none }
   :mode(mode) = try meanings.get(name) else return none
   bits = match read_number(value) {
     some(number) => try fields.spread(number, mode.mask)
@@ -99,3 +101,13 @@ spec fn has_safe_names(meanings: Meanings) -> Bool {
 spec fn has_safe_values(bits_of: Map<Text, u64>) -> Bool {
   every name, _ in bits_of { is_safe_name(name) }
 }
+
+// Whether the text is one term with this meaning, wherever in an expression it's put.
+spec fn spells(meanings: Meanings, text: [u8], meaning: Override) -> Bool {
+  opaque
+
+  is_solid(text) and text[0] != '+' and read_term(meanings, text) == meaning
+}
+
+// The change that gives any word the same bits under the mask as this one has.
+pub spec fn part_of(word: u64, mask: u64) -> Override { Override(clear: mask, set: word & mask) }

@@ -2,7 +2,7 @@
 
 must only panic explicitly
 
-part grammar, parsing, printing, proofs/reading
+part grammar, parsing, printing, proofs/reading, proofs/spelling
 
 import masks
 import ./window
@@ -64,6 +64,9 @@ pub type Names {
   alias_blocks: List<AliasBlock> = [],
 } where fields.size <= 64
   claim has_safe_names(@meanings)
+  claim are_declared(@meanings, @fields)
+  // A term that's spelled out ahead means what it would if it were read in the slow way.
+  claim are_spelled(@meanings, @terms)
 
 pub fn Names.new() -> Names { Names {} }
 
@@ -78,7 +81,8 @@ pub fn Names.add_mode(edit self, name: Str, mask: u64, values: [(Text, u64)]) fa
 
   var mode = Mode { mask, bits_of: Map() }, value_names = Map<u64, Text>()
   for (value, number) in values {
-    invariant has_safe_values(mode.bits_of)
+    invariant mode.mask == mask and has_safe_values(mode.bits_of)
+    invariant every bits, known in value_names { mode.bits_of.get(known) == bits }
 
     if not is_name(value) { fail :bad_name(value) }
     if mode.bits_of.has(value) { fail :duplicate_name(value) }
@@ -103,7 +107,10 @@ pub fn Names.add_alias(edit self, name: Str, expression: Str) fails SchemaProble
     if (field.mask & on.set) != 0 { turned_on |= field.mask }
   }
 
+  spec earlier = @meanings
   @meanings[name] = :switch(on, Override(clear: turned_on))
+  proof new_name_keeps_the_rest(earlier, @meanings, @fields, @terms)
+  proof name_is_spelled(@meanings, name)
   @aliases.push(Alias { name, meaning: on, term: @terms.size })
   @terms.push(Term(name, on))
 
@@ -116,7 +123,9 @@ pub fn Names.finish(edit self) {
   @aliases.sort_by(alias => -alias.meaning.mask().count_ones())
   @alias_blocks = @aliases.chunks(block_size).map(aliases => AliasBlock(aliases))
   @index = Index(@terms)
+  spec earlier = @meanings
   @meanings.shrink_to_fit()
+  proof new_name_keeps_the_rest(earlier, @meanings, @fields, @terms)
   @aliases.shrink_to_fit()
   @alias_blocks.shrink_to_fit()
   @fields.shrink_to_fit()
@@ -124,7 +133,7 @@ pub fn Names.finish(edit self) {
 }
 
 fn Names.add_field(edit self, take field: Field, take meaning: Meaning) fails SchemaProblem {
-  proved require if meaning is :mode(mode) { has_safe_values(mode.bits_of) }
+  proved require field.has_meaning(meaning)
 
   @check_new_name(field.name)
   if @fields.first_where(other => (other.mask & field.mask) != 0) is some(other) {
@@ -137,7 +146,9 @@ fn Names.add_field(edit self, take field: Field, take meaning: Meaning) fails Sc
   }
 
   @named |= field.mask
+  spec earlier = @meanings
   @meanings[field.name] = meaning
+  proof new_name_keeps_the_rest(earlier, @meanings, @fields, @terms)
   @fields.push(field)
   @spell_out(field)
 }

@@ -12,6 +12,8 @@ type Shift = u8 where it < 64
 type LowerBits = u64 where it < 1 << 63
 
 fn Names.spell_out(edit self, field: Field) {
+  proved require field.is_in(@meanings)
+
   shift = field.mask.trailing_zeros()
   largest = field.mask >> shift
   if largest >= 1 << narrow_width or not (largest + 1).is_power_of_two() { return }
@@ -24,14 +26,19 @@ fn Names.spell_out(edit self, field: Field) {
   }
 
   @lower_bits |= field.mask & (field.mask >> 1)
-  for value in 0..=Int(largest) {
+  for value in 0..Int(largest) + 1 {
+    invariant are_spelled(@meanings, @terms)
+
     bits = u64(value) << shift
+    prove (bits & field.mask) == bits by bits
+    proof field_is_spelled(@meanings, field, bits)
     var text = ""
     field.format_to(edit text, bits)
     @terms.push(Term(text, Override(clear: field.mask, set: bits)))
   }
 
   if field.value_names is not none {
+    proof name_is_spelled(@meanings, field.name)
     @terms.push(Term("-{field.name}", Override(clear: field.mask)))
   }
 }
@@ -153,6 +160,8 @@ fn Names.field_at(self, bit: Int) -> read Field {
 }
 
 fn Field.format_to(self, edit out: Text, word: u64) {
+  claim out == old out + @text(word)
+
   if @value_names is none and (word & @mask) == 0 { out.push('-') }
   out.add(@name)
   value_names = @value_names else return
@@ -160,5 +169,16 @@ fn Field.format_to(self, edit out: Text, word: u64) {
   match value_names.get(word & @mask) {
     some(name) => out.add(name)
     none => out.add_u64(fields.extract(word, @mask))
+  }
+}
+
+// The term that says what a word has in this field.
+spec fn Field.text(self, word: u64) -> [u8] {
+  opaque
+
+  value_names = @value_names else return if (word & @mask) == 0 { "-" + @name } else { @name }
+  match value_names.get(word & @mask) {
+    some(name) => @name + "=" + name
+    none => @name + "=" + decimal(fields.gathered(word, @mask))
   }
 }

@@ -1,0 +1,119 @@
+// Each term that the package writes is read back with the meaning that it was written for.
+
+part of names
+
+spec fn are_spelled(meanings: Meanings, spelled: [Term]) -> Bool {
+  every term in spelled {
+    term.size == 0 or spells(meanings, term.text(), term.meaning)
+  }
+}
+
+spec fn are_declared(meanings: Meanings, declared: [Field]) -> Bool {
+  every field in declared { field.is_in(meanings) }
+}
+
+spec fn Field.is_in(self, meanings: Meanings) -> Bool {
+  meanings.get(@name) is some(meaning) and @has_meaning(meaning)
+}
+
+// Whether printing's record of a field agrees with parsing's.
+spec fn Field.has_meaning(self, meaning: Meaning) -> Bool {
+  match meaning {
+    :switch(on, off) => @value_names is none
+      and @mask.is_power_of_two()
+      and on == Override(set: @mask)
+      and off == Override(clear: @mask)
+    :mode(mode) => mode.mask == @mask
+      and has_safe_values(mode.bits_of)
+      and @value_names is some(value_names)
+      and every bits, name in value_names.value { mode.bits_of.get(name) == bits }
+  }
+}
+
+// Every earlier name still has its meaning.
+spec fn extends(later: Meanings, earlier: Meanings) -> Bool {
+  every name, meaning in earlier { later.get(name) is some(kept) and identical(kept, meaning) }
+}
+
+proof fn term_keeps_its_meaning(earlier: Meanings, later: Meanings, term: [u8]) {
+  require extends(later, earlier)
+  claim if read_term(earlier, term) is some(meaning) { read_term(later, term) == meaning }
+
+  unfold read_term(earlier, term)
+  unfold read_term(later, term)
+}
+
+proof fn new_name_keeps_the_rest(
+  earlier: Meanings,
+  later: Meanings,
+  declared: [Field],
+  spelled: [Term],
+) {
+  require extends(later, earlier), are_declared(earlier, declared), are_spelled(earlier, spelled)
+  claim are_declared(later, declared)
+  claim are_spelled(later, spelled)
+
+  prove every term in spelled { term.size == 0 or spells(later, term.text(), term.meaning) } by {
+    term_keeps_its_meaning(earlier, later, term.text())
+  }
+}
+
+proof fn name_is_spelled(meanings: Meanings, name: [u8]) {
+  require is_safe_name(name)
+  claim if read_name(meanings, name, false) is some(on) { spells(meanings, name, on) }
+  claim if read_name(meanings, name, true) is some(off) { spells(meanings, "-" + name, off) }
+  claim read_number(name) is none
+
+  unfold is_safe_name(name)
+  solid_is_trimmed(name)
+  prove ("-" + name)[1..] == name
+  unfold read_term(meanings, name)
+  unfold read_term(meanings, "-" + name)
+}
+
+proof fn setting_is_spelled(meanings: Meanings, name: [u8], value: [u8]) {
+  require is_safe_name(name), is_solid(value)
+  claim if read_setting(meanings, name, value) is some(meaning) {
+    spells(meanings, name + "=" + value, meaning)
+  }
+
+  term = name + "=" + value
+  unfold is_safe_name(name)
+  solid_is_trimmed(name)
+  solid_is_trimmed(value)
+  prove term.find('=') == name.size
+  prove term[..name.size] == name and term[name.size + 1..] == value and term[0..] == term
+  unfold read_term(meanings, term)
+}
+
+proof fn decimal_is_read(number: Int) {
+  require 0 <= number < 1 << 64
+  claim read_number(decimal(number)) == u64(number)
+
+  decimal_back(number)
+  unfold read_number(decimal(number))
+}
+
+proof fn field_is_spelled(meanings: Meanings, field: Field, word: u64) {
+  require has_safe_names(meanings), field.is_in(meanings)
+  claim spells(meanings, field.text(word), part_of(word, field.mask))
+
+  unfold field.text(word)
+  prove is_safe_name(field.name)
+  if field.value_names is some(value_names) {
+    if value_names.get(word & field.mask) is some(value) {
+      prove is_safe_name(value)
+      unfold is_safe_name(value)
+      setting_is_spelled(meanings, field.name, value)
+    } else {
+      number = fields.gathered(word, field.mask)
+      decimal_is_read(number)
+      number_is_solid(decimal(number))
+      fields.spreads_back(word, field.mask)
+      setting_is_spelled(meanings, field.name, decimal(number))
+    }
+  } else {
+    prove (word & field.mask) == 0 or (word & field.mask) == field.mask by bits
+    name_is_spelled(meanings, field.name)
+  }
+}
