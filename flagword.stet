@@ -104,6 +104,16 @@ fn declare_each(declarations: [Declaration], declare: fn(Size, Declaration) fail
 
 // Reads an expression as a change to a word. Where two terms disagree, the later one wins.
 pub fn Schema.parse_override(self, expression: Str) -> Override fails ParseError {
+  // It accepts just what grammar.stet does, with the same meaning.
+  claim if succeeds {
+    @names.reading(expression) == result
+  } else {
+    @names.reading(expression) is none
+  }
+
+  claim never panics
+  claim terminates
+
   @names.parse(expression)
 }
 

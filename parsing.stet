@@ -23,8 +23,11 @@ const separators = ascii_set("|,")
 
 // Folds an expression's terms from left to right.
 pub fn Names.parse(self, expression: Str) -> Override fails ParseError {
+  claim if succeeds { @reading(expression) == result } else { @reading(expression) is none }
+
   // Filling a window takes longer than reading one short term without it.
   if expression.size <= 8 and expression.find_in(separators) is none {
+    proof read_one_more(@meanings, expression, Override(), 0, expression.size)
     return @parse_slowly(expression, 0, expression.size)
   }
 
@@ -32,13 +35,43 @@ pub fn Names.parse(self, expression: Str) -> Override fails ParseError {
 }
 
 simd fn Names.parse_by_window(self, expression: Str) -> Override fails ParseError {
+  claim if succeeds { @reading(expression) == result } else { @reading(expression) is none }
+
   var folded = Override(), base: Size = 0
   while base <= expression.size {
+    invariant is_read_up_to(@meanings, expression, base, folded)
+    decreases expression.size + 1 - base
+
     var bytes = window.empty(), from: Size = 0
     var ends = window.fill(edit bytes, expression.bytes[base..])
     while ends.next() is some(to) {
+      invariant from <= window.window_size
+        and is_read_up_to(@meanings, expression, base + from, folded)
+      invariant every place in 0..window.window_size {
+        ends.has(place) == (place >= from and ends_term(expression, base + place))
+      }
+
+      decreases window.window_size - from
+
+      prove is_one_term(expression, base + from, base + to)
+      proof read_one_more(@meanings, expression, folded, base + from, base + to)
       (start, size) = window.trimmed(bytes, from, to)
       known = @index.find(@terms, bytes, start, size)
+      proof if known is some(meaning) {
+        prove bytes[from + 1..to + 1] == expression.bytes[base + from..base + to]
+        prove bytes[start..start + size]
+          == expression.bytes[base + from..base + to][start - from - 1..start - from - 1 + size]
+        prove spells(@meanings, bytes[start..start + size], meaning)
+        padding_is_ignored(
+          @meanings,
+          expression.bytes[base + from..base + to],
+          start - from - 1,
+          size,
+          meaning,
+        )
+        prove read_at(@meanings, expression, base + from, base + to) == meaning
+      }
+
       folded = folded.then(known else @parse_slowly(expression, base + from, base + to))
       from = to + 1
     }
@@ -46,6 +79,8 @@ simd fn Names.parse_by_window(self, expression: Str) -> Override fails ParseErro
     // This term is longer than a window.
     if from == 0 {
       to = base + expression.bytes[base..].find_in_or_end(separators)
+      prove is_one_term(expression, base, to)
+      proof read_one_more(@meanings, expression, folded, base, to)
       folded = folded.then(@parse_slowly(expression, base, to))
       base = to + 1
     }
@@ -58,16 +93,23 @@ simd fn Names.parse_by_window(self, expression: Str) -> Override fails ParseErro
 
 // Reads any term, with any space around it, or says what's wrong with it.
 fn Names.parse_slowly(self, expression: Str, from: Size, to: Size) -> Override fails ParseError {
-  padded = expression.slice(from, to) else panic("a term lies between two separators")
+  proved require is_one_term(expression, from, to)
+  spec meaning = read_at(@meanings, expression, from, to)
+  claim if succeeds { meaning == result } else { meaning is none }
+
+  padded = expression[from..to]
   rest = padded.trim_start()
   if rest.is_empty() and to - from == expression.size { return Override() }
   term = rest.trim_end()
+  prove term == padded.bytes.trim()
   @parse_term(term) catch problem { fail ParseError { at: to - rest.size, term, problem } }
 }
 
 // Reads one side of a rule. It can't have several terms, because "a|b" would look like "a or b"
 // there, and mean "a and b".
 pub fn Names.parse_option(self, text: Str) -> Override fails SchemaProblem {
+  claim if succeeds { @reading(text) == result }
+
   option = @parse(text) catch error { fail SchemaProblem.bad_expression(error) }
   if option.mask() == 0 or text.find_in(separators) is not none { fail :not_one_option(text) }
   option
