@@ -12,20 +12,34 @@ type Used = Int where 0 <= it < capacity
 
 pub type Line { bytes: [Ascii; capacity], used: Used }
 
-pub inline fn Line.new() -> Line { Line { bytes: [0; capacity], used: 0 } }
+// What the line has gathered, and hasn't yet moved to the text.
+pub spec fn Line.text(self) -> [u8] { @bytes[..@used] }
+
+pub inline fn Line.new() -> Line {
+  claim result.text() == ""
+
+  Line { bytes: [0; capacity], used: 0 }
+}
 
 // For a blank term, it moves the line to `out` and returns false. The caller then writes the term
 // and its `|` there.
 pub inline fn Line.add(edit self, edit out: Text, term: Term) -> Bool {
+  spec so_far = old out + (old self).text()
+  claim result == (term.size > 0)
+  claim if result { out + @text() == so_far + term.text() + "|" }
+  claim if not result { out == so_far and @text() == "" }
+
   if term.size == 0 or @used > full {
     @flush(edit out)
     if term.size == 0 { return false }
   }
 
   at = @used
+  spec gathered = @text()
   for k in 0..row_size { @bytes[at + k] = term.row[k] }
   @bytes[at + term.size] = '|'
   @used = at + term.size + 1
+  prove @text() == gathered + term.text() + "|"
   true
 }
 
@@ -35,8 +49,10 @@ const hex_digits: [Ascii; 16] = [
 
 pub inline fn Line.add_hex(edit self, edit out: Text, bits: u64, negated: Bool = false) {
   require bits != 0
+  claim out + @text() == old out + (old self).text() + hex_term(bits, negated) + "|"
 
   if @used > full { @flush(edit out) }
+  spec gathered = @text()
   at = @used + Int(negated)
   (@bytes[@used], @bytes[at], @bytes[at + 1]) = ('-', '0', 'x')
 
@@ -49,10 +65,17 @@ pub inline fn Line.add_hex(edit self, edit out: Text, bits: u64, negated: Bool =
 
   @bytes[at + 2 + count] = '|'
   @used = at + 3 + count
+  prove every k in 0..count { @bytes[at + 2 + k] == hex(bits)[k] } by {
+    digit_is_in_place(bits, count, k)
+  }
+
+  prove @bytes[at + 2..at + 2 + count] == hex(bits)
+  prove @bytes[..at + 2] == gathered + (if negated { "-0x" } else { "0x" })
+  prove @text() == @bytes[..at + 2] + @bytes[at + 2..at + 2 + count] + "|"
 }
 
 inline fn Line.flush(edit self, edit out: Text) {
-  claim @used == 0
+  claim @used == 0 and out == old out + (old self).text()
 
   out.add(@bytes[..@used].as_str())
   @used = 0
@@ -61,6 +84,10 @@ inline fn Line.flush(edit self, edit out: Text) {
 // Ends the expression that began at `start` of the text, without its last `|`. One with no terms
 // is written as 0.
 pub inline fn Line.finish(self, edit out: Text, start: Size) {
+  proved require start <= out.size and ends_with_bar(out + @text(), start)
+  spec all = old out + @text()
+  claim out == if all.size == start { all + "0" } else { all[..all.size - 1] }
+
   if @used > 0 {
     out.add(@bytes[..@used - 1].as_str())
   } else if out.size > start {
@@ -68,4 +95,67 @@ pub inline fn Line.finish(self, edit out: Text, start: Size) {
   } else {
     out.push('0')
   }
+}
+
+pub spec fn ends_with_bar(text: [u8], start: Int) -> Bool {
+  text.size == start or text.last() == '|'
+}
+
+pub spec fn hex_term(bits: u64, negated: Bool) -> [u8] {
+  (if negated { "-0x" } else { "0x" }) + hex(bits)
+}
+
+pub spec fn hex(bits: u64) -> [u8] {
+  count = bits.bit_width().ceil_div(4)
+  range_list(0, count).map(k => u8(hex_digits[(bits >> (4 * (count - 1 - k))) & 15]))
+}
+
+proof fn digit_is_in_place(bits: u64, count: Int, k: Int) {
+  require 0 <= k < count <= 16
+  claim (((bits <<% (64 - 4 * count)) >> (60 - 4 * k)) & 15)
+      == ((bits >> (4 * (count - 1 - k))) & 15) by {
+    cases count, k
+  }
+}
+
+pub proof fn hex_reads_back(bits: u64) {
+  claim every digit in hex(bits) { digit_of(digit) < 16 }
+  claim value_of_digits(hex(bits), 16) == bits
+
+  count = bits.bit_width().ceil_div(4)
+  prove every nibble in 0..16 { digit_of(hex_digits[nibble]) == nibble }
+  prove every k in 0..count {
+    digit_of(hex(bits)[k]) == ((bits >> (4 * (count - 1 - k))) & 15)
+  }
+
+  prove count == 16 or bits >> (4 * count) == 0 by bits
+  digits_add_up(hex(bits), bits)
+}
+
+proof fn digits_add_up(digits: [u8], bits: u64) {
+  require digits.size <= 16, digits.size == 16 or bits >> (4 * digits.size) == 0
+  require every k in 0..digits.size {
+    digit_of(digits[k]) == ((bits >> (4 * (digits.size - 1 - k))) & 15)
+  }
+
+  decreases digits.size
+  claim value_of_digits(digits, 16) == bits
+
+  count = digits.size
+  if count > 0 {
+    prove every k in 0..count - 1 {
+      ((bits >> 4) >> (4 * (count - 2 - k))) == bits >> (4 * (count - 1 - k))
+    } by {
+      one_digit_less(bits, count - 2 - k)
+    }
+
+    one_digit_less(bits, count - 1)
+    digits_add_up(digits[..count - 1], bits >> 4)
+  }
+}
+
+proof fn one_digit_less(bits: u64, places: Int) {
+  require 0 <= places < 16
+  claim (bits >> 4) >> (4 * places)
+    == if places == 15 { 0 } else { bits >> (4 * (places + 1)) } by bits
 }
