@@ -119,3 +119,16 @@ pub proof fn spreads_back(word: u64, mask: u64) {
       == ((word & later_places) | (if (word & lowest) != 0 { lowest } else { 0 })) by bits
   }
 }
+
+pub proof fn only_the_mask_matters(a: u64, b: u64, mask: u64) {
+  require (a & mask) == (b & mask)
+  decreases mask
+  claim gathered(a, mask) == gathered(b, mask)
+
+  if mask != 0 {
+    later_places = mask & (mask - 1)
+    prove (a & later_places) == (b & later_places) by bits
+    prove (a & (mask ^ later_places)) == (b & (mask ^ later_places)) by bits
+    only_the_mask_matters(a, b, later_places)
+  }
+}

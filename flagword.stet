@@ -45,10 +45,14 @@ type Source { declaration: Size, wording: Text, parts: Parts }
 
 pub fn Schema.new(declarations: [Declaration]) -> Schema fails SchemaError {
   var known = Names()
-  declare_each(declarations, (_, declaration) => match declaration {
-    :flag(name, mask) => known.add_flag(name, mask)
-    :mode(name, mask, values) => known.add_mode(name, mask, values)
-    else => {}
+  declare_each(declarations, (_, declaration) => {
+    invariant known.has_only_fields()
+
+    match declaration {
+      :flag(name, mask) => known.add_flag(name, mask)
+      :mode(name, mask, values) => known.add_mode(name, mask, values)
+      else => {}
+    }
   })
 
   declare_each(declarations, (_, declaration) => {

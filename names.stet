@@ -2,13 +2,14 @@
 
 must only panic explicitly
 
-part grammar, parsing, printing, proofs/reading, proofs/spelling
+part grammar, parsing, printing, proofs/layout, proofs/reading, proofs/spelling
 
 import masks
 import ./window
 import ./fields
 import ./line { Line }
 import ./overrides { Override }
+import ./proofs/bit_facts { bit_of_both, lowest_bit }
 import ./terms { Index, Term }
 
 pub type SchemaProblem =
@@ -67,16 +68,34 @@ pub type Names {
   claim are_declared(@meanings, @fields)
   // A term that's spelled out ahead means what it would if it were read in the slow way.
   claim are_spelled(@meanings, @terms)
+  claim are_laid_out(@fields, @field_of_bit, @named)
+  claim are_kept_together(@fields, @named, @lower_bits)
+  claim are_placed(@fields, @named, @places, @terms)
 
-pub fn Names.new() -> Names { Names {} }
+pub fn Names.new() -> Names {
+  claim result.has_only_fields()
+
+  Names {}
+}
+
+// No alias has been added yet, so each field's terms have small positions.
+pub spec fn Names.has_only_fields(self) -> Bool {
+  @aliases.is_empty() and @terms.size <= 1 + max_field_terms * @fields.size
+}
 
 pub fn Names.add_flag(edit self, name: Str, mask: u64) fails SchemaProblem {
+  proved require @has_only_fields()
+  claim @has_only_fields()
+
   if not mask.is_power_of_two() { fail :not_one_bit }
   meaning: Meaning = :switch(Override(set: mask), Override(clear: mask))
   @add_field(Field { name, mask, value_names: none }, meaning)
 }
 
 pub fn Names.add_mode(edit self, name: Str, mask: u64, values: [(Text, u64)]) fails SchemaProblem {
+  proved require @has_only_fields()
+  claim @has_only_fields()
+
   if mask == 0 { fail :empty_mask }
 
   var mode = Mode { mask, bits_of: Map() }, value_names = Map<u64, Text>()
@@ -116,6 +135,7 @@ pub fn Names.add_alias(edit self, name: Str, expression: Str) fails SchemaProble
 
   // This one is never printed, so it's only of use if the index will have it.
   if @terms.size < terms.max_indexed { @terms.push(Term("-{name}", Override(clear: turned_on))) }
+  proof more_terms_keep_places(@fields, @named, @places, old @terms, @terms)
 }
 
 // Call this after the last alias is added. Ties stay in the order that they were declared.
@@ -133,15 +153,25 @@ pub fn Names.finish(edit self) {
 }
 
 fn Names.add_field(edit self, take field: Field, take meaning: Meaning) fails SchemaProblem {
-  proved require field.has_meaning(meaning)
+  proved require field.has_meaning(meaning), @has_only_fields()
+  claim @has_only_fields()
 
   @check_new_name(field.name)
   if @fields.first_where(other => (other.mask & field.mask) != 0) is some(other) {
     fail :overlaps(other.name)
   }
 
-  if @fields.size == 64 { panic("64 fields leave no bit for another") }
+  proof room_for_another(@fields, @field_of_bit, @named, field.mask)
   for bit in 0..64 {
+    invariant every other in 0..64 {
+      Int(@field_of_bit[other])
+        == if other < bit and has_bit(field.mask, other) {
+          @fields.size
+        } else {
+          Int((old @field_of_bit)[other])
+        }
+    }
+
     if ((field.mask >> bit) & 1) == 1 { @field_of_bit[bit] = u8(@fields.size) }
   }
 
@@ -150,6 +180,12 @@ fn Names.add_field(edit self, take field: Field, take meaning: Meaning) fails Sc
   @meanings[field.name] = meaning
   proof new_name_keeps_the_rest(earlier, @meanings, @fields, @terms)
   @fields.push(field)
+  proof {
+    new_field_is_laid_out(old @fields, old @field_of_bit, old @named, field, @field_of_bit)
+    new_field_is_kept_together(old @fields, old @named, @lower_bits, field)
+    new_field_is_placed(old @fields, old @named, @places, @terms, field)
+  }
+
   @spell_out(field)
 }
 

@@ -4,6 +4,7 @@ part of names
 
 // A mode is narrow if it has no gaps and at most this many bits. Each of its values gets a term.
 const narrow_width = 4
+const max_field_terms = (1 << narrow_width) + 1
 
 // A word's term for a field is `first_term + ((word >> shift) & value_mask)`. That's the blank term
 // for a mode that isn't narrow.
@@ -12,22 +13,23 @@ type Shift = u8 where it < 64
 type LowerBits = u64 where it < 1 << 63
 
 fn Names.spell_out(edit self, field: Field) {
-  proved require field.is_in(@meanings)
+  proved require @fields.last() is some(last) and identical(last, field)
+  proved require @terms.size <= max_field_terms * 64
+  claim @terms.size <= old @terms.size + max_field_terms
 
   shift = field.mask.trailing_zeros()
   largest = field.mask >> shift
   if largest >= 1 << narrow_width or not (largest + 1).is_power_of_two() { return }
 
   top = field.mask.bit_width() - 1
-  @places[top] = Place {
-    first_term: u16.of(@terms.size) else panic("fields come first, and have under 1,000 terms"),
-    shift: Shift(shift),
-    value_mask: u8(largest),
-  }
-
-  @lower_bits |= field.mask & (field.mask >> 1)
+  place = Place { first_term: u16(@terms.size), shift: Shift(shift), value_mask: u8(largest) }
+  proof narrow_mask(field.mask)
   for value in 0..Int(largest) + 1 {
     invariant are_spelled(@meanings, @terms)
+    invariant (old @terms).is_prefix_of(@terms) and @terms.size == place.first_term + value
+    invariant every done in 0..value {
+      is_blank_or(@terms[place.first_term + done], field.text(u64(done) <<% shift))
+    }
 
     bits = u64(value) << shift
     prove (bits & field.mask) == bits by bits
@@ -40,6 +42,18 @@ fn Names.spell_out(edit self, field: Field) {
   if field.value_names is not none {
     proof name_is_spelled(@meanings, field.name)
     @terms.push(Term("-{field.name}", Override(clear: field.mask)))
+  }
+
+  proof {
+    more_terms_keep_places(@fields, @named, @places, old @terms, @terms)
+    place_leads_to_terms(place, @terms, field)
+  }
+
+  @places[top] = place
+  @lower_bits |= field.mask & (field.mask >> 1)
+  proof {
+    new_place_is_right(@fields, @field_of_bit, @named, old @places, @places, @terms, top)
+    narrow_field_is_kept_together(@fields, @field_of_bit, @named, old @lower_bits)
   }
 }
 
@@ -106,14 +120,31 @@ pub simd fn Names.format_to(self, edit out: Text, word: u64) {
 
 // Moves any bits in a narrow mode to its top bit, by a carry, so that one bit stands for the mode.
 fn Names.top_bits(self, bits: u64) -> u64 {
+  // It touches just the fields that the bits did.
+  claim every field in @fields { ((result & field.mask) == 0) == ((bits & field.mask) == 0) } by {
+    carry_stays_inside(bits, @lower_bits, field.mask)
+  }
+
+  claim (result & ~@named) == (bits & ~@named) by bits
+  claim (result & @lower_bits) == 0
+
   (((bits & @lower_bits) + @lower_bits) | bits) & ~@lower_bits
 }
 
 inline fn Names.term_at(self, bit: Int, word: u64) -> read Term {
   require 0 <= bit < 64
 
-  place = @places[bit]
-  @term(Int(place.first_term) + Int(u8.wrap(word >> place.shift) & place.value_mask))
+  // It's the term of the field that has this bit, for the value that the word has there.
+  claim every field in @fields {
+    if has_bit(field.mask, bit) { is_blank_or(result, field.text(word)) }
+  }
+
+  proof place_is_right(@fields, @field_of_bit, @named, @places, @terms, bit, word)
+  @terms[@places[bit].term_for(word)]
+}
+
+inline fn Place.term_for(self, word: u64) -> Int {
+  Int(@first_term) + Int(u8.wrap(word >> @shift) & @value_mask)
 }
 
 inline fn Names.term(self, id: Int) -> read Term {

@@ -8,3 +8,9 @@ pub proof fn lowest_bit(mask: u64) {
     has_bit(mask & (mask - 1), lane) == (has_bit(mask, lane) and lane != mask.trailing_zeros())
   }
 }
+
+pub proof fn bit_of_both(a: u64, b: u64, bit: Int) {
+  claim has_bit(a & b, bit) == (has_bit(a, bit) and has_bit(b, bit))
+  claim if (a & b) == 0 { not (has_bit(a, bit) and has_bit(b, bit)) }
+  claim if (a & ~b) == 0 and has_bit(a, bit) { has_bit(b, bit) }
+}

@@ -1,0 +1,269 @@
+// The tables that lead from a bit to its field, and from a field's value to its term, are right.
+
+part of names
+
+// The fields share no bit, `named` is all of their bits, and `field_of_bit` finds each one's owner.
+spec fn are_laid_out(declared: [Field], field_of_bit: [u8; 64], named: u64) -> Bool {
+  (every field in declared { (field.mask & ~named) == 0 })
+    and (every later in 0..declared.size {
+      every earlier in 0..later { (declared[earlier].mask & declared[later].mask) == 0 }
+    })
+    and every bit in 0..64 {
+      if has_bit(named, bit) {
+        field_of_bit[bit] < declared.size and has_bit(declared[field_of_bit[bit]].mask, bit)
+      }
+    }
+}
+
+// A mask that's in no field has no named bit, so fewer than 64 fields can have been declared.
+proof fn room_for_another(declared: [Field], field_of_bit: [u8; 64], named: u64, mask: u64) {
+  require are_laid_out(declared, field_of_bit, named), mask != 0
+  require every field in declared { (field.mask & mask) == 0 }
+  claim (named & mask) == 0
+  claim declared.size < 64
+
+  in_no_field(declared, field_of_bit, named, mask)
+  masks = declared.map(field => field.mask) + [mask]
+  prove every later in 0..masks.size {
+    every earlier in 0..later {
+      masks[earlier].trailing_zeros() != masks[later].trailing_zeros()
+    }
+  } by {
+    lowest_bits_differ(masks[earlier], masks[later])
+  }
+
+  pigeonhole_in_range(masks, each => each.trailing_zeros(), 0, 64)
+}
+
+proof fn lowest_bits_differ(a: u64, b: u64) {
+  claim if a != 0 and (a & b) == 0 { a.trailing_zeros() != b.trailing_zeros() } by bits
+}
+
+proof fn in_no_field(declared: [Field], field_of_bit: [u8; 64], named: u64, mask: u64) {
+  require are_laid_out(declared, field_of_bit, named)
+  require every field in declared { (field.mask & mask) == 0 }
+  claim (named & mask) == 0
+
+  if (named & mask) != 0 {
+    bit = (named & mask).trailing_zeros()
+    lowest_bit(named & mask)
+    bit_of_both(named, mask, bit)
+    bit_of_both(declared[field_of_bit[bit]].mask, mask, bit)
+  }
+}
+
+proof fn new_field_is_laid_out(
+  declared: [Field],
+  owners: [u8; 64],
+  named: u64,
+  field: Field,
+  new_owners: [u8; 64],
+) {
+  require are_laid_out(declared, owners, named), (named & field.mask) == 0
+  require every bit in 0..64 {
+    Int(new_owners[bit]) == if has_bit(field.mask, bit) { declared.size } else { Int(owners[bit]) }
+  }
+
+  claim are_laid_out(declared + [field], new_owners, named | field.mask)
+
+  prove every bit in 0..64 {
+    has_bit(named | field.mask, bit) == (has_bit(named, bit) or has_bit(field.mask, bit))
+  }
+}
+
+// A carry out of one of `lower_bits` neither enters the mask nor leaves it.
+spec fn is_kept_together(mask: u64, lower_bits: u64) -> Bool {
+  ((mask >> 1) & lower_bits) == (mask & lower_bits)
+}
+
+spec fn are_kept_together(declared: [Field], named: u64, lower_bits: u64) -> Bool {
+  (lower_bits & ~(named & (named >> 1))) == 0
+    and every field in declared { is_kept_together(field.mask, lower_bits) }
+}
+
+proof fn new_field_is_kept_together(declared: [Field], named: u64, lower_bits: u64, field: Field) {
+  require are_kept_together(declared, named, lower_bits), (named & field.mask) == 0
+  claim are_kept_together(declared + [field], named | field.mask, lower_bits)
+
+  prove is_kept_together(field.mask, lower_bits) by bits
+}
+
+proof fn narrow_field_is_kept_together(
+  declared: [Field],
+  field_of_bit: [u8; 64],
+  named: u64,
+  lower_bits: u64,
+) {
+  require are_laid_out(declared, field_of_bit, named),
+    are_kept_together(declared, named, lower_bits)
+  require declared.size > 0
+
+  spec mask = declared[declared.size - 1].mask
+  claim are_kept_together(declared, named, lower_bits | (mask & (mask >> 1)))
+
+  newest = declared[declared.size - 1].mask
+  prove every field in declared {
+    is_kept_together(field.mask, lower_bits | (newest & (newest >> 1)))
+  } by {
+    more_lower_bits(field.mask, newest, lower_bits)
+  }
+}
+
+proof fn more_lower_bits(mask: u64, newest: u64, lower_bits: u64) {
+  claim if is_kept_together(mask, lower_bits) and (mask == newest or (mask & newest) == 0) {
+    is_kept_together(mask, lower_bits | (newest & (newest >> 1)))
+  } by bits
+}
+
+proof fn carry_stays_inside(bits: u64, lower_bits: LowerBits, mask: u64) {
+  require is_kept_together(mask, lower_bits)
+  claim (((((bits & lower_bits) +% lower_bits) | bits) & ~lower_bits & mask) == 0)
+    == ((bits & mask) == 0) by bits
+}
+
+spec fn is_blank_or(term: Term, text: [u8]) -> Bool { term.size == 0 or term.text() == text }
+
+spec fn leads_to_terms(place: Place, spelled: [Term], field: Field) -> Bool {
+  opaque
+
+  every word: u64 {
+    place.term_for(word) < spelled.size
+      and is_blank_or(spelled[place.term_for(word)], field.text(word))
+  }
+}
+
+// A place is left empty, which leads to the blank term, or else leads to its own field's terms.
+spec fn are_placed(declared: [Field], named: u64, places: [Place; 64], spelled: [Term]) -> Bool {
+  spelled.size > 0
+    and spelled[0].size == 0
+    and (every bit in 0..64 { has_bit(named, bit) or places[bit] == Place {} })
+    and every field in declared {
+      every bit in 0..64 {
+        if has_bit(field.mask, bit) and places[bit] != Place {} {
+          leads_to_terms(places[bit], spelled, field)
+        }
+      }
+    }
+}
+
+proof fn new_field_is_placed(
+  declared: [Field],
+  named: u64,
+  places: [Place; 64],
+  spelled: [Term],
+  field: Field,
+) {
+  require are_placed(declared, named, places, spelled), (named & field.mask) == 0
+  claim are_placed(declared + [field], named | field.mask, places, spelled)
+
+  prove every bit in 0..64 {
+    has_bit(named | field.mask, bit) == (has_bit(named, bit) or has_bit(field.mask, bit))
+  }
+
+  prove every bit in 0..64 { not (has_bit(named, bit) and has_bit(field.mask, bit)) } by {
+    bit_of_both(named, field.mask, bit)
+  }
+}
+
+proof fn more_terms_keep_places(
+  declared: [Field],
+  named: u64,
+  places: [Place; 64],
+  earlier: [Term],
+  later: [Term],
+) {
+  require are_placed(declared, named, places, earlier), earlier.is_prefix_of(later)
+  claim are_placed(declared, named, places, later)
+
+  prove every field in declared {
+    every bit in 0..64 {
+      if leads_to_terms(places[bit], earlier, field) { leads_to_terms(places[bit], later, field) }
+    }
+  } by {
+    unfold leads_to_terms(places[bit], earlier, field)
+    unfold leads_to_terms(places[bit], later, field)
+  }
+}
+
+proof fn narrow_mask(mask: u64) {
+  require mask != 0
+  claim (mask >> mask.trailing_zeros()) <<% mask.trailing_zeros() == mask by bits
+  claim has_bit(mask, mask.bit_width() - 1) by bits
+}
+
+proof fn place_leads_to_terms(place: Place, spelled: [Term], field: Field) {
+  require u64(place.value_mask) <<% place.shift == field.mask
+  require place.first_term + place.value_mask < spelled.size
+  require every value in 0..Int(place.value_mask) + 1 {
+    is_blank_or(spelled[place.first_term + value], field.text(u64(value) <<% place.shift))
+  }
+
+  claim leads_to_terms(place, spelled, field)
+
+  prove every word: u64 {
+    place.term_for(word) < spelled.size
+      and is_blank_or(spelled[place.term_for(word)], field.text(word))
+  } by {
+    value = u8.wrap(word >> place.shift) & place.value_mask
+    value_in_place(word, place.shift, place.value_mask)
+    unfold field.text(word)
+    unfold field.text(u64(value) <<% place.shift)
+    fields.only_the_mask_matters(word, u64(value) <<% place.shift, field.mask)
+    prove field.text(word) == field.text(u64(value) <<% place.shift)
+  }
+
+  unfold leads_to_terms(place, spelled, field)
+}
+
+proof fn value_in_place(word: u64, shift: Shift, value_mask: u8) {
+  spec mask = u64(value_mask) <<% shift
+  claim ((u64(u8.wrap(word >> shift) & value_mask) <<% shift) & mask) == (word & mask) by bits
+}
+
+proof fn new_place_is_right(
+  declared: [Field],
+  field_of_bit: [u8; 64],
+  named: u64,
+  earlier: [Place; 64],
+  later: [Place; 64],
+  spelled: [Term],
+  top: Int,
+) {
+  require are_laid_out(declared, field_of_bit, named), are_placed(declared, named, earlier, spelled)
+  require declared.size > 0, has_bit(declared[declared.size - 1].mask, top)
+  require leads_to_terms(later[top], spelled, declared[declared.size - 1])
+  require every bit in 0..64 { bit == top or later[bit] == earlier[bit] }
+  claim are_placed(declared, named, later, spelled)
+
+  newest = declared[declared.size - 1].mask
+  bit_of_both(newest, named, top)
+  prove every number in 0..declared.size - 1 { not has_bit(declared[number].mask, top) } by {
+    bit_of_both(declared[number].mask, newest, top)
+  }
+}
+
+proof fn place_is_right(
+  declared: [Field],
+  field_of_bit: [u8; 64],
+  named: u64,
+  places: [Place; 64],
+  spelled: [Term],
+  bit: Int,
+  word: u64,
+) {
+  require are_laid_out(declared, field_of_bit, named),
+    are_placed(declared, named, places, spelled),
+    0 <= bit < 64
+
+  spec id = places[bit].term_for(word)
+  claim id < spelled.size
+  claim every field in declared {
+    if has_bit(field.mask, bit) { is_blank_or(spelled[id], field.text(word)) }
+  } by {
+    unfold leads_to_terms(places[bit], spelled, field)
+  }
+
+  if has_bit(named, bit) {
+    unfold leads_to_terms(places[bit], spelled, declared[field_of_bit[bit]])
+  }
+}
