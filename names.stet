@@ -2,7 +2,7 @@
 
 must only panic explicitly
 
-part grammar, parsing, printing, proofs/layout, proofs/reading, proofs/spelling
+part grammar, parsing, printing, proofs/aliases, proofs/layout, proofs/reading, proofs/spelling
 
 import masks
 import ./window
@@ -71,6 +71,7 @@ pub type Names {
   claim are_laid_out(@fields, @field_of_bit, @named)
   claim are_kept_together(@fields, @named, @lower_bits)
   claim are_placed(@fields, @named, @places, @terms)
+  claim are_known(@meanings, @aliases, @terms)
 
 pub fn Names.new() -> Names {
   claim result.has_only_fields()
@@ -128,7 +129,7 @@ pub fn Names.add_alias(edit self, name: Str, expression: Str) fails SchemaProble
 
   spec earlier = @meanings
   @meanings[name] = :switch(on, Override(clear: turned_on))
-  proof new_name_keeps_the_rest(earlier, @meanings, @fields, @terms)
+  proof new_name_keeps_the_rest(earlier, @meanings, @fields, @aliases, @terms)
   proof name_is_spelled(@meanings, name)
   @aliases.push(Alias { name, meaning: on, term: @terms.size })
   @terms.push(Term(name, on))
@@ -140,16 +141,21 @@ pub fn Names.add_alias(edit self, name: Str, expression: Str) fails SchemaProble
 
 // Call this after the last alias is added. Ties stay in the order that they were declared.
 pub fn Names.finish(edit self) {
+  claim @is_finished()
+
   @aliases.sort_by(alias => -alias.meaning.mask().count_ones())
-  @alias_blocks = @aliases.chunks(block_size).map(aliases => AliasBlock(aliases))
+  @alias_blocks = blocks_of(@aliases)
   @index = Index(@terms)
   spec earlier = @meanings
   @meanings.shrink_to_fit()
-  proof new_name_keeps_the_rest(earlier, @meanings, @fields, @terms)
+  proof new_name_keeps_the_rest(earlier, @meanings, @fields, @aliases, @terms)
   @aliases.shrink_to_fit()
-  @alias_blocks.shrink_to_fit()
   @fields.shrink_to_fit()
   @terms.shrink_to_fit()
+}
+
+pub spec fn Names.is_finished(self) -> Bool {
+  is_broadest_first(@aliases) and are_in_blocks(@aliases, @alias_blocks)
 }
 
 fn Names.add_field(edit self, take field: Field, take meaning: Meaning) fails SchemaProblem {
@@ -178,7 +184,7 @@ fn Names.add_field(edit self, take field: Field, take meaning: Meaning) fails Sc
   @named |= field.mask
   spec earlier = @meanings
   @meanings[field.name] = meaning
-  proof new_name_keeps_the_rest(earlier, @meanings, @fields, @terms)
+  proof new_name_keeps_the_rest(earlier, @meanings, @fields, @aliases, @terms)
   @fields.push(field)
   proof {
     new_field_is_laid_out(old @fields, old @field_of_bit, old @named, field, @field_of_bit)

@@ -64,6 +64,7 @@ type AliasBlock { masks: [u64; block_size], sets: [u64; block_size] }
 
 fn AliasBlock.new(aliases: [Alias]) -> AliasBlock {
   require aliases.size <= block_size
+  claim every lane in 0..block_size { result.has_in_lane(lane, aliases.get(lane)) }
 
   // No word fits a spare lane.
   var block = AliasBlock { masks: [0; block_size], sets: [1; block_size] }
@@ -74,7 +75,19 @@ fn AliasBlock.new(aliases: [Alias]) -> AliasBlock {
   block
 }
 
+fn blocks_of(aliases: [Alias]) -> List<AliasBlock> {
+  claim are_in_blocks(aliases, result)
+
+  List.filled_by(aliases.size.ceil_div(block_size), number => {
+    AliasBlock(aliases[block_size * number..].first_items(block_size))
+  })
+}
+
 inline fn AliasBlock.fitting(self, word: u64) -> u32 {
+  claim every lane in 0..block_size {
+    has_bit(result, lane) == ((word & @masks[lane]) == @sets[lane])
+  }
+
   masks.bitmask_x32(lane => (word & @masks[lane]) == @sets[lane])
 }
 

@@ -47,14 +47,21 @@ proof fn new_name_keeps_the_rest(
   earlier: Meanings,
   later: Meanings,
   declared: [Field],
+  aliases: [Alias],
   spelled: [Term],
 ) {
   require extends(later, earlier), are_declared(earlier, declared), are_spelled(earlier, spelled)
+  require are_known(earlier, aliases, spelled)
+  claim are_known(later, aliases, spelled)
   claim are_declared(later, declared)
   claim are_spelled(later, spelled)
 
   prove every term in spelled { term.size == 0 or spells(later, term.text(), term.meaning) } by {
     term_keeps_its_meaning(earlier, later, term.text())
+  }
+
+  prove every alias in aliases { spells(later, alias.name, alias.meaning) } by {
+    term_keeps_its_meaning(earlier, later, alias.name)
   }
 }
 
