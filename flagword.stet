@@ -39,6 +39,7 @@ SchemaError is Shown {
 // declaration stops the build.
 pub type Schema { names: Names, rulebook: Rulebook, sources: List<Source> }
   where sources.size == rulebook.rules.size
+  claim @names.is_finished()
 
 // Where a rule was declared, how it reads, and what it looks at.
 type Source { declaration: Size, wording: Text, parts: Parts }
@@ -124,6 +125,11 @@ pub fn Schema.parse_override(self, expression: Str) -> Override fails ParseError
 // Reads an expression as a whole word, in which any bit that it doesn't set is 0. It doesn't check
 // the rules.
 pub fn Schema.parse(self, expression: Str) -> u64 fails ParseError {
+  claim match @names.reading(expression) {
+    some(change) => succeeds and result == change.apply(0)
+    none => fails
+  }
+
   @parse_override(expression).apply(0)
 }
 
@@ -131,13 +137,25 @@ pub fn Schema.parse(self, expression: Str) -> u64 fails ParseError {
 // that fit, from the broadest down, and skips one only if those before it have said all that it
 // would.
 pub fn Schema.format(self, word: u64) -> Text {
+  claim @names.is_text_of(word, result)
+  claim terminates
+
   var out = ""
   @format_to(edit out, word)
   out
 }
 
 // Like `format`, but appends to a text, whose memory can be reused.
-pub fn Schema.format_to(self, edit out: Text, word: u64) { @names.format_to(edit out, word) }
+pub fn Schema.format_to(self, edit out: Text, word: u64) {
+  claim (old out).is_prefix_of(out) and @names.is_text_of(word, out.bytes[old out.size..])
+
+  @names.format_to(edit out, word)
+}
+
+// Printing a word and parsing it back never fails, and gives the same bits.
+pub proof fn round_trip(schema: Schema, word: u64) {
+  claim if schema.format(word) returns text { schema.parse(text) == word }
+}
 
 // Whether the word keeps every rule.
 pub fn Schema.allows(self, word: u64) -> Bool {

@@ -2,14 +2,21 @@
 
 must only panic explicitly
 
-part grammar, parsing, printing, proofs/aliases, proofs/layout, proofs/reading, proofs/spelling
+part grammar
+part parsing
+part printing
+part proofs/aliases
+part proofs/layout
+part proofs/reading
+part proofs/round_trip
+part proofs/spelling
 
 import masks
 import ./window
 import ./fields
-import ./line { Line }
+import ./line { Line, hex, hex_reads_back, hex_term }
 import ./overrides { Override }
-import ./proofs/bit_facts { bit_of_both, lowest_bit }
+import ./proofs/bit_facts { bit_of_both, lowest_bit, lowest_bit32 }
 import ./terms { Index, Term }
 
 pub type SchemaProblem =

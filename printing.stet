@@ -94,29 +94,65 @@ inline fn AliasBlock.fitting(self, word: u64) -> u32 {
 // Appends the aliases that fit, then the other flags and modes from the lowest bit up, and then the
 // bits that have no name. Every term agrees with the word, so it doesn't matter that some overlap.
 pub simd fn Names.format_to(self, edit out: Text, word: u64) {
+  proved require @is_finished()
+  claim (old out).is_prefix_of(out) and @is_text_of(word, out.bytes[old out.size..])
+
   start = out.size
   var line = Line()
 
+  // `text` is the terms so far, each with its `|`. `tried` counts the aliases that are done with.
+  spec var text: [u8] = []
+  spec var tried = 0
   var said: u64 = 0
   for number, block in @alias_blocks {
+    invariant out + line.text() == old out + text and says(@meanings, text, word, said)
+    invariant tried == block_size * number and has_tried(@aliases, tried, word, text, said)
+
     var fitting = block.fitting(word)
     while fitting != 0 {
+      invariant out + line.text() == old out + text and says(@meanings, text, word, said)
+      invariant block_size * number <= tried <= block_size * (number + 1)
+      invariant has_tried(@aliases, tried, word, text, said)
+      invariant every lane in 0..block_size {
+        has_bit(fitting, lane)
+          == (block_size * number + lane >= tried
+            and fits_at(@aliases, block_size * number + lane, word))
+      }
+
       decreases fitting
 
       lane = fitting.trailing_zeros()
+      proof lowest_bit32(fitting)
+      proof try_next(@aliases, tried, block_size * number + lane, word, text, said)
+      spec tried = block_size * number + lane + 1
       fitting &= fitting - 1
       if (block.masks[lane] & ~said) == 0 { continue }
+      alias = @aliases[block_size * number + lane]
+      proof say_more(@meanings, text, word, said, alias.name, alias.meaning)
       said |= block.masks[lane]
-      alias = @aliases.get(block_size * number + lane) else panic("a spare lane never fits")
-      if not line.add(edit out, @term(alias.term)) { out.add("{alias.name}|") }
+      if not line.add(edit out, @terms[alias.term]) { out.add("{alias.name}|") }
+      spec text = text + alias.name + "|"
     }
+
+    proof skip_misfits(@aliases, tried, block_size * (number + 1), word)
+    spec tried = block_size * (number + 1)
   }
 
+  proof skip_misfits(@aliases, @aliases.size, tried, word)
+  spec alias_text = text
+  spec var covered = said
   var pending = @top_bits((word | @printed_when_zero) & @named & ~said)
   while pending != 0 {
+    invariant out + line.text() == old out + text and says(@meanings, text, word, covered)
+    invariant alias_text.is_prefix_of(text) and (said & ~covered) == 0
+    invariant are_pending(@fields, @named, pending, word & ~covered)
     decreases pending
 
     bit = pending.trailing_zeros()
+    proof take_lowest(@fields, @field_of_bit, @named, pending, word, covered)
+    spec own = @fields[@field_of_bit[bit]]
+    proof field_is_spelled(@meanings, own, word)
+    proof say_more(@meanings, text, word, covered, own.text(word), part_of(word, own.mask))
     pending &= pending - 1
     if not line.add(edit out, @term_at(bit, word)) {
       field = @field_at(bit)
@@ -124,11 +160,68 @@ pub simd fn Names.format_to(self, edit out: Text, word: u64) {
       out.push('|')
       pending &= ~field.mask
     }
+
+    spec text = text + own.text(word) + "|"
+    spec covered = covered | own.mask
   }
 
+  proof in_no_field(@fields, @field_of_bit, @named, word & ~covered)
   unnamed = word & ~@named & ~said
-  if unnamed != 0 { line.add_hex(edit out, unnamed) }
+  if unnamed != 0 {
+    proof hex_is_spelled(@meanings, unnamed)
+    proof say_more(@meanings, text, word, covered, hex_term(unnamed, false), Override(set: unnamed))
+    line.add_hex(edit out, unnamed)
+    spec text = text + hex_term(unnamed, false) + "|"
+    spec covered = covered | unnamed
+  }
+
+  prove (word & ~covered) == 0
+  proof all_is_said(@meanings, text, word, covered)
   line.finish(edit out, start)
+  prove out == old out + finished(text)
+  prove out.bytes[start..] == finished(text)
+}
+
+// What's promised of a word's text.
+pub spec fn Names.is_text_of(self, word: u64, text: [u8]) -> Bool {
+  // It parses back to the same bits.
+  @reading(text) is some(change)
+    and change.apply(0) == word
+    // Each of its terms is true of the word, so it has no alias that doesn't fit.
+    and are_all_true(@meanings, text, word)
+    // It starts with the broadest aliases that fit.
+    and listed(chosen(@aliases, @aliases.size, word)).is_prefix_of(text + "|")
+}
+
+spec fn are_all_true(meanings: Meanings, text: [u8], word: u64) -> Bool {
+  every term in text.parts('|') {
+    read_expression(meanings, term) is some(change) and change.holds_in(word)
+  }
+}
+
+// Of the first `count` aliases, those that fit the word and decide a bit that no earlier one did.
+spec fn chosen(aliases: [Alias], count: Int, word: u64) -> [Alias] {
+  decreases max(count, 0)
+
+  if count <= 0 { return [] }
+  earlier = chosen(aliases, count - 1, word)
+  if not fits_at(aliases, count - 1, word) { return earlier }
+  alias = aliases[count - 1]
+  if (alias.meaning.mask() & ~decided_by(earlier)) == 0 { earlier } else { earlier + [alias] }
+}
+
+spec fn fits_at(aliases: [Alias], at: Int, word: u64) -> Bool {
+  0 <= at < aliases.size and aliases[at].meaning.holds_in(word)
+}
+
+spec fn decided_by(aliases: [Alias]) -> u64 {
+  last = aliases.last() else return 0
+  decided_by(aliases[..aliases.size - 1]) | last.meaning.mask()
+}
+
+spec fn listed(aliases: [Alias]) -> [u8] {
+  last = aliases.last() else return []
+  listed(aliases[..aliases.size - 1]) + last.name + "|"
 }
 
 // Moves any bits in a narrow mode to its top bit, by a carry, so that one bit stands for the mode.
@@ -158,10 +251,6 @@ inline fn Names.term_at(self, bit: Int, word: u64) -> read Term {
 
 inline fn Place.term_for(self, word: u64) -> Int {
   Int(@first_term) + Int(u8.wrap(word >> @shift) & @value_mask)
-}
-
-inline fn Names.term(self, id: Int) -> read Term {
-  @terms.get(id) else panic("the term was spelled out when its name was declared")
 }
 
 // The parts of a word that a mask touches: a bit for each of `fields`, and the bits with no name.
@@ -199,8 +288,9 @@ pub simd fn Names.describe(self, word: u64, parts: Parts) -> Text {
 
 fn Names.field_at(self, bit: Int) -> read Field {
   require 0 <= bit < 64
+  proved require has_bit(@named, bit)
 
-  @fields.get(@field_of_bit[bit]) else panic("a named bit belongs to a field")
+  @fields[@field_of_bit[bit]]
 }
 
 fn Field.format_to(self, edit out: Text, word: u64) {

@@ -124,3 +124,27 @@ proof fn field_is_spelled(meanings: Meanings, field: Field, word: u64) {
     name_is_spelled(meanings, field.name)
   }
 }
+
+proof fn number_is_spelled(meanings: Meanings, text: [u8], bits: u64) {
+  require read_number(text) == bits
+  claim spells(meanings, text, Override(set: bits))
+  claim spells(meanings, "-" + text, Override(clear: bits))
+
+  number_is_solid(text)
+  solid_is_trimmed(text)
+  prove ("-" + text)[1..] == text
+  unfold read_term(meanings, text)
+  unfold read_term(meanings, "-" + text)
+}
+
+proof fn hex_is_spelled(meanings: Meanings, bits: u64) {
+  require bits != 0
+  claim spells(meanings, hex_term(bits, false), Override(set: bits))
+  claim spells(meanings, hex_term(bits, true), Override(clear: bits))
+
+  text = hex_term(bits, false)
+  hex_reads_back(bits)
+  prove text[2..] == hex(bits) and hex_term(bits, true) == "-" + text
+  unfold read_number(text)
+  number_is_spelled(meanings, text, bits)
+}

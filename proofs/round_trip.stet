@@ -1,0 +1,154 @@
+// Terms that each agree with a word are read back as that word's bits.
+
+part of names
+
+// Whether some terms, each followed by `|`, give just the word's bits under the mask.
+spec fn says(meanings: Meanings, text: [u8], word: u64, mask: u64) -> Bool {
+  opaque
+
+  if text.size == 0 { return mask == 0 }
+  text[text.size - 1] == '|'
+    and text[0] > ' '
+    and read_terms(meanings, finished(text)) == part_of(word, mask)
+    and are_all_true(meanings, finished(text), word)
+}
+
+spec fn finished(text: [u8]) -> [u8] {
+  if text.size == 0 { "0" } else { text[..text.size - 1] }
+}
+
+proof fn say_more(
+  meanings: Meanings,
+  text: [u8],
+  word: u64,
+  mask: u64,
+  term: [u8],
+  meaning: Override,
+) {
+  require says(meanings, text, word, mask), spells(meanings, term, meaning), meaning.holds_in(word)
+  claim says(meanings, text + term + "|", word, mask | meaning.mask())
+
+  longer = text + term + "|"
+  unfold says(meanings, text, word, mask)
+  unfold says(meanings, longer, word, mask | meaning.mask())
+  spelling_is_read(meanings, term, meaning)
+  parts_add_up(word, mask, meaning)
+  if text.size == 0 {
+    prove finished(longer) == term
+  } else {
+    prove finished(longer) == finished(text) + "|" + term
+    terms_are_joined(meanings, finished(text), term)
+    parts_join(finished(text), '|', term)
+  }
+}
+
+proof fn parts_add_up(word: u64, mask: u64, meaning: Override) {
+  require meaning.holds_in(word)
+  claim meaning == part_of(word, meaning.mask())
+  claim part_of(word, mask).then(meaning) == part_of(word, mask | meaning.mask())
+}
+
+proof fn spelling_is_read(meanings: Meanings, term: [u8], meaning: Override) {
+  require spells(meanings, term, meaning)
+  claim read_terms(meanings, term) == meaning and read_expression(meanings, term) == meaning
+  claim is_solid(term) and term.parts('|') == [term]
+
+  unfold spells(meanings, term, meaning)
+  solid_is_trimmed(term)
+  one_term_is_read(meanings, term)
+  parts_one(term, '|')
+}
+
+proof fn terms_are_joined(meanings: Meanings, a: [u8], b: [u8]) {
+  decreases a.size
+  claim read_terms(meanings, a + "|" + b)
+    == in_order(read_terms(meanings, a), read_terms(meanings, b))
+
+  both = a + "|" + b
+  if a.find_where(byte => is_separator(byte)) is some(end) {
+    split_at_first(meanings, a, end)
+    split_at_first(meanings, both, end)
+    prove both[..end] == a[..end] and both[end + 1..] == a[end + 1..] + "|" + b
+    terms_are_joined(meanings, a[end + 1..], b)
+    order_is_all_that_matters(
+      read_term(meanings, a[..end].trim()),
+      read_terms(meanings, a[end + 1..]),
+      read_terms(meanings, b),
+    )
+  } else {
+    one_term_is_read(meanings, a)
+    split_at_first(meanings, both, a.size)
+    prove both[..a.size] == a and both[a.size + 1..] == b
+  }
+}
+
+proof fn all_is_said(meanings: Meanings, text: [u8], word: u64, mask: u64) {
+  require says(meanings, text, word, mask)
+  claim read_expression(meanings, finished(text)) == part_of(word, mask)
+  claim are_all_true(meanings, finished(text), word)
+  claim text.size == 0 or (text[text.size - 1] == '|' and finished(text) + "|" == text)
+
+  unfold says(meanings, text, word, mask)
+  if text.size == 0 {
+    prove read_number("0") == 0 by { unfold read_number("0") }
+    number_is_spelled(meanings, "0", 0)
+    spelling_is_read(meanings, "0", Override())
+  } else {
+    prove text.size > 1 by {
+      one_term_is_read(meanings, "")
+      unfold read_term(meanings, "".bytes.trim())
+    }
+
+    not_blank(finished(text), 0)
+  }
+}
+
+// Each field that has a bit still to say has a bit in `pending`, which has no unnamed ones.
+spec fn are_pending(declared: [Field], named: u64, pending: u64, unsaid: u64) -> Bool {
+  (pending & ~named) == 0
+    and every field in declared { (field.mask & unsaid) == 0 or (field.mask & pending) != 0 }
+}
+
+proof fn take_lowest(
+  declared: [Field],
+  field_of_bit: [u8; 64],
+  named: u64,
+  pending: u64,
+  word: u64,
+  covered: u64,
+) {
+  require are_laid_out(declared, field_of_bit, named), pending != 0
+  require are_pending(declared, named, pending, word & ~covered)
+
+  spec bit = pending.trailing_zeros()
+  spec mask = declared[field_of_bit[bit]].mask
+  spec rest = pending & (pending - 1)
+  claim has_bit(named, bit) and field_of_bit[bit] < declared.size and has_bit(mask, bit)
+  claim are_pending(declared, named, rest, word & ~(covered | mask))
+  claim are_pending(declared, named, rest & ~mask, word & ~(covered | mask))
+
+  lowest_bit(pending)
+  bit_of_both(pending, named, pending.trailing_zeros())
+  own = declared[field_of_bit[pending.trailing_zeros()]].mask
+  prove (pending & (pending - 1) & ~own) == (pending & ~own) by bits
+  prove every field in declared { field.mask == own or (field.mask & own) == 0 }
+  prove every field in declared {
+    (field.mask & word & ~(covered | own)) == 0
+      or (field.mask & pending & (pending - 1) & ~own) != 0
+  } by {
+    others_stay_pending(field.mask, own, pending, pending & (pending - 1), word, covered)
+  }
+}
+
+proof fn others_stay_pending(
+  mask: u64,
+  own: u64,
+  pending: u64,
+  rest: u64,
+  word: u64,
+  covered: u64,
+) {
+  require mask == own or (mask & own) == 0, (rest & ~own) == (pending & ~own)
+  require (mask & (word & ~covered)) == 0 or (mask & pending) != 0
+  claim (mask & word & ~(covered | own)) == 0 or (mask & rest & ~own) != 0 by bits
+}
