@@ -40,6 +40,7 @@ SchemaError is Shown {
 pub type Schema { names: Names, rulebook: Rulebook, sources: List<Source> }
   where sources.size == rulebook.rules.size
   claim @names.is_finished()
+  claim every source in @sources { @names.has_parts(source.parts) }
 
 // Where a rule was declared, how it reads, and what it looks at.
 type Source { declaration: Size, wording: Text, parts: Parts }
@@ -64,6 +65,8 @@ pub fn Schema.new(declarations: [Declaration]) -> Schema fails SchemaError {
 
   var declared = List<Rule>(), sources = List<Source>()
   declare_each(declarations, (position, declaration) => {
+    invariant every source in sources { known.has_parts(source.parts) }
+
     (rule, wording) = rule_of(declaration, known) else return
     sources.push(Source { declaration: position, wording, parts: known.parts_under(rule.mask()) })
     declared.push(rule)

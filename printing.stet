@@ -24,6 +24,7 @@ fn Names.spell_out(edit self, field: Field) {
   top = field.mask.bit_width() - 1
   place = Place { first_term: u16(@terms.size), shift: Shift(shift), value_mask: u8(largest) }
   proof narrow_mask(field.mask)
+  proof top_bit(field.mask)
   for value in 0..Int(largest) + 1 {
     invariant are_spelled(@meanings, @terms)
     invariant (old @terms).is_prefix_of(@terms) and @terms.size == place.first_term + value
@@ -254,35 +255,93 @@ inline fn Place.term_for(self, word: u64) -> Int {
 }
 
 // The parts of a word that a mask touches: a bit for each of `fields`, and the bits with no name.
-pub type Parts { fields: u64, unnamed: u64 }
+pub type Parts { fields: u64, unnamed: u64, pub readonly mask: ProofOnly<u64> }
+
+pub spec fn Names.has_parts(self, parts: Parts) -> Bool {
+  parts.unnamed == (parts.mask & ~@named) and every number in 0..64 {
+    has_bit(parts.fields, number) == touches(@fields, number, parts.mask)
+  }
+}
 
 pub fn Names.parts_under(self, mask: u64) -> Parts {
+  claim @has_parts(result) and result.mask == mask
+
   var touched: u64 = 0
   for number, field in @fields {
+    invariant every other in 0..64 {
+      has_bit(touched, other) == (other < number and touches(@fields, other, mask))
+    }
+
+    proof set_bit_if(touched, number, (field.mask & mask) != 0)
     if (field.mask & mask) != 0 { touched |= u64(1) << number }
   }
 
-  Parts { fields: touched, unnamed: mask & ~@named }
+  Parts { fields: touched, unnamed: mask & ~@named, mask: proof_only(mask) }
 }
 
 // Says what a word has in some parts, including what's off. It uses no aliases, since they would
 // hide which part is missing.
 pub simd fn Names.describe(self, word: u64, parts: Parts) -> Text {
+  proved require @has_parts(parts)
+
+  // It's true of the word, and decides every bit that was asked about.
+  claim @reading(result) is some(found)
+    and found.holds_in(word)
+    and (parts.mask & ~found.mask()) == 0
+
   var out = "", line = Line(), pending = parts.fields
+  spec var text: [u8] = []
+  spec var covered: u64 = 0
   while pending != 0 {
+    invariant out + line.text() == text and says(@meanings, text, word, covered)
+    invariant every number in 0..64 {
+      if has_bit(pending, number) {
+        number < @fields.size
+      } else {
+        not touches(@fields, number, parts.mask & ~covered)
+      }
+    }
+
     decreases pending
 
-    field = @fields.get(pending.trailing_zeros()) else panic("the parts are of these names")
+    proof lowest_bit(pending)
+    field = @fields[pending.trailing_zeros()]
+    proof top_bit(field.mask)
+    proof field_is_spelled(@meanings, field, word)
+    proof say_more(@meanings, text, word, covered, field.text(word), part_of(word, field.mask))
     pending &= pending - 1
     if not line.add(edit out, @term_at(field.mask.bit_width() - 1, word)) {
       field.format_to(edit out, word)
       out.push('|')
     }
+
+    spec text = text + field.text(word) + "|"
+    spec covered = covered | field.mask
   }
 
-  if (parts.unnamed & word) != 0 { line.add_hex(edit out, parts.unnamed & word) }
-  if (parts.unnamed & ~word) != 0 { line.add_hex(edit out, parts.unnamed & ~word, negated: true) }
+  prove every number in 0..@fields.size { not touches(@fields, number, parts.mask & ~covered) }
+  proof in_no_field(@fields, @field_of_bit, @named, parts.mask & ~covered)
+  (on, off) = (parts.unnamed & word, parts.unnamed & ~word)
+  if on != 0 {
+    proof hex_is_spelled(@meanings, on)
+    proof say_more(@meanings, text, word, covered, hex_term(on, false), Override(set: on))
+    line.add_hex(edit out, on)
+    spec text = text + hex_term(on, false) + "|"
+    spec covered = covered | on
+  }
+
+  if off != 0 {
+    proof hex_is_spelled(@meanings, off)
+    proof say_more(@meanings, text, word, covered, hex_term(off, true), Override(clear: off))
+    line.add_hex(edit out, off, negated: true)
+    spec text = text + hex_term(off, true) + "|"
+    spec covered = covered | off
+  }
+
+  prove (parts.mask & ~covered) == 0
+  proof all_is_said(@meanings, text, word, covered)
   line.finish(edit out, 0)
+  prove out == finished(text)
   out
 }
 

@@ -185,10 +185,18 @@ proof fn more_terms_keep_places(
   }
 }
 
+spec fn touches(declared: [Field], number: Int, mask: u64) -> Bool {
+  0 <= number < declared.size and (declared[number].mask & mask) != 0
+}
+
+proof fn top_bit(mask: u64) {
+  require mask != 0
+  claim has_bit(mask, mask.bit_width() - 1) by bits
+}
+
 proof fn narrow_mask(mask: u64) {
   require mask != 0
   claim (mask >> mask.trailing_zeros()) <<% mask.trailing_zeros() == mask by bits
-  claim has_bit(mask, mask.bit_width() - 1) by bits
 }
 
 proof fn place_leads_to_terms(place: Place, spelled: [Term], field: Field) {
