@@ -4,6 +4,8 @@ pub module
 
 must only panic explicitly
 
+part promises, proofs/sources
+
 import ./names { Names, Parts }
 import ./overrides
 import ./rules { Rule, Rulebook }
@@ -37,15 +39,21 @@ SchemaError is Shown {
 
 // The names and rules of one kind of option word. It can be a constant, and then a mistake in a
 // declaration stops the build.
-pub type Schema { names: Names, rulebook: Rulebook, sources: List<Source> }
-  where sources.size == rulebook.rules.size
+pub type Schema {
+  names: Names,
+  rulebook: Rulebook,
+  sources: List<Source>,
+  declarations: ProofOnly<List<Declaration>>,
+} where sources.size == rulebook.rules.size
   claim @names.is_finished()
-  claim every source in @sources { @names.has_parts(source.parts) }
+  claim are_rules_of(@names, @declarations, @declarations.size, @rulebook.rules, @sources)
 
 // Where a rule was declared, how it reads, and what it looks at.
 type Source { declaration: Size, wording: Text, parts: Parts }
 
 pub fn Schema.new(declarations: [Declaration]) -> Schema fails SchemaError {
+  claim if succeeds { result.declarations == declarations }
+
   var known = Names()
   declare_each(declarations, (_, declaration) => {
     invariant known.has_only_fields()
@@ -65,20 +73,32 @@ pub fn Schema.new(declarations: [Declaration]) -> Schema fails SchemaError {
 
   var declared = List<Rule>(), sources = List<Source>()
   declare_each(declarations, (position, declaration) => {
-    invariant every source in sources { known.has_parts(source.parts) }
+    invariant are_rules_of(known, declarations, position, declared, sources)
 
     (rule, wording) = rule_of(declaration, known) else return
-    sources.push(Source { declaration: position, wording, parts: known.parts_under(rule.mask()) })
+    source = Source { declaration: Size(position), wording, parts: known.parts_under(rule.mask()) }
+    proof one_more_rule(known, declarations, declared, sources, source, rule)
+    sources.push(source)
     declared.push(rule)
   })
 
   declared.shrink_to_fit()
   sources.shrink_to_fit()
-  Schema { names: known, rulebook: Rulebook(declared), sources }
+  Schema {
+    names: known,
+    rulebook: Rulebook(declared),
+    sources,
+    declarations: proof_only(declarations),
+  }
 }
 
 // The rule that a declaration makes, if any, and its wording.
 fn rule_of(declaration: Declaration, known: Names) -> (Rule, Text)? fails SchemaProblem {
+  claim if succeeds { (result is not none) == is_rule(declaration) }
+  claim if succeeds and result is some((rule, wording)) {
+    is_rule_of(known, declaration, rule) and is_wording_of(declaration, wording)
+  }
+
   match declaration {
     :flag(..) | :mode(..) | :alias(..) => none
     :requires(option, needed) => {
@@ -95,13 +115,30 @@ fn rule_of(declaration: Declaration, known: Names) -> (Rule, Text)? fails Schema
 }
 
 fn parse_rule(known: Names, triggers: [Text], remedies: [Text]) -> Rule fails SchemaProblem {
-  Rule {
-    triggers: triggers.map(option => known.parse_option(option)),
-    remedies: remedies.map(option => known.parse_option(option)),
+  claim if succeeds {
+    every word: u64 {
+      result.is_broken_by(word)
+        == ((every option in triggers { has(known, word, option) })
+          and every option in remedies { not has(known, word, option) })
+    }
   }
+
+  Rule { triggers: parse_options(known, triggers), remedies: parse_options(known, remedies) }
 }
 
-fn declare_each(declarations: [Declaration], declare: fn(Size, Declaration) fails SchemaProblem)
+fn parse_options(known: Names, options: [Text]) -> List<Override> fails SchemaProblem {
+  claim if succeeds {
+    result.size == options.size
+      and every at, option in options { known.reading(option) == result[at] }
+  }
+
+  var parsed = List<Override>()
+  parsed.reserve(options.size)
+  for option in options { parsed.push(known.parse_option(option)) }
+  parsed
+}
+
+fn declare_each(declarations: [Declaration], declare: fn(Int, Declaration) fails SchemaProblem)
     fails SchemaError {
   for position, declaration in declarations {
     declare(position, declaration) catch problem {
@@ -162,9 +199,10 @@ pub proof fn round_trip(schema: Schema, word: u64) {
 
 // Whether the word keeps every rule.
 pub fn Schema.allows(self, word: u64) -> Bool {
-  claim result == not @rulebook.rules.any(rule => rule.is_broken_by(word))
+  claim result == not @is_broken_by(word)
   claim never allocates
 
+  proof rules_match(self, word)
   @rulebook.first_broken(word) is none
 }
 
@@ -180,17 +218,25 @@ Violation is Shown {
 
 // Fails with the first declared rule that the word breaks.
 pub fn Schema.check(self, word: u64) fails Violation {
-  claim fails == @rulebook.rules.any(rule => rule.is_broken_by(word))
+  claim fails == @is_broken_by(word)
   claim if fails Violation(violation) {
-    any index, source in @sources {
-      source.declaration == violation.declaration
-        and source.wording == violation.rule
-        and @rulebook.rules[index].is_broken_by(word)
-    }
+    @is_first_broken(violation, word) and @is_explained(violation, word)
   }
 
+  proof rules_match(self, word)
   broken = @rulebook.first_broken(word) else return
   source = @sources[broken]
   found = @names.describe(word, source.parts)
+  proof if @names.reading(found) is some(described) {
+    explanation_is_enough(
+      @names,
+      @declarations[source.declaration],
+      @rulebook.rules[broken],
+      source.parts.mask,
+      described,
+      word,
+    )
+  }
+
   fail Violation { declaration: source.declaration, rule: source.wording, found }
 }

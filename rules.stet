@@ -20,10 +20,17 @@ pub fn Rule.is_broken_by(self, word: u64) -> Bool {
 
 // The bits that the rule looks at.
 pub fn Rule.mask(self) -> u64 {
+  claim @looks_only_at(result)
+
   var mask: u64 = 0
   for option in @triggers { mask |= option.mask() }
   for option in @remedies { mask |= option.mask() }
   mask
+}
+
+pub spec fn Rule.looks_only_at(self, mask: u64) -> Bool {
+  (every option in @triggers { (option.mask() & ~mask) == 0 })
+    and every option in @remedies { (option.mask() & ~mask) == 0 }
 }
 
 // Whether the bits under `known` are enough to show that a word keeps the rule.
@@ -338,4 +345,24 @@ proof fn settled_is_kept(rule: Rule, word: u64, known: u64) {
 proof fn remedied_is_kept(rule: Rule, word: u64) {
   require every place in 0..8 { is_remedied_at(rule, word, place) }
   claim not rule.is_broken_by(word)
+}
+
+pub proof fn other_bits_are_ignored(rule: Rule, mask: u64, a: u64, b: u64) {
+  require rule.looks_only_at(mask)
+  claim if (a & mask) == (b & mask) { rule.is_broken_by(a) == rule.is_broken_by(b) }
+
+  if (a & mask) == (b & mask) {
+    prove every option in rule.triggers { option.holds_in(a) == option.holds_in(b) } by {
+      holds_in_both(option, mask, a, b)
+    }
+
+    prove every option in rule.remedies { option.holds_in(a) == option.holds_in(b) } by {
+      holds_in_both(option, mask, a, b)
+    }
+  }
+}
+
+proof fn holds_in_both(option: Override, mask: u64, a: u64, b: u64) {
+  require (option.mask() & ~mask) == 0, (a & mask) == (b & mask)
+  claim option.holds_in(a) == option.holds_in(b)
 }

@@ -1,0 +1,109 @@
+// A schema's rules are just the ones that were declared, in the same order.
+
+part of flagword
+
+spec fn is_rule(declaration: Declaration) -> Bool {
+  declaration is not :flag(..) | :mode(..) | :alias(..)
+}
+
+spec fn is_rule_of(known: Names, declaration: Declaration, rule: Rule) -> Bool {
+  opaque
+
+  every word: u64 { rule.is_broken_by(word) == breaks(known, word, declaration) }
+}
+
+spec fn is_source_of(
+  known: Names,
+  declarations: [Declaration],
+  source: Source,
+  rule: Rule,
+) -> Bool {
+  source.declaration < declarations.size
+    and is_rule_of(known, declarations[source.declaration], rule)
+    and is_wording_of(declarations[source.declaration], source.wording)
+    and known.has_parts(source.parts)
+    and rule.looks_only_at(source.parts.mask)
+}
+
+// The rules and their sources are those of the first `count` declarations.
+spec fn are_rules_of(
+  known: Names,
+  declarations: [Declaration],
+  count: Int,
+  declared: [Rule],
+  sources: [Source],
+) -> Bool {
+  0 <= count <= declarations.size
+    and sources.size == declared.size
+    and (every index, source in sources {
+      source.declaration < count and is_source_of(known, declarations, source, declared[index])
+    })
+    and (every later in 0..sources.size {
+      every earlier in 0..later { sources[earlier].declaration < sources[later].declaration }
+    })
+    and every position in 0..count {
+      if is_rule(declarations[position]) {
+        any source in sources { source.declaration == position }
+      }
+    }
+}
+
+proof fn one_more_rule(
+  known: Names,
+  declarations: [Declaration],
+  declared: [Rule],
+  sources: [Source],
+  source: Source,
+  rule: Rule,
+) {
+  require are_rules_of(known, declarations, source.declaration, declared, sources)
+  require is_source_of(known, declarations, source, rule)
+  claim are_rules_of(
+    known,
+    declarations,
+    source.declaration + 1,
+    declared + [rule],
+    sources + [source],
+  )
+
+  prove every index in 0..sources.size { identical((sources + [source])[index], sources[index]) }
+  prove identical((sources + [source])[sources.size], source)
+}
+
+// A word breaks a declaration just when it breaks the rule that was made from it.
+proof fn rules_match(schema: Schema, word: u64) {
+  claim every index, source in schema.sources {
+    schema.rulebook.rules[index].is_broken_by(word)
+      == breaks(schema.names, word, schema.declarations[source.declaration])
+  } by {
+    unfold is_rule_of(
+      schema.names,
+      schema.declarations[source.declaration],
+      schema.rulebook.rules[index],
+    )
+  }
+
+  claim every position, declaration in schema.declarations {
+    if breaks(schema.names, word, declaration) {
+      any source in schema.sources { source.declaration == position }
+    }
+  }
+}
+
+proof fn explanation_is_enough(
+  known: Names,
+  declaration: Declaration,
+  rule: Rule,
+  mask: u64,
+  found: Override,
+  word: u64,
+) {
+  require is_rule_of(known, declaration, rule), rule.looks_only_at(mask), rule.is_broken_by(word)
+  require found.holds_in(word), (mask & ~found.mask()) == 0
+  claim every other: u64 {
+    if found.holds_in(other) { breaks(known, other, declaration) }
+  } by {
+    rules.other_bits_are_ignored(rule, mask, word, other)
+    unfold is_rule_of(known, declaration, rule)
+  }
+}
