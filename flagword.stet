@@ -46,6 +46,7 @@ pub type Schema {
   declarations: ProofOnly<List<Declaration>>,
 } where sources.size == rulebook.rules.size
   claim @names.is_finished()
+  claim every declaration in @declarations { is_kept(@names, declaration) }
   claim are_rules_of(@names, @declarations, @declarations.size, @rulebook.rules, @sources)
 
 // Where a rule was declared, how it reads, and what it looks at.
@@ -54,33 +55,21 @@ type Source { declaration: Size, wording: Text, parts: Parts }
 pub fn Schema.new(declarations: [Declaration]) -> Schema fails SchemaError {
   claim if succeeds { result.declarations == declarations }
 
-  var known = Names()
-  declare_each(declarations, (_, declaration) => {
-    invariant known.has_only_fields()
-
-    match declaration {
-      :flag(name, mask) => known.add_flag(name, mask)
-      :mode(name, mask, values) => known.add_mode(name, mask, values)
-      else => {}
-    }
-  })
-
-  declare_each(declarations, (_, declaration) => {
-    if declaration is :alias(name, expression) { known.add_alias(name, expression) }
-  })
-
-  known.finish()
-
+  known = names_of(declarations)
   var declared = List<Rule>(), sources = List<Source>()
-  declare_each(declarations, (position, declaration) => {
+  for position, declaration in declarations {
     invariant are_rules_of(known, declarations, position, declared, sources)
 
-    (rule, wording) = rule_of(declaration, known) else return
-    source = Source { declaration: Size(position), wording, parts: known.parts_under(rule.mask()) }
+    made = rule_of(declaration, known) catch problem {
+      fail SchemaError { declaration: position, problem }
+    }
+
+    (rule, wording) = take made else continue
+    source = Source { declaration: position, wording, parts: known.parts_under(rule.mask()) }
     proof one_more_rule(known, declarations, declared, sources, source, rule)
     sources.push(source)
     declared.push(rule)
-  })
+  }
 
   declared.shrink_to_fit()
   sources.shrink_to_fit()
@@ -89,6 +78,52 @@ pub fn Schema.new(declarations: [Declaration]) -> Schema fails SchemaError {
     rulebook: Rulebook(declared),
     sources,
     declarations: proof_only(declarations),
+  }
+}
+
+// Adds the flags and modes first, so that an alias can use any of them.
+fn names_of(declarations: [Declaration]) -> Names fails SchemaError {
+  claim if succeeds {
+    result.is_finished() and every declaration in declarations { is_kept(result, declaration) }
+  }
+
+  var known = Names()
+  for position, declaration in declarations {
+    invariant known.has_only_fields() and are_kept(known, declarations, position, 0)
+
+    spec earlier = known
+    add_if_field(edit known, declaration) catch problem {
+      fail SchemaError { declaration: position, problem }
+    }
+
+    proof are_still_kept(earlier, known, declarations)
+  }
+
+  for position, declaration in declarations {
+    invariant are_kept(known, declarations, declarations.size, position)
+
+    :alias(name, expression) = declaration else continue
+    spec earlier = known
+    known.add_alias(name, expression) catch problem {
+      fail SchemaError { declaration: position, problem }
+    }
+
+    proof are_still_kept(earlier, known, declarations)
+  }
+
+  spec unfinished = known
+  known.finish()
+  proof are_still_kept(unfinished, known, declarations)
+  known
+}
+
+fn add_if_field(edit known: Names, declaration: Declaration) fails SchemaProblem {
+  proved require known.has_only_fields()
+
+  match declaration {
+    :flag(name, mask) => known.add_flag(name, mask)
+    :mode(name, mask, values) => known.add_mode(name, mask, values)
+    else => {}
   }
 }
 
@@ -136,15 +171,6 @@ fn parse_options(known: Names, options: [Text]) -> List<Override> fails SchemaPr
   parsed.reserve(options.size)
   for option in options { parsed.push(known.parse_option(option)) }
   parsed
-}
-
-fn declare_each(declarations: [Declaration], declare: fn(Int, Declaration) fails SchemaProblem)
-    fails SchemaError {
-  for position, declaration in declarations {
-    declare(position, declaration) catch problem {
-      fail SchemaError { declaration: position, problem }
-    }
-  }
 }
 
 // Reads an expression as a change to a word. Where two terms disagree, the later one wins.

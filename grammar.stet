@@ -111,3 +111,34 @@ spec fn spells(meanings: Meanings, text: [u8], meaning: Override) -> Bool {
 
 // The change that gives any word the same bits under the mask as this one has.
 pub spec fn part_of(word: u64, mask: u64) -> Override { Override(clear: mask, set: word & mask) }
+
+pub spec fn Names.has_flag(self, name: Text, mask: u64) -> Bool {
+  opaque
+
+  @reading(name) == Override(set: mask) and @reading("-" + name) == Override(clear: mask)
+}
+
+pub spec fn Names.has_mode(self, name: Text, mask: u64, values: [(Text, u64)]) -> Bool {
+  opaque
+
+  @reading("-" + name) == Override(clear: mask)
+    and (every value in values { @gives_mode(name + "=" + value.0, mask, value.1) })
+    and every number: u64 {
+      if fields.spread(number, mask) is not none {
+        @gives_mode(name + "=" + decimal(number), mask, number)
+      }
+    }
+}
+
+spec fn Names.gives_mode(self, text: [u8], mask: u64, number: u64) -> Bool {
+  fields.spread(number, mask) is some(bits) and @reading(text) == Override(clear: mask, set: bits)
+}
+
+// The name means what the expression does, and printing knows of it.
+pub spec fn Names.has_alias(self, name: Text, expression: Text) -> Bool {
+  opaque
+
+  @reading(expression) is some(meaning)
+    and @reading(name) == meaning
+    and any alias in @aliases { alias.name == name }
+}

@@ -6,6 +6,7 @@ part grammar
 part parsing
 part printing
 part proofs/aliases
+part proofs/declaring
 part proofs/layout
 part proofs/reading
 part proofs/round_trip
@@ -94,21 +95,26 @@ pub spec fn Names.has_only_fields(self) -> Bool {
 pub fn Names.add_flag(edit self, name: Str, mask: u64) fails SchemaProblem {
   proved require @has_only_fields()
   claim @has_only_fields()
+  claim if succeeds { @keeps_all_of(old self) and @has_flag(name, mask) }
 
   if not mask.is_power_of_two() { fail :not_one_bit }
   meaning: Meaning = :switch(Override(set: mask), Override(clear: mask))
   @add_field(Field { name, mask, value_names: none }, meaning)
+  proof switch_is_read(self, name)
 }
 
 pub fn Names.add_mode(edit self, name: Str, mask: u64, values: [(Text, u64)]) fails SchemaProblem {
   proved require @has_only_fields()
   claim @has_only_fields()
+  claim if succeeds { @keeps_all_of(old self) and @has_mode(name, mask, values) }
 
   if mask == 0 { fail :empty_mask }
 
   var mode = Mode { mask, bits_of: Map() }, value_names = Map<u64, Text>()
-  for (value, number) in values {
-    invariant mode.mask == mask and has_safe_values(mode.bits_of)
+  for done, (value, number) in values {
+    invariant mode.mask == mask
+      and has_safe_values(mode.bits_of)
+      and has_values(mode, values[..done])
     invariant every bits, known in value_names { mode.bits_of.get(known) == bits }
 
     if not is_name(value) { fail :bad_name(value) }
@@ -121,10 +127,13 @@ pub fn Names.add_mode(edit self, name: Str, mask: u64, values: [(Text, u64)]) fa
   has_zero = value_names.has(0)
   @add_field(Field { name, mask, value_names: Box.of(value_names) }, :mode(Box.of(mode)))
   if has_zero { @printed_when_zero |= mask }
+  proof mode_is_read(self, name, mask, values)
 }
 
 // The flags and modes have to be added first.
 pub fn Names.add_alias(edit self, name: Str, expression: Str) fails SchemaProblem {
+  claim if succeeds { @keeps_all_of(old self) and @has_alias(name, expression) }
+
   @check_new_name(name)
   on = @parse(expression) catch error { fail SchemaProblem.bad_expression(error) }
 
@@ -144,11 +153,14 @@ pub fn Names.add_alias(edit self, name: Str, expression: Str) fails SchemaProble
   // This one is never printed, so it's only of use if the index will have it.
   if @terms.size < terms.max_indexed { @terms.push(Term("-{name}", Override(clear: turned_on))) }
   proof more_terms_keep_places(@fields, @named, @places, old @terms, @terms)
+  proof switch_is_read(self, name)
+  proof terms_keep_their_meaning(earlier, @meanings, expression)
+  prove @aliases[@aliases.size - 1].name == name
 }
 
 // Call this after the last alias is added. Ties stay in the order that they were declared.
 pub fn Names.finish(edit self) {
-  claim @is_finished()
+  claim @is_finished() and @keeps_all_of(old self)
 
   @aliases.sort_by(alias => -alias.meaning.mask().count_ones())
   @alias_blocks = blocks_of(@aliases)
@@ -168,6 +180,11 @@ pub spec fn Names.is_finished(self) -> Bool {
 fn Names.add_field(edit self, take field: Field, take meaning: Meaning) fails SchemaProblem {
   proved require field.has_meaning(meaning), @has_only_fields()
   claim @has_only_fields()
+  claim if succeeds {
+    @keeps_all_of(old self)
+      and @meanings.get(field.name) is some(added)
+      and identical(added, meaning)
+  }
 
   @check_new_name(field.name)
   if @fields.first_where(other => (other.mask & field.mask) != 0) is some(other) {

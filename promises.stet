@@ -53,3 +53,13 @@ spec fn Schema.is_explained(self, violation: Violation, word: u64) -> Bool {
       if found.holds_in(other) { breaks(@names, other, declaration) }
     }
 }
+
+// A name is read as what it was declared to be.
+spec fn is_kept(known: Names, declaration: Declaration) -> Bool {
+  match declaration {
+    :flag(name, mask) => known.has_flag(name, mask)
+    :mode(name, mask, values) => known.has_mode(name, mask, values)
+    :alias(name, expression) => known.has_alias(name, expression)
+    :requires(..) | :requires_any(..) | :excludes(..) | :forbids(..) => true
+  }
+}

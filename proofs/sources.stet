@@ -1,4 +1,4 @@
-// A schema's rules are just the ones that were declared, in the same order.
+// A schema's names and rules are just the ones that were declared, and its rules are in that order.
 
 part of flagword
 
@@ -105,5 +105,42 @@ proof fn explanation_is_enough(
   } by {
     rules.other_bits_are_ignored(rule, mask, word, other)
     unfold is_rule_of(known, declaration, rule)
+  }
+}
+
+// The flags and modes before one position are kept, and so are the aliases before another.
+spec fn are_kept(
+  known: Names,
+  declarations: [Declaration],
+  fields_end: Int,
+  aliases_end: Int,
+) -> Bool {
+  every position, declaration in declarations {
+    if position < (if declaration is :alias(..) { aliases_end } else { fields_end }) {
+      is_kept(known, declaration)
+    }
+  }
+}
+
+proof fn are_still_kept(earlier: Names, later: Names, declarations: [Declaration]) {
+  require later.keeps_all_of(earlier)
+  claim every declaration in declarations {
+    if is_kept(earlier, declaration) { is_kept(later, declaration) }
+  } by {
+    is_still_kept(earlier, later, declaration)
+  }
+}
+
+proof fn is_still_kept(earlier: Names, later: Names, declaration: Declaration) {
+  require later.keeps_all_of(earlier), is_kept(earlier, declaration)
+  claim is_kept(later, declaration)
+
+  if declaration is :flag(name, mask) { names.flag_is_kept(earlier, later, name, mask) }
+  if declaration is :mode(name, mask, values) {
+    names.mode_is_kept(earlier, later, name, mask, values)
+  }
+
+  if declaration is :alias(name, expression) {
+    names.alias_is_kept(earlier, later, name, expression)
   }
 }

@@ -1,0 +1,133 @@
+// A name gets the meaning that it's declared with, and no later declaration changes that.
+
+part of names
+
+pub spec fn Names.keeps_all_of(self, earlier: Names) -> Bool {
+  extends(@meanings, earlier.meanings) and every alias in earlier.aliases {
+    any kept in @aliases { kept.name == alias.name }
+  }
+}
+
+spec fn has_values(mode: Mode, values: [(Text, u64)]) -> Bool {
+  every value in values {
+    mode.bits_of.get(value.0) is some(bits) and fields.spread(value.1, mode.mask) == bits
+  }
+}
+
+proof fn switch_is_read(known: Names, name: Text) {
+  claim if known.meanings.get(name) is some(:switch(on, off)) {
+    known.reading(name) == on and known.reading("-" + name) == off
+  }
+
+  if known.meanings.get(name) is some(:switch(on, off)) {
+    name_is_spelled(known.meanings, name)
+    spelling_is_read(known.meanings, name, on)
+    spelling_is_read(known.meanings, "-" + name, off)
+  }
+}
+
+proof fn mode_is_read(known: Names, name: Text, mask: u64, values: [(Text, u64)]) {
+  require known.meanings.get(name) is some(:mode(mode))
+    and mode.mask == mask
+    and has_values(mode.value, values)
+  claim known.has_mode(name, mask, values)
+
+  name_is_spelled(known.meanings, name)
+  spelling_is_read(known.meanings, "-" + name, Override(clear: mask))
+  prove every value in values { known.gives_mode(name + "=" + value.0, mask, value.1) } by {
+    prove is_safe_name(value.0)
+    unfold is_safe_name(value.0)
+    setting_is_read(known.meanings, name, value.0)
+  }
+
+  prove every number: u64 {
+    if fields.spread(number, mask) is not none {
+      known.gives_mode(name + "=" + decimal(number), mask, number)
+    }
+  } by {
+    decimal_is_read(number)
+    number_is_solid(decimal(number))
+    setting_is_read(known.meanings, name, decimal(number))
+  }
+
+  unfold known.has_mode(name, mask, values)
+}
+
+proof fn setting_is_read(meanings: Meanings, name: [u8], value: [u8]) {
+  require is_safe_name(name), is_solid(value)
+  claim if read_setting(meanings, name, value) is some(meaning) {
+    read_expression(meanings, name + "=" + value) == meaning
+  }
+
+  setting_is_spelled(meanings, name, value)
+  if read_setting(meanings, name, value) is some(meaning) {
+    spelling_is_read(meanings, name + "=" + value, meaning)
+  }
+}
+
+proof fn terms_keep_their_meaning(earlier: Meanings, later: Meanings, text: [u8]) {
+  require extends(later, earlier)
+  decreases text.size
+  claim if read_terms(earlier, text) is some(meaning) { read_terms(later, text) == meaning }
+
+  if text.find_where(byte => is_separator(byte)) is some(end) {
+    split_at_first(earlier, text, end)
+    split_at_first(later, text, end)
+    term_keeps_its_meaning(earlier, later, text[..end].trim())
+    terms_keep_their_meaning(earlier, later, text[end + 1..])
+  } else {
+    one_term_is_read(earlier, text)
+    one_term_is_read(later, text)
+    term_keeps_its_meaning(earlier, later, text.trim())
+  }
+}
+
+proof fn reading_is_kept(earlier: Names, later: Names, text: [u8]) {
+  require later.keeps_all_of(earlier)
+  claim if earlier.reading(text) is some(meaning) { later.reading(text) == meaning }
+
+  terms_keep_their_meaning(earlier.meanings, later.meanings, text)
+}
+
+pub proof fn flag_is_kept(earlier: Names, later: Names, name: Text, mask: u64) {
+  require later.keeps_all_of(earlier), earlier.has_flag(name, mask)
+  claim later.has_flag(name, mask)
+
+  reading_is_kept(earlier, later, name)
+  reading_is_kept(earlier, later, "-" + name)
+}
+
+pub proof fn mode_is_kept(
+  earlier: Names,
+  later: Names,
+  name: Text,
+  mask: u64,
+  values: [(Text, u64)],
+) {
+  require later.keeps_all_of(earlier), earlier.has_mode(name, mask, values)
+  claim later.has_mode(name, mask, values)
+
+  unfold earlier.has_mode(name, mask, values)
+  reading_is_kept(earlier, later, "-" + name)
+  prove every value in values { later.gives_mode(name + "=" + value.0, mask, value.1) } by {
+    reading_is_kept(earlier, later, name + "=" + value.0)
+  }
+
+  prove every number: u64 {
+    if fields.spread(number, mask) is not none {
+      later.gives_mode(name + "=" + decimal(number), mask, number)
+    }
+  } by {
+    reading_is_kept(earlier, later, name + "=" + decimal(number))
+  }
+
+  unfold later.has_mode(name, mask, values)
+}
+
+pub proof fn alias_is_kept(earlier: Names, later: Names, name: Text, expression: Text) {
+  require later.keeps_all_of(earlier), earlier.has_alias(name, expression)
+  claim later.has_alias(name, expression)
+
+  reading_is_kept(earlier, later, name)
+  reading_is_kept(earlier, later, expression)
+}
