@@ -223,6 +223,30 @@ pub proof fn round_trip(schema: Schema, word: u64) {
   claim if schema.format(word) returns text { schema.parse(text) == word }
 }
 
+// If a declared alias fits the word, then each bit that it decides is decided by a printed term
+// that's at least as broad.
+pub proof fn no_broader_alias_is_passed_over(
+  schema: Schema,
+  word: u64,
+  name: Text,
+  expression: Text,
+) {
+  require schema.declarations.has(:alias(name, expression))
+  claim if schema.format(word) returns text
+      and schema.parse_override(name) returns alias
+      and alias.holds_in(word) {
+    every bit in 0..64 {
+      if has_bit(alias.mask(), bit) { schema.names.decides(text, bit, alias.mask().count_ones()) }
+    }
+  }
+
+  prove schema.names.has_alias(name, expression)
+
+  if schema.format(word) returns text {
+    names.broadest_are_printed(schema.names, word, text, name, expression)
+  }
+}
+
 // Whether the word keeps every rule.
 pub fn Schema.allows(self, word: u64) -> Bool {
   claim result == not @is_broken_by(word)

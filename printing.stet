@@ -194,6 +194,15 @@ pub spec fn Names.is_text_of(self, word: u64, text: [u8]) -> Bool {
     and listed(chosen(@aliases, @aliases.size, word)).is_prefix_of(text + "|")
 }
 
+// Whether some term of the text decides this bit, and at least this many in all.
+pub spec fn Names.decides(self, text: [u8], bit: Int, breadth: Int) -> Bool {
+  any term in text.parts('|') {
+    @reading(term) is some(change)
+      and has_bit(change.mask(), bit)
+      and change.mask().count_ones() >= breadth
+  }
+}
+
 spec fn are_all_true(meanings: Meanings, text: [u8], word: u64) -> Bool {
   every term in text.parts('|') {
     read_expression(meanings, term) is some(change) and change.holds_in(word)

@@ -1,4 +1,4 @@
-// The tables of aliases are right.
+// The tables of aliases are right, and trying them in order prints the broadest that fit.
 
 part of names
 
@@ -63,4 +63,116 @@ proof fn try_next(aliases: [Alias], tried: Int, next: Int, word: u64, text: [u8]
   skip_misfits(aliases, tried, next, word)
   earlier = chosen(aliases, next, word)
   prove (earlier + [aliases[next]])[..earlier.size] == earlier
+}
+
+pub proof fn broadest_are_printed(
+  known: Names,
+  word: u64,
+  text: [u8],
+  name: Text,
+  expression: Text,
+) {
+  require known.is_finished(), known.is_text_of(word, text), known.has_alias(name, expression)
+  claim if known.reading(name) is some(meaning) and meaning.holds_in(word) {
+    every bit in 0..64 {
+      if has_bit(meaning.mask(), bit) { known.decides(text, bit, meaning.mask().count_ones()) }
+    }
+  }
+
+  unfold known.has_alias(name, expression)
+  if known.aliases.find_where(alias => alias.name == name) is some(at) {
+    alias = known.aliases[at]
+    spelling_is_read(known.meanings, alias.name, alias.meaning)
+    prove every bit in 0..64 {
+      if fits_at(known.aliases, at, word) and has_bit(alias.meaning.mask(), bit) {
+        known.decides(text, bit, alias.breadth())
+      }
+    } by {
+      bit_is_printed(known, word, text, at, bit)
+    }
+  }
+}
+
+proof fn bit_is_printed(known: Names, word: u64, text: [u8], at: Int, bit: Int) {
+  require known.is_finished(), known.is_text_of(word, text)
+  require fits_at(known.aliases, at, word), has_bit(known.aliases[at].meaning.mask(), bit)
+  claim known.decides(text, bit, known.aliases[at].breadth())
+
+  so_far = chosen(known.aliases, at + 1, word)
+  all = chosen(known.aliases, known.aliases.size, word)
+  fitting_is_decided(known.aliases, at, word)
+  bit_of_both(known.aliases[at].meaning.mask(), decided_by(so_far), bit)
+  one_decides(so_far, bit)
+  chosen_are_earlier(known.aliases, at + 1, word)
+  chosen_are_earlier(known.aliases, known.aliases.size, word)
+  chosen_stay_chosen(known.aliases, at + 1, known.aliases.size, word)
+  prove every alias in all { is_solid(alias.name) } by {
+    spelling_is_read(known.meanings, alias.name, alias.meaning)
+  }
+
+  listed_are_parts(all, text + "|")
+  parts_join(text, '|', "")
+  if so_far.find_where(alias => has_bit(alias.meaning.mask(), bit)) is some(index) {
+    printed = so_far[index]
+    prove printed == all[index] and printed.breadth() >= known.aliases[at].breadth()
+    spelling_is_read(known.meanings, printed.name, printed.meaning)
+    prove text + "|" + "" == text + "|"
+    prove text.parts('|').has(printed.name)
+  }
+}
+
+proof fn fitting_is_decided(aliases: [Alias], at: Int, word: u64) {
+  require fits_at(aliases, at, word)
+  claim (aliases[at].meaning.mask() & ~decided_by(chosen(aliases, at + 1, word))) == 0
+
+  earlier = chosen(aliases, at, word)
+  try_next(aliases, at, at, word, listed(earlier), decided_by(earlier))
+}
+
+proof fn one_decides(aliases: [Alias], bit: Int) {
+  require has_bit(decided_by(aliases), bit)
+  decreases aliases.size
+  claim any alias in aliases { has_bit(alias.meaning.mask(), bit) }
+
+  if aliases.last() is some(last) and not has_bit(last.meaning.mask(), bit) {
+    one_decides(aliases[..aliases.size - 1], bit)
+  }
+}
+
+proof fn chosen_are_earlier(aliases: [Alias], count: Int, word: u64) {
+  require 0 <= count <= aliases.size
+  decreases count
+  claim every alias in chosen(aliases, count, word) {
+    any at in 0..count { aliases[at] == alias }
+  }
+
+  if count > 0 { chosen_are_earlier(aliases, count - 1, word) }
+}
+
+proof fn chosen_stay_chosen(aliases: [Alias], from: Int, to: Int, word: u64) {
+  require 0 <= from <= to
+  decreases to
+  claim chosen(aliases, from, word).is_prefix_of(chosen(aliases, to, word))
+
+  if from < to { chosen_stay_chosen(aliases, from, to - 1, word) }
+}
+
+proof fn listed_are_parts(aliases: [Alias], text: [u8]) {
+  require listed(aliases).is_prefix_of(text), every alias in aliases { is_solid(alias.name) }
+  decreases aliases.size
+  claim every alias in aliases { text.parts('|').has(alias.name) }
+
+  if aliases.last() is some(last) {
+    before = listed(aliases[..aliases.size - 1])
+    after = text[listed(aliases).size..]
+    listed_are_parts(aliases[..aliases.size - 1], text)
+    parts_join(last.name, '|', after)
+    prove text == before + (last.name + "|" + after)
+    if before.size > 0 {
+      prove before == before[..before.size - 1] + "|"
+      parts_join(before[..before.size - 1], '|', last.name + "|" + after)
+    }
+
+    prove text.parts('|').has(last.name)
+  }
 }
