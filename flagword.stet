@@ -2,7 +2,7 @@
 
 pub module
 
-must only panic explicitly
+must not panic
 
 part promises, proofs/sources
 
@@ -182,7 +182,6 @@ pub fn Schema.parse_override(self, expression: Str) -> Override fails ParseError
     @names.reading(expression) is none
   }
 
-  claim never panics
   claim terminates
 
   @names.parse(expression)

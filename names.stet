@@ -1,6 +1,6 @@
 // The names that an author gives to the parts of a word.
 
-must only panic explicitly
+must not panic
 
 part grammar
 part parsing

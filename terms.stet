@@ -1,6 +1,6 @@
 // Terms that are spelled out ahead of time, each in a row that one instruction can copy or compare.
 
-must only panic explicitly
+must not panic
 
 import masks
 import ./overrides { Override }
