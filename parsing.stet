@@ -116,6 +116,7 @@ pub fn Names.parse_option(self, text: Str) -> Override fails SchemaProblem {
 }
 
 fn Names.parse_term(self, term: Str) -> Override fails ParseProblem {
+  proved require term.bytes.trim() == term
   claim if succeeds {
     read_term(@meanings, term) == result
   } else {
@@ -144,7 +145,10 @@ fn Names.parse_term(self, term: Str) -> Override fails ParseProblem {
 
   match @meanings.get(name) {
     some(:mode(mode)) if not is_off => {
-      bits = mode.parse_value((value else fail :missing_value).trim())
+      text = value else fail :missing_value
+      prove text.size == 0 or text[text.size - 1] == term[term.size - 1]
+      prove text.trim_start() == text.bytes.trim()
+      bits = mode.parse_value(text.trim_start())
       Override(clear: mode.mask, set: bits)
     }
     some(_) if value is not none => fail :unexpected_value
