@@ -1,6 +1,8 @@
-// Declares a flag and a mode, and then one more thing.
+// Declares one more thing among some good ones.
 fn problem_with(declaration: Declaration) -> SchemaProblem? {
-  _ = Schema([:flag("read", 0x1), :mode("sync", 0x30, []), declaration]) catch error {
+  earlier: List<Declaration> = [:flag("read", 0x1), :mode("sync", 0x30, [])]
+  later: List<Declaration> = [:flag("last", 0x100), :alias("both", "read|last"), :forbids("both")]
+  _ = Schema(earlier + [declaration] + later) catch error {
     expect error.declaration == 2
     return error.problem
   }
@@ -25,12 +27,43 @@ test problem_with {
   :alias("safe", "read|sync=2")                  => none
   :alias("read", "sync=2")                       => :duplicate_name("read")
   :alias("loop", "loop")                         => :bad_expression(ParseError { at: 0, term: "loop", problem: :unknown_name })
+  :alias("early", "both")                        => :bad_expression(ParseError { at: 0, term: "both", problem: :unknown_name })
+  :requires("read", "both")                      => none
   :requires("read", "sync=1")                    => none
   :requires("read", "write")                     => :bad_expression(ParseError { at: 0, term: "write", problem: :unknown_name })
   :excludes("read", "sync=1|sync=2")             => :not_one_option("sync=1|sync=2")
+  :excludes("read,last", "sync=1")               => :not_one_option("read,last")
+  :requires_any("read", ["last", "0"])           => :not_one_option("0")
   :forbids(" ")                                  => :not_one_option(" ")
   :forbids("0")                                  => :not_one_option("0")
   :requires_any("read", [])                      => :no_alternatives
+}
+
+// The proofs say nothing of a schema that's refused.
+test "a schema can have thousands of values, aliases, alternatives and rules" {
+  count = 1100
+  values = List.filled_by(count, id => ("value{id}", u64(id)))
+  aliases = List.filled_by(count, id => Declaration.alias("alias{id}", "id=value{id}"))
+  others = List.filled_by(count - 1, id => "alias{id}")
+  schema = Schema(
+    [:flag("known", 0x1), :mode("id", 0xffff00, values), :requires_any("known", others)]
+      + aliases
+      + List.filled_by(count, id => Declaration.forbids("id={count + id}"))
+  )
+
+  word = schema.parse("known|id=value1098")
+  expect schema.format(word) == "alias1098|known" and schema.allows(word)
+  expect schema.check(schema.parse("known|alias1099")) fails Violation { declaration: 2, .. }
+  expect schema.check(schema.parse("id=2199")) fails Violation { declaration: 2202, .. }
+}
+
+test "every bit can be a flag, and then no other field fits" {
+  flags = List.filled_by(64, bit => Declaration.flag("flag{bit}", u64(1) << bit))
+  expect Schema(flags).parse("flag0|flag63") == 0x8000_0000_0000_0001
+  expect Schema(flags + [:flag("more", 0x2)]) fails SchemaError {
+    declaration: 64,
+    problem: :overlaps("flag1"),
+  }
 }
 
 const files = Schema([
@@ -122,6 +155,11 @@ test "an alias stands for its expression" {
 test "a minus sign turns off what an alias turns on, and resets the whole of a mode" {
   expect files.parse_override("-journal") == Override(clear: 0x3b)
   expect files.parse_override("-frozen") == Override(clear: 0x1)
+}
+
+test "turning off an alias clears the unnamed bits that it sets, and no others" {
+  schema = Schema([:mode("sync", 0x3, []), :alias("odd", "0x11|-0x20")])
+  expect schema.parse_override("-odd") == Override(clear: 0x13)
 }
 
 test "an alias can use a flag that's declared after it" {

@@ -7,6 +7,8 @@ test is_name {
   "-read"    => false
   "+read"    => false
   "a b"      => false
+  "a\u{1}"   => false
+  "a\u{7f}"  => false
   "a|b"      => false
   "a,b"      => false
   "a=b"      => false
@@ -28,4 +30,19 @@ test parse_number {
   "0x"                   => none
   "0b2"                  => none
   ""                     => none
+}
+
+// A miss gives the same answer slowly, so no proof or comparison would notice one.
+test "usual terms are found in the index, with the padding that people write" {
+  var known = Names()
+  known.add_flag("read", 0x1)
+  known.add_mode("sync", 0x30, [("full", 2)])
+  known.add_alias("safe", "read|sync=full")
+  known.finish()
+
+  text = each("read", "-read", "+read", " read ", " +safe", "-safe", "sync=full", "sync=3", "-sync")
+  var bytes = window.empty()
+  _ = window.fill(edit bytes, text)
+  (start, size) = window.trimmed(bytes, 0, text.size)
+  expect known.index.find(known.terms, bytes, start, size) == known.parse_slowly(text, 0, text.size)
 }

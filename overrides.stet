@@ -16,7 +16,11 @@ pub fn Override.new(clear: u64 = 0, set: u64 = 0) -> Override {
 }
 
 // The bits that it decides.
-pub fn Override.mask(self) -> u64 { @clear | @set }
+pub fn Override.mask(self) -> u64 {
+  claim result == ~(@apply(0) ^ @apply(u64.max_value()))
+
+  @clear | @set
+}
 
 pub fn Override.apply(self, word: u64) -> u64 {
   claim (result & @clear) == 0 and (result & @set) == @set

@@ -109,6 +109,10 @@ fn Names.parse_slowly(self, expression: Str, from: Size, to: Size) -> Override f
 // there, and mean "a and b".
 pub fn Names.parse_option(self, text: Str) -> Override fails SchemaProblem {
   claim if succeeds { @reading(text) == result }
+  claim succeeds
+    == (@reading(text) is some(change)
+      and change.mask() != 0
+      and not text.bytes.any(byte => is_separator(byte)))
 
   option = @parse(text) catch error { fail SchemaProblem.bad_expression(error) }
   if option.mask() == 0 or text.find_in(separators) is not none { fail :not_one_option(text) }
