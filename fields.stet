@@ -127,7 +127,6 @@ pub proof fn only_the_mask_matters(a: u64, b: u64, mask: u64) {
 
   if mask != 0 {
     later_places = mask & (mask - 1)
-    prove (a & later_places) == (b & later_places) by bits
     prove (a & (mask ^ later_places)) == (b & (mask ^ later_places)) by bits
     only_the_mask_matters(a, b, later_places)
   }

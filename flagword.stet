@@ -43,7 +43,7 @@ pub type Schema {
   names: Names,
   rulebook: Rulebook,
   sources: List<Source>,
-  declarations: ProofOnly<List<Declaration>>,
+  declarations: ProofOnly<List<Declaration>>,  // What it was made from, which the claims are about.
 } where sources.size == rulebook.rules.size
   claim @names.is_finished()
   claim every declaration in @declarations { is_kept(@names, declaration) }
@@ -58,6 +58,7 @@ pub fn Schema.new(declarations: [Declaration]) -> Schema fails SchemaError {
   known = names_of(declarations)
   var declared = List<Rule>(), sources = List<Source>()
   for position, declaration in declarations {
+    // No rule so far has been left out, or put out of order.
     invariant are_rules_of(known, declarations, position, declared, sources)
 
     made = rule_of(declaration, known) catch problem {
@@ -66,7 +67,6 @@ pub fn Schema.new(declarations: [Declaration]) -> Schema fails SchemaError {
 
     (rule, wording) = take made else continue
     source = Source { declaration: position, wording, parts: known.parts_under(rule.mask()) }
-    proof one_more_rule(known, declarations, declared, sources, source, rule)
     sources.push(source)
     declared.push(rule)
   }
@@ -103,17 +103,12 @@ fn names_of(declarations: [Declaration]) -> Names fails SchemaError {
     invariant are_kept(known, declarations, declarations.size, position)
 
     :alias(name, expression) = declaration else continue
-    spec earlier = known
     known.add_alias(name, expression) catch problem {
       fail SchemaError { declaration: position, problem }
     }
-
-    proof are_still_kept(earlier, known, declarations)
   }
 
-  spec unfinished = known
   known.finish()
-  proof are_still_kept(unfinished, known, declarations)
   known
 }
 
@@ -238,8 +233,6 @@ pub proof fn no_broader_alias_is_passed_over(
       if has_bit(alias.mask(), bit) { schema.names.decides(text, bit, alias.mask().count_ones()) }
     }
   }
-
-  prove schema.names.has_alias(name, expression)
 
   if schema.format(word) returns text {
     names.broadest_are_printed(schema.names, word, text, name, expression)

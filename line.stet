@@ -35,11 +35,9 @@ pub inline fn Line.add(edit self, edit out: Text, term: Term) -> Bool {
   }
 
   at = @used
-  spec gathered = @text()
   for k in 0..row_size { @bytes[at + k] = term.row[k] }
   @bytes[at + term.size] = '|'
   @used = at + term.size + 1
-  prove @text() == gathered + term.text() + "|"
   true
 }
 
@@ -52,7 +50,6 @@ pub inline fn Line.add_hex(edit self, edit out: Text, bits: u64, negated: Bool =
   claim out + @text() == old out + (old self).text() + hex_term(bits, negated) + "|"
 
   if @used > full { @flush(edit out) }
-  spec gathered = @text()
   at = @used + Int(negated)
   (@bytes[@used], @bytes[at], @bytes[at + 1]) = ('-', '0', 'x')
 
@@ -68,10 +65,6 @@ pub inline fn Line.add_hex(edit self, edit out: Text, bits: u64, negated: Bool =
   prove every k in 0..count { @bytes[at + 2 + k] == hex(bits)[k] } by {
     digit_is_in_place(bits, count, k)
   }
-
-  prove @bytes[at + 2..at + 2 + count] == hex(bits)
-  prove @bytes[..at + 2] == gathered + (if negated { "-0x" } else { "0x" })
-  prove @text() == @bytes[..at + 2] + @bytes[at + 2..at + 2 + count] + "|"
 }
 
 inline fn Line.flush(edit self, edit out: Text) {
@@ -113,22 +106,13 @@ pub spec fn hex(bits: u64) -> [u8] {
 proof fn digit_is_in_place(bits: u64, count: Int, k: Int) {
   require 0 <= k < count <= 16
   claim (((bits <<% (64 - 4 * count)) >> (60 - 4 * k)) & 15)
-      == ((bits >> (4 * (count - 1 - k))) & 15) by {
-    cases count, k
-  }
+    == ((bits >> (4 * (count - 1 - k))) & 15)
 }
 
 pub proof fn hex_reads_back(bits: u64) {
   claim every digit in hex(bits) { digit_of(digit) < 16 }
   claim value_of_digits(hex(bits), 16) == bits
 
-  count = bits.bit_width().ceil_div(4)
-  prove every nibble in 0..16 { digit_of(hex_digits[nibble]) == nibble }
-  prove every k in 0..count {
-    digit_of(hex(bits)[k]) == ((bits >> (4 * (count - 1 - k))) & 15)
-  }
-
-  prove count == 16 or bits >> (4 * count) == 0 by bits
   digits_add_up(hex(bits), bits)
 }
 
@@ -142,20 +126,5 @@ proof fn digits_add_up(digits: [u8], bits: u64) {
   claim value_of_digits(digits, 16) == bits
 
   count = digits.size
-  if count > 0 {
-    prove every k in 0..count - 1 {
-      ((bits >> 4) >> (4 * (count - 2 - k))) == bits >> (4 * (count - 1 - k))
-    } by {
-      one_digit_less(bits, count - 2 - k)
-    }
-
-    one_digit_less(bits, count - 1)
-    digits_add_up(digits[..count - 1], bits >> 4)
-  }
-}
-
-proof fn one_digit_less(bits: u64, places: Int) {
-  require 0 <= places < 16
-  claim (bits >> 4) >> (4 * places)
-    == if places == 15 { 0 } else { bits >> (4 * (places + 1)) } by bits
+  if count > 0 { digits_add_up(digits[..count - 1], bits >> 4) }
 }

@@ -73,13 +73,15 @@ pub type Names {
   alias_blocks: List<AliasBlock> = [],
 } where fields.size <= 64
   claim has_safe_names(@meanings)
+  // What printing knows of a field or an alias agrees with what parsing does.
   claim are_declared(@meanings, @fields)
+  claim are_known(@meanings, @aliases, @terms)
   // A term that's spelled out ahead means what it would if it were read in the slow way.
   claim are_spelled(@meanings, @terms)
+  // The tables that are indexed by a bit lead to that bit's own field.
   claim are_laid_out(@fields, @field_of_bit, @named)
   claim are_kept_together(@fields, @named, @lower_bits)
   claim are_placed(@fields, @named, @places, @terms)
-  claim are_known(@meanings, @aliases, @terms)
 
 pub fn Names.new() -> Names {
   claim result.has_only_fields()
@@ -111,12 +113,7 @@ pub fn Names.add_mode(edit self, name: Str, mask: u64, values: [(Text, u64)]) fa
   if mask == 0 { fail :empty_mask }
 
   var mode = Mode { mask, bits_of: Map() }, value_names = Map<u64, Text>()
-  for done, (value, number) in values {
-    invariant mode.mask == mask
-      and has_safe_values(mode.bits_of)
-      and has_values(mode, values[..done])
-    invariant every bits, known in value_names { mode.bits_of.get(known) == bits }
-
+  for (value, number) in values {
     if not is_name(value) { fail :bad_name(value) }
     if mode.bits_of.has(value) { fail :duplicate_name(value) }
     bits = fields.deposit(number, mask) else fail :value_too_large(value)
@@ -155,7 +152,6 @@ pub fn Names.add_alias(edit self, name: Str, expression: Str) fails SchemaProble
   proof more_terms_keep_places(@fields, @named, @places, old @terms, @terms)
   proof switch_is_read(self, name)
   proof terms_keep_their_meaning(earlier, @meanings, expression)
-  prove @aliases[@aliases.size - 1].name == name
 }
 
 // Call this after the last alias is added. Ties stay in the order that they were declared.

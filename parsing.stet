@@ -58,10 +58,8 @@ simd fn Names.parse_by_window(self, expression: Str) -> Override fails ParseErro
       (start, size) = window.trimmed(bytes, from, to)
       known = @index.find(@terms, bytes, start, size)
       proof if known is some(meaning) {
-        prove bytes[from + 1..to + 1] == expression.bytes[base + from..base + to]
         prove bytes[start..start + size]
           == expression.bytes[base + from..base + to][start - from - 1..start - from - 1 + size]
-        prove spells(@meanings, bytes[start..start + size], meaning)
         padding_is_ignored(
           @meanings,
           expression.bytes[base + from..base + to],
@@ -79,7 +77,6 @@ simd fn Names.parse_by_window(self, expression: Str) -> Override fails ParseErro
     // This term is longer than a window.
     if from == 0 {
       to = base + expression.bytes[base..].find_in_or_end(separators)
-      prove is_one_term(expression, base, to)
       proof read_one_more(@meanings, expression, folded, base, to)
       folded = folded.then(@parse_slowly(expression, base, to))
       base = to + 1
@@ -219,10 +216,8 @@ fn parse_digits(digits: [u8], radix: Int) -> u64? {
   var number: u64 = 0
   for at, digit in digits {
     invariant number == value_of_digits(digits[..at], radix)
-    invariant every earlier in 0..at { digit_of(digits[earlier]) < radix }
 
     proof valued_on(digits, radix, at + 1)
-    prove value_of_digits(digits[..at + 1], radix) == number * radix + digit_of(digit)
     shifted = try number.checked_mul(u64(radix))
     number = try shifted.checked_add(u64(try digit.to_digit(radix)))
   }

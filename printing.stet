@@ -28,9 +28,6 @@ fn Names.spell_out(edit self, field: Field) {
   for value in 0..Int(largest) + 1 {
     invariant are_spelled(@meanings, @terms)
     invariant (old @terms).is_prefix_of(@terms) and @terms.size == place.first_term + value
-    invariant every done in 0..value {
-      is_blank_or(@terms[place.first_term + done], field.text(u64(done) <<% shift))
-    }
 
     bits = u64(value) << shift
     prove (bits & field.mask) == bits by bits
@@ -277,11 +274,6 @@ pub fn Names.parts_under(self, mask: u64) -> Parts {
 
   var touched: u64 = 0
   for number, field in @fields {
-    invariant every other in 0..64 {
-      has_bit(touched, other) == (other < number and touches(@fields, other, mask))
-    }
-
-    proof set_bit_if(touched, number, (field.mask & mask) != 0)
     if (field.mask & mask) != 0 { touched |= u64(1) << number }
   }
 
@@ -330,6 +322,7 @@ pub simd fn Names.describe(self, word: u64, parts: Parts) -> Text {
 
   prove every number in 0..@fields.size { not touches(@fields, number, parts.mask & ~covered) }
   proof in_no_field(@fields, @field_of_bit, @named, parts.mask & ~covered)
+  spec in_fields = covered
   (on, off) = (parts.unnamed & word, parts.unnamed & ~word)
   if on != 0 {
     proof hex_is_spelled(@meanings, on)
@@ -347,7 +340,9 @@ pub simd fn Names.describe(self, word: u64, parts: Parts) -> Text {
     spec covered = covered | off
   }
 
-  prove (parts.mask & ~covered) == 0
+  // The fields covered the named bits, and the two numbers have covered the rest.
+  prove covered == (in_fields | on | off)
+  prove (parts.mask & ~(in_fields | on | off)) == 0 by bits
   proof all_is_said(@meanings, text, word, covered)
   line.finish(edit out, 0)
   prove out == finished(text)

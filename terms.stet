@@ -92,6 +92,5 @@ pub inline fn Index.find(self, terms: [Term], bytes: [u8], start: Size, size: In
   same = masks.bitmask_x32(k => bytes[start + k] == term.row[k])
   if term.size != size or (~same).trailing_zeros() < size { return none }
   prove every k in 0..size { has_bit(same, k) }
-  prove term.text() == bytes[start..start + size]
   term.meaning
 }

@@ -61,8 +61,6 @@ proof fn try_next(aliases: [Alias], tried: Int, next: Int, word: u64, text: [u8]
   }
 
   skip_misfits(aliases, tried, next, word)
-  earlier = chosen(aliases, next, word)
-  prove (earlier + [aliases[next]])[..earlier.size] == earlier
 }
 
 pub proof fn broadest_are_printed(
@@ -79,7 +77,6 @@ pub proof fn broadest_are_printed(
     }
   }
 
-  unfold known.has_alias(name, expression)
   if known.aliases.find_where(alias => alias.name == name) is some(at) {
     alias = known.aliases[at]
     spelling_is_read(known.meanings, alias.name, alias.meaning)
@@ -100,15 +97,9 @@ proof fn bit_is_printed(known: Names, word: u64, text: [u8], at: Int, bit: Int) 
 
   so_far = chosen(known.aliases, at + 1, word)
   all = chosen(known.aliases, known.aliases.size, word)
-  fitting_is_decided(known.aliases, at, word)
-  bit_of_both(known.aliases[at].meaning.mask(), decided_by(so_far), bit)
   one_decides(so_far, bit)
   chosen_are_earlier(known.aliases, at + 1, word)
-  chosen_are_earlier(known.aliases, known.aliases.size, word)
   chosen_stay_chosen(known.aliases, at + 1, known.aliases.size, word)
-  prove every alias in all { is_solid(alias.name) } by {
-    spelling_is_read(known.meanings, alias.name, alias.meaning)
-  }
 
   listed_are_parts(all, text + "|")
   parts_join(text, '|', "")
@@ -116,17 +107,8 @@ proof fn bit_is_printed(known: Names, word: u64, text: [u8], at: Int, bit: Int) 
     printed = so_far[index]
     prove printed == all[index] and printed.breadth() >= known.aliases[at].breadth()
     spelling_is_read(known.meanings, printed.name, printed.meaning)
-    prove text + "|" + "" == text + "|"
     prove text.parts('|').has(printed.name)
   }
-}
-
-proof fn fitting_is_decided(aliases: [Alias], at: Int, word: u64) {
-  require fits_at(aliases, at, word)
-  claim (aliases[at].meaning.mask() & ~decided_by(chosen(aliases, at + 1, word))) == 0
-
-  earlier = chosen(aliases, at, word)
-  try_next(aliases, at, at, word, listed(earlier), decided_by(earlier))
 }
 
 proof fn one_decides(aliases: [Alias], bit: Int) {
@@ -166,13 +148,6 @@ proof fn listed_are_parts(aliases: [Alias], text: [u8]) {
     before = listed(aliases[..aliases.size - 1])
     after = text[listed(aliases).size..]
     listed_are_parts(aliases[..aliases.size - 1], text)
-    parts_join(last.name, '|', after)
     prove text == before + (last.name + "|" + after)
-    if before.size > 0 {
-      prove before == before[..before.size - 1] + "|"
-      parts_join(before[..before.size - 1], '|', last.name + "|" + after)
-    }
-
-    prove text.parts('|').has(last.name)
   }
 }

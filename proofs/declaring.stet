@@ -89,6 +89,7 @@ proof fn reading_is_kept(earlier: Names, later: Names, text: [u8]) {
   terms_keep_their_meaning(earlier.meanings, later.meanings, text)
 }
 
+// Each promise is about how some texts are read, so it's kept by keeping those readings.
 pub proof fn flag_is_kept(earlier: Names, later: Names, name: Text, mask: u64) {
   require later.keeps_all_of(earlier), earlier.has_flag(name, mask)
   claim later.has_flag(name, mask)

@@ -22,21 +22,9 @@ proof fn room_for_another(declared: [Field], field_of_bit: [u8; 64], named: u64,
   claim (named & mask) == 0
   claim declared.size < 64
 
-  in_no_field(declared, field_of_bit, named, mask)
   masks = declared.map(field => field.mask) + [mask]
-  prove every later in 0..masks.size {
-    every earlier in 0..later {
-      masks[earlier].trailing_zeros() != masks[later].trailing_zeros()
-    }
-  } by {
-    lowest_bits_differ(masks[earlier], masks[later])
-  }
 
   pigeonhole_in_range(masks, each => each.trailing_zeros(), 0, 64)
-}
-
-proof fn lowest_bits_differ(a: u64, b: u64) {
-  claim if a != 0 and (a & b) == 0 { a.trailing_zeros() != b.trailing_zeros() } by bits
 }
 
 proof fn in_no_field(declared: [Field], field_of_bit: [u8; 64], named: u64, mask: u64) {
@@ -46,9 +34,7 @@ proof fn in_no_field(declared: [Field], field_of_bit: [u8; 64], named: u64, mask
 
   if (named & mask) != 0 {
     bit = (named & mask).trailing_zeros()
-    lowest_bit(named & mask)
     bit_of_both(named, mask, bit)
-    bit_of_both(declared[field_of_bit[bit]].mask, mask, bit)
   }
 }
 
@@ -65,10 +51,6 @@ proof fn new_field_is_laid_out(
   }
 
   claim are_laid_out(declared + [field], new_owners, named | field.mask)
-
-  prove every bit in 0..64 {
-    has_bit(named | field.mask, bit) == (has_bit(named, bit) or has_bit(field.mask, bit))
-  }
 }
 
 // A carry out of one of `lower_bits` neither enters the mask nor leaves it.
@@ -84,8 +66,6 @@ spec fn are_kept_together(declared: [Field], named: u64, lower_bits: u64) -> Boo
 proof fn new_field_is_kept_together(declared: [Field], named: u64, lower_bits: u64, field: Field) {
   require are_kept_together(declared, named, lower_bits), (named & field.mask) == 0
   claim are_kept_together(declared + [field], named | field.mask, lower_bits)
-
-  prove is_kept_together(field.mask, lower_bits) by bits
 }
 
 proof fn narrow_field_is_kept_together(
@@ -155,14 +135,6 @@ proof fn new_field_is_placed(
 ) {
   require are_placed(declared, named, places, spelled), (named & field.mask) == 0
   claim are_placed(declared + [field], named | field.mask, places, spelled)
-
-  prove every bit in 0..64 {
-    has_bit(named | field.mask, bit) == (has_bit(named, bit) or has_bit(field.mask, bit))
-  }
-
-  prove every bit in 0..64 { not (has_bit(named, bit) and has_bit(field.mask, bit)) } by {
-    bit_of_both(named, field.mask, bit)
-  }
 }
 
 proof fn more_terms_keep_places(
@@ -174,15 +146,6 @@ proof fn more_terms_keep_places(
 ) {
   require are_placed(declared, named, places, earlier), earlier.is_prefix_of(later)
   claim are_placed(declared, named, places, later)
-
-  prove every field in declared {
-    every bit in 0..64 {
-      if leads_to_terms(places[bit], earlier, field) { leads_to_terms(places[bit], later, field) }
-    }
-  } by {
-    unfold leads_to_terms(places[bit], earlier, field)
-    unfold leads_to_terms(places[bit], later, field)
-  }
 }
 
 spec fn touches(declared: [Field], number: Int, mask: u64) -> Bool {
@@ -217,10 +180,7 @@ proof fn place_leads_to_terms(place: Place, spelled: [Term], field: Field) {
     unfold field.text(word)
     unfold field.text(u64(value) <<% place.shift)
     fields.only_the_mask_matters(word, u64(value) <<% place.shift, field.mask)
-    prove field.text(word) == field.text(u64(value) <<% place.shift)
   }
-
-  unfold leads_to_terms(place, spelled, field)
 }
 
 proof fn value_in_place(word: u64, shift: Shift, value_mask: u8) {
@@ -242,12 +202,6 @@ proof fn new_place_is_right(
   require leads_to_terms(later[top], spelled, declared[declared.size - 1])
   require every bit in 0..64 { bit == top or later[bit] == earlier[bit] }
   claim are_placed(declared, named, later, spelled)
-
-  newest = declared[declared.size - 1].mask
-  bit_of_both(newest, named, top)
-  prove every number in 0..declared.size - 1 { not has_bit(declared[number].mask, top) } by {
-    bit_of_both(declared[number].mask, newest, top)
-  }
 }
 
 proof fn place_is_right(
@@ -267,11 +221,5 @@ proof fn place_is_right(
   claim id < spelled.size
   claim every field in declared {
     if has_bit(field.mask, bit) { is_blank_or(spelled[id], field.text(word)) }
-  } by {
-    unfold leads_to_terms(places[bit], spelled, field)
-  }
-
-  if has_bit(named, bit) {
-    unfold leads_to_terms(places[bit], spelled, declared[field_of_bit[bit]])
   }
 }

@@ -6,8 +6,6 @@ proof fn number_is_solid(text: [u8]) {
   claim if read_number(text) is not none {
     is_solid(text) and not text.has('=') and '0' <= text[0] <= '9'
   }
-
-  unfold read_number(text)
 }
 
 proof fn solid_is_trimmed(text: [u8]) {
@@ -72,13 +70,8 @@ proof fn read_first_term(meanings: Meanings, text: [u8], from: Int, to: Int) {
   claim read_from(meanings, text, from)
     == in_order(read_at(meanings, text, from, to), read_from(meanings, text, to + 1))
 
-  prove text[0..] == text
-
   if to < text.size {
     not_blank(text, to)
-    split_at_first(meanings, text[from..], to - from)
-    prove text[from..][..to - from] == text[from..to]
-      and text[from..][to - from + 1..] == text[to + 1..]
   } else {
     one_term_is_read(meanings, text[from..])
     prove text[from..] == text[from..to]
@@ -93,8 +86,6 @@ proof fn not_blank(text: [u8], at: Int) {
 proof fn one_term_is_read(meanings: Meanings, text: [u8]) {
   require every byte in text { not is_separator(byte) }
   claim read_terms(meanings, text) == read_term(meanings, text.trim())
-
-  unfold read_terms(meanings, text)
 }
 
 proof fn split_at_first(meanings: Meanings, text: [u8], end: Int) {
@@ -103,10 +94,6 @@ proof fn split_at_first(meanings: Meanings, text: [u8], end: Int) {
     every at in 0..end { not is_separator(text[at]) }
   claim read_terms(meanings, text)
     == in_order(read_term(meanings, text[..end].trim()), read_terms(meanings, text[end + 1..]))
-
-  prove text.find_where(byte => is_separator(byte)) == end
-
-  unfold read_terms(meanings, text)
 }
 
 proof fn order_is_all_that_matters(a: Override?, b: Override?, c: Override?) {
@@ -126,15 +113,5 @@ proof fn padding_is_ignored(
   claim padded.trim().size > 0 and read_term(meanings, padded.trim()) == meaning
 
   term = padded[start..start + size]
-  signed = padded[Int(padded[0] == ' ')..start + size]
-  unfold spells(meanings, term, meaning)
   prove term[0] == padded[start] and term[size - 1] == padded[start + size - 1]
-  prove padded.trim() == signed
-  if signed.size > size {
-    prove signed[1..] == term and term[0..] == term
-    unfold read_term(meanings, signed)
-    unfold read_term(meanings, term)
-  } else {
-    prove signed == term
-  }
 }

@@ -30,15 +30,12 @@ proof fn say_more(
 
   longer = text + term + "|"
   unfold says(meanings, text, word, mask)
-  unfold says(meanings, longer, word, mask | meaning.mask())
   spelling_is_read(meanings, term, meaning)
   parts_add_up(word, mask, meaning)
   if text.size == 0 {
     prove finished(longer) == term
   } else {
-    prove finished(longer) == finished(text) + "|" + term
     terms_are_joined(meanings, finished(text), term)
-    parts_join(finished(text), '|', term)
   }
 }
 
@@ -52,11 +49,6 @@ proof fn spelling_is_read(meanings: Meanings, term: [u8], meaning: Override) {
   require spells(meanings, term, meaning)
   claim read_terms(meanings, term) == meaning and read_expression(meanings, term) == meaning
   claim is_solid(term) and term.parts('|') == [term]
-
-  unfold spells(meanings, term, meaning)
-  solid_is_trimmed(term)
-  one_term_is_read(meanings, term)
-  parts_one(term, '|')
 }
 
 proof fn terms_are_joined(meanings: Meanings, a: [u8], b: [u8]) {
@@ -70,15 +62,6 @@ proof fn terms_are_joined(meanings: Meanings, a: [u8], b: [u8]) {
     split_at_first(meanings, both, end)
     prove both[..end] == a[..end] and both[end + 1..] == a[end + 1..] + "|" + b
     terms_are_joined(meanings, a[end + 1..], b)
-    order_is_all_that_matters(
-      read_term(meanings, a[..end].trim()),
-      read_terms(meanings, a[end + 1..]),
-      read_terms(meanings, b),
-    )
-  } else {
-    one_term_is_read(meanings, a)
-    split_at_first(meanings, both, a.size)
-    prove both[..a.size] == a and both[a.size + 1..] == b
   }
 }
 

@@ -48,39 +48,11 @@ spec fn are_rules_of(
     }
 }
 
-proof fn one_more_rule(
-  known: Names,
-  declarations: [Declaration],
-  declared: [Rule],
-  sources: [Source],
-  source: Source,
-  rule: Rule,
-) {
-  require are_rules_of(known, declarations, source.declaration, declared, sources)
-  require is_source_of(known, declarations, source, rule)
-  claim are_rules_of(
-    known,
-    declarations,
-    source.declaration + 1,
-    declared + [rule],
-    sources + [source],
-  )
-
-  prove every index in 0..sources.size { identical((sources + [source])[index], sources[index]) }
-  prove identical((sources + [source])[sources.size], source)
-}
-
 // A word breaks a declaration just when it breaks the rule that was made from it.
 proof fn rules_match(schema: Schema, word: u64) {
   claim every index, source in schema.sources {
     schema.rulebook.rules[index].is_broken_by(word)
       == breaks(schema.names, word, schema.declarations[source.declaration])
-  } by {
-    unfold is_rule_of(
-      schema.names,
-      schema.declarations[source.declaration],
-      schema.rulebook.rules[index],
-    )
   }
 
   claim every position, declaration in schema.declarations {
@@ -104,7 +76,6 @@ proof fn explanation_is_enough(
     if found.holds_in(other) { breaks(known, other, declaration) }
   } by {
     rules.other_bits_are_ignored(rule, mask, word, other)
-    unfold is_rule_of(known, declaration, rule)
   }
 }
 
@@ -135,6 +106,7 @@ proof fn is_still_kept(earlier: Names, later: Names, declaration: Declaration) {
   require later.keeps_all_of(earlier), is_kept(earlier, declaration)
   claim is_kept(later, declaration)
 
+  // Each kind of name has its own reason.
   if declaration is :flag(name, mask) { names.flag_is_kept(earlier, later, name, mask) }
   if declaration is :mode(name, mask, values) {
     names.mode_is_kept(earlier, later, name, mask, values)

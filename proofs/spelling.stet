@@ -38,9 +38,6 @@ spec fn extends(later: Meanings, earlier: Meanings) -> Bool {
 proof fn term_keeps_its_meaning(earlier: Meanings, later: Meanings, term: [u8]) {
   require extends(later, earlier)
   claim if read_term(earlier, term) is some(meaning) { read_term(later, term) == meaning }
-
-  unfold read_term(earlier, term)
-  unfold read_term(later, term)
 }
 
 proof fn new_name_keeps_the_rest(
@@ -59,10 +56,6 @@ proof fn new_name_keeps_the_rest(
   prove every term in spelled { term.size == 0 or spells(later, term.text(), term.meaning) } by {
     term_keeps_its_meaning(earlier, later, term.text())
   }
-
-  prove every alias in aliases { spells(later, alias.name, alias.meaning) } by {
-    term_keeps_its_meaning(earlier, later, alias.name)
-  }
 }
 
 proof fn name_is_spelled(meanings: Meanings, name: [u8]) {
@@ -74,8 +67,6 @@ proof fn name_is_spelled(meanings: Meanings, name: [u8]) {
   unfold is_safe_name(name)
   solid_is_trimmed(name)
   prove ("-" + name)[1..] == name
-  unfold read_term(meanings, name)
-  unfold read_term(meanings, "-" + name)
 }
 
 proof fn setting_is_spelled(meanings: Meanings, name: [u8], value: [u8]) {
@@ -85,20 +76,13 @@ proof fn setting_is_spelled(meanings: Meanings, name: [u8], value: [u8]) {
   }
 
   term = name + "=" + value
-  unfold is_safe_name(name)
   solid_is_trimmed(name)
-  solid_is_trimmed(value)
   prove term.find('=') == name.size
-  prove term[..name.size] == name and term[name.size + 1..] == value and term[0..] == term
-  unfold read_term(meanings, term)
 }
 
 proof fn decimal_is_read(number: Int) {
   require 0 <= number < 1 << 64
   claim read_number(decimal(number)) == u64(number)
-
-  decimal_back(number)
-  unfold read_number(decimal(number))
 }
 
 proof fn field_is_spelled(meanings: Meanings, field: Field, word: u64) {
@@ -106,11 +90,9 @@ proof fn field_is_spelled(meanings: Meanings, field: Field, word: u64) {
   claim spells(meanings, field.text(word), part_of(word, field.mask))
 
   unfold field.text(word)
-  prove is_safe_name(field.name)
   if field.value_names is some(value_names) {
     if value_names.get(word & field.mask) is some(value) {
       prove is_safe_name(value)
-      unfold is_safe_name(value)
       setting_is_spelled(meanings, field.name, value)
     } else {
       number = fields.gathered(word, field.mask)
@@ -133,8 +115,6 @@ proof fn number_is_spelled(meanings: Meanings, text: [u8], bits: u64) {
   number_is_solid(text)
   solid_is_trimmed(text)
   prove ("-" + text)[1..] == text
-  unfold read_term(meanings, text)
-  unfold read_term(meanings, "-" + text)
 }
 
 proof fn hex_is_spelled(meanings: Meanings, bits: u64) {
@@ -144,7 +124,5 @@ proof fn hex_is_spelled(meanings: Meanings, bits: u64) {
 
   text = hex_term(bits, false)
   hex_reads_back(bits)
-  prove text[2..] == hex(bits) and hex_term(bits, true) == "-" + text
-  unfold read_number(text)
   number_is_spelled(meanings, text, bits)
 }
