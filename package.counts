@@ -15,11 +15,11 @@
 =Schema_parse_override#51372351 226fa55c 4194304 abc380000080000001
 =Violation_text_for_Shown#b863bfb5 8288c5e9 1048576 f51780
 @./names
-=Names_describe#2b45faf6 6e95e970 1048576 000180a3b884a0e6841b7484791c841b748410dd841b748410dd010001010001841b748e3f7e8ec3c784000284585b01000184000001000001fc47803ddd01000101985e01cb1001cb1001baff011b7401a0d001dbd3017c95011b74019d6b013a3d0192cb809f7401000101985e01cb1001cb1001baff011b7401a0d001dbd3017c95011b74019d6b013a3d011b7480f080801b7401585b01000101000101000080
-=Names_format_to#1a57820a c3126813 4194304 0001801b74820001801b748a035a8a38b980e0408a000180a3b882a86e80c3b3801b7480cb10801b748010dd801b748010dd010001010001801b748a3f7e8ac3c780000280000101000180000180000001000001bb3480949180a3b8871841871b748710dd871b748710dd010001010001871b74913f7e91c3c78700028774810100018700000176f8801b7401000101985e01cb1001cb1001baff011b7401a0d001dbd3017c95011b74019d6b013a3d011b7480f080801b7401585b01000101000101000080
+=Names_describe#2b45faf6 d449f895 1048576 000180a3b8848393841b748410dd010001010001841b748e3f7e8ec3c784000284585b01000184cc0b801b7401000101985e01cb1001cb1001baff011b7401a0d001dbd3017c95011b74019d6b013a3d01a3b8801b7401000101985e01cb1001cb1001baff011b7401a0d001dbd3017c95011b74019d6b013a3d011b7480f080801b7401585b01000101000101000080
+=Names_format_to#1a57820a c4039a23 4194304 0001801b74820001801b748a035a8a38b980e0408a000180a3b882a86e80e5aa801b748010dd010001010001801b748a3f7e8ac3c780000280000101000180000180bb3480949180a3b887bfc5871b748710dd010001010001871b74913f7e91c3c78700028774810100018776f8801b7401000101985e01cb1001cb1001baff011b7401a0d001dbd3017c95011b74019d6b013a3d011b7480f080801b7401585b01000101000101000080
 =Names_parse#9f2739b5 375b2358 4194304 cb1080abc379abc379000079000001abc380000080000001
 =Names_parse_by_window#c8ad926a 072c9baa 4194304 585b80cb10829a5580ae927e1b74893a3d8800017e1b7489fe528838b980e04088cbe07e1b74893a3d8800017e1b7489fe528838b981e04088bcfb7e1b74893a3d8800017e1b7489fe528838b980e04088cbe07e1b74893a3d8800017e1b7489fe528838b980e04088c72a7ebb347e1b7488fe528838b97de04088c93b7e776480e7178400018035c98410dd84d3d8841b7484000101e226841b74840001841b748e46ba8e38b98ce0408e5f7b8461578400010100018400010110dd84000184caa201000101c6418400000110dd80abc30100010100010112e301c64101000001bb3480000080
-=Names_parse_slowly#66893739 e59d3186 262144 abc380abc380f578012a320182518000008042c901000001
+=Names_parse_slowly#66893739 1e0e3e29 262144 d91e801b7401cb10012e1601253e013e80801b7401cb10012e1601253e01abc380f578012a320182518000008042c901
 =Names_parse_term#aa1c635d 947fd2b7 262144 cb1080000180000280cb107e00017e00027e3e807e1b7401cb10012e1601253e0100027e00017e00010110dd7e00017e00010100017ecb107e00017e00027e3e80011b7401cb10012e1601253e0100020100010100017e10dd7e00010100017e00017e1b7480cb1080cb1080585b0100018010dd802a3201abc380bb340100018082518010dd8000020110dd01825101585b0100000100000110dd8000000110dd80585b0110dd8000028000017e00017e00018000018000018000000110dd010000011b7401cb1001cb1001585b0100010110dd0110dd01000001585b010000802a3201
 =Names_top_bits#5d1f8675 997ccb21 4194304 0d8480
 @./overrides
