@@ -340,6 +340,15 @@ spec fn is_remedied_at(rule: Rule, word: u64, place: Size) -> Bool {
 
 proof fn settled_is_kept(rule: Rule, word: u64, known: u64) {
   claim if rule.is_settled_by(word & known, known) { not rule.is_broken_by(word) }
+
+  // Taking the options one at a time keeps the search short.
+  prove every option in rule.triggers {
+    agrees(option, word & known, known) or not option.holds_in(word)
+  }
+
+  prove every option in rule.remedies {
+    if (option.mask() & ~known) == 0 { option.holds_in(word & known) == option.holds_in(word) }
+  }
 }
 
 proof fn remedied_is_kept(rule: Rule, word: u64) {

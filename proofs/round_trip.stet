@@ -68,6 +68,7 @@ proof fn terms_are_joined(meanings: Meanings, a: [u8], b: [u8]) {
 proof fn all_is_said(meanings: Meanings, text: [u8], word: u64, mask: u64) {
   require says(meanings, text, word, mask)
   claim read_expression(meanings, finished(text)) == part_of(word, mask)
+  claim part_of(word, mask).holds_in(word) and part_of(word, mask).mask() == mask
   claim are_all_true(meanings, finished(text), word)
   claim text.size == 0 or (text[text.size - 1] == '|' and finished(text) + "|" == text)
 
