@@ -91,22 +91,41 @@ counts, which make it 3% faster. Take them again after changing the busy code:
     stet build bench/load.stet --profile --for-package -o tmp/load -- tmp/load
 
 ## What's proved
-- A folded override does to every word exactly what its parts would do in order, and an override
-  leaves alone the bits that it doesn't mention.
-- Given the masks that the rules were turned into, a word is rejected exactly when it breaks one of
-  them, and the rule that's named is one that it breaks.
-- `allows` and `fold` never allocate.
-- No index or arithmetic in the package can panic, apart from a few of its own assumptions that are
-  checked at run time: that the fields and spellings fit their tables, that a position it stored
-  leads to a field, an alias or a spelling, and that a term lies between two separators.
+These hold for every list of declarations that `Schema` accepts, and for every word and expression.
+They're proved of the tuned code itself, with its tables, and assume only the claims of Stet's std.
+grammar.stet says what an expression means, promises.stet what a declaration does, and `spread` in
+fields.stet where a mode's number goes. The claims are in those words, so read them as part of the
+claims. The lemmas are in proofs/.
+
+- **Round trip.** A printed word parses back, without failing, to the same bits, including bits with
+  no name. `format_to` leaves alone what the text already had.
+- **Printing.** Every printed term is true of the word, so no alias is printed that doesn't fit. If a
+  declared alias fits, each bit that it decides is decided by a printed term that's at least as broad.
+- **Parsing.** An expression is accepted just when the grammar accepts it, and has the grammar's
+  meaning. Parsing and printing always end.
+- **Names.** `flag` and `-flag` set and clear the declared bit. `mode=value` and `mode=3` put the
+  declared or given number in the mode's bits, and `-mode` clears them. An alias means what its
+  expression does. No later declaration changes any of those.
+- **Checking.** `allows` and `check` reject a word just when it breaks a declared rule. A `Violation`
+  has the position and the wording of the first declaration that it breaks. What it says the word has
+  is true, and any word that has that breaks the same rule.
+- **Overrides.** A folded override does to every word exactly what its parts would do in order, and an
+  override leaves alone the bits that it doesn't mention.
+- Nothing in the package can panic, short of running out of memory, so none of this rests on a check
+  at run time. `allows` and `fold` never allocate.
 
 ## What's only tested
-These are compared with a bit-by-bit model on made-up schemas, as well as with examples:
-- A printed word parses back to the same bits, and is printed with the broadest aliases that fit.
-- Expressions and declared rules are turned into the right masks, and a rejection gives the position
-  of the first broken rule.
-- What an explanation says the word has is true, and is enough to break the rule.
+The proofs stop short of these:
+- **Which declarations are accepted,** and the position and problem in a `SchemaError`. Bad ones are
+  tested by examples, and good ones by made-up schemas and one with thousands of declarations.
+- **Which bits `-alias` clears.** A rule that uses it is proved to be checked by whatever it parses to.
+- **The position, term and problem in a `ParseError`,** and the messages that errors are shown with.
+- **Which of the true texts is printed:** the order of aliases that are as broad, the order of flags
+  and modes, that none is repeated or needless, which name a value gets, and when a mode at 0 is
+  shown. The same goes for an explanation.
+- **That usual terms take the fast path.** One that misses it still gets the proved answer.
 
-Every parse, parse error, printed word and explanation is also compared, to the byte, with a plain
-version in tests/plain.tests, on the benchmark's calls and on made-up schemas and garbled
-expressions. The refusal of bad declarations, and the wording of errors, are tested by examples.
+Every parse, parse error, printed word and explanation is compared, to the byte, with a plain version
+in tests/plain.tests, on the benchmark's calls and on made-up schemas and garbled expressions.
+tests/model.tests compares words, aliases and rejections with a bit-by-bit model, which would also show
+a mistake in the grammar.
