@@ -44,5 +44,5 @@ test "usual terms are found in the index, with the padding that people write" {
   var bytes = window.empty()
   _ = window.fill(edit bytes, text)
   (start, size) = window.trimmed(bytes, 0, text.size)
-  expect known.index.find(known.terms, bytes, start, size) == known.parse_slowly(text, 0, text.size)
+  expect known.index.find(known.terms, bytes, start, size) == known.parse(text)
 }
