@@ -162,6 +162,23 @@ test "turning off an alias clears the unnamed bits that it sets, and no others" 
   expect schema.parse_override("-odd") == Override(clear: 0x13)
 }
 
+// A flag can't overlap a mode, so an alias is the only way to name one of a mode's bits.
+const sharing = Schema([
+  :mode("permissions", 0o777, []),
+  :flag("secret", 0o1000),
+  :alias("world_writable", "0o002"),
+  :requires("secret", "-world_writable"),
+])
+
+test "turning off an alias for part of a mode leaves the rest of the mode alone" {
+  expect sharing.parse("permissions=0o666, -world_writable") == 0o664
+}
+
+test "a rule that needs part of a mode off doesn't look at the rest" {
+  expect sharing.check(0o1644) succeeds
+  expect sharing.check(0o1646) fails Violation { declaration: 3, .. }
+}
+
 test "an alias can use a flag that's declared after it" {
   expect Schema([:alias("old_name", "new_name"), :flag("new_name", 0x4)]).parse("old_name") == 0x4
 }
