@@ -134,11 +134,18 @@ spec fn Names.gives_mode(self, text: [u8], mask: u64, number: u64) -> Bool {
   fields.spread(number, mask) is some(bits) and @reading(text) == Override(clear: mask, set: bits)
 }
 
-// The name means what the expression does, and printing knows of it.
+// The name means what the expression does, a minus sign turns it off, and printing knows of it.
 pub spec fn Names.has_alias(self, name: Text, expression: Text) -> Bool {
   opaque
 
   @reading(expression) is some(meaning)
     and @reading(name) == meaning
+    and @reading("-" + name) is some(off)
+    and turns_off(off, meaning)
     and any alias in @aliases { alias.name == name }
+}
+
+// It sets nothing, clears all that `on` sets, and leaves alone every bit that `on` does.
+spec fn turns_off(off: Override, on: Override) -> Bool {
+  off.set == 0 and (on.set & ~off.clear) == 0 and (off.clear & ~on.mask()) == 0
 }

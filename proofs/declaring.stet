@@ -130,5 +130,6 @@ pub proof fn alias_is_kept(earlier: Names, later: Names, name: Text, expression:
   claim later.has_alias(name, expression)
 
   reading_is_kept(earlier, later, name)
+  reading_is_kept(earlier, later, "-" + name)
   reading_is_kept(earlier, later, expression)
 }

@@ -10,7 +10,8 @@ data Model {
   declarations: List<Declaration> = [],
   terms: List<Term> = [],
   aliases: List<Term> = [],
-  allowed: u64 = 0,  // A word that keeps every rule.
+  modes: List<List<Int>> = [],  // The bits of each one.
+  allowed: u64 = 0,             // A word that keeps every rule.
 }
 
 fn is_on(word: u64, bit: Int) -> Bool { ((word >> bit) & 1) == 1 }
@@ -66,6 +67,31 @@ fn Model.add_mode(edit self, edit rng: Rng, name: Str, mask: u64, bits: [Int]) {
   }
 
   @declarations.push(:mode(name, mask, values))
+  @modes.push(bits)
+
+  // A number can change part of a mode.
+  bit = bits[rng.below(bits.size)]
+  @add_switch("{u64(1) << bit}", [bit])
+}
+
+fn Model.add_alias(edit self, name: Str, expression: Term) {
+  alias = Term { text: name, steps: expression.steps }
+  @declarations.push(:alias(name, expression.text))
+  @terms.push(alias)
+  @aliases.push(alias)
+
+  // A rule can't have an option that decides nothing.
+  off = alias.bits().filter(bit => @is_turned_on_by(alias, bit))
+  if not off.is_empty() {
+    @terms.push(Term { text: "-{name}", steps: off.map(bit => (bit, false)) })
+  }
+}
+
+// Whether the alias sets this bit, or gives the whole of its mode a value other than 0.
+fn Model.is_turned_on_by(self, alias: Term, bit: Int) -> Bool {
+  whole = @modes.first_where(mode => mode.has(bit) and alias.bits().has_all(Set.of(mode)))
+  mode = whole else return is_on(alias.apply(0), bit)
+  mode.any(other => is_on(alias.apply(0), other))
 }
 
 // Deals the bits out to flags, modes and numbers with no name, in order or scattered.
@@ -103,11 +129,7 @@ fn any_model(edit rng: Rng, max_rules: Int) -> Model {
   var model = Model { allowed: any_word(edit rng) }
   model.add_fields(edit rng)
   for number in 0..rng.below(12) {
-    expression = model.any_expression(edit rng)
-    alias = Term { text: "alias{number}", steps: expression.steps }
-    model.declarations.push(:alias(alias.text, expression.text))
-    model.terms.push(alias)
-    model.aliases.push(alias)
+    model.add_alias("alias{number}", model.any_expression(edit rng))
   }
 
   // If the rules were left to chance, every word would break one of the first few.
