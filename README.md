@@ -59,7 +59,7 @@ Terms are separated by `|` or `,`, and apply from left to right.
 |-|-|
 | `write`, `+write`, `-write` | Sets or clears a flag |
 | `sync=full`, `sync=2`, `-sync` | Gives a mode a value, or resets it to 0 |
-| `rw`, `-rw` | Applies an alias, or clears each flag and resets each mode that it turns on |
+| `rw`, `-rw` | Applies an alias, or clears each bit that it sets and resets each whole mode that it turns on |
 | `0x100`, `-0x100` | Sets or clears bits by number, which can also be written `256`, `0o400` or `0b100000000` |
 
 ## Calls
@@ -105,7 +105,8 @@ claims. The lemmas are in proofs/.
   meaning. Parsing and printing always end.
 - **Names.** `flag` and `-flag` set and clear the declared bit. `mode=value` and `mode=3` put the
   declared or given number in the mode's bits, and `-mode` clears them. An alias means what its
-  expression does. No later declaration changes any of those.
+  expression does. `-alias` sets nothing, clears every bit that the alias sets, and leaves alone every
+  bit that the alias does. No later declaration changes any of those.
 - **Checking.** `allows` and `check` reject a word just when it breaks a declared rule. A `Violation`
   has the position and the wording of the first declaration that it breaks. What it says the word has
   is true, and any word that has that breaks the same rule.
@@ -118,7 +119,8 @@ claims. The lemmas are in proofs/.
 The proofs stop short of these:
 - **Which declarations are accepted,** and the position and problem in a `SchemaError`. Bad ones are
   tested by examples, and good ones by made-up schemas and one with thousands of declarations.
-- **Which bits `-alias` clears.** A rule that uses it is proved to be checked by whatever it parses to.
+- **Which of an alias's off bits `-alias` clears too.** They're those of each whole mode that it turns
+  on. A rule that uses `-alias` is proved to be checked by whatever it parses to.
 - **The position, term and problem in a `ParseError`,** and the messages that errors are shown with.
 - **Which of the true texts is printed:** the order of aliases that are as broad, the order of flags
   and modes, that none is repeated or needless, which name a value gets, and when a mode at 0 is

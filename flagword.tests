@@ -159,7 +159,7 @@ test "a minus sign turns off what an alias turns on, and resets the whole of a m
 
 test "turning off an alias clears the unnamed bits that it sets, and no others" {
   schema = Schema([:mode("sync", 0x3, []), :alias("odd", "0x11|-0x20")])
-  expect schema.parse_override("-odd") == Override(clear: 0x13)
+  expect schema.parse_override("-odd") == Override(clear: 0x11)
 }
 
 // A flag can't overlap a mode, so an alias is the only way to name one of a mode's bits.

@@ -133,25 +133,34 @@ pub fn Names.add_alias(edit self, name: Str, expression: Str) fails SchemaProble
 
   @check_new_name(name)
   on = @parse(expression) catch error { fail SchemaProblem.bad_expression(error) }
-
-  // Turning it off resets the whole of a mode, since clearing part could leave some other value.
-  var turned_on = on.set
-  for field in @fields {
-    if (field.mask & on.set) != 0 { turned_on |= field.mask }
-  }
+  off = @off_for(on)
 
   spec earlier = @meanings
-  @meanings[name] = :switch(on, Override(clear: turned_on))
+  @meanings[name] = :switch(on, off)
   proof new_name_keeps_the_rest(earlier, @meanings, @fields, @aliases, @terms)
   proof name_is_spelled(@meanings, name)
   @aliases.push(Alias { name, meaning: on, term: @terms.size })
   @terms.push(Term(name, on))
 
   // This one is never printed, so it's only of use if the index will have it.
-  if @terms.size < terms.max_indexed { @terms.push(Term("-{name}", Override(clear: turned_on))) }
+  if @terms.size < terms.max_indexed { @terms.push(Term("-{name}", off)) }
   proof more_terms_keep_places(@fields, @named, @places, old @terms, @terms)
   proof switch_is_read(self, name)
   proof terms_keep_their_meaning(earlier, @meanings, expression)
+}
+
+// What a minus sign before an alias does. If the alias gives a mode a value, the whole mode is
+// reset, since clearing part could leave some other value.
+fn Names.off_for(self, on: Override) -> Override {
+  claim turns_off(result, on)
+
+  var turned_on = on.set
+  for field in @fields {
+    is_whole = (field.mask & ~on.mask()) == 0
+    if is_whole and (field.mask & on.set) != 0 { turned_on |= field.mask }
+  }
+
+  Override(clear: turned_on)
 }
 
 // Call this after the last alias is added. Ties stay in the order that they were declared.

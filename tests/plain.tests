@@ -31,7 +31,8 @@ pub fn PlainSchema.new(declarations: [Declaration]) -> PlainSchema {
     on = plain.parse_override(expression)
     var turned_on = on.set
     for field in plain.fields {
-      if (field.mask & on.set) != 0 { turned_on |= field.mask }
+      if (field.mask & on.set) == 0 { continue }
+      if (field.mask & on.mask()) == field.mask { turned_on |= field.mask }
     }
 
     plain.meanings[name] = :switch(on, Override(clear: turned_on))
