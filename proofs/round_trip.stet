@@ -115,24 +115,36 @@ proof fn take_lowest(
   bit_of_both(pending, named, pending.trailing_zeros())
   own = declared[field_of_bit[pending.trailing_zeros()]].mask
   prove (pending & (pending - 1) & ~own) == (pending & ~own) by bits
-  prove every field in declared { field.mask == own or (field.mask & own) == 0 }
-  prove every field in declared {
-    (field.mask & word & ~(covered | own)) == 0
-      or (field.mask & pending & (pending - 1) & ~own) != 0
-  } by {
-    others_stay_pending(field.mask, own, pending, pending & (pending - 1), word, covered)
-  }
+  others_stay_pending(declared, named, own, pending, pending & (pending - 1), word, covered)
+  others_stay_pending(declared, named, own, pending, pending & (pending - 1) & ~own, word, covered)
 }
 
+// Once a field is said, any of its bits can be dropped from `pending`. This is kept apart from the
+// layout, so that the search is short enough for an importer, who doesn't get proofs/found.
 proof fn others_stay_pending(
-  mask: u64,
+  declared: [Field],
+  named: u64,
   own: u64,
   pending: u64,
   rest: u64,
   word: u64,
   covered: u64,
 ) {
+  require every field in declared { field.mask == own or (field.mask & own) == 0 }
+  require (rest & ~own) == (pending & ~own), (rest & ~named) == 0
+  require are_pending(declared, named, pending, word & ~covered)
+  claim are_pending(declared, named, rest, word & ~(covered | own))
+
+  // Each field is either the one that was said, or has all the bits that it had.
+  prove every field in declared {
+    (field.mask & (word & ~(covered | own))) == 0 or (field.mask & rest) != 0
+  } by {
+    stays_pending(field.mask, own, pending, rest, word, covered)
+  }
+}
+
+proof fn stays_pending(mask: u64, own: u64, pending: u64, rest: u64, word: u64, covered: u64) {
   require mask == own or (mask & own) == 0, (rest & ~own) == (pending & ~own)
   require (mask & (word & ~covered)) == 0 or (mask & pending) != 0
-  claim (mask & word & ~(covered | own)) == 0 or (mask & rest & ~own) != 0 by bits
+  claim (mask & (word & ~(covered | own))) == 0 or (mask & rest) != 0 by bits
 }
