@@ -190,6 +190,8 @@ pub fn Schema.parse(self, expression: Str) -> u64 fails ParseError {
     none => fails
   }
 
+  claim terminates
+
   @parse_override(expression).apply(0)
 }
 
@@ -208,6 +210,7 @@ pub fn Schema.format(self, word: u64) -> Text {
 // Like `format`, but appends to a text, whose memory can be reused.
 pub fn Schema.format_to(self, edit out: Text, word: u64) {
   claim (old out).is_prefix_of(out) and @names.is_text_of(word, out.bytes[old out.size..])
+  claim terminates
 
   @names.format_to(edit out, word)
 }
