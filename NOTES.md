@@ -2,9 +2,20 @@
 
 ## Open questions
 - **May printed aliases overlap?** They may. With `rw` and `rx` declared, read, write and execute
-  print as `rw|rx` and not `rw|execute`, since `rx` is the broadest name that fits.
+  print as `rw|rx` and not `rw|execute`, since `rx` is the broadest name that fits. An alias stays
+  even if later ones cover it, so `bc`, `ab` and `cd` print as `bc|ab|cd`, where `ab|cd` would do.
 - **Does a check refuse a bit or a mode value that has no name?** Not unless a rule says so, since
   every rejection has to name a declared rule.
+- **Should `-alias` in a rule mean "doesn't have the alias"?** It means that turning the alias off
+  would change nothing. With `fast` as `sync=data`, a word with `sync=full` has neither `fast` nor
+  `-fast`, so `a requires -fast` rejects it. `a excludes fast` has the other meaning.
+- **Should `-alias` be refused if the alias turns nothing on?** With `readonly` as `-write`,
+  `-readonly` is accepted and changes nothing. Only a rule refuses it.
+- **Should an alias for `0` be printed?** It decides no bit, so the empty word prints as `0`, and not
+  as `none`.
+- **May a name look like a number?** It may, unless it would be read as one. So `0644` and
+  `18446744073709551616` can name any bits, but a mode's value can't be named `9600`. The alternative
+  is to refuse all three.
 
 ## Rules that must always hold
 1. A word that I print and parse back has the same bits, including bits with no name.
@@ -21,12 +32,20 @@
   for a single flag is printed in place of that flag.
 - After the aliases come flags and modes from the lowest bit up, and then unnamed bits as one hex
   number. A word with nothing to say prints as `0`.
+- A mode with gaps is placed by its lowest bit that no printed alias decides. Unless its 0 has a name,
+  only set bits count, so its place can vary with its value.
+- An explanation lists flags and modes in the order that they were declared.
 - A mode at 0 is printed only if 0 has a name. Of two names for one value, the first is printed.
 - A blank expression is 0, or no change. An empty term, as in `read||write`, is refused.
-- A decimal with a leading zero, such as `0644`, is refused, since it might be meant as octal.
-- Names are case-sensitive. A name can't be a number, start with `+` or `-`, or contain `|`, `,`,
-  `=`, an ASCII space or an ASCII control character.
+- A decimal with a leading zero, such as `0644`, is refused unless it's a declared name, since it
+  might be meant as octal.
+- Names are case-sensitive. A name can't read as a number, start with `+` or `-`, or contain `|`,
+  `,`, `=`, an ASCII space or an ASCII control character.
 - Flags and modes can't share a bit. They and the aliases can't share a name.
 - In a rule, `-rw` means that all of what `rw` turns on is off, and not just that some of it is.
+  A mode is off only at 0.
+- An alias that sets part of a mode by number turns off just the bits that it sets.
+- Of several bad declarations, the first bad flag or mode is reported, or else the first bad alias, or
+  else the first bad rule.
 - A rule's option has to decide at least one bit, and `requires_any` needs at least one alternative.
 - Rules that contradict each other are accepted, and reject the words that break them.

@@ -50,7 +50,8 @@ demo/main.stet folds its arguments over the flags for opening a file:
 | `:forbids(a)` | No word may have `a`, such as a mode's reserved value |
 
 Each option in a rule is one term, and a word has it if applying that term would change nothing. For
-a combination, declare an alias.
+a combination, declare an alias. A number is had only in full, so `:forbids("0xf0")` allows 0x10. To
+reserve each of those bits, forbid each one.
 
 ## Expressions
 Terms are separated by `|` or `,`, and apply from left to right.
@@ -83,7 +84,9 @@ and has several alternatives whose bits each span two bytes or more.
 
 Parsing and printing are fastest for ASCII terms of up to 32 bytes, and for modes of up to 4 bits with
 no gaps, since a schema spells those out when it's declared. Parsing indexes the first 255 spellings,
-counting `write` and `-write` as two. Any other term gives the same answers, at about 25 ns each.
+counting `write` and `-write` as two, apart from any that collide. Spellings always collide if they
+have the same length and the same first and last 8 bytes. Any other term gives the same answers, at
+about 25 ns each.
 
 bench/load.stet serves a mix of all these calls, at about 35 ns each. package.counts holds its branch
 counts, which make it 3% faster. Take them again after changing the busy code:
@@ -115,19 +118,25 @@ claims. The lemmas are in proofs/.
 - Nothing in the package can panic, short of running out of memory, so none of this rests on a check
   at run time. `allows` and `fold` never allocate.
 
+Even so, Stet rejects parsing, printing and checking under your own `must not panic`. Write
+`must only panic explicitly`, or `claim never panics` on a function that takes the schema.
+
 ## What's only tested
 The proofs stop short of these:
 - **Which declarations are accepted,** and the position and problem in a `SchemaError`. Bad ones are
   tested by examples, and good ones by made-up schemas and one with thousands of declarations.
+- **That a name you didn't declare is refused, and never printed.** The grammar looks names up in the
+  schema's table, which is proved to have every declared name and value, but not to have only those.
 - **Which of an alias's off bits `-alias` clears too.** They're those of each whole mode that it turns
   on. A rule that uses `-alias` is proved to be checked by whatever it parses to.
 - **The position, term and problem in a `ParseError`,** and the messages that errors are shown with.
 - **Which of the true texts is printed:** the order of aliases that are as broad, the order of flags
-  and modes, that none is repeated or needless, which name a value gets, and when a mode at 0 is
+  and modes, that each term adds to those before it, which name a value gets, and when a mode at 0 is
   shown. The same goes for an explanation.
 - **That usual terms take the fast path.** One that misses it still gets the proved answer.
 
 Every parse, parse error, printed word and explanation is compared, to the byte, with a plain version
 in tests/plain.tests, on the benchmark's calls and on made-up schemas and garbled expressions.
 tests/model.tests compares words, aliases and rejections with a bit-by-bit model, which would also show
-a mistake in the grammar.
+a mistake in the grammar. slow/importer.sh adds the package to a new program, and releases the example
+above.
