@@ -179,6 +179,75 @@ test "a rule that needs part of a mode off doesn't look at the rest" {
   expect sharing.check(0o1646) fails Violation { declaration: 3, .. }
 }
 
+// Three of these aliases turn nothing on.
+const logging: List<Declaration> = [
+  :flag("read", 0x1),
+  :flag("write", 0x2),
+  :flag("verbose", 0x4),
+  :mode("sync", 0x30, [("none", 0), ("data", 1), ("full", 2)]),
+  :alias("readonly", "-write"),
+  :alias("quiet", "-verbose"),
+  :alias("nosync", "sync=none"),
+  :alias("ro", "read|-write"),
+  :alias("fast", "sync=data"),
+]
+
+const nothing_on = "the alias turns nothing on, so it can't be turned off"
+
+fn refusal_of(expression: Str) -> Text? {
+  schema = Schema(logging)
+  _ = schema.parse_override(expression) catch error {
+    expect schema.parse(expression) fails error
+    return "{error}"
+  }
+
+  expect schema.parse(expression) succeeds
+  none
+}
+
+test refusal_of {
+  "read | -quiet"              => "can't read '-quiet' at byte 7: {nothing_on}"
+  "-readonly"                  => "can't read '-readonly' at byte 0: {nothing_on}"
+  "-nosync"                    => "can't read '-nosync' at byte 0: {nothing_on}"
+  "readonly, -readonly, write" => "can't read '-readonly' at byte 10: {nothing_on}"
+  "read, - quiet "             => "can't read '- quiet' at byte 6: {nothing_on}"
+  "-quiet=1"                   => "can't read '-quiet=1' at byte 0: only a mode that's being set can have a value"
+  "quiet, readonly, nosync"    => none
+}
+
+test "an alias that sets a bit can be turned off, and so can 0" {
+  schema = Schema(logging)
+  expect schema.parse_override("-ro") == Override(clear: 0x1)
+  expect schema.parse_override("-fast") == Override(clear: 0x30)
+  expect schema.parse_override("+quiet") == Override(clear: 0x4)
+  expect schema.parse_override("-0") == Override()
+}
+
+fn refusal_of_tenth(declaration: Declaration) -> Text? {
+  _ = Schema(logging + [declaration]) catch error {
+    expect error.declaration == 9 and error.problem is :bad_expression(_)
+    return "{error.problem}"
+  }
+
+  none
+}
+
+test refusal_of_tenth {
+  :alias("loud", "-quiet")                 => "can't read '-quiet' at byte 0: {nothing_on}"
+  :requires("read", "-readonly")           => "can't read '-readonly' at byte 0: {nothing_on}"
+  :requires_any("read", ["ro", "-nosync"]) => "can't read '-nosync' at byte 0: {nothing_on}"
+  :excludes("-quiet", "read")              => "can't read '-quiet' at byte 0: {nothing_on}"
+  :forbids("-quiet")                       => "can't read '-quiet' at byte 0: {nothing_on}"
+  :requires("read", "readonly")            => none
+}
+
+test "an alias that decides no bit is read, but can't be turned off and is never printed" {
+  schema = Schema(logging + [:alias("nothing", "0")])
+  expect schema.parse("nothing") == 0
+  expect schema.parse("-nothing") fails ParseError { at: 0, term: "-nothing", .. }
+  expect schema.format(0) == "nosync|readonly|quiet"
+}
+
 test "an alias can use a flag that's declared after it" {
   expect Schema([:alias("old_name", "new_name"), :flag("new_name", 0x4)]).parse("old_name") == 0x4
 }
