@@ -242,6 +242,20 @@ pub proof fn no_broader_alias_is_passed_over(
   }
 }
 
+// If a minus sign before a declared alias is accepted, then it clears some bit, and no word has the
+// alias afterward.
+pub proof fn turning_off_is_never_ignored(
+  schema: Schema,
+  name: Text,
+  expression: Text,
+  term: Text,
+) {
+  require schema.declarations.has(:alias(name, expression)), term == "-" + name
+  claim if schema.parse_override(name) returns on and schema.parse_override(term) returns off {
+    off.clear != 0 and every word: u64 { not on.holds_in(off.apply(word)) }
+  }
+}
+
 // Whether the word keeps every rule.
 pub fn Schema.allows(self, word: u64) -> Bool {
   claim result == not @is_broken_by(word)

@@ -134,14 +134,15 @@ spec fn Names.gives_mode(self, text: [u8], mask: u64, number: u64) -> Bool {
   fields.spread(number, mask) is some(bits) and @reading(text) == Override(clear: mask, set: bits)
 }
 
-// The name means what the expression does, a minus sign turns it off, and printing knows of it.
+// The name means what the expression does, and printing knows of it. A minus sign turns it off, or
+// is refused if it sets no bit.
 pub spec fn Names.has_alias(self, name: Text, expression: Text) -> Bool {
   opaque
 
   @reading(expression) is some(meaning)
     and @reading(name) == meaning
-    and @reading("-" + name) is some(off)
-    and turns_off(off, meaning)
+    and (@reading("-" + name) is none) == (meaning.set == 0)
+    and (if @reading("-" + name) is some(off) { turns_off(off, meaning) })
     and any alias in @aliases { alias.name == name }
 }
 

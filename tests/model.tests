@@ -1,5 +1,5 @@
 // Makes up whole schemas, and compares the package with a model that works one bit at a time.
-import flagword { Declaration, Override, Schema, Violation }
+import flagword { Declaration, Override, ParseError, Schema, Violation }
 import random { Rng }
 
 // An expression, and the bits that it turns on or off, in order.
@@ -80,7 +80,7 @@ fn Model.add_alias(edit self, name: Str, expression: Term) {
   @terms.push(alias)
   @aliases.push(alias)
 
-  // A rule can't have an option that decides nothing.
+  // An alias that turns nothing on can't be turned off.
   off = alias.bits().filter(bit => @is_turned_on_by(alias, bit))
   if not off.is_empty() {
     @terms.push(Term { text: "-{name}", steps: off.map(bit => (bit, false)) })
@@ -174,6 +174,29 @@ test "a folded stack of expressions does what their terms do in order" (seed: u3
     stack.push(schema.parse_override(expression.text))
     expected = expression.apply(expected)
     expect Override.fold(stack).apply(word) == expected
+  }
+}
+
+test "a minus sign undoes an alias, or is refused wherever it stands if it can't" (seed: u32) {
+  var rng = random.new(seed)
+  model = any_model(edit rng, 0)
+  schema = Schema(model.declarations)
+
+  for alias in model.aliases {
+    term = "-{alias.text}"
+    before = if rng.below(2) == 0 { "" } else { "{model.any_expression(edit rng).text}, " }
+    after = if rng.below(2) == 0 { "" } else { "|{model.any_expression(edit rng).text}" }
+    if alias.apply(0) == 0 {
+      expect schema.parse(before + term + after) fails ParseError {
+        at: before.size,
+        term: term,
+        ..,
+      }
+    } else {
+      expect schema.parse(before + term + after) succeeds
+      word = alias.apply(any_word(edit rng))
+      expect schema.parse_override(term).apply(word) != word
+    }
   }
 }
 
