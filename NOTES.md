@@ -9,8 +9,6 @@
 - **Should `-alias` in a rule mean "doesn't have the alias"?** It means that turning the alias off
   would change nothing. With `fast` as `sync=data`, a word with `sync=full` has neither `fast` nor
   `-fast`, so `a requires -fast` rejects it. `a excludes fast` has the other meaning.
-- **Should `-alias` be refused if the alias turns nothing on?** With `readonly` as `-write`,
-  `-readonly` is accepted and changes nothing. Only a rule refuses it.
 - **Should an alias for `0` be printed?** It decides no bit, so the empty word prints as `0`, and not
   as `none`.
 - **May a name look like a number?** It may, unless it would be read as one. So `0644` and
@@ -24,6 +22,8 @@
 4. A word that breaks one of my rules never passes the check.
 5. An override leaves alone every bit that it doesn't mention.
 6. A word is printed with the broadest aliases that fit it, and never with one that doesn't fit.
+7. A minus sign before an alias is never accepted as an empty override. It clears some bit, or it's
+   refused.
 
 ## Other rules
 - An alias's breadth is the number of bits that it decides, on or off. Of two that are as broad, the

@@ -63,6 +63,9 @@ Terms are separated by `|` or `,`, and apply from left to right.
 | `rw`, `-rw` | Applies an alias, or clears each bit that it sets and resets each whole mode that it turns on |
 | `0x100`, `-0x100` | Sets or clears bits by number, which can also be written `256`, `0o400` or `0b100000000` |
 
+`-alias` is refused if the alias sets no bit, since there's no knowing what to put back. With `quiet`
+as `-verbose`, write `verbose` and not `-quiet`. That goes for aliases and rules too.
+
 ## Calls
 The times are from bench/main.stet on one x86-64 core, with 40 flags, 6 modes, 20 aliases and 60
 rules. It parses expressions of 1 to 8 terms, and prints words of about 10 options. That schema takes
@@ -108,7 +111,8 @@ claims. The lemmas are in proofs/.
   meaning. Parsing and printing always end.
 - **Names.** `flag` and `-flag` set and clear the declared bit. `mode=value` and `mode=3` put the
   declared or given number in the mode's bits, and `-mode` clears them. An alias means what its
-  expression does. `-alias` sets nothing, clears every bit that the alias sets, and leaves alone every
+  expression does. `-alias` is refused just when the alias sets no bit, so it's never an empty
+  override. Otherwise it sets nothing, clears every bit that the alias sets, and leaves alone every
   bit that the alias does. No later declaration changes any of those.
 - **Checking.** `allows` and `check` reject a word just when it breaks a declared rule. A `Violation`
   has the position and the wording of the first declaration that it breaks. What it says the word has

@@ -254,6 +254,8 @@ pub proof fn turning_off_is_never_ignored(
   claim if schema.parse_override(name) returns on and schema.parse_override(term) returns off {
     off.clear != 0 and every word: u64 { not on.holds_in(off.apply(word)) }
   }
+
+  names.alias_is_undone(schema.names, name, expression)
 }
 
 // Whether the word keeps every rule.

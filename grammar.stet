@@ -143,6 +143,7 @@ pub spec fn Names.has_alias(self, name: Text, expression: Text) -> Bool {
     and @reading(name) == meaning
     and (@reading("-" + name) is none) == (meaning.set == 0)
     and (if @reading("-" + name) is some(off) { turns_off(off, meaning) })
+    and @meanings.has(name)
     and any alias in @aliases { alias.name == name }
 }
 

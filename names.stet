@@ -55,8 +55,9 @@ type Field { name: Text, mask: u64, value_names: Box<Map<u64, Text>>? } where ma
 
 type Alias { name: Text, meaning: Override, term: Size }
 
-// A switch is a name that's turned on by itself, and off with a minus sign.
-type Meaning = switch(on: Override, off: Override) | mode(Box<Mode>)
+// A switch is a name that's turned on by itself, and off with a minus sign. An alias that
+// turns nothing on has no `off`.
+type Meaning = switch(on: Override, off: Override?) | mode(Box<Mode>)
 type Meanings = Map<Text, Meaning>
 
 pub type Names {
@@ -143,17 +144,23 @@ pub fn Names.add_alias(edit self, name: Str, expression: Str) fails SchemaProble
   @terms.push(Term(name, on))
 
   // This one is never printed, so it's only of use if the index will have it.
-  if @terms.size < terms.max_indexed { @terms.push(Term("-{name}", off)) }
+  if off is some(change) and @terms.size < terms.max_indexed {
+    @terms.push(Term("-{name}", change))
+  }
+
   proof more_terms_keep_places(@fields, @named, @places, old @terms, @terms)
   proof switch_is_read(self, name)
   proof terms_keep_their_meaning(earlier, @meanings, expression)
 }
 
 // What a minus sign before an alias does. If the alias gives a mode a value, the whole mode is
-// reset, since clearing part could leave some other value.
-fn Names.off_for(self, on: Override) -> Override {
-  claim turns_off(result, on)
+// reset, since clearing part could leave some other value. If the alias sets no bit, there's no
+// knowing what to put back.
+fn Names.off_for(self, on: Override) -> Override? {
+  claim (result is none) == (on.set == 0)
+  claim if result is some(off) { turns_off(off, on) }
 
+  if on.set == 0 { return none }
   var turned_on = on.set
   for field in @fields {
     is_whole = (field.mask & ~on.mask()) == 0

@@ -22,8 +22,23 @@ proof fn switch_is_read(known: Names, name: Text) {
   if known.meanings.get(name) is some(:switch(on, off)) {
     name_is_spelled(known.meanings, name)
     spelling_is_read(known.meanings, name, on)
-    spelling_is_read(known.meanings, "-" + name, off)
+    if off is some(change) {
+      spelling_is_read(known.meanings, "-" + name, change)
+    } else {
+      minus_is_read(known.meanings, name)
+    }
   }
+}
+
+proof fn minus_is_read(meanings: Meanings, name: [u8]) {
+  require is_safe_name(name)
+  claim read_expression(meanings, "-" + name) == read_name(meanings, name, true)
+
+  unfold is_safe_name(name)
+  solid_is_trimmed(name)
+  solid_is_trimmed("-" + name)
+  one_term_is_read(meanings, "-" + name)
+  prove ("-" + name)[1..] == name
 }
 
 proof fn mode_is_read(known: Names, name: Text, mask: u64, values: [(Text, u64)]) {
@@ -130,6 +145,27 @@ pub proof fn alias_is_kept(earlier: Names, later: Names, name: Text, expression:
   claim later.has_alias(name, expression)
 
   reading_is_kept(earlier, later, name)
-  reading_is_kept(earlier, later, "-" + name)
   reading_is_kept(earlier, later, expression)
+
+  // A refusal is kept too, since the name is taken.
+  unfold earlier.has_alias(name, expression)
+  minus_is_read(earlier.meanings, name)
+  minus_is_read(later.meanings, name)
+}
+
+pub proof fn alias_is_undone(known: Names, name: Text, expression: Text) {
+  require known.has_alias(name, expression)
+  claim if known.reading(name) is some(on) and known.reading("-" + name) is some(off) {
+    off.clear != 0 and every word: u64 { not on.holds_in(off.apply(word)) }
+  }
+
+  unfold known.has_alias(name, expression)
+  if known.reading(name) is some(on) and known.reading("-" + name) is some(off) {
+    off_undoes_on(off, on)
+  }
+}
+
+proof fn off_undoes_on(off: Override, on: Override) {
+  require turns_off(off, on), on.set != 0
+  claim off.clear != 0 and every word: u64 { not on.holds_in(off.apply(word)) }
 }

@@ -4,7 +4,7 @@ import flagword { Declaration, Override, ParseError, ParseProblem, Violation }
 
 type Mode { mask: u64, values: List<(Text, u64)> }
 type Field { name: Text, mask: u64, mode: Mode? }
-type Meaning = switch(on: Override, off: Override) | mode(Mode)
+type Meaning = switch(on: Override, off: Override?) | mode(Mode)
 type Rule { declaration: Size, wording: Text, triggers: List<Override>, remedies: List<Override> }
 
 pub type PlainSchema {
@@ -35,7 +35,8 @@ pub fn PlainSchema.new(declarations: [Declaration]) -> PlainSchema {
       if (field.mask & on.mask()) == field.mask { turned_on |= field.mask }
     }
 
-    plain.meanings[name] = :switch(on, Override(clear: turned_on))
+    plain.meanings[name] =
+      :switch(on, if on.apply(0) == 0 { none } else { Override(clear: turned_on) })
     plain.aliases.push((name, on))
   }
 
@@ -90,7 +91,7 @@ fn PlainSchema.parse_term(self, term: Str) -> Override fails ParseProblem {
     }
     some(_) if value is not none => fail :unexpected_value
     some(:mode(mode)) => Override(clear: mode.mask)
-    some(:switch(on, off)) => if is_off { off } else { on }
+    some(:switch(on, off)) => if is_off { off else fail :nothing_to_turn_off } else { on }
     none => {
       if name.is_empty() { fail :missing_name }
       bits = parse_number(name) else fail unless_numeric(name, :unknown_name)
