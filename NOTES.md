@@ -1,19 +1,7 @@
 # Notes
 
 ## Open questions
-- **May printed aliases overlap?** They may. With `rw` and `rx` declared, read, write and execute
-  print as `rw|rx` and not `rw|execute`, since `rx` is the broadest name that fits. An alias stays
-  even if later ones cover it, so `bc`, `ab` and `cd` print as `bc|ab|cd`, where `ab|cd` would do.
-- **Does a check refuse a bit or a mode value that has no name?** Not unless a rule says so, since
-  every rejection has to name a declared rule.
-- **Should `-alias` in a rule mean "doesn't have the alias"?** It means that turning the alias off
-  would change nothing. With `fast` as `sync=data`, a word with `sync=full` has neither `fast` nor
-  `-fast`, so `a requires -fast` rejects it. `a excludes fast` has the other meaning.
-- **Should an alias for `0` be printed?** It decides no bit, so the empty word prints as `0`, and not
-  as `none`.
-- **May a name look like a number?** It may, unless it would be read as one. So `0644` and
-  `18446744073709551616` can name any bits, but a mode's value can't be named `9600`. The alternative
-  is to refuse all three.
+None.
 
 ## Rules that must always hold
 1. A word that I print and parse back has the same bits, including bits with no name.
@@ -30,6 +18,9 @@
   one declared first is printed first.
 - An alias that fits is left out only if those printed before it decide all of its bits. So an alias
   for a single flag is printed in place of that flag.
+- Printed aliases may overlap. With `rw` and `rx` declared, read, write and execute print as `rw|rx`.
+  An alias stays even if later ones cover it, so `bc`, `ab` and `cd` print as `bc|ab|cd`.
+- An alias that decides no bit is never printed.
 - After the aliases come flags and modes from the lowest bit up, and then unnamed bits as one hex
   number. A word with nothing to say prints as `0`.
 - A mode with gaps is placed by its lowest bit that no printed alias decides. Unless its 0 has a name,
@@ -39,11 +30,14 @@
 - A blank expression is 0, or no change. An empty term, as in `read||write`, is refused.
 - A decimal with a leading zero, such as `0644`, is refused unless it's a declared name, since it
   might be meant as octal.
-- Names are case-sensitive. A name can't read as a number, start with `+` or `-`, or contain `|`,
-  `,`, `=`, an ASCII space or an ASCII control character.
+- Names are case-sensitive. A name can't start with `+` or `-`, or contain `|`, `,`, `=`, an ASCII
+  space or an ASCII control character.
+- A name may look like a number, unless it would be read as one. So `0644` and
+  `18446744073709551616` can name any bits, but a mode's value can't be named `9600`.
 - Flags and modes can't share a bit. They and the aliases can't share a name.
-- In a rule, `-rw` means that all of what `rw` turns on is off, and not just that some of it is.
-  A mode is off only at 0.
+- A bit or a mode value with no name passes the check, unless a rule says otherwise.
+- `-alias` means the same in a rule as in an expression, so a word has it only if applying it would
+  change nothing. All of what the alias turns on has to be off, and a mode is off only at 0.
 - An alias that sets part of a mode by number turns off just the bits that it sets.
 - Of several bad declarations, the first bad flag or mode is reported, or else the first bad alias, or
   else the first bad rule.

@@ -53,6 +53,9 @@ Each option in a rule is one term, and a word has it if applying that term would
 a combination, declare an alias. A number is had only in full, so `:forbids("0xf0")` allows 0x10. To
 reserve each of those bits, forbid each one.
 
+To say "no `fast` with `a`", write `:excludes("a", "fast")`, and not `:requires("a", "-fast")`. With
+`fast` as `sync=data`, `-fast` resets all of `sync`, so the second also rejects `a|sync=full`.
+
 ## Expressions
 Terms are separated by `|` or `,`, and apply from left to right.
 

@@ -248,6 +248,14 @@ test "an alias that decides no bit is read, but can't be turned off and is never
   expect schema.format(0) == "nosync|readonly|quiet"
 }
 
+test "requiring an alias to be off rejects more than excluding it does" {
+  off = Schema(logging + [:requires("read", "-fast")])
+  expect off.allows(0x1) and not off.allows(0x11) and not off.allows(0x21)
+
+  excluded = Schema(logging + [:excludes("read", "fast")])
+  expect excluded.allows(0x1) and not excluded.allows(0x11) and excluded.allows(0x21)
+}
+
 test "an alias can use a flag that's declared after it" {
   expect Schema([:alias("old_name", "new_name"), :flag("new_name", 0x4)]).parse("old_name") == 0x4
 }
