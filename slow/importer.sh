@@ -55,3 +55,57 @@ stet release
 exits_with 0 a b c
 exits_with 1 a b c d
 exits_with 0 a b c d e f
+
+# A program that must not panic, and makes every call that there is on a constant schema.
+cat > src/main.stet <<'END'
+must not panic
+
+import local/flagword { Override, Schema }
+
+const options = Schema([
+  :flag("read", 0x1),
+  :flag("write", 0x2),
+  :flag("größe", 0x4),
+  :mode("level", 0xff00, [("high", 200)]),
+  :alias("rw", "read | write"),
+  :alias("readonly", "-write"),
+  :requires("level=high", "write"),
+])
+
+fn run() -> Bool {
+  stack = Env.args().map(argument => options.parse_override(argument.utf8_lossy()))
+  change = Override(set: 0x80).then(Override.fold(stack))
+  word = change.apply(options.parse("rw"))
+
+  var line = "{options.format(change.mask())} {change.holds_in(word)} {options.allows(word)} "
+  options.format_to(edit line, word)
+  Console.print(line)
+  options.check(word) catch violation {
+    Console.print("{violation}")
+    return false
+  }
+
+  true
+}
+
+fn main() -> u8 {
+  is_allowed = run() catch error {
+    Console.print("{error}")
+    return 2
+  }
+
+  if is_allowed { 0 } else { 1 }
+}
+END
+stet release
+exits_with 0 'größe, -read'
+echo 'readonly|read|größe|0x80 true true write|größe|0x80' | diff - "$work/printed"
+exits_with 1 readonly level=high
+diff - "$work/printed" <<'END'
+write|level=255|0x80 true false readonly|read|level=high|0x80
+level=high requires write, but the word has -write|level=high
+END
+exits_with 2 'größe | -readonly'
+diff - "$work/printed" <<'END'
+can't read '-readonly' at byte 10: the alias turns nothing on, so it can't be turned off
+END
