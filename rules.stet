@@ -56,6 +56,14 @@ fn agrees(option: Override, bits: u64, known: u64) -> Bool {
 // A mask of rules for each value of each of a word's 8 bytes.
 type Table = [[u64; 256]; 8]
 
+// A bit for each of this many rules.
+fn lanes_for(count: Size) -> u64 {
+  require 1 <= count <= 64
+  claim result.bit_width() == count
+
+  u64.max_value() >> (64 - count)
+}
+
 // The rules that each byte doesn't settle.
 fn unsettled_table(rules: [Rule]) -> Table {
   require 1 <= rules.size <= 64
@@ -63,7 +71,9 @@ fn unsettled_table(rules: [Rule]) -> Table {
     every byte in 0..256 { is_unsettled_mask(result[place][byte], rules, place, byte) }
   }
 
-  var unsettled = [[u64.max_value() >> (64 - rules.size); 256]; 8]
+  claim every mask in result[0] { mask <= lanes_for(rules.size) }
+
+  var unsettled = [[lanes_for(rules.size); 256]; 8]
   for lane, rule in rules {
     for place in 0..8 {
       known = u64(0xff) << (8 * place)
@@ -104,10 +114,14 @@ fn remedied_table(rules: [Rule]) -> Table {
 // Tests up to 64 rules at once. A word can only break a rule that all 8 of its bytes leave
 // unsettled, and whose wide remedy they don't all agree with. A byte's two masks are side by side,
 // so that they share an index and a cache line.
-type Sieve { masks: [[u64; 512]; 8] }
+//
+// `lanes` has a bit for each rule. The first byte's masks have no others, so nor do the suspects.
+type Sieve { masks: [[u64; 512]; 8], lanes: u64 }
+  where every byte in 0..256 { masks[0][2 * byte] <= lanes }
 
 fn Sieve.new(rules: [Rule]) -> Sieve {
   require 1 <= rules.size <= 64
+  claim result.lanes.bit_width() == rules.size
   claim is_table_for(result.masks, rules)
 
   (unsettled, remedied) = (unsettled_table(rules), remedied_table(rules))
@@ -116,7 +130,7 @@ fn Sieve.new(rules: [Rule]) -> Sieve {
     masks[place] = side_by_side(unsettled[place], remedied[place])
   }
 
-  Sieve { masks }
+  Sieve { masks, lanes: lanes_for(rules.size) }
 }
 
 fn side_by_side(evens: [u64; 256], odds: [u64; 256]) -> [u64; 512] {
@@ -143,8 +157,8 @@ fn doubled_byte(word: u64, place: Size) -> Size {
 // A mask of the rules that the word may break. The only false alarms are for a rule with more than
 // one wide remedy.
 inline fn Sieve.suspects(self, word: u64) -> u64 {
-  var unsettled = u64.max_value(), remedied = u64.max_value()
-  for place in 0..8 {
+  var unsettled = @masks[0][doubled_byte(word, 0)], remedied = @masks[0][doubled_byte(word, 0) + 1]
+  for place in 1..8 {
     unsettled &= @masks[place][doubled_byte(word, place)]
     remedied &= @masks[place][doubled_byte(word, place) + 1]
   }
@@ -153,12 +167,15 @@ inline fn Sieve.suspects(self, word: u64) -> u64 {
 }
 
 fn Sieve.first_broken(self, rules: [Rule], word: u64) -> Size? {
+  require @lanes.bit_width() <= rules.size
   proved require rules.size <= 64 and is_table_for(@masks, rules)
+  claim if result is some(lane) { lane < rules.size }
   claim is_first_broken(result, rules, word)
 
   var suspects = @suspects(word)
   proof sieve_misses_nothing(self, rules, word)
   while suspects != 0 {
+    invariant suspects <= @lanes
     invariant every lane in 0..64 { is_right_about(lane, suspects, rules, word) }
     decreases suspects
 
@@ -172,7 +189,8 @@ fn Sieve.first_broken(self, rules: [Rule], word: u64) -> Size? {
 }
 
 pub type Rulebook { pub readonly rules: List<Rule>, sieves: List<Sieve> }
-  claim @sieves.size == @rules.size.ceil_div(64)
+  where sieves.size == rules.size.ceil_div(64)
+    and every group, sieve in sieves { 64 * group + sieve.lanes.bit_width() <= rules.size }
   claim every group, sieve in @sieves { is_table_for(sieve.masks, group_of(@rules, group)) }
 
 fn group_of(rules: [Rule], group: Size) -> [Rule] {
@@ -189,6 +207,7 @@ pub fn Rulebook.new(take rules: List<Rule>) -> Rulebook {
 }
 
 pub inline fn Rulebook.first_broken(self, word: u64) -> Size? {
+  claim if result is some(index) { index < @rules.size }
   claim is_first_broken(result, @rules, word)
 
   // Most schemas have one sieve and most words pass, which this handles without setting up a loop.
@@ -201,6 +220,7 @@ pub inline fn Rulebook.first_broken(self, word: u64) -> Size? {
 }
 
 fn Rulebook.search(self, word: u64) -> Size? {
+  claim if result is some(index) { index < @rules.size }
   claim is_first_broken(result, @rules, word)
 
   for group, sieve in @sieves {
