@@ -53,7 +53,7 @@ type Mode { mask: u64, bits_of: Map<Text, u64> }
 // A flag or a mode. Only a mode has `value_names`, whose keys are the bits in the word.
 type Field { name: Text, mask: u64, value_names: Box<Map<u64, Text>>? } where mask != 0
 
-type Alias { name: Text, meaning: Override, term: Size }
+type Alias { name: Text, meaning: Override, term: Term }
 
 // A switch is a name that's turned on by itself, and off with a minus sign. An alias that
 // turns nothing on has no `off`.
@@ -72,17 +72,37 @@ pub type Names {
   places: [Place; 64] = [Place {}; 64],
   lower_bits: LowerBits = 0,  // All but the top bit of each narrow mode.
   alias_blocks: List<AliasBlock> = [],
-} where fields.size <= 64
+}
+  where fields.size <= 64
+    and (fields.size > 0 or named == 0)
+    and are_owners_in_range(field_of_bit, fields.size)
+    and are_places_in_range(places, terms.size)
+    and are_blocks_in_range(alias_blocks, aliases.size)
   claim has_safe_names(@meanings)
   // What printing knows of a field or an alias agrees with what parsing does.
   claim are_declared(@meanings, @fields)
-  claim are_known(@meanings, @aliases, @terms)
+  claim are_known(@meanings, @aliases)
   // A term that's spelled out ahead means what it would if it were read in the slow way.
   claim are_spelled(@meanings, @terms)
   // The tables that are indexed by a bit lead to that bit's own field.
   claim are_laid_out(@fields, @field_of_bit, @named)
   claim are_kept_together(@fields, @named, @lower_bits)
   claim are_placed(@fields, @named, @places, @terms)
+
+// These keep printing's indexes in range with no guard. They're functions because `stet prove`
+// can't handle a constant schema if an `every` or a closure is written in this type's `where`, or
+// Schema's.
+fn are_owners_in_range(field_of_bit: [u8; 64], field_count: Size) -> Bool {
+  field_of_bit.all(owner => owner < max(field_count, 1))
+}
+
+fn are_places_in_range(places: [Place; 64], term_count: Size) -> Bool {
+  places.all(place => Int(place.first_term) + Int(place.value_mask) < term_count)
+}
+
+fn are_blocks_in_range(blocks: [AliasBlock], alias_count: Size) -> Bool {
+  blocks.all(block => block.start + block.size <= alias_count)
+}
 
 pub fn Names.new() -> Names {
   claim result.has_only_fields()
@@ -140,10 +160,11 @@ pub fn Names.add_alias(edit self, name: Str, expression: Str) fails SchemaProble
   @meanings[name] = :switch(on, off)
   proof new_name_keeps_the_rest(earlier, @meanings, @fields, @aliases, @terms)
   proof name_is_spelled(@meanings, name)
-  @aliases.push(Alias { name, meaning: on, term: @terms.size })
-  @terms.push(Term(name, on))
+  term = Term(name, on)
+  @aliases.push(Alias { name, meaning: on, term })
 
-  // This one is never printed, so it's only of use if the index will have it.
+  // These are only of use if the index will have them.
+  if @terms.size < terms.max_indexed { @terms.push(term) }
   if off is some(change) and @terms.size < terms.max_indexed {
     @terms.push(Term("-{name}", change))
   }

@@ -27,7 +27,8 @@ fn Names.spell_out(edit self, field: Field) {
   proof top_bit(field.mask)
   for value in 0..Int(largest) + 1 {
     invariant are_spelled(@meanings, @terms)
-    invariant (old @terms).is_prefix_of(@terms) and @terms.size == place.first_term + value
+    invariant (old @terms).is_prefix_of(@terms)
+    invariant @terms.size == place.first_term + value
 
     bits = u64(value) << shift
     prove (bits & field.mask) == bits by bits
@@ -57,15 +58,23 @@ fn Names.spell_out(edit self, field: Field) {
 
 const block_size = 32
 
-// The masks of some aliases, side by side so that they can be tested together.
-type AliasBlock { masks: [u64; block_size], sets: [u64; block_size] }
+// The masks of some aliases, side by side so that they can be tested together. They're the
+// `size` aliases from `start` on, and no word fits a spare lane.
+type AliasBlock { masks: [u64; block_size], sets: [u64; block_size], start: Size, size: Size }
+  where every lane in size..block_size { masks[lane] == 0 and sets[lane] == 1 }
 
-fn AliasBlock.new(aliases: [Alias]) -> AliasBlock {
+fn AliasBlock.new(aliases: [Alias], start: Size) -> AliasBlock {
   require aliases.size <= block_size
+  claim result.start == start and result.size == aliases.size
   claim every lane in 0..block_size { result.has_in_lane(lane, aliases.get(lane)) }
 
-  // No word fits a spare lane.
-  var block = AliasBlock { masks: [0; block_size], sets: [1; block_size] }
+  var block = AliasBlock {
+    masks: [0; block_size],
+    sets: [1; block_size],
+    start,
+    size: aliases.size,
+  }
+
   for lane, alias in aliases {
     (block.masks[lane], block.sets[lane]) = (alias.meaning.mask(), alias.meaning.set)
   }
@@ -75,9 +84,10 @@ fn AliasBlock.new(aliases: [Alias]) -> AliasBlock {
 
 fn blocks_of(aliases: [Alias]) -> List<AliasBlock> {
   claim are_in_blocks(aliases, result)
+  claim are_blocks_in_range(result, aliases.size)
 
   List.filled_by(aliases.size.ceil_div(block_size), number => {
-    AliasBlock(aliases[block_size * number..].first_items(block_size))
+    AliasBlock(aliases[block_size * number..].first_items(block_size), block_size * number)
   })
 }
 
@@ -125,10 +135,10 @@ pub simd fn Names.format_to(self, edit out: Text, word: u64) {
       spec tried = block_size * number + lane + 1
       fitting &= fitting - 1
       if (block.masks[lane] & ~said) == 0 { continue }
-      alias = @aliases[block_size * number + lane]
+      alias = @aliases[block.start + lane]
       proof say_more(@meanings, text, word, said, alias.name, alias.meaning)
       said |= block.masks[lane]
-      if not line.add(edit out, @terms[alias.term]) { out.add("{alias.name}|") }
+      if not line.add(edit out, alias.term) { out.add("{alias.name}|") }
       spec text = text + alias.name + "|"
     }
 
@@ -139,10 +149,12 @@ pub simd fn Names.format_to(self, edit out: Text, word: u64) {
   proof skip_misfits(@aliases, @aliases.size, tried, word)
   spec alias_text = text
   spec var covered = said
-  var pending = @top_bits((word | @printed_when_zero) & @named & ~said)
+  unsaid = @top_bits((word | @printed_when_zero) & @named & ~said)
+  var pending = unsaid
   while pending != 0 {
     invariant out + line.text() == old out + text and says(@meanings, text, word, covered)
     invariant alias_text.is_prefix_of(text) and (said & ~covered) == 0
+    invariant pending <= unsaid
     invariant are_pending(@fields, @named, pending, word & ~covered)
     decreases pending
 
@@ -350,7 +362,7 @@ pub simd fn Names.describe(self, word: u64, parts: Parts) -> Text {
 }
 
 fn Names.field_at(self, bit: Int) -> read Field {
-  require 0 <= bit < 64
+  require 0 <= bit < 64, @fields.size > 0
   proved require has_bit(@named, bit)
 
   @fields[@field_of_bit[bit]]

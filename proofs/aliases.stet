@@ -3,11 +3,9 @@
 part of names
 
 // Each alias's name has its meaning, and its term is its name.
-spec fn are_known(meanings: Meanings, aliases: [Alias], spelled: [Term]) -> Bool {
+spec fn are_known(meanings: Meanings, aliases: [Alias]) -> Bool {
   every alias in aliases {
-    spells(meanings, alias.name, alias.meaning)
-      and alias.term < spelled.size
-      and is_blank_or(spelled[alias.term], alias.name)
+    spells(meanings, alias.name, alias.meaning) and is_blank_or(alias.term, alias.name)
   }
 }
 
@@ -30,7 +28,7 @@ spec fn AliasBlock.has_in_lane(self, lane: Int, wanted: Alias?) -> Bool {
 
 spec fn are_in_blocks(aliases: [Alias], blocks: [AliasBlock]) -> Bool {
   aliases.size <= block_size * blocks.size and every number, block in blocks {
-    every lane in 0..block_size {
+    block.start == block_size * number and every lane in 0..block_size {
       block.has_in_lane(lane, aliases.get(block_size * number + lane))
     }
   }

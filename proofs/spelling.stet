@@ -48,8 +48,8 @@ proof fn new_name_keeps_the_rest(
   spelled: [Term],
 ) {
   require extends(later, earlier), are_declared(earlier, declared), are_spelled(earlier, spelled)
-  require are_known(earlier, aliases, spelled)
-  claim are_known(later, aliases, spelled)
+  require are_known(earlier, aliases)
+  claim are_known(later, aliases)
   claim are_declared(later, declared)
   claim are_spelled(later, spelled)
 
