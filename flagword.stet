@@ -44,7 +44,7 @@ pub type Schema {
   rulebook: Rulebook,
   sources: List<Source>,
   declarations: ProofOnly<List<Declaration>>,  // What it was made from, which the claims are about.
-} where sources.size == rulebook.rules.size
+} where sources.size == rulebook.rules.size and can_explain(names, sources)
   claim @names.is_finished()
   claim every declaration in @declarations { is_kept(@names, declaration) }
   claim are_rules_of(@names, @declarations, @declarations.size, @rulebook.rules, @sources)
@@ -52,11 +52,20 @@ pub type Schema {
 // Where a rule was declared, how it reads, and what it looks at.
 type Source { declaration: Size, wording: Text, parts: Parts }
 
+fn can_explain(known: Names, sources: [Source]) -> Bool {
+  sources.all(source => known.can_describe(source.parts))
+}
+
 pub fn Schema.new(declarations: [Declaration]) -> Schema fails SchemaError {
   claim if succeeds { result.declarations == declarations }
 
   known = names_of(declarations)
+
+  // The lists are sized ahead, since shrinking `sources` would leave a guard on Schema's `where`.
+  rule_count = declarations.count(each => each is not :flag(..) | :mode(..) | :alias(..))
   var declared = List<Rule>(), sources = List<Source>()
+  declared.reserve(rule_count)
+  sources.reserve(rule_count)
   for position, declaration in declarations {
     // No rule so far has been left out, or put out of order.
     invariant are_rules_of(known, declarations, position, declared, sources)
@@ -71,8 +80,6 @@ pub fn Schema.new(declarations: [Declaration]) -> Schema fails SchemaError {
     declared.push(rule)
   }
 
-  declared.shrink_to_fit()
-  sources.shrink_to_fit()
   Schema {
     names: known,
     rulebook: Rulebook(declared),

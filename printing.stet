@@ -281,7 +281,11 @@ pub spec fn Names.has_parts(self, parts: Parts) -> Bool {
   }
 }
 
+// Whether all of the parts' fields are among these.
+pub fn Names.can_describe(self, parts: Parts) -> Bool { parts.fields.bit_width() <= @fields.size }
+
 pub fn Names.parts_under(self, mask: u64) -> Parts {
+  claim @can_describe(result)
   claim @has_parts(result) and result.mask == mask
 
   var touched: u64 = 0
@@ -295,6 +299,7 @@ pub fn Names.parts_under(self, mask: u64) -> Parts {
 // Says what a word has in some parts, including what's off. It uses no aliases, since they would
 // hide which part is missing.
 pub simd fn Names.describe(self, word: u64, parts: Parts) -> Text {
+  require @can_describe(parts)
   proved require @has_parts(parts)
 
   // It's true of the word, and decides every bit that was asked about.
@@ -306,6 +311,7 @@ pub simd fn Names.describe(self, word: u64, parts: Parts) -> Text {
   spec var text: [u8] = []
   spec var covered: u64 = 0
   while pending != 0 {
+    invariant pending <= parts.fields
     invariant out + line.text() == text and says(@meanings, text, word, covered)
     invariant every number in 0..64 {
       if has_bit(pending, number) {
