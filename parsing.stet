@@ -29,7 +29,7 @@ pub fn Names.parse(self, expression: Str) -> Override fails ParseError {
   // Filling a window takes longer than reading one short term without it.
   if expression.size <= 8 and expression.find_in(separators) is none {
     proof read_one_more(@meanings, expression, Override(), 0, expression.size)
-    return @parse_slowly(expression, 0, expression.size)
+    return @parse_slowly(Span { expression, from: 0, to: expression.size })
   }
 
   @parse_by_window(expression)
@@ -52,6 +52,7 @@ simd fn Names.parse_by_window(self, expression: Str) -> Override fails ParseErro
         ends.has(place) == (place >= from and ends_term(expression, base + place))
       }
 
+      invariant from == ends.from and ends.text == expression.bytes[base..]
       decreases window.window_size - from
 
       prove is_one_term(expression, base + from, base + to)
@@ -71,7 +72,8 @@ simd fn Names.parse_by_window(self, expression: Str) -> Override fails ParseErro
         prove read_at(@meanings, expression, base + from, base + to) == meaning
       }
 
-      folded = folded.then(known else @parse_slowly(expression, base + from, base + to))
+      change = known else @parse_slowly(Span { expression, from: base + from, to: base + to })
+      folded = folded.then(change)
       from = to + 1
     }
 
@@ -79,7 +81,7 @@ simd fn Names.parse_by_window(self, expression: Str) -> Override fails ParseErro
     if from == 0 {
       to = base + expression.bytes[base..].find_in_or_end(separators)
       proof read_one_more(@meanings, expression, folded, base, to)
-      folded = folded.then(@parse_slowly(expression, base, to))
+      folded = folded.then(@parse_slowly(Span { expression, from: base, to }))
       base = to + 1
     }
 
@@ -89,12 +91,18 @@ simd fn Names.parse_by_window(self, expression: Str) -> Override fails ParseErro
   folded
 }
 
-// Reads any term, with any space around it, or says what's wrong with it.
-fn Names.parse_slowly(self, expression: Str, from: Size, to: Size) -> Override fails ParseError {
-  proved require is_one_term(expression, from, to)
-  spec meaning = read_at(@meanings, expression, from, to)
+// Where a term is in an expression, with any space around it.
+type Span { expression: Str, from: Size, to: Size }
+  where from <= to
+    and (from == 0 or window.can_cut(expression, from - 1))
+    and window.can_cut(expression, to)
+
+// Reads any term, or says what's wrong with it.
+fn Names.parse_slowly(self, span: Span) -> Override fails ParseError {
+  spec meaning = read_at(@meanings, span.expression, span.from, span.to)
   claim if succeeds { meaning == result } else { meaning is none }
 
+  Span { expression, from, to } = span
   padded = expression[from..to]
   rest = padded.trim_start()
   if rest.is_empty() and to - from == expression.size { return Override() }
