@@ -7,20 +7,20 @@
 =any_name#eb0f879d 6dd056e8 64 3a8f801b7487020386000080
 =pick#f9ea86e4 4a2c2457 262144 6f9480
 @./flagword
-=Schema_allows#a89a0d4a 523f3aee 524288 10dd800001801b7486a5bd866ec580000178585b80fcdf80
-=Schema_check#5e406500 0406aed0 67108864 10dd800001801b7486a5bd866ec580000180585b7510dd802a3275000080
+=Schema_allows#a89a0d4a 0a60922c 524288 10dd8021e4801b7486a5bd866ec580000178585b80fcdf80
+=Schema_check#5e406500 d3d291b8 67108864 10dd8021e4801b7486a5bd866ec580000180585b7510dd802a3275000080
 =Schema_format#7bc9f415 4f99c18e 4194304 2a3280
 =Schema_format_to#eee314a5 4f99c18e 4194304 2a3280
 =Schema_parse#8c5ec216 9f56ef05 16384 abc3802a3280000001
 =Schema_parse_override#51372351 226fa55c 4194304 abc380000080000001
 =Violation_text_for_Shown#b863bfb5 8288c5e9 1048576 f51780
 @./names
-=Names_describe#2b45faf6 d449f895 1048576 000180a3b8848393841b748410dd010001010001841b748e3f7e8ec3c784000284585b01000184cc0b801b7401000101985e01cb1001cb1001baff011b7401a0d001dbd3017c95011b74019d6b013a3d01a3b8801b7401000101985e01cb1001cb1001baff011b7401a0d001dbd3017c95011b74019d6b013a3d011b7480f080801b7401585b01000101000101000080
-=Names_format_to#1a57820a c4039a23 4194304 0001801b74820001801b748a035a8a38b980e0408a000180a3b882a86e80e5aa801b748010dd010001010001801b748a3f7e8ac3c780000280000101000180000180bb3480949180a3b887bfc5871b748710dd010001010001871b74913f7e91c3c78700028774810100018776f8801b7401000101985e01cb1001cb1001baff011b7401a0d001dbd3017c95011b74019d6b013a3d011b7480f080801b7401585b01000101000101000080
+=Names_describe#2b45faf6 49185a04 1048576 000180a3b884d626841b748410dd010001010001841b748e3f7e8ec3c784000284585b01000184cc0b801b7401000101985e01cb1001cb1001baff011b7401a0d001dbd3017c95011b74019d6b013a3d01a3b8801b7401000101985e01cb1001cb1001baff011b7401a0d001dbd3017c95011b74019d6b013a3d011b7480f080801b7401585b01000101000101000080
+=Names_format_to#1a57820a 25fd90cf 4194304 0001801b74820001801b748a035a8a38b980e0408a000180a3b882a86e808e67801b748010dd010001010001801b748a3f7e8ac3c780000280000101000180000180bb3480949180a3b887614e871b748710dd010001010001871b74913f7e91c3c78700028774810100018776f8801b7401000101985e01cb1001cb1001baff011b7401a0d001dbd3017c95011b74019d6b013a3d011b7480f080801b7401585b01000101000101000080
 =Names_parse#9f2739b5 375b2358 4194304 cb1080abc379abc379000079000001abc380000080000001
-=Names_parse_by_window#c8ad926a 072c9baa 4194304 585b80cb10829a5580ae927e1b74893a3d8800017e1b7489fe528838b980e04088cbe07e1b74893a3d8800017e1b7489fe528838b981e04088bcfb7e1b74893a3d8800017e1b7489fe528838b980e04088cbe07e1b74893a3d8800017e1b7489fe528838b980e04088c72a7ebb347e1b7488fe528838b97de04088c93b7e776480e7178400018035c98410dd84d3d8841b7484000101e226841b74840001841b748e46ba8e38b98ce0408e5f7b8461578400010100018400010110dd84000184caa201000101c6418400000110dd80abc30100010100010112e301c64101000001bb3480000080
-=Names_parse_slowly#66893739 1e0e3e29 262144 d91e801b7401cb10012e1601253e013e80801b7401cb10012e1601253e01abc380f578012a320182518000008042c901
-=Names_parse_term#aa1c635d 947fd2b7 262144 cb1080000180000280cb107e00017e00027e3e807e1b7401cb10012e1601253e0100027e00017e00010110dd7e00017e00010100017ecb107e00017e00027e3e80011b7401cb10012e1601253e0100020100010100017e10dd7e00010100017e00017e1b7480cb1080cb1080585b0100018010dd802a3201abc380bb340100018082518010dd8000020110dd01825101585b0100000100000110dd8000000110dd80585b0110dd8000028000017e00017e00018000018000018000000110dd010000011b7401cb1001cb1001585b0100010110dd0110dd01000001585b010000802a3201
+=Names_parse_by_window#c8ad926a aef6ec65 4194304 585b80cb1082cb1080ae927e1b74893a3d8885387e1b74893a3d8885387e1b74893a3d8885387e1b74893a3d88ba8a7e585b7e585b80abc384d3d8841b7484000101e226841b74840001841b748e46ba8e38b98ce0408e5f7b8461578400010100018400010110dd84000184caa201000101c6418400000110dd80abc30100010100010112e301c64101000001bb3480000080
+=Names_parse_slowly#66893739 cb893e2f 262144 abc380f578012a320182518000008042c901
+=Names_parse_term#aa1c635d 3cb60df7 262144 cb1080000180000280cb107e00017e00027e3e807e1b7401cb10012e1601253e0100027e00017e00010110dd7e00017e00010100017ecb107e00017e00027e3e80011b7401cb10012e1601253e0100020100010100017e10dd7e00010100017e00017e1b7480cb1080cb1080585b0100018010dd802a3201abc380bb340100018082518010dd8000020110dd01825101585b0100000100000110dd8000000110dd80585b0110dd8000028010dd7e00017e00000100017e00018000018000018000000110dd010000011b7401cb1001cb1001585b0100010110dd0110dd01000001585b010000802a3201
 =Names_top_bits#5d1f8675 997ccb21 4194304 0d8480
 @./overrides
 =Override_apply#01f2fd29 bff2225d 268435456 cac780
@@ -31,9 +31,16 @@
 =fold_three#02ce43c6 201a39f8 134217728 5d7280
 @./rules
 =Rule_is_broken_by#ed20824e e59d4e49 2097152 3e80809daa80000001
-=Rulebook_search#9ae02d92 879dc094 2097152 0001801b748072cf80393080bb3401000001
-=Sieve_first_broken#2ae5b56d 63039970 2097152 0001801b7486a5bd864e8580a3b880abad80000080cb1d01000001
+=Rulebook_search#9ae02d92 ae39e162 2097152 0001801b7480825180393080bb3401000001
+=Sieve_first_broken#2ae5b56d a3f2c66b 2097152 21e4801b7486a5bd864e8580a3b8803cf280000080cb1d01000001
 =doubled_byte#0b42b230 3bf9eb3b 1073741824 a39e80
 =group_of#f38a85ed 8bf461d3 2097152 32dd80
 @./window
-=all_if#d63b3a46 35b7638e 16777216 a16280
+=Ends_next#fd50e60b 027c7525 16777216 e7178000007c33f67f
+=Ends_with_end_of_text#23a99af0 71b21d96 4194304 a06780
+=Piece_new#542f9226 2b84b40f 8388608 0001801b748afe528a38b982e0408a3f5280
+=Piece_starting_with#ccf60a25 f7ff0cc6 8388608 f83480
+=all_if#d63b3a46 35b7638e 33554432 a16280
+=copy_short#1ac848fc 1003c682 1048576 bb34801b748afe528a38b97fe0408a3f5280
+=joined#c75b8a02 827783b5 2097152 df9e80
+=only_if#8ed908b9 f868fdaf 8388608 33a980
