@@ -125,8 +125,10 @@ claims. The lemmas are in proofs/.
 - Nothing in the package can panic, short of running out of memory, so none of this rests on a check
   at run time. `allows` and `fold` never allocate.
 
-Even so, Stet rejects parsing, printing and checking under your own `must not panic`. Write
-`must only panic explicitly`, or `claim never panics` on a function that takes the schema.
+Under your own `must not panic`, you can use overrides and make any call on a schema. Stet only
+rejects calling `Schema(declarations)` at run time. That keeps two guards, on how many fields and
+spellings there are, which the claims rule out, and an importer's `must not panic` doesn't accept
+that. Make the schema a `const`, as the example does, or else write `must only panic explicitly`.
 
 ## What's only tested
 The proofs stop short of these:
@@ -146,4 +148,5 @@ Every parse, parse error, printed word and explanation is compared, to the byte,
 in tests/plain.tests, on the benchmark's calls and on made-up schemas and garbled expressions.
 tests/model.tests compares words, aliases and rejections with a bit-by-bit model, which would also show
 a mistake in the grammar. slow/importer.sh adds the package to a new program, and releases the example
-above.
+above, and two programs under `must not panic`. test/guards.sh checks that no other guard is left to
+the claims.
