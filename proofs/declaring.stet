@@ -22,11 +22,7 @@ proof fn switch_is_read(known: Names, name: Text) {
   if known.meanings.get(name) is some(:switch(on, off)) {
     name_is_spelled(known.meanings, name)
     spelling_is_read(known.meanings, name, on)
-    if off is some(change) {
-      spelling_is_read(known.meanings, "-" + name, change)
-    } else {
-      minus_is_read(known.meanings, name)
-    }
+    minus_is_read(known.meanings, name)
   }
 }
 
@@ -159,7 +155,6 @@ pub proof fn alias_is_undone(known: Names, name: Text, expression: Text) {
     off.clear != 0 and every word: u64 { not on.holds_in(off.apply(word)) }
   }
 
-  unfold known.has_alias(name, expression)
   if known.reading(name) is some(on) and known.reading("-" + name) is some(off) {
     off_undoes_on(off, on)
   }
