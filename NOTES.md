@@ -12,6 +12,10 @@ None.
 6. A word is printed with the broadest aliases that fit it, and never with one that doesn't fit.
 7. A minus sign before an alias is never accepted as an empty override. It clears some bit, or it's
    refused.
+8. An override that I print and parse back has the same clear mask and the same set mask.
+9. A bit is always put down to the last layer that decides it, or to the defaults if none does.
+10. A trace lists just the rules that its final word breaks, and that word is what folding the stack
+    gives.
 
 ## Other rules
 - An alias's breadth is the number of bits that it decides, on or off. Of two that are as broad, the
@@ -21,12 +25,29 @@ None.
 - Printed aliases may overlap. With `rw` and `rx` declared, read, write and execute print as `rw|rx`.
   An alias stays even if later ones cover it, so `bc`, `ab` and `cd` print as `bc|ab|cd`.
 - An alias that decides no bit is never printed.
-- After the aliases come flags and modes from the lowest bit up, and then unnamed bits as one hex
+- After a word's aliases come flags and modes from the lowest bit up, and then unnamed bits as one hex
   number. A word with nothing to say prints as `0`.
-- A mode with gaps is placed by its lowest bit that no printed alias decides. Unless its 0 has a name,
-  only set bits count, so its place can vary with its value.
+- A mode with gaps is placed by its lowest bit that no printed alias decides. In a word, unless its 0
+  has a name, only set bits count, so its place can vary with its value.
 - An explanation lists flags and modes in the order that they were declared.
-- A mode at 0 is printed only if 0 has a name. Of two names for one value, the first is printed.
+- A word's mode at 0 is printed only if 0 has a name. Of two names for one value, the first is
+  printed.
+- An alias fits an override that decides all of the alias's bits, and in the same way. Those that fit
+  are chosen and ordered as for a word. `-alias` is never printed.
+- After an override's aliases comes each flag, and each mode that it decides in full, that has a bit
+  still unsaid. They go by their lowest such bit. A cleared flag is `-flag`, and a mode gets its
+  value's name or else its decimal number, also at 0.
+- An override ends with the bits still unsaid, including those of a mode that it decides only in part:
+  one hex number for those set, and then one with a minus sign for those cleared. Either is left out
+  if it's empty. An override that decides nothing prints as `0`.
+- A layer owns the bits that no later one decides, even where it only repeats what was there.
+- Blame splits all the bits that the explanation describes. That's the whole of a mode, even if the
+  rule looks at only part of it.
+- Blame has one entry for each owner of any of those bits, with the defaults first and then the layers
+  in order. Its text has no aliases. It has flags and modes in declared order, and then numbers, which
+  include the owner's part of a mode that's split between owners.
+- A label is any text, and is shown as it is. Only the position tells apart two layers with the same
+  label, or the defaults from a layer that's labelled `defaults`.
 - A blank expression is 0, or no change. An empty term, as in `read||write`, is refused.
 - A decimal with a leading zero, such as `0644`, is refused unless it's a declared name, since it
   might be meant as octal.
