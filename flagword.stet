@@ -265,6 +265,11 @@ pub proof fn turning_off_is_never_ignored(
   names.alias_is_undone(schema.names, name, expression)
 }
 
+// Writes any override as an expression that `parse_override` turns back into the same masks. It
+// uses the aliases whose bits it all decides in the same way, and chooses among them as `format`
+// does.
+pub fn Schema.format_override(self, change: Override) -> Text { @names.format_override(change) }
+
 // Whether the word keeps every rule.
 pub fn Schema.allows(self, word: u64) -> Bool {
   claim result == not @is_broken_by(word)

@@ -1,4 +1,4 @@
-// Writes a word as an expression that parses back to the same bits.
+// Writes a word or an override as an expression that parses back to the same bits.
 
 part of names
 
@@ -325,23 +325,73 @@ pub simd fn Names.describe(self, word: u64, parts: Parts) -> Text {
 
     proof lowest_bit(pending)
     field = @fields[pending.trailing_zeros()]
-    proof top_bit(field.mask)
     proof field_is_spelled(@meanings, field, word)
     proof say_more(@meanings, text, word, covered, field.text(word), part_of(word, field.mask))
     pending &= pending - 1
-    if not line.add(edit out, @term_at(field.mask.bit_width() - 1, word)) {
-      field.format_to(edit out, word)
-      out.push('|')
-    }
-
+    @write_field(edit out, edit line, field, word)
     spec text = text + field.text(word) + "|"
     spec covered = covered | field.mask
   }
 
   prove every number in 0..@fields.size { not touches(@fields, number, parts.mask & ~covered) }
   proof in_no_field(@fields, @field_of_bit, @named, parts.mask & ~covered)
-  spec in_fields = covered
-  (on, off) = (parts.unnamed & word, parts.unnamed & ~word)
+  @end_with_numbers(edit out, edit line, word, parts.unnamed, proof_only(covered))
+  out
+}
+
+// Writes the aliases that fit, then the other flags and whole modes from the lowest bit up, and
+// then what's left as numbers.
+pub fn Names.format_override(self, change: Override) -> Text {
+  (word, decided) = (change.set, change.mask())
+  var out = "", line = Line(), said: u64 = 0
+  for alias in @aliases {
+    mask = alias.meaning.mask()
+    fits = (mask & ~decided) == 0 and alias.meaning.holds_in(word)
+    if not fits or (mask & ~said) == 0 { continue }
+    if not line.add(edit out, alias.term) { out.add("{alias.name}|") }
+    said |= mask
+  }
+
+  var pending = decided & @named & ~said
+  while pending != 0 {
+    field = @field_at(pending.trailing_zeros())
+    pending &= ~field.mask
+    if (field.mask & ~decided) != 0 { continue }
+    @write_field(edit out, edit line, field, word)
+    said |= field.mask
+  }
+
+  @end_with_numbers(edit out, edit line, word, decided & ~said, proof_only(said))
+  out
+}
+
+inline fn Names.write_field(self, edit out: Text, edit line: Line, field: Field, word: u64) {
+  proved require any own in @fields { identical(own, field) }
+  claim out + line.text() == old out + (old line).text() + field.text(word) + "|"
+
+  proof top_bit(field.mask)
+  if not line.add(edit out, @term_at(field.mask.bit_width() - 1, word)) {
+    field.format_to(edit out, word)
+    out.push('|')
+  }
+}
+
+// Ends a text with what the word has in the `rest` of its bits, as one number for those that are on
+// and one for those that are off.
+inline fn Names.end_with_numbers(
+  self,
+  edit out: Text,
+  edit line: Line,
+  word: u64,
+  rest: u64,
+  said: ProofOnly<u64>,
+) {
+  proved require says(@meanings, out + line.text(), word, said)
+  claim @reading(out) == part_of(word, said | rest)
+
+  spec var text: [u8] = out + line.text()
+  spec var covered: u64 = said
+  (on, off) = (rest & word, rest & ~word)
   if on != 0 {
     proof hex_is_spelled(@meanings, on)
     proof say_more(@meanings, text, word, covered, hex_term(on, false), Override(set: on))
@@ -358,13 +408,11 @@ pub simd fn Names.describe(self, word: u64, parts: Parts) -> Text {
     spec covered = covered | off
   }
 
-  // The fields covered the named bits, and the two numbers have covered the rest.
-  prove covered == (in_fields | on | off)
-  prove (parts.mask & ~(in_fields | on | off)) == 0 by bits
+  prove covered == (said | on | off)
+  prove (said | on | off) == (said | rest) by bits
   proof all_is_said(@meanings, text, word, covered)
   line.finish(edit out, 0)
   prove out == finished(text)
-  out
 }
 
 fn Names.field_at(self, bit: Int) -> read Field {

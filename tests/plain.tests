@@ -178,6 +178,43 @@ pub fn PlainSchema.format(self, word: u64) -> Text {
   if terms.is_empty() { "0" } else { terms.join("|") }
 }
 
+fn is_on(word: u64, bit: Int) -> Bool { ((word >> bit) & 1) == 1 }
+
+// Whether the override sets the bit or clears it, or none if it leaves it alone.
+fn decision(change: Override, bit: Int) -> Bool? {
+  if is_on(change.set, bit) { true } else if is_on(change.clear, bit) { false } else { none }
+}
+
+fn numbers(word: u64, mask: u64) -> List<Text> {
+  var terms = List<Text>()
+  if (mask & word) != 0 { terms.push("0x{(mask & word).hex(1)}") }
+  if (mask & ~word) != 0 { terms.push("-0x{(mask & ~word).hex(1)}") }
+  terms
+}
+
+pub fn PlainSchema.format_override(self, change: Override) -> Text {
+  var terms = List<Text>(), unsaid = change.clear | change.set
+  for (name, meaning) in @aliases {
+    if (meaning.mask() & unsaid) == 0 { continue }
+    if bits_of(meaning.mask()).all(bit => decision(change, bit) == decision(meaning, bit)) {
+      terms.push(name)
+      unsaid &= ~meaning.mask()
+    }
+  }
+
+  whole = @fields.filter(field => {
+    (field.mask & unsaid) != 0 and bits_of(field.mask).all(bit => decision(change, bit) is not none)
+  })
+
+  for field in whole.sorted_by(field => bits_of(field.mask & unsaid)[0]) {
+    terms.push(field.format(change.set))
+  }
+
+  for field in whole { unsaid &= ~field.mask }
+  terms.extend(numbers(change.set, unsaid))
+  if terms.is_empty() { "0" } else { terms.join("|") }
+}
+
 pub fn PlainSchema.violation(self, word: u64) -> Violation? {
   rule = try @rules.first_where(rule => {
     rule.triggers.all(option => option.apply(word) == word)
@@ -187,8 +224,6 @@ pub fn PlainSchema.violation(self, word: u64) -> Violation? {
   var mask: u64 = 0
   for option in rule.triggers + rule.remedies { mask |= option.mask() }
   var terms = @fields.filter(field => (field.mask & mask) != 0).map(field => field.format(word))
-  unnamed = mask & @unnamed()
-  if (unnamed & word) != 0 { terms.push("0x{(unnamed & word).hex(1)}") }
-  if (unnamed & ~word) != 0 { terms.push("-0x{(unnamed & ~word).hex(1)}") }
+  terms.extend(numbers(word, mask & @unnamed()))
   Violation { declaration: rule.declaration, rule: rule.wording, found: terms.join("|") }
 }

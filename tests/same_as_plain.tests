@@ -163,6 +163,33 @@ test "made-up schemas print and explain words as the plain version does" (seed: 
   }
 }
 
+// An expression's change, which may have lost or gained some bits, so that modes are cut in two.
+fn Pair.any_override(self, edit rng: Rng, draft: Draft) -> Override {
+  change = @plain.parse_override(draft.any_expression(edit rng, [1, 4, 20][rng.below(3)]))
+  few = any_word(edit rng) & any_word(edit rng) & any_word(edit rng)
+  match rng.below(4) {
+    0 => Override(clear: change.clear & ~few, set: change.set & ~few)
+    1 => change.then(Override(clear: few, set: few & any_word(edit rng)))
+    else => change
+  }
+}
+
+fn Pair.compare_override(self, change: Override) {
+  text = @plain.format_override(change)
+  expect @fast.format_override(change) == text
+  expect @fast.parse_override(text) == change
+}
+
+test "made-up schemas print overrides as the plain version does" (seed: u32) {
+  set_time_limit(120s)
+  var rng = random.new(seed)
+  draft = any_draft(edit rng)
+  pair = Pair(draft.declarations)
+  pair.compare_override(Override())
+  pair.compare_override(Override(clear: u64.max_value(), set: any_word(edit rng)))
+  for _ in 0..8 { pair.compare_override(pair.any_override(edit rng, draft)) }
+}
+
 test "any text is read as the plain version reads it" (text: Text) {
   Pair([:flag("a", 0x1), :mode("b", 0x6, [("a", 1)]), :alias("c", "a|b=2")]).compare_text(text)
 }
@@ -185,6 +212,8 @@ test "a word is printed the same wherever its line fills up" {
   flags = List.filled_by(48, bit => Declaration.flag("{bit}x".pad_end(size, 'x'), u64(1) << bit))
   pair = Pair(flags + [:alias("all", "0xffffffffffffffff"), :requires("0x1", "all")])
   for count in 1..=48 {
-    pair.compare_word(((u64(1) << count) - 1) | 0xa5a5_0000_0000_0000)
+    word = ((u64(1) << count) - 1) | 0xa5a5_0000_0000_0000
+    pair.compare_word(word)
+    pair.compare_override(Override(clear: 0xffff_0000_0000_0000, set: word))
   }
 }

@@ -1,0 +1,54 @@
+// Examples of printing overrides and tracing stacks of them, with the flags for opening a file.
+import flagword { Override, Schema }
+
+const open_flags = Schema([
+  :mode("access", 0x3, [("read", 0), ("write", 1), ("both", 2)]),
+  :flag("create", 0x40),
+  :flag("exclusive", 0x80),
+  :flag("append", 0x400),
+  :flag("truncate", 0x200),
+  :mode("sync", 0x3000, [("data", 1), ("full", 2)]),
+  :alias("new", "create|exclusive"),
+  :alias("overwrite", "access=write|create|truncate"),
+  :alias("log", "access=write|create|append"),
+  :requires("exclusive", "create"),
+  :requires_any("truncate", ["access=write", "access=both"]),
+  :excludes("append", "truncate"),
+  :forbids("access=3"),
+])
+
+fn reprinted(expression: Str) -> Text {
+  change = open_flags.parse_override(expression)
+  text = open_flags.format_override(change)
+  expect open_flags.parse_override(text) == change
+  text
+}
+
+test reprinted {
+  "log, -truncate, exclusive"         => "log|new|-truncate"
+  "create|append"                     => "create|append"
+  "-log"                              => "access=read|-create|-append"
+  ""                                  => "0"
+  "-sync, -append, truncate"          => "truncate|-append|sync=0"
+  "0x1000, -0x10001, 0x20000, append" => "append|0x21000|-0x10001"
+  "0x1, create, append"               => "create|append|0x1"
+  "0x1, -0x2, create, append"         => "log"
+  "-0x8000000000000000"               => "-0x8000000000000000"
+}
+
+test "an alias that turns things off fits only an override that turns them off" {
+  schema = Schema([:flag("read", 0x1), :flag("write", 0x2), :alias("ro", "read|-write")])
+  expect schema.format_override(Override(set: 0x1)) == "read"
+  expect schema.format_override(Override(clear: 0x2, set: 0x1)) == "ro"
+}
+
+test "a mode goes by its lowest bit that no alias said, whether that's set or cleared" {
+  schema = Schema([:mode("level", 0x5, []), :flag("fast", 0x2), :alias("odd", "0x1")])
+  expect schema.format_override(schema.parse_override("fast, level=2")) == "level=2|fast"
+  expect schema.format_override(schema.parse_override("fast, level=1")) == "odd|fast|level=1"
+}
+
+test "an override parses back from its text" (clear: u64, set: u64) {
+  change = Override(clear, set)
+  expect open_flags.parse_override(open_flags.format_override(change)) == change
+}
