@@ -270,6 +270,13 @@ pub proof fn turning_off_is_never_ignored(
 // does.
 pub fn Schema.format_override(self, change: Override) -> Text { @names.format_override(change) }
 
+// The override that turns one word into another. It decides the bits that differ, and the rest of
+// any mode that they're in.
+pub fn Schema.change_between(self, before: u64, after: u64) -> Override {
+  decided = @names.widened(before ^ after)
+  Override(clear: decided, set: after & decided)
+}
+
 // Whether the word keeps every rule.
 pub fn Schema.allows(self, word: u64) -> Bool {
   claim result == not @is_broken_by(word)

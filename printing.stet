@@ -272,6 +272,16 @@ inline fn Place.term_for(self, word: u64) -> Int {
   Int(@first_term) + Int(u8.wrap(word >> @shift) & @value_mask)
 }
 
+// Widens a mask to the whole of each mode that it touches.
+pub fn Names.widened(self, mask: u64) -> u64 {
+  var wide = mask
+  for field in @fields {
+    if (field.mask & mask) != 0 { wide |= field.mask }
+  }
+
+  wide
+}
+
 // The parts of a word that a mask touches: a bit for each of `fields`, and the bits with no name.
 pub type Parts { fields: u64, unnamed: u64, pub readonly mask: ProofOnly<u64> }
 

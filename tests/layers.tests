@@ -52,3 +52,19 @@ test "an override parses back from its text" (clear: u64, set: u64) {
   change = Override(clear, set)
   expect open_flags.parse_override(open_flags.format_override(change)) == change
 }
+
+fn change_between(before: u64, after: u64) -> (u64, u64, Text) {
+  change = open_flags.change_between(before, after)
+  (change.clear, change.set, open_flags.format_override(change))
+}
+
+test change_between {
+  0x441, 0x10242 => (0x401, 0x10202, "access=both|truncate|-append|0x10000")
+  0x1000, 0x3000 => (0, 0x3000, "sync=3")
+  0x441, 0x441   => (0, 0, "0")
+  0x11000, 0     => (0x13000, 0, "sync=0|-0x10000")
+}
+
+test "the change between two words turns the first into the second" (before: u64, after: u64) {
+  expect open_flags.change_between(before, after).apply(before) == after
+}

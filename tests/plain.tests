@@ -215,6 +215,18 @@ pub fn PlainSchema.format_override(self, change: Override) -> Text {
   if terms.is_empty() { "0" } else { terms.join("|") }
 }
 
+pub fn PlainSchema.change_between(self, before: u64, after: u64) -> Override {
+  var clear: u64 = 0, set: u64 = 0
+  for bit in 0..64 {
+    own = u64(1) << bit
+    part = @fields.first_where(field => is_on(field.mask, bit))?.mask else own
+    if (before & part) == (after & part) { continue }
+    if is_on(after, bit) { set |= own } else { clear |= own }
+  }
+
+  Override(clear, set)
+}
+
 pub fn PlainSchema.violation(self, word: u64) -> Violation? {
   rule = try @rules.first_where(rule => {
     rule.triggers.all(option => option.apply(word) == word)

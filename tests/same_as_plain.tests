@@ -180,14 +180,21 @@ fn Pair.compare_override(self, change: Override) {
   expect @fast.parse_override(text) == change
 }
 
-test "made-up schemas print overrides as the plain version does" (seed: u32) {
+test "made-up schemas print overrides and compare words as the plain version does" (seed: u32) {
   set_time_limit(120s)
   var rng = random.new(seed)
   draft = any_draft(edit rng)
   pair = Pair(draft.declarations)
   pair.compare_override(Override())
   pair.compare_override(Override(clear: u64.max_value(), set: any_word(edit rng)))
-  for _ in 0..8 { pair.compare_override(pair.any_override(edit rng, draft)) }
+  for _ in 0..8 {
+    change = pair.any_override(edit rng, draft)
+    pair.compare_override(change)
+
+    before = any_word(edit rng)
+    after = change.apply(before)
+    expect pair.fast.change_between(before, after) == pair.plain.change_between(before, after)
+  }
 }
 
 test "any text is read as the plain version reads it" (text: Text) {
