@@ -4,7 +4,7 @@ pub module
 
 must not panic
 
-part promises, proofs/sources
+part promises, tracing, proofs/sources
 
 import ./names { Names, Parts }
 import ./overrides
@@ -305,18 +305,28 @@ pub fn Schema.check(self, word: u64) fails Violation {
 
   proof rules_match(self, word)
   broken = @rulebook.first_broken(word) else return
-  source = @sources[broken]
+  fail @violation(broken, word)
+}
+
+// Explains how the word breaks the rule at this index of the rulebook.
+inline fn Schema.violation(self, index: Size, word: u64) -> Violation {
+  require index < @rulebook.rules.size
+  proved require @rulebook.rules[index].is_broken_by(word)
+  claim result.declaration == @sources[index].declaration and result.rule == @sources[index].wording
+  claim @is_explained(result, word)
+
+  source = @sources[index]
   found = @names.describe(word, source.parts)
   proof if @names.reading(found) is some(described) {
     explanation_is_enough(
       @names,
       @declarations[source.declaration],
-      @rulebook.rules[broken],
+      @rulebook.rules[index],
       source.parts.mask,
       described,
       word,
     )
   }
 
-  fail Violation { declaration: source.declaration, rule: source.wording, found }
+  Violation { declaration: source.declaration, rule: source.wording, found }
 }

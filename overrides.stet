@@ -87,6 +87,17 @@ fn fold_by_loop(stack: [Override]) -> Override {
   folded
 }
 
+// For each override in a stack, the part of it that no later one decides.
+pub fn shares_of(stack: [Override]) -> List<Override> {
+  var shares = copy stack, decided_later: u64 = 0
+  for at, change in reverse stack {
+    shares[at] = Override(clear: change.clear & ~decided_later, set: change.set & ~decided_later)
+    decided_later |= change.mask()
+  }
+
+  shares
+}
+
 spec fn applied_in_order(stack: [Override], word: u64) -> u64 {
   last = stack.last() else return word
   last.apply(applied_in_order(stack[..stack.size - 1], word))

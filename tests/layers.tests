@@ -1,5 +1,5 @@
 // Examples of printing overrides and tracing stacks of them, with the flags for opening a file.
-import flagword { Override, Schema }
+import flagword { Layer, Override, Schema, Trace }
 
 const open_flags = Schema([
   :mode("access", 0x3, [("read", 0), ("write", 1), ("both", 2)]),
@@ -67,4 +67,54 @@ test change_between {
 
 test "the change between two words turns the first into the second" (before: u64, after: u64) {
   expect open_flags.change_between(before, after).apply(before) == after
+}
+
+fn trace_of(defaults: u64, said: [(Text, Text)]) -> Trace {
+  layers = said.map(((label, text)) => Layer { label, change: open_flags.parse_override(text) })
+  open_flags.trace(defaults, layers)
+}
+
+fn Trace.share_texts(self) -> List<Text> { @shares.map(share => open_flags.format_override(share)) }
+
+fn Trace.positions(self) -> List<Int> { @broken.map(rule => rule.declaration) }
+
+test "two layers break a rule that neither breaks alone" {
+  traced = trace_of(0, [("config", "log"), ("command line", "overwrite")])
+  expect traced.word == 0x641
+  expect traced.share_texts() == ["append", "overwrite"]
+  expect traced.positions() == [11]
+  expect traced.broken[0].found == "append|truncate"
+}
+
+test "every broken rule is listed, and a layer that repeats a bit takes it over" {
+  traced =
+    trace_of(0, [("system", "new, append"), ("user", "truncate"), ("user", "-create, truncate")])
+  expect traced.word == 0x680
+  expect traced.share_texts() == ["exclusive|append", "0", "-create|truncate"]
+  expect traced.positions() == [9, 10, 11]
+}
+
+test "a mode can be split between a layer and the defaults" {
+  traced = trace_of(0x1, [("config", "0x2")])
+  expect traced.word == 0x3
+  expect traced.positions() == [12]
+  expect traced.broken[0].found == "access=3"
+}
+
+test "a rule that's broken only partway up the stack doesn't count" {
+  traced = trace_of(0, [
+    ("config", "exclusive"),
+    ("environment", "sync=data"),
+    ("command line", "create, sync=full"),
+  ])
+
+  expect traced.word == 0x20c0
+  expect traced.share_texts() == ["exclusive", "0", "create|sync=full"]
+  expect traced.broken.is_empty()
+}
+
+test "the defaults can break rules with no layers" {
+  traced = trace_of(0x680, [])
+  expect traced.word == 0x680 and traced.shares.is_empty()
+  expect traced.positions() == [9, 10, 11]
 }

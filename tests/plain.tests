@@ -1,6 +1,6 @@
 // The package as it was before it was tuned, with maps, lists and one loop for each job. It only
 // takes valid declarations. It shares no code with the package, and should stay that way.
-import flagword { Declaration, Override, ParseError, ParseProblem, Violation }
+import flagword { Declaration, Layer, Override, ParseError, ParseProblem, Trace, Violation }
 
 type Mode { mask: u64, values: List<(Text, u64)> }
 type Field { name: Text, mask: u64, mode: Mode? }
@@ -227,15 +227,42 @@ pub fn PlainSchema.change_between(self, before: u64, after: u64) -> Override {
   Override(clear, set)
 }
 
-pub fn PlainSchema.violation(self, word: u64) -> Violation? {
-  rule = try @rules.first_where(rule => {
-    rule.triggers.all(option => option.apply(word) == word)
-      and rule.remedies.all(option => option.apply(word) != word)
-  })
+fn Rule.is_broken_by(self, word: u64) -> Bool {
+  @triggers.all(option => option.apply(word) == word)
+    and @remedies.all(option => option.apply(word) != word)
+}
 
+pub fn PlainSchema.violation(self, word: u64) -> Violation? {
+  @explain(try @rules.first_where(rule => rule.is_broken_by(word)), word)
+}
+
+fn PlainSchema.explain(self, rule: Rule, word: u64) -> Violation {
   var mask: u64 = 0
   for option in rule.triggers + rule.remedies { mask |= option.mask() }
   var terms = @fields.filter(field => (field.mask & mask) != 0).map(field => field.format(word))
   terms.extend(numbers(word, mask & @unnamed()))
   Violation { declaration: rule.declaration, rule: rule.wording, found: terms.join("|") }
+}
+
+// The bits whose last layer is the one at this position, or that have none.
+fn owned_bits(layers: [Layer], owner: Int?) -> u64 {
+  var owned: u64 = 0
+  for bit in 0..64 {
+    last = layers.find_last_where(layer => decision(layer.change, bit) is not none)
+    if last == owner { owned |= u64(1) << bit }
+  }
+
+  owned
+}
+
+pub fn PlainSchema.trace(self, defaults: u64, layers: [Layer]) -> Trace {
+  var word = defaults, shares = List<Override>()
+  for at, Layer { change, .. } in layers {
+    word = change.apply(word)
+    owned = owned_bits(layers, at)
+    shares.push(Override(clear: change.clear & owned, set: change.set & owned))
+  }
+
+  broken = @rules.filter(rule => rule.is_broken_by(word)).map(rule => @explain(rule, word))
+  Trace { word, shares, broken }
 }

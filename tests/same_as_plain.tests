@@ -1,5 +1,5 @@
 // Compares every answer, to the byte, with the plain version's.
-import flagword { Declaration, Override, ParseError, Schema, Violation }
+import flagword { Declaration, Layer, Override, ParseError, Schema, Violation }
 import random { Rng }
 import ./plain { PlainSchema }
 import ../bench/sample { Traffic }
@@ -194,6 +194,22 @@ test "made-up schemas print overrides and compare words as the plain version doe
     before = any_word(edit rng)
     after = change.apply(before)
     expect pair.fast.change_between(before, after) == pair.plain.change_between(before, after)
+  }
+}
+
+test "made-up schemas trace stacks as the plain version does" (seed: u32) {
+  set_time_limit(120s)
+  var rng = random.new(seed)
+  draft = any_draft(edit rng)
+  pair = Pair(draft.declarations)
+  for most_layers in [2, 8, 30] {
+    defaults = any_word(edit rng)
+    layers = List.filled_by(rng.below(most_layers + 1), _ => Layer {
+      label: pick(edit rng, ["config", "user", "defaults", "", "é, |"]),
+      change: pair.any_override(edit rng, draft),
+    })
+
+    expect pair.fast.trace(defaults, layers) == pair.plain.trace(defaults, layers)
   }
 }
 
