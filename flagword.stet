@@ -49,7 +49,7 @@ pub type Schema {
   claim every declaration in @declarations { is_kept(@names, declaration) }
   claim are_rules_of(@names, @declarations, @declarations.size, @rulebook.rules, @sources)
 
-// Where a rule was declared, how it reads, and what it looks at.
+// Where a rule was declared, how it reads, and what its explanation describes.
 type Source { declaration: Size, wording: Text, parts: Parts }
 
 fn can_explain(known: Names, sources: [Source]) -> Bool {
@@ -75,7 +75,8 @@ pub fn Schema.new(declarations: [Declaration]) -> Schema fails SchemaError {
     }
 
     (rule, wording) = take made else continue
-    source = Source { declaration: position, wording, parts: known.parts_under(rule.mask()) }
+    parts = known.parts_of(known.widened(rule.mask()))
+    source = Source { declaration: position, wording, parts }
     sources.push(source)
     declared.push(rule)
   }

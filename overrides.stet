@@ -89,6 +89,8 @@ fn fold_by_loop(stack: [Override]) -> Override {
 
 // For each override in a stack, the part of it that no later one decides.
 pub fn shares_of(stack: [Override]) -> List<Override> {
+  claim result.size == stack.size
+
   var shares = copy stack, decided_later: u64 = 0
   for at, change in reverse stack {
     shares[at] = Override(clear: change.clear & ~decided_later, set: change.set & ~decided_later)

@@ -282,28 +282,36 @@ pub fn Names.widened(self, mask: u64) -> u64 {
   wide
 }
 
-// The parts of a word that a mask touches: a bit for each of `fields`, and the bits with no name.
-pub type Parts { fields: u64, unnamed: u64, pub readonly mask: ProofOnly<u64> }
+// A mask in parts: a bit for each of `fields` that's wholly inside it, and the rest of its bits.
+pub type Parts { fields: u64, rest: u64, pub readonly mask: u64 }
 
 pub spec fn Names.has_parts(self, parts: Parts) -> Bool {
-  parts.unnamed == (parts.mask & ~@named) and every number in 0..64 {
-    has_bit(parts.fields, number) == touches(@fields, number, parts.mask)
-  }
+  in_fields = parts.mask & ~parts.rest
+  (parts.rest & ~parts.mask) == 0
+    and (in_fields & ~@named) == 0
+    and (every field in @fields {
+      (field.mask & in_fields) == 0 or (field.mask & ~in_fields) == 0
+    })
+    and every number in 0..64 {
+      has_bit(parts.fields, number) == touches(@fields, number, in_fields)
+    }
 }
 
 // Whether all of the parts' fields are among these.
 pub fn Names.can_describe(self, parts: Parts) -> Bool { parts.fields.bit_width() <= @fields.size }
 
-pub fn Names.parts_under(self, mask: u64) -> Parts {
+pub fn Names.parts_of(self, mask: u64) -> Parts {
   claim @can_describe(result)
   claim @has_parts(result) and result.mask == mask
 
-  var touched: u64 = 0
+  var inside: u64 = 0, rest = mask
   for number, field in @fields {
-    if (field.mask & mask) != 0 { touched |= u64(1) << number }
+    if (field.mask & ~mask) != 0 { continue }
+    inside |= u64(1) << number
+    rest &= ~field.mask
   }
 
-  Parts { fields: touched, unnamed: mask & ~@named, mask: proof_only(mask) }
+  Parts { fields: inside, rest, mask }
 }
 
 // Says what a word has in some parts, including what's off. It uses no aliases, since they would
@@ -312,22 +320,21 @@ pub simd fn Names.describe(self, word: u64, parts: Parts) -> Text {
   require @can_describe(parts)
   proved require @has_parts(parts)
 
-  // It's true of the word, and decides every bit that was asked about.
-  claim @reading(result) is some(found)
-    and found.holds_in(word)
-    and (parts.mask & ~found.mask()) == 0
+  // It's true of the word, and decides just the bits that were asked about.
+  claim @reading(result) == part_of(word, parts.mask)
 
   var out = "", line = Line(), pending = parts.fields
   spec var text: [u8] = []
   spec var covered: u64 = 0
   while pending != 0 {
-    invariant pending <= parts.fields
+    invariant pending <= parts.fields and (pending & ~parts.fields) == 0
+    invariant (covered & ~parts.mask) == 0
     invariant out + line.text() == text and says(@meanings, text, word, covered)
     invariant every number in 0..64 {
       if has_bit(pending, number) {
         number < @fields.size
       } else {
-        not touches(@fields, number, parts.mask & ~covered)
+        not touches(@fields, number, parts.mask & ~parts.rest & ~covered)
       }
     }
 
@@ -343,9 +350,12 @@ pub simd fn Names.describe(self, word: u64, parts: Parts) -> Text {
     spec covered = covered | field.mask
   }
 
-  prove every number in 0..@fields.size { not touches(@fields, number, parts.mask & ~covered) }
-  proof in_no_field(@fields, @field_of_bit, @named, parts.mask & ~covered)
-  @end_with_numbers(edit out, edit line, word, parts.unnamed, proof_only(covered))
+  prove every number in 0..@fields.size {
+    not touches(@fields, number, parts.mask & ~parts.rest & ~covered)
+  }
+
+  proof in_no_field(@fields, @field_of_bit, @named, parts.mask & ~parts.rest & ~covered)
+  @end_with_numbers(edit out, edit line, word, parts.rest, proof_only(covered))
   out
 }
 

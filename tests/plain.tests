@@ -1,6 +1,8 @@
 // The package as it was before it was tuned, with maps, lists and one loop for each job. It only
 // takes valid declarations. It shares no code with the package, and should stay that way.
-import flagword { Declaration, Layer, Override, ParseError, ParseProblem, Trace, Violation }
+import flagword {
+  Blame, BrokenRule, Declaration, Layer, Override, ParseError, ParseProblem, Trace, Violation,
+}
 
 type Mode { mask: u64, values: List<(Text, u64)> }
 type Field { name: Text, mask: u64, mode: Mode? }
@@ -263,6 +265,27 @@ pub fn PlainSchema.trace(self, defaults: u64, layers: [Layer]) -> Trace {
     shares.push(Override(clear: change.clear & owned, set: change.set & owned))
   }
 
-  broken = @rules.filter(rule => rule.is_broken_by(word)).map(rule => @explain(rule, word))
+  var owners: List<(Size?, Text, u64)> = [(none, "defaults", owned_bits(layers, none))]
+  for at, layer in layers { owners.push((at, layer.label, owned_bits(layers, at))) }
+
+  var broken = List<BrokenRule>()
+  for rule in @rules.filter(rule => rule.is_broken_by(word)) {
+    violation = @explain(rule, word)
+    described = @parse_override(violation.found).mask()
+    blame = owners.filter_map(((layer, label, owned)) => {
+      if (owned & described) == 0 { return none }
+      Blame { layer, label, found: @describe(word, owned & described) }
+    })
+
+    broken.push(BrokenRule { violation, blame })
+  }
+
   Trace { word, shares, broken }
+}
+
+fn PlainSchema.describe(self, word: u64, mask: u64) -> Text {
+  whole = @fields.filter(field => (field.mask & mask) == field.mask)
+  var rest = mask
+  for field in whole { rest ^= field.mask }
+  (whole.map(field => field.format(word)) + numbers(word, rest)).join("|")
 }
