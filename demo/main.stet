@@ -1,6 +1,6 @@
 // Works out the flags for opening a file. Each argument overrides the defaults and the arguments
 // before it, as a config file, an environment variable and a command line might.
-import flagword { Override, Schema }
+import flagword { Layer, Override, Schema }
 
 const open_flags = Schema([
   :mode("access", 0o3, [("read", 0), ("write", 1), ("both", 2)]),
@@ -27,14 +27,13 @@ fn main() -> u8 {
   }
 
   folded = Override.fold(stack)
-  word = folded.apply(defaults)
+  Console.print("the change is {open_flags.format_override(folded)}")
   Console.print("clear 0x{folded.clear.hex(1)}, set 0x{folded.set.hex(1)}")
-  Console.print("0x{word.hex(1)} is {open_flags.format(word)}")
 
-  open_flags.check(word) catch violation {
-    Console.print("rejected: {violation}")
-    return 1
-  }
+  layers = List.filled_by(stack.size, at => Layer { label: "argument {at + 1}", change: stack[at] })
+  traced = open_flags.trace(defaults, layers)
+  Console.print("0x{traced.word.hex(1)} is {open_flags.format(traced.word)}")
+  for rule in traced.broken { Console.print("rejected: {rule}") }
 
-  0
+  if traced.broken.is_empty() { 0 } else { 1 }
 }

@@ -10,13 +10,27 @@ fn run_demo(arguments: List<Text>) -> (u8, List<Text>) {
 test "later arguments override earlier ones" {
   (code, lines) = run_demo(["log", "-append, truncate", "-close-on-exec | 0x4000"])
   expect code == 0
-  expect lines == ["clear 0x80402, set 0x4241", "0x4241 is overwrite|0x4000"]
+  expect lines == [
+    "the change is overwrite|-append|-close-on-exec|0x4000",
+    "clear 0x80402, set 0x4241",
+    "0x4241 is overwrite|0x4000",
+  ]
 }
 
 test "a word that breaks a rule is explained" {
   (code, lines) = run_demo(["log", "truncate"])
   expect code == 1
-  expect lines.last() == "rejected: append excludes truncate, but the word has truncate|append"
+  expect lines.last()
+    == "rejected: append excludes truncate, but the word has append from argument 1, truncate from argument 2"
+}
+
+test "every broken rule is printed, with its blame" {
+  (code, lines) = run_demo(["exclusive", "truncate"])
+  expect code == 1
+  expect lines[3..] == [
+    "rejected: exclusive requires create, but the word has -create from defaults, exclusive from argument 1",
+    "rejected: truncate requires access=write or access=both, but the word has access=read from defaults, truncate from argument 2",
+  ]
 }
 
 test "a misspelled name prints no word" {
