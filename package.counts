@@ -15,7 +15,7 @@
 =Schema_parse_override#51372351 226fa55c 4194304 abc380000080000001
 =Violation_text_for_Shown#b863bfb5 8288c5e9 1048576 f51780
 @./names
-=Names_describe#2b45faf6 49185a04 1048576 000180a3b884d626841b748410dd010001010001841b748e3f7e8ec3c784000284585b01000184cc0b801b7401000101985e01cb1001cb1001baff011b7401a0d001dbd3017c95011b74019d6b013a3d01a3b8801b7401000101985e01cb1001cb1001baff011b7401a0d001dbd3017c95011b74019d6b013a3d011b7480f080801b7401585b01000101000101000080
+=Names_describe#2b45faf6 4c6cbb3c 1048576 000180a3b884d626841b748410dd010001010001841b748e3f7e8ec3c784000284585b010001841204801b7401000101985e01cb1001cb1001baff011b7401a0d001dbd3017c95011b74019d6b013a3d01a3b8801b7401000101985e01cb1001cb1001baff011b7401a0d001dbd3017c95011b74019d6b013a3d011b7480f080801b7401585b01000101000101000080
 =Names_format_to#1a57820a 25fd90cf 4194304 0001801b74820001801b748a035a8a38b980e0408a000180a3b882a86e808e67801b748010dd010001010001801b748a3f7e8ac3c780000280000101000180000180bb3480949180a3b887614e871b748710dd010001010001871b74913f7e91c3c78700028774810100018776f8801b7401000101985e01cb1001cb1001baff011b7401a0d001dbd3017c95011b74019d6b013a3d011b7480f080801b7401585b01000101000101000080
 =Names_parse#9f2739b5 375b2358 4194304 cb1080abc379abc379000079000001abc380000080000001
 =Names_parse_by_window#c8ad926a aef6ec65 4194304 585b80cb1082cb1080ae927e1b74893a3d8885387e1b74893a3d8885387e1b74893a3d8885387e1b74893a3d88ba8a7e585b7e585b80abc384d3d8841b7484000101e226841b74840001841b748e46ba8e38b98ce0408e5f7b8461578400010100018400010110dd84000184caa201000101c6418400000110dd80abc30100010100010112e301c64101000001bb3480000080

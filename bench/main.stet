@@ -1,5 +1,5 @@
 // Times each call by itself: on the load's schema and traffic, and then on tiny and unusual input.
-import flagword { Declaration, Override, Schema }
+import flagword { Declaration, Layer, Override, Schema }
 import extra/timing
 import ./sample { Traffic }
 
@@ -33,6 +33,8 @@ fn main() {
   expressions = timing.inputs(traffic.expressions)
   stacks = timing.inputs(traffic.calls.map(call => (Int(call.overrides[0]) / 2, Int(call.depth))))
   to_declare = timing.inputs([sample.declarations()])
+  changes = timing.inputs(traffic.pool)
+  layers = traffic.pool.map(change => Layer { label: "command line", change })
 
   (tiny, strict) = (Schema([:flag("read", 0x1)]), Schema(many_rules(1024)))
   (odd, large) = (Schema(odd_names()), Schema(many_names(10_000)))
@@ -67,6 +69,12 @@ fn main() {
       out.clear()
       schema.format_to(edit out, word)
       out.size
+    })
+
+    bench.time("format_override", changes, change => schema.format_override(change))
+    bench.time("change_between", allowed, word => schema.change_between(traffic.defaults[0], word))
+    bench.time("trace 2 to 6", stacks, ((at, depth)) => {
+      schema.trace(traffic.defaults[0], layers[at..at + depth])
     })
 
     bench.time("declare", to_declare, list => Schema(list).allows(0))
