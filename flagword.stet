@@ -269,11 +269,24 @@ pub proof fn turning_off_is_never_ignored(
 // Writes any override as an expression that `parse_override` turns back into the same masks. It
 // uses the aliases whose bits it all decides in the same way, and chooses among them as `format`
 // does.
-pub fn Schema.format_override(self, change: Override) -> Text { @names.format_override(change) }
+pub fn Schema.format_override(self, change: Override) -> Text {
+  claim @names.reading(result) == change
+  claim terminates
+
+  @names.format_override(change)
+}
+
+// Printing an override and parsing it back never fails, and gives the same two masks.
+pub proof fn override_round_trip(schema: Schema, change: Override) {
+  claim if schema.format_override(change) returns text { schema.parse_override(text) == change }
+}
 
 // The override that turns one word into another. It decides the bits that differ, and the rest of
 // any mode that they're in.
 pub fn Schema.change_between(self, before: u64, after: u64) -> Override {
+  claim result.apply(before) == after
+  claim @names.is_widened(before ^ after, result.mask())
+
   decided = @names.widened(before ^ after)
   Override(clear: decided, set: after & decided)
 }

@@ -274,27 +274,39 @@ inline fn Place.term_for(self, word: u64) -> Int {
 
 // Widens a mask to the whole of each mode that it touches.
 pub fn Names.widened(self, mask: u64) -> u64 {
-  var wide = mask
-  for field in @fields {
-    if (field.mask & mask) != 0 { wide |= field.mask }
+  claim @is_widened(mask, result)
+
+  var in_fields: u64 = 0
+  spec var touched: u64 = 0
+  for number, field in @fields {
+    invariant are_bits_of(@fields, @named, touched, in_fields)
+    invariant every at in 0..64 {
+      has_bit(touched, at) == (at < number and touches(@fields, at, mask))
+    }
+
+    if (field.mask & mask) == 0 { continue }
+    proof one_more_field(@fields, @field_of_bit, @named, touched, in_fields, number)
+    in_fields |= field.mask
+    spec touched = touched | (u64(1) << number)
   }
 
-  wide
+  proof touched_fields_widen(self, mask, touched, in_fields)
+  mask | in_fields
+}
+
+// It has all or none of each field, as the mask has some or none, and the mask's unnamed bits.
+pub spec fn Names.is_widened(self, mask: u64, wide: u64) -> Bool {
+  (mask & ~wide) == 0 and (wide & ~mask & ~@named) == 0 and every field in @fields {
+    (wide & field.mask) == if (mask & field.mask) != 0 { field.mask } else { 0 }
+  }
 }
 
 // A mask in parts: a bit for each of `fields` that's wholly inside it, and the rest of its bits.
 pub type Parts { fields: u64, rest: u64, pub readonly mask: u64 }
 
 pub spec fn Names.has_parts(self, parts: Parts) -> Bool {
-  in_fields = parts.mask & ~parts.rest
   (parts.rest & ~parts.mask) == 0
-    and (in_fields & ~@named) == 0
-    and (every field in @fields {
-      (field.mask & in_fields) == 0 or (field.mask & ~in_fields) == 0
-    })
-    and every number in 0..64 {
-      has_bit(parts.fields, number) == touches(@fields, number, in_fields)
-    }
+    and are_bits_of(@fields, @named, parts.fields, parts.mask & ~parts.rest)
 }
 
 // Whether all of the parts' fields are among these.
@@ -304,14 +316,19 @@ pub fn Names.parts_of(self, mask: u64) -> Parts {
   claim @can_describe(result)
   claim @has_parts(result) and result.mask == mask
 
-  var inside: u64 = 0, rest = mask
+  var inside: u64 = 0, in_fields: u64 = 0
   for number, field in @fields {
+    invariant inside.bit_width() <= number
+    invariant are_bits_of(@fields, @named, inside, in_fields) and (in_fields & ~mask) == 0
+
     if (field.mask & ~mask) != 0 { continue }
+    proof one_more_field(@fields, @field_of_bit, @named, inside, in_fields, number)
     inside |= u64(1) << number
-    rest &= ~field.mask
+    in_fields |= field.mask
   }
 
-  Parts { fields: inside, rest, mask }
+  prove (mask & ~(mask & ~in_fields)) == in_fields by bits
+  Parts { fields: inside, rest: mask & ~in_fields, mask }
 }
 
 // Says what a word has in some parts, including what's off. It uses no aliases, since they would
@@ -324,12 +341,10 @@ pub simd fn Names.describe(self, word: u64, parts: Parts) -> Text {
   claim @reading(result) == part_of(word, parts.mask)
 
   var out = "", line = Line(), pending = parts.fields
-  spec var text: [u8] = []
   spec var covered: u64 = 0
   while pending != 0 {
     invariant pending <= parts.fields and (pending & ~parts.fields) == 0
-    invariant (covered & ~parts.mask) == 0
-    invariant out + line.text() == text and says(@meanings, text, word, covered)
+    invariant says(@meanings, out + line.text(), word, covered) and (covered & ~parts.mask) == 0
     invariant every number in 0..64 {
       if has_bit(pending, number) {
         number < @fields.size
@@ -342,11 +357,8 @@ pub simd fn Names.describe(self, word: u64, parts: Parts) -> Text {
 
     proof lowest_bit(pending)
     field = @fields[pending.trailing_zeros()]
-    proof field_is_spelled(@meanings, field, word)
-    proof say_more(@meanings, text, word, covered, field.text(word), part_of(word, field.mask))
     pending &= pending - 1
-    @write_field(edit out, edit line, field, word)
-    spec text = text + field.text(word) + "|"
+    @write_field(edit out, edit line, field, word, proof_only(covered))
     spec covered = covered | field.mask
   }
 
@@ -362,22 +374,34 @@ pub simd fn Names.describe(self, word: u64, parts: Parts) -> Text {
 // Writes the aliases that fit, then the other flags and whole modes from the lowest bit up, and
 // then what's left as numbers.
 pub fn Names.format_override(self, change: Override) -> Text {
+  claim @reading(result) == change
+
   (word, decided) = (change.set, change.mask())
   var out = "", line = Line(), said: u64 = 0
   for alias in @aliases {
+    invariant says(@meanings, out + line.text(), word, said) and (said & ~decided) == 0
+
     mask = alias.meaning.mask()
     fits = (mask & ~decided) == 0 and alias.meaning.holds_in(word)
     if not fits or (mask & ~said) == 0 { continue }
+    proof say_more(@meanings, out + line.text(), word, said, alias.name, alias.meaning)
     if not line.add(edit out, alias.term) { out.add("{alias.name}|") }
     said |= mask
   }
 
   var pending = decided & @named & ~said
   while pending != 0 {
+    invariant says(@meanings, out + line.text(), word, said) and (said & ~decided) == 0
+    invariant (pending & ~@named) == 0
+    decreases pending
+
+    proof lowest_bit(pending)
+    proof bit_of_both(pending, @named, pending.trailing_zeros())
     field = @field_at(pending.trailing_zeros())
+    proof bit_of_both(pending, field.mask, pending.trailing_zeros())
     pending &= ~field.mask
     if (field.mask & ~decided) != 0 { continue }
-    @write_field(edit out, edit line, field, word)
+    @write_field(edit out, edit line, field, word, proof_only(said))
     said |= field.mask
   }
 
@@ -385,15 +409,29 @@ pub fn Names.format_override(self, change: Override) -> Text {
   out
 }
 
-inline fn Names.write_field(self, edit out: Text, edit line: Line, field: Field, word: u64) {
+inline fn Names.write_field(
+  self,
+  edit out: Text,
+  edit line: Line,
+  field: Field,
+  word: u64,
+  said: ProofOnly<u64>,
+) {
   proved require any own in @fields { identical(own, field) }
-  claim out + line.text() == old out + (old line).text() + field.text(word) + "|"
+  proved require says(@meanings, out + line.text(), word, said)
+  claim says(@meanings, out + line.text(), word, said | field.mask)
 
+  spec text = out + line.text()
   proof top_bit(field.mask)
+  proof field_is_spelled(@meanings, field, word)
+  proof say_more(@meanings, text, word, said, field.text(word), part_of(word, field.mask))
   if not line.add(edit out, @term_at(field.mask.bit_width() - 1, word)) {
     field.format_to(edit out, word)
     out.push('|')
   }
+
+  prove out + line.text() == text + field.text(word) + "|"
+  prove part_of(word, field.mask).mask() == field.mask
 }
 
 // Ends a text with what the word has in the `rest` of its bits, as one number for those that are on

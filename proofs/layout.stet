@@ -152,6 +152,61 @@ spec fn touches(declared: [Field], number: Int, mask: u64) -> Bool {
   0 <= number < declared.size and (declared[number].mask & mask) != 0
 }
 
+// `numbers` has a bit for each of some fields, and `bits` is all of their bits and no others.
+spec fn are_bits_of(declared: [Field], named: u64, numbers: u64, bits: u64) -> Bool {
+  (bits & ~named) == 0 and every number, field in declared {
+    (bits & field.mask) == if has_bit(numbers, number) { field.mask } else { 0 }
+  }
+}
+
+proof fn one_more_field(
+  declared: [Field],
+  field_of_bit: [u8; 64],
+  named: u64,
+  numbers: u64,
+  bits: u64,
+  next: Size,
+) {
+  require are_laid_out(declared, field_of_bit, named), next < declared.size <= 64
+  require are_bits_of(declared, named, numbers, bits)
+
+  spec own = declared[next].mask
+  claim are_bits_of(declared, named, numbers | (u64(1) << next), bits | own)
+
+  prove every number, field in declared {
+    ((bits | own) & field.mask)
+      == if has_bit(numbers | (u64(1) << next), number) { field.mask } else { 0 }
+  } by {
+    prove has_bit(numbers | (u64(1) << next), number)
+      == (has_bit(numbers, number) or number == next)
+    prove number == next or (own & field.mask) == 0
+    if number == next {
+      prove ((bits | own) & field.mask) == field.mask by bits
+    } else {
+      prove ((bits | own) & field.mask) == (bits & field.mask) by bits
+    }
+  }
+}
+
+proof fn touched_fields_widen(known: Names, mask: u64, touched: u64, bits: u64) {
+  require are_bits_of(known.fields, known.named, touched, bits)
+  require every at in 0..64 { has_bit(touched, at) == touches(known.fields, at, mask) }
+  claim known.is_widened(mask, mask | bits)
+
+  prove every number, field in known.fields {
+    ((mask | bits) & field.mask) == if (mask & field.mask) != 0 { field.mask } else { 0 }
+  } by {
+    prove has_bit(touched, number) == ((mask & field.mask) != 0)
+    prove (bits & field.mask) == if (mask & field.mask) != 0 { field.mask } else { 0 }
+    field_is_widened(field.mask, mask, bits)
+  }
+}
+
+proof fn field_is_widened(own: u64, mask: u64, bits: u64) {
+  require (bits & own) == if (mask & own) != 0 { own } else { 0 }
+  claim ((mask | bits) & own) == (bits & own) by bits
+}
+
 proof fn top_bit(mask: u64) {
   require mask != 0
   claim has_bit(mask, mask.bit_width() - 1) by bits
