@@ -4,10 +4,10 @@ pub module
 
 must not panic
 
-part promises, tracing, proofs/sources
+part promises, tracing, proofs/blame, proofs/sources
 
 import ./names { Names, Parts }
-import ./overrides
+import ./overrides { applied_in_order, is_share, owner_of, owns_just }
 import ./rules { Rule, Rulebook }
 
 pub type Override = overrides.Override
@@ -328,6 +328,7 @@ inline fn Schema.violation(self, index: Size, word: u64) -> Violation {
   proved require @rulebook.rules[index].is_broken_by(word)
   claim result.declaration == @sources[index].declaration and result.rule == @sources[index].wording
   claim @is_explained(result, word)
+  claim @names.reading(result.found) is some(found) and found.mask() == @sources[index].parts.mask
 
   source = @sources[index]
   found = @names.describe(word, source.parts)

@@ -90,9 +90,15 @@ fn fold_by_loop(stack: [Override]) -> Override {
 // For each override in a stack, the part of it that no later one decides.
 pub fn shares_of(stack: [Override]) -> List<Override> {
   claim result.size == stack.size
+  claim every at, share in result { is_share(stack, at, share) }
 
   var shares = copy stack, decided_later: u64 = 0
   for at, change in reverse stack {
+    invariant shares.size == stack.size
+    invariant is_decided_from(stack, at, decided_later)
+    invariant every later in at..stack.size { is_share(stack, later, shares[later]) }
+
+    proof next_share(stack, at, decided_later)
     shares[at] = Override(clear: change.clear & ~decided_later, set: change.set & ~decided_later)
     decided_later |= change.mask()
   }
@@ -100,7 +106,26 @@ pub fn shares_of(stack: [Override]) -> List<Override> {
   shares
 }
 
-spec fn applied_in_order(stack: [Override], word: u64) -> u64 {
+// The position of the last override that decides the bit, or none if no override does.
+pub spec fn owner_of(stack: [Override], bit: Int) -> Int? {
+  stack.find_last_where(change => has_bit(change.mask(), bit))
+}
+
+// Whether these are all of the owner's bits, and no others.
+pub spec fn owns_just(stack: [Override], owner: Int?, bits: u64) -> Bool {
+  opaque
+
+  every bit in 0..64 { has_bit(bits, bit) == (owner_of(stack, bit) == owner) }
+}
+
+// It decides just the bits that the override at this position owns, and in the same way.
+pub spec fn is_share(stack: [Override], at: Int, share: Override) -> Bool {
+  0 <= at < stack.size
+    and owns_just(stack, at, share.mask())
+    and share.set == (stack[at].set & share.mask())
+}
+
+pub spec fn applied_in_order(stack: [Override], word: u64) -> u64 {
   last = stack.last() else return word
   last.apply(applied_in_order(stack[..stack.size - 1], word))
 }
@@ -145,4 +170,60 @@ proof fn again(a: Override, b: Override, c: Override, word: u64) {
   claim three_applied(a, b, c, once) == once
   claim b.apply(b.apply(word)) == b.apply(word)
   claim three_applied(a, a, b, three_applied(a, b, b, word)) == b.apply(a.apply(word))
+}
+
+spec fn is_decided_from(stack: [Override], start: Int, bits: u64) -> Bool {
+  every bit in 0..64 {
+    has_bit(bits, bit) == (owner_of(stack, bit) is some(at) and at >= start)
+  }
+}
+
+proof fn next_share(stack: [Override], at: Int, later: u64) {
+  require 0 <= at < stack.size, is_decided_from(stack, at + 1, later)
+
+  spec own = stack[at]
+  claim is_decided_from(stack, at, later | own.mask())
+  claim is_share(stack, at, Override(clear: own.clear & ~later, set: own.set & ~later))
+
+  share = Override(clear: own.clear & ~later, set: own.set & ~later)
+  prove share.mask() == (own.mask() & ~later)
+  prove owns_just(stack, at, own.mask() & ~later)
+}
+
+// A bit ends up as its owner decides, or stays as it was if it has none.
+pub proof fn owner_decides(stack: [Override], word: u64, bit: Int) {
+  require 0 <= bit < 64
+  decreases stack.size
+  claim has_bit(applied_in_order(stack, word), bit) == match owner_of(stack, bit) {
+    some(at) => has_bit(stack[at].set, bit)
+    none => has_bit(word, bit)
+  }
+
+  if stack.last() is some(last) {
+    earlier = stack[..stack.size - 1]
+    owner_decides(earlier, word, bit)
+    bit_is_applied(last, applied_in_order(earlier, word), bit)
+    prove has_bit(last.mask(), bit) or owner_of(stack, bit) == owner_of(earlier, bit)
+  }
+}
+
+proof fn bit_is_applied(change: Override, word: u64, bit: Int) {
+  require 0 <= bit < 64
+  claim has_bit(change.apply(word), bit)
+    == if has_bit(change.mask(), bit) { has_bit(change.set, bit) } else { has_bit(word, bit) }
+}
+
+// The bits that have no owner are those that the folded stack leaves alone.
+pub proof fn undecided_have_no_owner(stack: [Override], folded: Override) {
+  require every word: u64 { folded.apply(word) == applied_in_order(stack, word) }
+  claim owns_just(stack, none, ~folded.mask())
+
+  prove every bit in 0..64 {
+    has_bit(~folded.mask(), bit) == (owner_of(stack, bit) is none)
+  } by {
+    owner_decides(stack, 0, bit)
+    owner_decides(stack, u64.max_value(), bit)
+    bit_is_applied(folded, 0, bit)
+    bit_is_applied(folded, u64.max_value(), bit)
+  }
 }

@@ -54,6 +54,106 @@ spec fn Schema.is_explained(self, violation: Violation, word: u64) -> Bool {
     }
 }
 
+// It has each declaration that the word breaks, once and in declared order, and no other.
+spec fn Schema.lists_just_the_broken(self, broken: [BrokenRule], word: u64) -> Bool {
+  (every rule in broken { @is_violation(rule.violation, word) })
+    and (every later in 0..broken.size {
+      every earlier in 0..later {
+        broken[earlier].violation.declaration < broken[later].violation.declaration
+      }
+    })
+    and every position, declaration in @declarations {
+      if breaks(@names, word, declaration) {
+        any rule in broken { rule.violation.declaration == position }
+      }
+    }
+}
+
+// It has the position and the wording of a declaration that the word breaks, and explains it.
+spec fn Schema.is_violation(self, violation: Violation, word: u64) -> Bool {
+  opaque
+
+  @declarations.get(violation.declaration) is some(declaration)
+    and breaks(@names, word, declaration)
+    and is_wording_of(declaration, violation.rule)
+    and @is_explained(violation, word)
+}
+
+spec fn stack_of(layers: [Layer]) -> [Override] { layers.map(layer => layer.change) }
+
+// Its blame splits the bits that its explanation describes.
+spec fn is_blamed(known: Names, rule: BrokenRule, word: u64, layers: [Layer]) -> Bool {
+  known.reading(rule.violation.found) is some(described)
+    and is_blame_for(known, rule.blame, described.mask(), word, layers)
+}
+
+// There's one entry for the owner of each described bit, with the defaults first and then the
+// layers in order.
+spec fn is_blame_for(
+  known: Names,
+  blame: [Blame],
+  described: u64,
+  word: u64,
+  layers: [Layer],
+) -> Bool {
+  opaque
+
+  (every entry in blame { is_entry_for(known, entry, described, word, layers) })
+    and (every later in 0..blame.size {
+      every earlier in 0..later {
+        (blame[earlier].layer else -1) < (blame[later].layer else -1)
+      }
+    })
+    and every bit in 0..64 {
+      if has_bit(described, bit) {
+        any entry in blame { entry.layer == owner_of(stack_of(layers), bit) }
+      }
+    }
+}
+
+// It has its owner's label, and says what the word has in just the described bits that are that
+// owner's, of which there are some.
+spec fn is_entry_for(
+  known: Names,
+  entry: Blame,
+  described: u64,
+  word: u64,
+  layers: [Layer],
+) -> Bool {
+  opaque
+
+  is_label_of(layers, entry.layer, entry.label)
+    and known.reading(entry.found) is some(found)
+    and found.holds_in(word)
+    and found.mask() != 0
+    and every bit in 0..64 {
+      has_bit(found.mask(), bit)
+        == (has_bit(described, bit) and owner_of(stack_of(layers), bit) == entry.layer)
+    }
+}
+
+spec fn is_label_of(layers: [Layer], owner: Size?, label: [u8]) -> Bool {
+  at = owner else return label == "defaults"
+  at < layers.size and label == layers[at].label
+}
+
+// The entry's layer decides each of its bits that way, or the defaults have them so.
+spec fn was_said(known: Names, entry: Blame, defaults: u64, layers: [Layer]) -> Bool {
+  found = known.reading(entry.found) else return false
+  every bit in 0..64 {
+    if has_bit(found.mask(), bit) {
+      match entry.layer {
+        some(at) => layers.get(at) is some(layer)
+          and has_bit(
+            if has_bit(found.set, bit) { layer.change.set } else { layer.change.clear },
+            bit,
+          )
+        none => has_bit(defaults, bit) == has_bit(found.set, bit)
+      }
+    }
+  }
+}
+
 // A name is read as what it was declared to be.
 spec fn is_kept(known: Names, declaration: Declaration) -> Bool {
   match declaration {

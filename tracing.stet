@@ -31,20 +31,63 @@ BrokenRule is Shown {
 // Applies the layers to the defaults, from the first to the last. A bit is put down to the last
 // layer that decides it, or to the defaults if none does.
 pub fn Schema.trace(self, defaults: u64, layers: [Layer]) -> Trace {
+  claim result.word == applied_in_order(stack_of(layers), defaults)
+  claim result.shares.size == layers.size
+  claim every at, share in result.shares { is_share(stack_of(layers), at, share) }
+  claim @lists_just_the_broken(result.broken, result.word)
+  claim every rule in result.broken { is_blamed(@names, rule, result.word, layers) }
+  claim terminates
+
   stack = layers.map(layer => layer.change)
   folded = Override.fold(stack)
   word = folded.apply(defaults)
   shares = overrides.shares_of(stack)
+  prove stack == stack_of(layers)
+  proof overrides.undecided_have_no_owner(stack, folded)
   owners = owners_of(layers, shares, ~folded.mask())
+  Trace { word, shares, broken: @broken_rules(word, owners, proof_only(layers)) }
+}
 
+// Nobody is blamed for what they didn't say: an entry only repeats part of its own layer, or of the
+// defaults.
+pub proof fn blame_is_never_made_up(schema: Schema, defaults: u64, layers: [Layer]) {
+  claim if schema.trace(defaults, layers) returns traced {
+    every rule in traced.broken {
+      every entry in rule.blame { was_said(schema.names, entry, defaults, layers) }
+    }
+  }
+
+  if schema.trace(defaults, layers) returns traced {
+    prove every rule in traced.broken {
+      every entry in rule.blame { was_said(schema.names, entry, defaults, layers) }
+    } by {
+      blame_was_said(schema.names, rule, defaults, layers)
+    }
+  }
+}
+
+fn Schema.broken_rules(
+  self,
+  word: u64,
+  owners: [Owner],
+  layers: ProofOnly<List<Layer>>,
+) -> List<BrokenRule> {
+  proved require are_owners_of(layers, owners)
+  claim @lists_just_the_broken(result, word)
+  claim every rule in result { is_blamed(@names, rule, word, layers) }
+
+  proof rules_match(self, word)
   var broken = List<BrokenRule>()
   for index, rule in @rulebook.rules {
+    invariant @has_listed(broken, word, index)
+    invariant every listed in broken { is_blamed(@names, listed, word, layers) }
+
     if not rule.is_broken_by(word) { continue }
-    blame = blame_for(@names, word, @sources[index].parts.mask, owners)
+    blame = blame_for(@names, word, @sources[index].parts.mask, owners, layers)
     broken.push(BrokenRule { violation: @violation(index, word), blame })
   }
 
-  Trace { word, shares, broken }
+  broken
 }
 
 // The defaults or a layer, and the bits that are put down to it.
@@ -54,9 +97,14 @@ type Owner { layer: Size?, label: Str, bits: u64 }
 // of 64 layers.
 fn owners_of(layers: [Layer], shares: [Override], undecided: u64) -> List<Owner> {
   require shares.size == layers.size
+  proved require every at, share in shares { is_share(stack_of(layers), at, share) }
+  proved require owns_just(stack_of(layers), none, undecided)
+  claim are_owners_of(layers, result)
 
   var owners: List<Owner> = [Owner { layer: none, label: "defaults", bits: undecided }]
   for at, layer in layers {
+    invariant are_owners_before(layers, at, owners)
+
     bits = shares[at].mask()
     if bits != 0 { owners.push(Owner { layer: at, label: layer.label, bits }) }
   }
@@ -64,14 +112,29 @@ fn owners_of(layers: [Layer], shares: [Override], undecided: u64) -> List<Owner>
   owners
 }
 
-fn blame_for(known: Names, word: u64, described: u64, owners: [Owner]) -> List<Blame> {
+fn blame_for(
+  known: Names,
+  word: u64,
+  described: u64,
+  owners: [Owner],
+  layers: ProofOnly<List<Layer>>,
+) -> List<Blame> {
+  proved require are_owners_of(layers, owners)
+  claim is_blame_for(known, result, described, word, layers)
+
   var blame = List<Blame>()
-  for owner in owners {
+  for done, owner in owners {
+    invariant every entry in blame { is_entry_for(known, entry, described, word, layers) }
+    invariant has_blamed(blame, described, owners, done)
+
     bits = owner.bits & described
     if bits == 0 { continue }
     found = known.describe(word, known.parts_of(bits))
-    blame.push(Blame { layer: owner.layer, label: owner.label, found })
+    entry = Blame { layer: owner.layer, label: owner.label, found }
+    proof entry_is_right(known, entry, described, word, layers, owner.bits)
+    blame.push(entry)
   }
 
+  proof all_is_blamed(known, blame, described, word, layers, owners)
   blame
 }
