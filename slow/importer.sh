@@ -60,7 +60,7 @@ exits_with 0 a b c d e f
 cat > src/main.stet <<'END'
 must not panic
 
-import local/flagword { Override, Schema }
+import local/flagword { Layer, Override, Schema }
 
 const options = Schema([
   :flag("read", 0x1),
@@ -82,6 +82,11 @@ fn run() -> Bool {
   Console.print(line)
   options.check(word) catch violation {
     Console.print("{violation}")
+
+    traced = options.trace(0x3, stack.map(said => Layer { label: "user", change: said }))
+    Console.print(options.format_override(options.change_between(0x3, traced.word)))
+    for share in traced.shares { Console.print(options.format_override(share)) }
+    for rule in traced.broken { Console.print("{rule}") }
     return false
   }
 
@@ -104,6 +109,10 @@ exits_with 1 readonly level=high
 diff - "$work/printed" <<'END'
 write|level=255|0x80 true false readonly|read|level=high|0x80
 level=high requires write, but the word has -write|level=high
+readonly|level=high
+readonly
+level=high
+level=high requires write, but the word has -write from user, level=high from user
 END
 exits_with 2 'größe | -readonly'
 diff - "$work/printed" <<'END'
