@@ -395,11 +395,8 @@ pub fn Names.format_override(self, change: Override) -> Text {
     invariant (pending & ~@named) == 0
     decreases pending
 
-    proof lowest_bit(pending)
-    proof bit_of_both(pending, @named, pending.trailing_zeros())
     field = @field_at(pending.trailing_zeros())
-    proof bit_of_both(pending, field.mask, pending.trailing_zeros())
-    pending &= ~field.mask
+    pending &= (pending - 1) & ~field.mask
     if (field.mask & ~decided) != 0 { continue }
     @write_field(edit out, edit line, field, word, proof_only(said))
     said |= field.mask
