@@ -94,7 +94,7 @@ pub fn shares_of(stack: [Override]) -> List<Override> {
 
   var shares = copy stack, decided_later: u64 = 0
   for at, change in reverse stack {
-    invariant shares.size == stack.size
+    // `decided_later` is the bits that the later overrides own, and their shares are done.
     invariant is_decided_from(stack, at, decided_later)
     invariant every later in at..stack.size { is_share(stack, later, shares[later]) }
 
@@ -203,7 +203,6 @@ pub proof fn owner_decides(stack: [Override], word: u64, bit: Int) {
     earlier = stack[..stack.size - 1]
     owner_decides(earlier, word, bit)
     bit_is_applied(last, applied_in_order(earlier, word), bit)
-    prove has_bit(last.mask(), bit) or owner_of(stack, bit) == owner_of(earlier, bit)
   }
 }
 
@@ -223,7 +222,5 @@ pub proof fn undecided_have_no_owner(stack: [Override], folded: Override) {
   } by {
     owner_decides(stack, 0, bit)
     owner_decides(stack, u64.max_value(), bit)
-    bit_is_applied(folded, 0, bit)
-    bit_is_applied(folded, u64.max_value(), bit)
   }
 }

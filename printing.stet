@@ -279,6 +279,7 @@ pub fn Names.widened(self, mask: u64) -> u64 {
   var in_fields: u64 = 0
   spec var touched: u64 = 0
   for number, field in @fields {
+    // It has the whole of each field so far that the mask touches, and no other bit.
     invariant are_bits_of(@fields, @named, touched, in_fields)
     invariant every at in 0..64 {
       has_bit(touched, at) == (at < number and touches(@fields, at, mask))
@@ -327,7 +328,6 @@ pub fn Names.parts_of(self, mask: u64) -> Parts {
     in_fields |= field.mask
   }
 
-  prove (mask & ~(mask & ~in_fields)) == in_fields by bits
   Parts { fields: inside, rest: mask & ~in_fields, mask }
 }
 

@@ -42,7 +42,6 @@ pub fn Schema.trace(self, defaults: u64, layers: [Layer]) -> Trace {
   folded = Override.fold(stack)
   word = folded.apply(defaults)
   shares = overrides.shares_of(stack)
-  prove stack == stack_of(layers)
   proof overrides.undecided_have_no_owner(stack, folded)
   owners = owners_of(layers, shares, ~folded.mask())
   Trace { word, shares, broken: @broken_rules(word, owners, proof_only(layers)) }
@@ -79,6 +78,7 @@ fn Schema.broken_rules(
   proof rules_match(self, word)
   var broken = List<BrokenRule>()
   for index, rule in @rulebook.rules {
+    // No broken rule so far has been left out, put out of order or wrongly blamed.
     invariant @has_listed(broken, word, index)
     invariant every listed in broken { is_blamed(@names, listed, word, layers) }
 
@@ -124,6 +124,7 @@ fn blame_for(
 
   var blame = List<Blame>()
   for done, owner in owners {
+    // Each owner so far has the right entry, if it has a described bit.
     invariant every entry in blame { is_entry_for(known, entry, described, word, layers) }
     invariant has_blamed(blame, described, owners, done)
 

@@ -54,7 +54,6 @@ proof fn entry_is_right(
   require known.reading(entry.found) == names.part_of(word, owned & described)
   claim is_entry_for(known, entry, described, word, layers)
 
-  unfold owns_just(stack_of(layers), entry.layer, owned)
   prove names.part_of(word, owned & described).mask() == (owned & described)
 }
 
@@ -69,17 +68,6 @@ proof fn all_is_blamed(
   require are_owners_of(layers, owners), has_blamed(blame, described, owners, owners.size)
   require every entry in blame { is_entry_for(known, entry, described, word, layers) }
   claim is_blame_for(known, blame, described, word, layers)
-
-  prove every bit in 0..64 {
-    if has_bit(described, bit) {
-      any entry in blame { entry.layer == owner_of(stack_of(layers), bit) }
-    }
-  } by {
-    if owners.find_where(owner => owner.layer == owner_of(stack_of(layers), bit)) is some(at) {
-      unfold owns_just(stack_of(layers), owners[at].layer, owners[at].bits)
-      prove has_bit(owners[at].bits, bit) and (owners[at].bits & described) != 0
-    }
-  }
 }
 
 proof fn blame_was_said(known: Names, rule: BrokenRule, defaults: u64, layers: [Layer]) {
@@ -90,7 +78,6 @@ proof fn blame_was_said(known: Names, rule: BrokenRule, defaults: u64, layers: [
   claim every entry in rule.blame { was_said(known, entry, defaults, layers) }
 
   if known.reading(rule.violation.found) is some(described) {
-    unfold is_blame_for(known, rule.blame, described.mask(), word, layers)
     prove every entry in rule.blame { was_said(known, entry, defaults, layers) } by {
       entry_was_said(known, entry, described.mask(), defaults, layers)
     }
@@ -110,7 +97,6 @@ proof fn entry_was_said(
 
   claim was_said(known, entry, defaults, layers)
 
-  unfold is_entry_for(known, entry, described, word, layers)
   prove every bit in 0..64 {
     has_bit(word, bit) == match owner_of(stack_of(layers), bit) {
       some(at) => has_bit(layers[at].change.set, bit)

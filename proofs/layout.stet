@@ -180,6 +180,8 @@ proof fn one_more_field(
     prove has_bit(numbers | (u64(1) << next), number)
       == (has_bit(numbers, number) or number == next)
     prove number == next or (own & field.mask) == 0
+
+    // The new field is filled, and any other is left as it was.
     if number == next {
       prove ((bits | own) & field.mask) == field.mask by bits
     } else {
@@ -197,7 +199,6 @@ proof fn touched_fields_widen(known: Names, mask: u64, touched: u64, bits: u64) 
     ((mask | bits) & field.mask) == if (mask & field.mask) != 0 { field.mask } else { 0 }
   } by {
     prove has_bit(touched, number) == ((mask & field.mask) != 0)
-    prove (bits & field.mask) == if (mask & field.mask) != 0 { field.mask } else { 0 }
     field_is_widened(field.mask, mask, bits)
   }
 }
