@@ -1,12 +1,12 @@
 # flagword
 A Stet package for libraries that take their settings as one 64-bit word. Declare the word's flags,
 modes, aliases and rules once. You can then parse and print words, fold a stack of overrides into one
-clear mask and one set mask, and check a word against the rules.
+clear mask and one set mask, check a word against the rules, and see which layer of a stack broke one.
 
 Add it with `stet add DIR local/flagword`, where DIR is this folder.
 
 ```stet
-import local/flagword { Override, Schema }
+import local/flagword { Layer, Override, Schema }
 
 // As a constant, the schema is worked out at build time, and a mistake in it stops the build.
 const options = Schema([
@@ -26,14 +26,24 @@ fn main() {
   stack = ["append, sync=full", "-write, -sync"].map(text => options.parse_override(text))
   folded = Override.fold(stack)
   Console.print("clear {folded.clear}, set {folded.set}")  // clear 50, set 4
+  Console.print(options.format_override(folded))  // -write|append|sync=0
 
   options.check(folded.apply(defaults)) catch violation {
     Console.print("{violation}")  // append requires write, but the word has -write|append
   }
+
+  traced = options.trace(defaults, [
+    Layer { label: "config", change: stack[0] },
+    Layer { label: "user", change: stack[1] },
+  ])
+
+  // append requires write, but the word has append from config, -write from user
+  for rule in traced.broken { Console.print("{rule}") }
 }
 ```
 
-demo/main.stet folds its arguments over the flags for opening a file:
+demo/main.stet folds its arguments over the flags for opening a file, and says which of them broke
+each rule:
 
     stet build demo/main.stet -o tmp/demo
     tmp/demo log '-append, truncate'
@@ -69,6 +79,19 @@ Terms are separated by `|` or `,`, and apply from left to right.
 `-alias` is refused if the alias sets no bit, since there's no knowing what to put back. With `quiet`
 as `-verbose`, write `verbose` and not `-quiet`. That goes for aliases and rules too.
 
+## Traces
+`schema.trace(defaults, layers)` never fails. It puts each bit down to the last layer that decides it,
+even if that only repeats what was there, or to the defaults if no layer does.
+
+| In a `Trace` | What it is |
+|-|-|
+| `word` | The final word |
+| `shares` | For each layer, the part of its override that no later one decides |
+| `broken` | A `BrokenRule` for every rule that the final word breaks, in declared order |
+| `broken[i].violation` | The `Violation` that `check` would give for that rule |
+| `broken[i].blame` | A `Blame` for each owner of a bit that the violation describes, with the defaults first and then the layers in order |
+| `blame[j].layer`, `label`, `found` | The layer's position from 0 (none for the defaults), its label (`defaults` for the defaults), and its bits as text |
+
 ## Calls
 The times are from bench/main.stet on one x86-64 core, with 40 flags, 6 modes, 20 aliases and 60
 rules. It parses expressions of 1 to 8 terms, and prints words of about 10 options. That schema takes
@@ -79,8 +102,11 @@ about 80 KB.
 | `Schema(declarations)` | Makes a schema, or fails with a `SchemaError` | 170 µs |
 | `schema.parse(text)`, `parse_override(text)` | Reads a word or an `Override`, or fails with a `ParseError`. It doesn't check the rules | 57 ns |
 | `schema.format(word)`, `format_to(edit out, word)` | Prints the aliases that fit, broadest first, and then whatever they leave unsaid | 75 ns, 69 ns |
+| `schema.format_override(change)` | Prints an override in the same way, with what it clears too | 45 ns for 1 to 3 terms |
+| `schema.change_between(before, after)` | The override that decides each flag and unnamed bit that differs, and the whole of each mode that does | 40 ns |
 | `schema.allows(word)` | Says whether the word keeps every rule | 5 ns if so, or 17 ns |
 | `schema.check(word)` | Like `allows`, but fails with a `Violation` that explains the first broken rule | 50 ns to explain |
+| `schema.trace(defaults, layers)` | Gives a `Trace` of a stack, testing each rule by itself | 1.5 µs for 2 to 6 |
 | `Override(clear: a, set: b)`, `apply(word)`, `holds_in(word)` | Makes an override from masks, applies it, or tests whether a word already has it | |
 | `Override.fold(stack)`, `a.then(b)` | Combines overrides into one, whose `clear` and `set` masks never overlap | 6 ns for 2 to 6, or 1 ns each |
 
@@ -102,14 +128,15 @@ counts, which make it 3% faster. Take them again after changing the busy code:
 ## What's proved
 These hold for every list of declarations that `Schema` accepts, and for every word and expression.
 They're proved of the tuned code itself, with its tables, and assume only the claims of Stet's std.
-grammar.stet says what an expression means, promises.stet what a declaration does, and `spread` in
-fields.stet where a mode's number goes. The claims are in those words, so read them as part of the
-claims. The lemmas are in proofs/.
+grammar.stet says what an expression means, promises.stet what a declaration and a trace do,
+`spread` in fields.stet where a mode's number goes, and `owner_of` in overrides.stet whose a bit is.
+The claims are in those words, so read them as part of the claims. The lemmas are in proofs/.
 
 - **Round trip.** A printed word parses back, without failing, to the same bits, including bits with
-  no name. `format_to` leaves alone what the text already had.
-- **Printing.** Every printed term is true of the word, so no alias is printed that doesn't fit. If a
-  declared alias fits, each bit that it decides is decided by a printed term that's at least as broad.
+  no name. `format_to` leaves alone what the text already had. A printed override parses back to the
+  same clear mask and the same set mask.
+- **Printing.** Every term of a printed word is true of it, so no alias is printed that doesn't fit. If
+  a declared alias fits, each bit that it decides is decided by a printed term that's at least as broad.
 - **Parsing.** An expression is accepted just when the grammar accepts it, and has the grammar's
   meaning. Parsing and printing always end.
 - **Names.** `flag` and `-flag` set and clear the declared bit. `mode=value` and `mode=3` put the
@@ -122,6 +149,15 @@ claims. The lemmas are in proofs/.
   is true, and any word that has that breaks the same rule.
 - **Overrides.** A folded override does to every word exactly what its parts would do in order, and an
   override leaves alone the bits that it doesn't mention.
+- **The change between two words** turns the first into the second. It decides the whole of each flag
+  and mode that differs, the unnamed bits that differ, and nothing else.
+- **Tracing.** A trace's word is what its layers make of the defaults, in order. A share has just the
+  bits that its layer is the last to decide, as the layer decides them. The trace lists each declared
+  rule that the word breaks, once and in order, and no other, with its position, its wording, and an
+  explanation that's true and is enough to break it.
+- **Blame.** Each bit that the explanation describes is in just one entry: that of the last layer to
+  decide it, or of the defaults if none does. No entry is empty or has any other bit. The entries are
+  in order, have their owners' positions and labels, and say only what those owners said.
 - Nothing in the package can panic, short of running out of memory, so none of this rests on a check
   at run time. `allows` and `fold` never allocate.
 
@@ -138,14 +174,19 @@ The proofs stop short of these:
   schema's table, which is proved to have every declared name and value, but not to have only those.
 - **Which of an alias's off bits `-alias` clears too.** They're those of each whole mode that it turns
   on. A rule that uses `-alias` is proved to be checked by whatever it parses to.
-- **The position, term and problem in a `ParseError`,** and the messages that errors are shown with.
+- **The position, term and problem in a `ParseError`,** and the messages that errors and broken
+  rules are shown with.
 - **Which of the true texts is printed:** the order of aliases that are as broad, the order of flags
   and modes, that each term adds to those before it, which name a value gets, and when a mode at 0 is
-  shown. The same goes for an explanation.
+  shown. The same goes for an explanation, a blame entry and a printed override, including which
+  aliases that uses, and which bits are written as numbers.
+- **Which bits an explanation describes** beyond those that it needs, and that `trace` and `check` word
+  it alike.
 - **That usual terms take the fast path.** One that misses it still gets the proved answer.
 
 Every parse, parse error, printed word and explanation is compared, to the byte, with a plain version
-in tests/plain.tests, on the benchmark's calls and on made-up schemas and garbled expressions.
+in tests/plain.tests, on the benchmark's calls and on made-up schemas and garbled expressions. So are
+printed overrides, changes between words and whole traces, on made-up schemas.
 tests/model.tests compares words, aliases and rejections with a bit-by-bit model, which would also show
 a mistake in the grammar. slow/importer.sh adds the package to a new program, and releases the example
 above, and two programs under `must not panic`. test/guards.sh checks that no other guard is left to

@@ -31,7 +31,9 @@ exits_with 0
 diff - "$work/printed" <<'END'
 rw|sync=data|0x100
 clear 50, set 4
+-write|append|sync=0
 append requires write, but the word has -write|append
+append requires write, but the word has append from config, -write from user
 END
 
 # A program that must not panic, and only asks whether a word is allowed.
