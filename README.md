@@ -106,7 +106,7 @@ about 80 KB.
 | `schema.change_between(before, after)` | The override that decides each flag and unnamed bit that differs, and the whole of each mode that does | 40 ns |
 | `schema.allows(word)` | Says whether the word keeps every rule | 5 ns if so, or 17 ns |
 | `schema.check(word)` | Like `allows`, but fails with a `Violation` that explains the first broken rule | 50 ns to explain |
-| `schema.trace(defaults, layers)` | Gives a `Trace` of a stack, testing each rule by itself | 1.5 µs for 2 to 6 |
+| `schema.trace(defaults, layers)` | Gives a `Trace` of a stack, testing each rule by itself | 1.7 µs for 2 to 6 |
 | `Override(clear: a, set: b)`, `apply(word)`, `holds_in(word)` | Makes an override from masks, applies it, or tests whether a word already has it | |
 | `Override.fold(stack)`, `a.then(b)` | Combines overrides into one, whose `clear` and `set` masks never overlap | 6 ns for 2 to 6, or 1 ns each |
 
