@@ -1,7 +1,8 @@
 # Notes
 
 ## Open questions
-None.
+- Should a value's name that several modes have be refused by itself? The ticket doesn't say. It's
+  refused for now, since picking one of the modes could change the wrong bits without a word.
 
 ## Rules that must always hold
 1. A word that I print and parse back has the same bits, including bits with no name.
@@ -16,6 +17,9 @@ None.
 9. A bit is always put down to the last layer that decides it, or to the defaults if none does.
 10. A trace lists just the rules that its final word breaks, and that word is what folding the stack
     gives.
+11. A term that's accepted as a value's name does just what its long form, `mode=value`, does.
+12. A value may have the same name as a flag, a mode, an alias or another mode's value. That never gets
+    my declarations refused, and never changes what the flag, mode, alias or long form means.
 
 ## Other rules
 - An alias's breadth is the number of bits that it decides, on or off. Of two that are as broad, the
@@ -32,6 +36,9 @@ None.
 - An explanation lists flags and modes in the order that they were declared.
 - A word's mode at 0 is printed only if 0 has a name. Of two names for one value, the first is
   printed.
+- A word or an override has a value's name by itself if that reads back as the value, and otherwise the
+  long form with the same name. It doesn't turn to the value's other names. Explanations and blame
+  always have the long form.
 - An alias fits an override that decides all of the alias's bits, and in the same way. Those that fit
   are chosen and ordered as for a word. `-alias` is never printed.
 - After an override's aliases comes each flag, and each mode that it decides in full, that has a bit
@@ -56,6 +63,10 @@ None.
 - A name may look like a number, unless it would be read as one. So `0644` and
   `18446744073709551616` can name any bits, but a mode's value can't be named `9600`.
 - Flags and modes can't share a bit. They and the aliases can't share a name.
+- A value doesn't go by a name that a flag, a mode or an alias has. That holds wherever the alias is
+  declared, so its own expression and those of earlier aliases need the long form too.
+- A name that values of several modes have is refused by itself, with its own message.
+- `-value` and `value=1` are refused with the same message as `-mode=value`.
 - A bit or a mode value with no name passes the check, unless a rule says otherwise.
 - `-alias` means the same in a rule as in an expression, so a word has it only if applying it would
   change nothing. All of what the alias turns on has to be off, and a mode is off only at 0.
