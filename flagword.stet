@@ -6,6 +6,7 @@ must not panic
 
 part promises, tracing, proofs/blame, proofs/sources
 
+import ./fields
 import ./names { Names, Parts }
 import ./overrides { applied_in_order, is_share, owner_of, owns_just }
 import ./rules { Rule, Rulebook }
@@ -15,14 +16,14 @@ pub type SchemaProblem = names.SchemaProblem
 pub type ParseError = names.ParseError
 pub type ParseProblem = names.ParseProblem
 
-// An option in a rule is one term of an expression, such as "write", "-write", "sync=full" or an
-// alias. A word has the option if applying that term would change nothing.
+// An option in a rule is one term of an expression, such as "write", "-write", "sync=full", "full"
+// or an alias. A word has the option if applying that term would change nothing.
 pub type Declaration =
   // One bit.
   | flag(name: Text, mask: u64)
   // A field that holds a number, counted from the mask's lowest bit, and names for its values.
   | mode(name: Text, mask: u64, values: List<(Text, u64)>)
-  // A name for an expression, which may use any flag or mode, and the aliases before it.
+  // A name for an expression, which may use any flag, mode or value, and the aliases before it.
   | alias(name: Text, expression: Text)
   | requires(option: Text, needed: Text)
   | requires_any(option: Text, alternatives: List<Text>)
@@ -95,7 +96,7 @@ fn names_of(declarations: [Declaration]) -> Names fails SchemaError {
     result.is_finished() and every declaration in declarations { is_kept(result, declaration) }
   }
 
-  var known = Names()
+  var known = Names(settings_of(declarations))
   for position, declaration in declarations {
     invariant known.has_only_fields() and are_kept(known, declarations, position, 0)
 
@@ -118,6 +119,27 @@ fn names_of(declarations: [Declaration]) -> Names fails SchemaError {
 
   known.finish()
   known
+}
+
+// What each value's name does by itself, or none if several values have it. It leaves out the names
+// of flags, modes and aliases, even late ones, so that a name means the same in every expression.
+fn settings_of(declarations: [Declaration]) -> Map<Str, Override?> {
+  var settings = Map<Str, Override?>()
+  for declaration in declarations {
+    :mode(_, mask, values) = declaration else continue
+    for (name, number) in values {
+      setting = fields.deposit(number, mask).map(bits => Override(clear: mask, set: bits))
+      settings[name] = if settings.has(name) { none } else { setting }
+    }
+  }
+
+  for declaration in declarations {
+    if declaration is :flag(name, _) | :mode(name, _, _) | :alias(name, _) {
+      settings.swap_remove(name)
+    }
+  }
+
+  settings
 }
 
 fn add_if_field(edit known: Names, declaration: Declaration) fails SchemaProblem {

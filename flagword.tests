@@ -96,6 +96,8 @@ test word_of {
   "read|write"                      => 0x3
   " read , + write | sync = full\n" => 0x23
   "sync=all"                        => 0x20
+  "full"                            => 0x20
+  "data|all"                        => 0x20
   "sync=3"                          => 0x30
   "level=5"                         => 0x8100
   "read|0x8000000000000000"         => 0x8000_0000_0000_0001
@@ -124,7 +126,7 @@ test parse_problem {
   "READ"                => (0, :unknown_name)
   "read write"          => (0, :unknown_name)
   "--read"              => (0, :unknown_name)
-  "full"                => (0, :unknown_name)
+  "FULL"                => (0, :unknown_name)
   "é|read"              => (0, :unknown_name)
   "0644"                => (0, :bad_number)
   "0x10000000000000000" => (0, :bad_number)

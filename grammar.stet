@@ -44,6 +44,7 @@ spec fn read_name(meanings: Meanings, name: [u8], is_off: Bool) -> Override? {
   match try meanings.get(name) {
     :switch(on, off) => if is_off { off } else { on }
     :mode(mode) => if is_off { Override(clear: mode.mask) } else { none }
+    :value(setting) => if is_off { none } else { setting }
   }
 }
 

@@ -56,8 +56,8 @@ type Field { name: Text, mask: u64, value_names: Box<Map<u64, Text>>? } where ma
 type Alias { name: Text, meaning: Override, term: Term }
 
 // A switch is a name that's turned on by itself, and off with a minus sign. An alias that
-// turns nothing on has no `off`.
-type Meaning = switch(on: Override, off: Override?) | mode(Box<Mode>)
+// turns nothing on has no `off`. A value's name has no `setting` if several modes have it.
+type Meaning = switch(on: Override, off: Override?) | mode(Box<Mode>) | value(setting: Override?)
 type Meanings = Map<Text, Meaning>
 
 pub type Names {
@@ -104,10 +104,18 @@ fn are_blocks_in_range(blocks: [AliasBlock], alias_count: Size) -> Bool {
   blocks.all(block => block.start + block.size <= alias_count)
 }
 
-pub fn Names.new() -> Names {
+// Starts with the values' names, which no flag, mode or alias can then have. A bad name is left for
+// `add_mode` to refuse.
+pub fn Names.new(settings: Map<Str, Override?>) -> Names {
   claim result.has_only_fields()
 
-  Names {}
+  var meanings = Meanings()
+  meanings.reserve(settings.size)
+  for name, setting in settings {
+    if is_name(name) { meanings[name] = :value(setting) }
+  }
+
+  Names { meanings }
 }
 
 // No alias has been added yet, so each field's terms have small positions.

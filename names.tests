@@ -34,7 +34,7 @@ test parse_number {
 
 // A miss gives the same answer slowly, so no proof or comparison would notice one.
 test "usual terms are found in the index, with the padding that people write" {
-  var known = Names()
+  var known = Names(Map())
   known.add_flag("read", 0x1)
   known.add_mode("sync", 0x30, [("full", 2)])
   known.add_alias("safe", "read|sync=full")

@@ -11,6 +11,7 @@ pub table ParseProblem | message: Str {
   unknown_value        | "the mode has no such value"
   value_too_large      | "the number doesn't fit in the mode"
   nothing_to_turn_off  | "the alias turns nothing on, so it can't be turned off"
+  ambiguous_value      | "several modes have that value, so write it as mode=value"
 }
 
 // `at` is where the term starts in the expression, in bytes.
@@ -164,6 +165,8 @@ fn Names.parse_term(self, term: Str) -> Override fails ParseProblem {
     some(_) if value is not none => fail :unexpected_value
     some(:mode(mode)) => Override(clear: mode.mask)
     some(:switch(on, off)) => if is_off { off else fail :nothing_to_turn_off } else { on }
+    some(:value(_)) if is_off => fail :unexpected_value
+    some(:value(setting)) => setting else fail :ambiguous_value
     none => {
       if name.is_empty() { fail :missing_name }
       bits = parse_number(name) else fail unless_numeric(name, :unknown_name)

@@ -27,6 +27,7 @@ spec fn Field.has_meaning(self, meaning: Meaning) -> Bool {
       and has_safe_values(mode.bits_of)
       and @value_names is some(value_names)
       and every bits, name in value_names.value { mode.bits_of.get(name) == bits }
+    :value(_) => false
   }
 }
 

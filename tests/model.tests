@@ -61,9 +61,14 @@ fn Model.add_mode(edit self, edit rng: Rng, name: Str, mask: u64, bits: [Int]) {
   var values = List<(Text, u64)>()
   for number in 0..1 << bits.size {
     is_named = rng.below(2) == 0
-    if is_named { values.push(("v{number}", u64(number))) }
+
+    // A name that's this mode's own is a term by itself too.
+    is_own = rng.below(2) == 0
+    value = if is_own { "{name}_v{number}" } else { "v{number}" }
+    if is_named { values.push((value, u64(number))) }
     steps = List.filled_by(bits.size, digit => (bits[digit], is_on(u64(number), digit)))
-    @terms.push(Term { text: if is_named { "{name}=v{number}" } else { "{name}={number}" }, steps })
+    @terms.push(Term { text: if is_named { "{name}={value}" } else { "{name}={number}" }, steps })
+    if is_named and is_own { @terms.push(Term { text: value, steps }) }
   }
 
   @declarations.push(:mode(name, mask, values))

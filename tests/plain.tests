@@ -96,11 +96,21 @@ fn PlainSchema.parse_term(self, term: Str) -> Override fails ParseProblem {
     some(:switch(on, off)) => if is_off { off else fail :nothing_to_turn_off } else { on }
     none => {
       if name.is_empty() { fail :missing_name }
+      if @modes_with(name) is [mode, ..] {
+        if is_off or value is not none { fail :unexpected_value }
+        if @modes_with(name).size > 1 { fail :ambiguous_value }
+        return @parse_term("{mode.name}={name}")
+      }
+
       bits = parse_number(name) else fail unless_numeric(name, :unknown_name)
       if value is not none { fail :unexpected_value }
       if is_off { Override(clear: bits) } else { Override(set: bits) }
     }
   }
+}
+
+fn PlainSchema.modes_with(self, value: Str) -> List<Field> {
+  @fields.filter(field => field.mode is some(mode) and mode.values.any(named => named.0 == value))
 }
 
 fn Mode.parse_value(self, value: Str) -> u64 fails ParseProblem {

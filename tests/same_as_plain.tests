@@ -48,7 +48,15 @@ test "the benchmark's calls get the plain answers" {
 }
 
 // A schema in the making, with the terms that it can read so far.
-data Draft { declarations: List<Declaration> = [], terms: List<Text> = [], name_count: Size = 0 }
+data Draft {
+  declarations: List<Declaration> = [],
+  terms: List<Text> = [],
+  name_count: Size = 0,
+  untaken: List<Text> = common_names,  // Those that no flag, mode or alias has yet.
+}
+
+// Each of these may name values of several modes, and a flag, a mode or an alias too.
+const common_names: List<Text> = ["on", "off", "auto", "4k", "größe", "c".repeat(33)]
 
 fn any_word(edit rng: Rng) -> u64 { (u64(rng.below(1 << 32)) << 32) | u64(rng.below(1 << 32)) }
 
@@ -62,14 +70,30 @@ fn Draft.any_name(edit self, edit rng: Rng) -> Text {
   "{"a".repeat(rng.below(longest))}{letter}{@name_count}{"z".repeat(rng.below(longest))}"
 }
 
+fn Draft.any_declared_name(edit self, edit rng: Rng) -> Text {
+  if @untaken.is_empty() or rng.below(25) > 0 { return @any_name(edit rng) }
+  @untaken.remove(rng.below(@untaken.size))
+}
+
 fn Draft.add_mode(edit self, edit rng: Rng, name: Str, mask: u64) {
   largest = u64.max_value() >> (64 - mask.count_ones())
+  var common = copy common_names
   values = List.filled_by(rng.below(6), _ => {
-    (@any_name(edit rng), any_word(edit rng) & largest & [0, 3, largest][rng.below(3)])
+    value = if rng.below(3) == 0 {
+      common.remove(rng.below(common.size))
+    } else {
+      @any_name(edit rng)
+    }
+
+    (value, any_word(edit rng) & largest & [0, 3, largest][rng.below(3)])
   })
 
   @declarations.push(:mode(name, mask, values))
-  for (value, _) in values { @terms.push("{name}={value}") }
+  for (value, _) in values {
+    @terms.push("{name}={value}")
+    if not common_names.has(value) { @terms.extend([value, "+{value}"]) }
+  }
+
   @terms.extend(["-{name}", "{name}=0", "{name}={any_word(edit rng) & largest}"])
 }
 
@@ -82,7 +106,7 @@ fn Draft.add_fields(edit self, edit rng: Rng) {
     width = if kind < 7 { 1 } else { min(1 + rng.below([4, 4, 12][rng.below(3)]), free.size) }
     var mask: u64 = 0
     for bit in free.split_off(free.size - width) { mask |= u64(1) << bit }
-    name = @any_name(edit rng)
+    name = @any_declared_name(edit rng)
     if kind < 7 {
       @declarations.push(:flag(name, mask))
       @terms.extend([name, "+{name}", "-{name}"])
@@ -108,7 +132,7 @@ fn any_draft(edit rng: Rng) -> Draft {
   var draft = Draft {}
   draft.add_fields(edit rng)
   for _ in 0..rng.below([4, 30, 80][rng.below(3)]) {
-    name = draft.any_name(edit rng)
+    name = draft.any_declared_name(edit rng)
     draft.declarations.push(:alias(name, draft.any_expression(edit rng, 4)))
     draft.terms.push(name)
   }
@@ -147,6 +171,10 @@ test "made-up schemas read good and garbled expressions as the plain version doe
     pair.compare_text(text.replace("=", pick(edit rng, [" =", "= ", " = "])))
     pair.compare_text(text + pick(edit rng, [" ", "|", ", ", "\u{0}"]))
     pair.compare_text(garbled(edit rng, text))
+  }
+
+  for name in common_names {
+    for text in [name, "-{name}", "{name}=1", "0 | +{name} | 0"] { pair.compare_text(text) }
   }
 }
 

@@ -1,0 +1,131 @@
+// Examples of a mode's value going by its own name, and of names that it has to share.
+import flagword { Declaration, Override, ParseError, ParseProblem, Schema, SchemaError }
+
+const declarations: List<Declaration> = [
+  :mode("access", 0x3, [("read", 0), ("write", 1), ("both", 2)]),
+  :flag("create", 0x40),
+  :flag("exclusive", 0x80),
+  :flag("append", 0x400),
+  :flag("truncate", 0x200),
+  :mode("sync", 0x3000, [("data", 1), ("full", 2)]),
+  :alias("new", "create|exclusive"),
+  :alias("overwrite", "access=write|create|truncate"),
+  :alias("log", "access=write|create|append"),
+  :requires("exclusive", "create"),
+  :requires_any("truncate", ["access=write", "access=both"]),
+  :excludes("append", "truncate"),
+  :forbids("access=3"),
+]
+
+const open_flags = Schema(declarations)
+
+test "a value's name decides the whole of its mode" {
+  expect open_flags.parse(each("write|create", "access=write|create")) == 0x41
+  expect open_flags.parse_override("+both, full") == Override(clear: 0x1001, set: 0x2002)
+  expect open_flags.parse_override("write, read") == Override(clear: 0x3)
+}
+
+fn refusal(schema: Schema, expression: Str) -> (Int, ParseProblem)? {
+  _ = schema.parse(expression) catch error { return (error.at, error.problem) }
+  none
+}
+
+fn open_refusal(expression: Str) -> (Int, ParseProblem)? { refusal(open_flags, expression) }
+
+test open_refusal {
+  "create|-write"        => (7, :unexpected_value)
+  "create|-access=write" => (7, :unexpected_value)
+  "-read"                => (0, :unexpected_value)
+  "write=1"              => (0, :unexpected_value)
+  "WRITE"                => (0, :unknown_name)
+  "access"               => (0, :missing_value)
+  "sync=write"           => (0, :unknown_value)
+  "write, -access"       => none
+}
+
+test "an alias and a rule can use a value's name, and the explanation has the long form" {
+  schema =
+    Schema(declarations + [:alias("journal", "write|append|full"), :excludes("full", "truncate")])
+  expect schema.parse("journal") == 0x2401
+  expect schema.format(0x2401) == "journal"
+  expect schema.parse_override("-journal") == Override(clear: 0x3403)
+  schema.check(0x2201) catch violation {
+    expect violation.declaration == 14
+    expect "{violation}" == "full excludes truncate, but the word has truncate|sync=full"
+    return
+  }
+
+  expect false
+}
+
+test "an alias can use the name of a value that's declared after it" {
+  expect Schema([:alias("safe", "full"), :mode("sync", 0x3, [("full", 2)])]).parse("safe") == 0x2
+}
+
+// Most of these values share a name with something else.
+const crowded = Schema([
+  :flag("early", 0x100),
+  :mode("color", 0x7, [("auto", 1), ("early", 2), ("late", 3), ("pager", 4), ("tty", 1)]),
+  :mode("pager", 0x70, [("auto", 1), ("less", 2), ("quiet", 3), ("color", 4), ("late", 5)]),
+  :mode("wide", 0xff_0000, [("auto", 1), ("wide", 2), ("0644", 3), ("größe", 4)]),
+  :flag("late", 0x200),
+  :alias("quiet", "pager=less|early"),
+])
+
+fn crowded_change(expression: Str) -> (u64, u64) {
+  change = crowded.parse_override(expression)
+  (change.clear, change.set)
+}
+
+test crowded_change {
+  "early"       => (0, 0x100)
+  "-early"      => (0x100, 0)
+  "late"        => (0, 0x200)
+  "quiet"       => (0x50, 0x120)
+  "-quiet"      => (0x170, 0)
+  "-pager"      => (0x70, 0)
+  "color=early" => (0x5, 0x2)
+  "pager=quiet" => (0x40, 0x30)
+  "pager=auto"  => (0x60, 0x10)
+  "tty"         => (0x6, 0x1)
+  "0644"        => (0xfc_0000, 0x3_0000)
+  "+größe"      => (0xfb_0000, 0x4_0000)
+}
+
+fn crowded_refusal(expression: Str) -> (Int, ParseProblem)? { refusal(crowded, expression) }
+
+test crowded_refusal {
+  "auto"        => (0, :ambiguous_value)
+  "less, +auto" => (6, :ambiguous_value)
+  "-auto"       => (0, :unexpected_value)
+  "pager"       => (0, :missing_value)
+  "color"       => (0, :missing_value)
+  "wide"        => (0, :missing_value)
+}
+
+test "a name that several modes have is refused with advice" {
+  _ = crowded.parse("auto") catch error {
+    expect "{error}"
+      == "can't read 'auto' at byte 0: several modes have that value, so write it as mode=value"
+    return
+  }
+
+  expect false
+}
+
+test "an alias that was declared by hand for a value keeps its minus sign" {
+  schema = Schema(declarations + [:alias("write", "access=write")])
+  expect schema.parse("write|create") == 0x41
+  expect schema.parse_override("-write") == Override(clear: 0x3)
+  expect schema.format(0x41) == "write|create"
+}
+
+// Otherwise `write` would mean one thing in that expression, and another everywhere else.
+test "an alias's name never stands for a value, even before the alias is declared" {
+  first = Declaration.alias(each("write", "earlier"), "write")
+  problem = ParseError { at: 0, term: "write", problem: :unknown_name }
+  expect Schema(declarations + [first, :alias("write", "both")]) fails SchemaError {
+    declaration: 13,
+    problem: :bad_expression(problem),
+  }
+}
