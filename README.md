@@ -21,7 +21,7 @@ const options = Schema([
 
 fn main() {
   defaults = options.parse("rw | sync=data | 0x100")
-  Console.print(options.format(defaults))  // rw|sync=data|0x100
+  Console.print(options.format(defaults))  // rw|data|0x100
 
   stack = ["append, sync=full", "-write, -sync"].map(text => options.parse_override(text))
   folded = Override.fold(stack)

@@ -271,7 +271,7 @@ test text_of {
   0x7                   => "rw|rx"
   0x1b                  => "journal"
   0x1f                  => "journal|rx"
-  0x2b                  => "rw|append|sync=full"
+  0x2b                  => "rw|append|full"
   0x41                  => "frozen|create"
   0x30                  => "sync=3"
   0x8140                => "create|level=5"
@@ -281,7 +281,7 @@ test text_of {
 
 test "a mode is printed at 0 only if that value has a name" {
   schema = Schema([:mode("access", 0x3, [("read", 0)]), :mode("sync", 0xc, [("data", 1)])])
-  expect schema.format(0) == "access=read"
+  expect schema.format(0) == "read"
 }
 
 test "format_to keeps what the text already has" {

@@ -51,7 +51,10 @@ SchemaProblem is Shown {
 type Mode { mask: u64, bits_of: Map<Text, u64> }
 
 // A flag or a mode. Only a mode has `value_names`, whose keys are the bits in the word.
-type Field { name: Text, mask: u64, value_names: Box<Map<u64, Text>>? } where mask != 0
+type Field { name: Text, mask: u64, value_names: Box<Map<u64, ValueName>>? } where mask != 0
+
+// A name stands alone if it's read as this value even without its mode.
+type ValueName { text: Text, stands_alone: Bool }
 
 type Alias { name: Text, meaning: Override, term: Term }
 
@@ -97,7 +100,9 @@ fn are_owners_in_range(field_of_bit: [u8; 64], field_count: Size) -> Bool {
 }
 
 fn are_places_in_range(places: [Place; 64], term_count: Size) -> Bool {
-  places.all(place => Int(place.first_term) + Int(place.value_mask) < term_count)
+  places.all(place => {
+    Int(place.first_term) + Int(place.short_offset) + Int(place.value_mask) < term_count
+  })
 }
 
 fn are_blocks_in_range(blocks: [AliasBlock], alias_count: Size) -> Bool {
@@ -141,19 +146,25 @@ pub fn Names.add_mode(edit self, name: Str, mask: u64, values: [(Text, u64)]) fa
 
   if mask == 0 { fail :empty_mask }
 
-  var mode = Mode { mask, bits_of: Map() }, value_names = Map<u64, Text>()
+  var mode = Mode { mask, bits_of: Map() }, value_names = Map<u64, ValueName>()
   for (value, number) in values {
     if not is_name(value) { fail :bad_name(value) }
     if mode.bits_of.has(value) { fail :duplicate_name(value) }
     bits = fields.deposit(number, mask) else fail :value_too_large(value)
     mode.bits_of[value] = bits
-    if not value_names.has(bits) { value_names[bits] = value }
+    if value_names.has(bits) { continue }
+    stands_alone = is_value(@meanings, value, Override(clear: mask, set: bits))
+    value_names[bits] = ValueName { text: value, stands_alone }
   }
 
   has_zero = value_names.has(0)
   @add_field(Field { name, mask, value_names: Box.of(value_names) }, :mode(Box.of(mode)))
   if has_zero { @printed_when_zero |= mask }
   proof mode_is_read(self, name, mask, values)
+}
+
+fn is_value(meanings: Meanings, name: Str, setting: Override) -> Bool {
+  meanings.get(name) is some(:value(own)) and own == setting
 }
 
 // The flags and modes have to be added first.

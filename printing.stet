@@ -2,13 +2,18 @@
 
 part of names
 
-// A mode is narrow if it has no gaps and at most this many bits. Each of its values gets a term.
-const narrow_width = 4
-const max_field_terms = (1 << narrow_width) + 1
+// A mode's value is `sync=full` in the long form. In the short form it's `full`, if that name
+// stands alone.
+type Form = long | short
 
-// A word's term for a field is `first_term + ((word >> shift) & value_mask)`. That's the blank term
-// for a mode that isn't narrow.
-type Place { first_term: u16 = 0, shift: Shift = 0, value_mask: u8 = 0 }
+// A mode is narrow if it has no gaps and at most this many bits. Each of its values gets a term in
+// each form.
+const narrow_width = 4
+const max_field_terms = 2 * (1 << narrow_width) + 1
+
+// A word's term for a field is `first_term + ((word >> shift) & value_mask)`, or `short_offset`
+// after that in the short form. That's the blank term for a mode that isn't narrow.
+type Place { first_term: u16 = 0, short_offset: u8 = 0, shift: Shift = 0, value_mask: u8 = 0 }
 type Shift = u8 where it < 64
 type LowerBits = u64 where it < 1 << 63
 
@@ -22,30 +27,27 @@ fn Names.spell_out(edit self, field: Field) {
   if largest >= 1 << narrow_width or not (largest + 1).is_power_of_two() { return }
 
   top = field.mask.bit_width() - 1
-  place = Place { first_term: u16(@terms.size), shift: Shift(shift), value_mask: u8(largest) }
-  proof narrow_mask(field.mask)
-  proof top_bit(field.mask)
-  for value in 0..Int(largest) + 1 {
-    invariant are_spelled(@meanings, @terms)
-    invariant (old @terms).is_prefix_of(@terms)
-    invariant @terms.size == place.first_term + value
-
-    bits = u64(value) << shift
-    prove (bits & field.mask) == bits by bits
-    proof field_is_spelled(@meanings, field, bits)
-    var text = ""
-    field.format_to(edit text, bits)
-    @terms.push(Term(text, Override(clear: field.mask, set: bits)))
+  is_mode = field.value_names is not none
+  place = Place {
+    first_term: u16(@terms.size),
+    short_offset: if is_mode { u8(largest) + 1 } else { 0 },
+    shift: Shift(shift),
+    value_mask: u8(largest),
   }
 
-  if field.value_names is not none {
+  proof narrow_mask(field.mask)
+  proof top_bit(field.mask)
+  spell_values(edit @terms, field, place, :long)
+  if is_mode {
+    spell_values(edit @terms, field, place, :short)
     proof name_is_spelled(@meanings, field.name)
     @terms.push(Term("-{field.name}", Override(clear: field.mask)))
   }
 
   proof {
     more_terms_keep_places(@fields, @named, @places, old @terms, @terms)
-    place_leads_to_terms(place, @terms, field)
+    place_leads_to_form(place, @terms, field, :long)
+    place_leads_to_form(place, @terms, field, :short)
   }
 
   @places[top] = place
@@ -53,6 +55,18 @@ fn Names.spell_out(edit self, field: Field) {
   proof {
     new_place_is_right(@fields, @field_of_bit, @named, old @places, @places, @terms, top)
     narrow_field_is_kept_together(@fields, @field_of_bit, @named, old @lower_bits)
+  }
+}
+
+fn spell_values(edit spelled: List<Term>, field: Field, place: Place, form: Form) {
+  require place.value_mask <= field.mask >> place.shift
+  claim spelled.size == old spelled.size + place.value_mask + 1
+
+  for value in 0..Int(place.value_mask) + 1 {
+    bits = u64(value) << place.shift
+    var text = ""
+    field.format_to(edit text, bits, form)
+    spelled.push(Term(text, Override(clear: field.mask, set: bits)))
   }
 }
 
@@ -161,17 +175,17 @@ pub simd fn Names.format_to(self, edit out: Text, word: u64) {
     bit = pending.trailing_zeros()
     proof take_lowest(@fields, @field_of_bit, @named, pending, word, covered)
     spec own = @fields[@field_of_bit[bit]]
-    proof field_is_spelled(@meanings, own, word)
-    proof say_more(@meanings, text, word, covered, own.text(word), part_of(word, own.mask))
+    proof field_is_spelled(@meanings, own, word, :short)
+    proof say_more(@meanings, text, word, covered, own.text(word, :short), part_of(word, own.mask))
     pending &= pending - 1
-    if not line.add(edit out, @term_at(bit, word)) {
+    if not line.add(edit out, @term_at(bit, word, :short)) {
       field = @field_at(bit)
-      field.format_to(edit out, word)
+      field.format_to(edit out, word, :short)
       out.push('|')
       pending &= ~field.mask
     }
 
-    spec text = text + own.text(word) + "|"
+    spec text = text + own.text(word, :short) + "|"
     spec covered = covered | own.mask
   }
 
@@ -256,20 +270,24 @@ fn Names.top_bits(self, bits: u64) -> u64 {
   (((bits & @lower_bits) + @lower_bits) | bits) & ~@lower_bits
 }
 
-inline fn Names.term_at(self, bit: Int, word: u64) -> read Term {
+inline fn Names.term_at(self, bit: Int, word: u64, form: Form) -> read Term {
   require 0 <= bit < 64
 
   // It's the term of the field that has this bit, for the value that the word has there.
   claim every field in @fields {
-    if has_bit(field.mask, bit) { is_blank_or(result, field.text(word)) }
+    if has_bit(field.mask, bit) { is_blank_or(result, field.text(word, form)) }
   }
 
-  proof place_is_right(@fields, @field_of_bit, @named, @places, @terms, bit, word)
-  @terms[@places[bit].term_for(word)]
+  proof place_is_right(@fields, @field_of_bit, @named, @places, @terms, bit, word, form)
+  @terms[@places[bit].term_for(word, form)]
 }
 
-inline fn Place.term_for(self, word: u64) -> Int {
-  Int(@first_term) + Int(u8.wrap(word >> @shift) & @value_mask)
+inline fn Place.term_for(self, word: u64, form: Form) -> Int {
+  @start_of(form) + Int(u8.wrap(word >> @shift) & @value_mask)
+}
+
+inline fn Place.start_of(self, form: Form) -> Int {
+  Int(@first_term) + if form == :short { Int(@short_offset) } else { 0 }
 }
 
 // Widens a mask to the whole of each mode that it touches.
@@ -332,7 +350,7 @@ pub fn Names.parts_of(self, mask: u64) -> Parts {
 }
 
 // Says what a word has in some parts, including what's off. It uses no aliases, since they would
-// hide which part is missing.
+// hide which part is missing, and the long form, so that the reader sees which mode to mend.
 pub simd fn Names.describe(self, word: u64, parts: Parts) -> Text {
   require @can_describe(parts)
   proved require @has_parts(parts)
@@ -358,7 +376,7 @@ pub simd fn Names.describe(self, word: u64, parts: Parts) -> Text {
     proof lowest_bit(pending)
     field = @fields[pending.trailing_zeros()]
     pending &= pending - 1
-    @write_field(edit out, edit line, field, word, proof_only(covered))
+    @write_field(edit out, edit line, field, word, :long, proof_only(covered))
     spec covered = covered | field.mask
   }
 
@@ -398,7 +416,7 @@ pub fn Names.format_override(self, change: Override) -> Text {
     field = @field_at(pending.trailing_zeros())
     pending &= (pending - 1) & ~field.mask
     if (field.mask & ~decided) != 0 { continue }
-    @write_field(edit out, edit line, field, word, proof_only(said))
+    @write_field(edit out, edit line, field, word, :short, proof_only(said))
     said |= field.mask
   }
 
@@ -412,6 +430,7 @@ inline fn Names.write_field(
   edit line: Line,
   field: Field,
   word: u64,
+  form: Form,
   said: ProofOnly<u64>,
 ) {
   proved require any own in @fields { identical(own, field) }
@@ -420,14 +439,14 @@ inline fn Names.write_field(
 
   spec text = out + line.text()
   proof top_bit(field.mask)
-  proof field_is_spelled(@meanings, field, word)
-  proof say_more(@meanings, text, word, said, field.text(word), part_of(word, field.mask))
-  if not line.add(edit out, @term_at(field.mask.bit_width() - 1, word)) {
-    field.format_to(edit out, word)
+  proof field_is_spelled(@meanings, field, word, form)
+  proof say_more(@meanings, text, word, said, field.text(word, form), part_of(word, field.mask))
+  if not line.add(edit out, @term_at(field.mask.bit_width() - 1, word, form)) {
+    field.format_to(edit out, word, form)
     out.push('|')
   }
 
-  prove out + line.text() == text + field.text(word) + "|"
+  prove out + line.text() == text + field.text(word, form) + "|"
   prove part_of(word, field.mask).mask() == field.mask
 }
 
@@ -477,26 +496,38 @@ fn Names.field_at(self, bit: Int) -> read Field {
   @fields[@field_of_bit[bit]]
 }
 
-fn Field.format_to(self, edit out: Text, word: u64) {
-  claim out == old out + @text(word)
+fn Field.format_to(self, edit out: Text, word: u64, form: Form) {
+  claim out == old out + @text(word, form)
 
-  if @value_names is none and (word & @mask) == 0 { out.push('-') }
-  out.add(@name)
-  value_names = @value_names else return
-  out.push('=')
-  match value_names.get(word & @mask) {
-    some(name) => out.add(name)
+  value_names = @value_names else {
+    if (word & @mask) == 0 { out.push('-') }
+    out.add(@name)
+    return
+  }
+
+  named = value_names.get(word & @mask)
+  if not (form == :short and named is some(name) and name.stands_alone) {
+    out.add(@name)
+    out.push('=')
+  }
+
+  match named {
+    some(name) => out.add(name.text)
     none => out.add_u64(fields.extract(word, @mask))
   }
 }
 
 // The term that says what a word has in this field.
-spec fn Field.text(self, word: u64) -> [u8] {
+spec fn Field.text(self, word: u64, form: Form) -> [u8] {
   opaque
 
   value_names = @value_names else return if (word & @mask) == 0 { "-" + @name } else { @name }
   match value_names.get(word & @mask) {
-    some(name) => @name + "=" + name
+    some(name) => if form == :short and name.stands_alone {
+      name.text
+    } else {
+      @name + "=" + name.text
+    }
     none => @name + "=" + decimal(fields.gathered(word, @mask))
   }
 }

@@ -104,11 +104,15 @@ proof fn carry_stays_inside(bits: u64, lower_bits: LowerBits, mask: u64) {
 spec fn is_blank_or(term: Term, text: [u8]) -> Bool { term.size == 0 or term.text() == text }
 
 spec fn leads_to_terms(place: Place, spelled: [Term], field: Field) -> Bool {
+  leads_to_form(place, spelled, field, :long) and leads_to_form(place, spelled, field, :short)
+}
+
+spec fn leads_to_form(place: Place, spelled: [Term], field: Field, form: Form) -> Bool {
   opaque
 
   every word: u64 {
-    place.term_for(word) < spelled.size
-      and is_blank_or(spelled[place.term_for(word)], field.text(word))
+    place.term_for(word, form) < spelled.size
+      and is_blank_or(spelled[place.term_for(word, form)], field.text(word, form))
   }
 }
 
@@ -218,23 +222,23 @@ proof fn narrow_mask(mask: u64) {
   claim (mask >> mask.trailing_zeros()) <<% mask.trailing_zeros() == mask by bits
 }
 
-proof fn place_leads_to_terms(place: Place, spelled: [Term], field: Field) {
+proof fn place_leads_to_form(place: Place, spelled: [Term], field: Field, form: Form) {
   require u64(place.value_mask) <<% place.shift == field.mask
-  require place.first_term + place.value_mask < spelled.size
+  require place.start_of(form) + place.value_mask < spelled.size
   require every value in 0..Int(place.value_mask) + 1 {
-    is_blank_or(spelled[place.first_term + value], field.text(u64(value) <<% place.shift))
+    is_blank_or(spelled[place.start_of(form) + value], field.text(u64(value) <<% place.shift, form))
   }
 
-  claim leads_to_terms(place, spelled, field)
+  claim leads_to_form(place, spelled, field, form)
 
   prove every word: u64 {
-    place.term_for(word) < spelled.size
-      and is_blank_or(spelled[place.term_for(word)], field.text(word))
+    place.term_for(word, form) < spelled.size
+      and is_blank_or(spelled[place.term_for(word, form)], field.text(word, form))
   } by {
     value = u8.wrap(word >> place.shift) & place.value_mask
     value_in_place(word, place.shift, place.value_mask)
-    unfold field.text(word)
-    unfold field.text(u64(value) <<% place.shift)
+    unfold field.text(word, form)
+    unfold field.text(u64(value) <<% place.shift, form)
     fields.only_the_mask_matters(word, u64(value) <<% place.shift, field.mask)
   }
 }
@@ -268,14 +272,15 @@ proof fn place_is_right(
   spelled: [Term],
   bit: Int,
   word: u64,
+  form: Form,
 ) {
   require are_laid_out(declared, field_of_bit, named),
     are_placed(declared, named, places, spelled),
     0 <= bit < 64
 
-  spec id = places[bit].term_for(word)
+  spec id = places[bit].term_for(word, form)
   claim id < spelled.size
   claim every field in declared {
-    if has_bit(field.mask, bit) { is_blank_or(spelled[id], field.text(word)) }
+    if has_bit(field.mask, bit) { is_blank_or(spelled[id], field.text(word, form)) }
   }
 }

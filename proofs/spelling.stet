@@ -26,7 +26,7 @@ spec fn Field.has_meaning(self, meaning: Meaning) -> Bool {
     :mode(mode) => mode.mask == @mask
       and has_safe_values(mode.bits_of)
       and @value_names is some(value_names)
-      and every bits, name in value_names.value { mode.bits_of.get(name) == bits }
+      and every bits, name in value_names.value { mode.bits_of.get(name.text) == bits }
     :value(_) => false
   }
 }
@@ -86,15 +86,15 @@ proof fn decimal_is_read(number: Int) {
   claim read_number(decimal(number)) == u64(number)
 }
 
-proof fn field_is_spelled(meanings: Meanings, field: Field, word: u64) {
+proof fn field_is_spelled(meanings: Meanings, field: Field, word: u64, form: Form) {
   require has_safe_names(meanings), field.is_in(meanings)
-  claim spells(meanings, field.text(word), part_of(word, field.mask))
+  claim spells(meanings, field.text(word, form), part_of(word, field.mask))
 
-  unfold field.text(word)
+  unfold field.text(word, form)
   if field.value_names is some(value_names) {
     if value_names.get(word & field.mask) is some(value) {
-      prove is_safe_name(value)
-      setting_is_spelled(meanings, field.name, value)
+      prove is_safe_name(value.text)
+      setting_is_spelled(meanings, field.name, value.text)
     } else {
       number = fields.gathered(word, field.mask)
       decimal_is_read(number)

@@ -29,7 +29,7 @@ sed -n '/^```stet$/,/^```$/p' "$package/README.md" | grep -v '^```' > src/main.s
 stet release
 exits_with 0
 diff - "$work/printed" <<'END'
-rw|sync=data|0x100
+rw|data|0x100
 clear 50, set 4
 -write|append|sync=0
 append requires write, but the word has -write|append
@@ -109,11 +109,11 @@ exits_with 0 'größe, -read'
 echo 'readonly|read|größe|0x80 true true write|größe|0x80' | diff - "$work/printed"
 exits_with 1 readonly level=high
 diff - "$work/printed" <<'END'
-write|level=255|0x80 true false readonly|read|level=high|0x80
+write|level=255|0x80 true false readonly|read|high|0x80
 level=high requires write, but the word has -write|level=high
-readonly|level=high
+readonly|high
 readonly
-level=high
+high
 level=high requires write, but the word has -write from user, level=high from user
 END
 exits_with 2 'größe | -readonly'

@@ -27,7 +27,7 @@ fn reprinted(expression: Str) -> Text {
 test reprinted {
   "log, -truncate, exclusive"         => "log|new|-truncate"
   "create|append"                     => "create|append"
-  "-log"                              => "access=read|-create|-append"
+  "-log"                              => "read|-create|-append"
   ""                                  => "0"
   "-sync, -append, truncate"          => "truncate|-append|sync=0"
   "0x1000, -0x10001, 0x20000, append" => "append|0x21000|-0x10001"
@@ -59,7 +59,7 @@ fn change_between(before: u64, after: u64) -> (u64, u64, Text) {
 }
 
 test change_between {
-  0x441, 0x10242 => (0x401, 0x10202, "access=both|truncate|-append|0x10000")
+  0x441, 0x10242 => (0x401, 0x10202, "both|truncate|-append|0x10000")
   0x1000, 0x3000 => (0, 0x3000, "sync=3")
   0x441, 0x441   => (0, 0, "0")
   0x11000, 0     => (0x13000, 0, "sync=0|-0x10000")
@@ -125,7 +125,7 @@ test "a rule that's broken only partway up the stack doesn't count" {
   ])
 
   expect traced.word == 0x20c0
-  expect traced.share_texts() == ["exclusive", "0", "create|sync=full"]
+  expect traced.share_texts() == ["exclusive", "0", "create|full"]
   expect traced.broken.is_empty()
 }
 

@@ -161,6 +161,12 @@ fn Field.format(self, word: u64) -> Text {
   "{@name}={mode.name_in(word) else "{mode.number_in(word)}"}"
 }
 
+// A value's name is enough, unless a flag, a mode, an alias or another mode's value has it too.
+fn PlainSchema.short_form(self, field: Field, word: u64) -> Text {
+  name = field.mode?.name_in(word) else return field.format(word)
+  if @meanings.has(name) or @modes_with(name).size > 1 { field.format(word) } else { name }
+}
+
 fn PlainSchema.unnamed(self) -> u64 {
   var unnamed = u64.max_value()
   for field in @fields { unnamed &= ~field.mask }
@@ -180,7 +186,7 @@ pub fn PlainSchema.format(self, word: u64) -> Text {
     field = @fields.first_where(field => ((field.mask & ~said) >> bit) & 1 == 1) else continue
     is_named_zero = field.mode is some(mode) and mode.name_in(0) is not none
     if ((word >> bit) & 1) == 1 or is_named_zero {
-      terms.push(field.format(word))
+      terms.push(@short_form(field, word))
       said |= field.mask
     }
   }
@@ -219,7 +225,7 @@ pub fn PlainSchema.format_override(self, change: Override) -> Text {
   })
 
   for field in whole.sorted_by(field => bits_of(field.mask & unsaid)[0]) {
-    terms.push(field.format(change.set))
+    terms.push(@short_form(field, change.set))
   }
 
   for field in whole { unsaid &= ~field.mask }

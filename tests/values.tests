@@ -1,5 +1,5 @@
 // Examples of a mode's value going by its own name, and of names that it has to share.
-import flagword { Declaration, Override, ParseError, ParseProblem, Schema, SchemaError }
+import flagword { Declaration, Layer, Override, ParseError, ParseProblem, Schema, SchemaError }
 
 const declarations: List<Declaration> = [
   :mode("access", 0x3, [("read", 0), ("write", 1), ("both", 2)]),
@@ -41,6 +41,37 @@ test open_refusal {
   "access"               => (0, :missing_value)
   "sync=write"           => (0, :unknown_value)
   "write, -access"       => none
+}
+
+fn text_of(word: u64) -> Text { open_flags.format(word) }
+
+test text_of {
+  0x41   => "write|create"
+  0x2002 => "both|full"
+  0x1241 => "overwrite|data"
+  0x3003 => "access=3|sync=3"
+  0      => "read"
+}
+
+fn reprinted(text: Str) -> Text { open_flags.format_override(open_flags.parse_override(text)) }
+
+test reprinted {
+  "sync=data, -append, access=both" => "both|-append|data"
+  "-log"                            => "read|-create|-append"
+  "-sync"                           => "sync=0"
+}
+
+test "a trace's shares print in the short form, and its blame has the long one" {
+  traced = open_flags.trace(0, [
+    Layer { label: "config", change: open_flags.parse_override("both, truncate") },
+    Layer { label: "command line", change: open_flags.parse_override("read") },
+  ])
+
+  expect traced.word == 0x200
+  expect traced.shares.map(share => open_flags.format_override(share)) == ["truncate", "read"]
+  expect traced.broken.map(rule => rule.violation.declaration) == [10]
+  expect "{traced.broken[0]}"
+    == "truncate requires access=write or access=both, but the word has truncate from config, access=read from command line"
 }
 
 test "an alias and a rule can use a value's name, and the explanation has the long form" {
@@ -101,6 +132,23 @@ test crowded_refusal {
   "pager"       => (0, :missing_value)
   "color"       => (0, :missing_value)
   "wide"        => (0, :missing_value)
+}
+
+fn crowded_text(word: u64) -> Text {
+  text = crowded.format(word)
+  expect crowded.parse(text) == word
+  text
+}
+
+test crowded_text {
+  0x1      => "color=auto"  // Its other name, `tty`, isn't used.
+  0x2      => "color=early"
+  0x24     => "color=pager|less"
+  0x233    => "color=late|pager=quiet|late"
+  0x1_0010 => "pager=auto|wide=auto"
+  0x2_0000 => "wide=wide"
+  0x3_0000 => "0644"
+  0x4_0000 => "größe"
 }
 
 test "a name that several modes have is refused with advice" {
