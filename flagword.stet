@@ -127,6 +127,7 @@ fn settings_of(declarations: [Declaration]) -> Map<Str, Override?> {
   var settings = Map<Str, Override?>()
   for declaration in declarations {
     :mode(_, mask, values) = declaration else continue
+    settings.reserve(values.size)
     for (name, number) in values {
       setting = fields.deposit(number, mask).map(bits => Override(clear: mask, set: bits))
       settings[name] = if settings.has(name) { none } else { setting }

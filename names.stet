@@ -101,7 +101,7 @@ fn are_owners_in_range(field_of_bit: [u8; 64], field_count: Size) -> Bool {
 
 fn are_places_in_range(places: [Place; 64], term_count: Size) -> Bool {
   places.all(place => {
-    Int(place.first_term) + Int(place.short_offset) + Int(place.value_mask) < term_count
+    Int(place.first_term) + Int(place.long_offset) + Int(place.value_mask) < term_count
   })
 }
 

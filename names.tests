@@ -34,15 +34,29 @@ test parse_number {
 
 // A miss gives the same answer slowly, so no proof or comparison would notice one.
 test "usual terms are found in the index, with the padding that people write" {
-  var known = Names(Map())
+  var settings = Map<Str, Override?>()
+  settings["full"] = Override(clear: 0x30, set: 0x20)
+  var known = Names(settings)
   known.add_flag("read", 0x1)
   known.add_mode("sync", 0x30, [("full", 2)])
   known.add_alias("safe", "read|sync=full")
   known.finish()
 
-  text = each("read", "-read", "+read", " read ", " +safe", "-safe", "sync=full", "sync=3", "-sync")
+  for text in ["read", "-read", "+read", " read ", " +safe", "-safe"] { expect known.finds(text) }
+  for text in ["sync=full", "full", " +full", "sync=3", "-sync"] { expect known.finds(text) }
+}
+
+test "spelling modes in both forms leaves room in the index for an alias after them" {
+  var known = Names(Map())
+  for mode in 0..14 { known.add_mode("mode{mode}", u64(0xf) << (4 * mode), []) }
+  known.add_alias("last", "mode0=1")
+  known.finish()
+  expect known.finds("last") and known.finds("-last")
+}
+
+fn Names.finds(self, text: Str) -> Bool {
   var bytes = window.empty()
   _ = window.fill(edit bytes, text)
   (start, size) = window.trimmed(bytes, 0, text.size)
-  expect known.index.find(known.terms, bytes, start, size) == known.parse(text)
+  @index.find(@terms, bytes, start, size) == @parse(text)
 }

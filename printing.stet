@@ -11,9 +11,9 @@ type Form = long | short
 const narrow_width = 4
 const max_field_terms = 2 * (1 << narrow_width) + 1
 
-// A word's term for a field is `first_term + ((word >> shift) & value_mask)`, or `short_offset`
-// after that in the short form. That's the blank term for a mode that isn't narrow.
-type Place { first_term: u16 = 0, short_offset: u8 = 0, shift: Shift = 0, value_mask: u8 = 0 }
+// A word's term for a field is `first_term + ((word >> shift) & value_mask)`, or `long_offset`
+// after that in the long form. That's the blank term for a mode that isn't narrow.
+type Place { first_term: u16 = 0, long_offset: u8 = 0, shift: Shift = 0, value_mask: u8 = 0 }
 type Shift = u8 where it < 64
 type LowerBits = u64 where it < 1 << 63
 
@@ -30,16 +30,16 @@ fn Names.spell_out(edit self, field: Field) {
   is_mode = field.value_names is not none
   place = Place {
     first_term: u16(@terms.size),
-    short_offset: if is_mode { u8(largest) + 1 } else { 0 },
+    long_offset: if is_mode { u8(largest) + 1 } else { 0 },
     shift: Shift(shift),
     value_mask: u8(largest),
   }
 
   proof narrow_mask(field.mask)
   proof top_bit(field.mask)
-  spell_values(edit @terms, field, place, :long)
+  spell_values(edit @terms, field, place, :short)
   if is_mode {
-    spell_values(edit @terms, field, place, :short)
+    spell_values(edit @terms, field, place, :long)
     proof name_is_spelled(@meanings, field.name)
     @terms.push(Term("-{field.name}", Override(clear: field.mask)))
   }
@@ -287,7 +287,7 @@ inline fn Place.term_for(self, word: u64, form: Form) -> Int {
 }
 
 inline fn Place.start_of(self, form: Form) -> Int {
-  Int(@first_term) + if form == :short { Int(@short_offset) } else { 0 }
+  Int(@first_term) + if form == :long { Int(@long_offset) } else { 0 }
 }
 
 // Widens a mask to the whole of each mode that it touches.

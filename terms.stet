@@ -32,13 +32,13 @@ pub fn Term.new(text: Str, meaning: Override) -> Term {
   Term { row, size: TermSize(letters.size), meaning }
 }
 
-pub const max_indexed = 256
+pub const max_indexed = 512
 const slot_bits = 12
 const seed_count = 32
 
 // Finds a term with one probe. It misses one that lost its slot to another or isn't among the first
 // `max_indexed`, so a miss only means that the caller has to look in the slow way.
-pub type Index { seed: u64 = 0, slots: [u8; 1 << slot_bits] = [0; 1 << slot_bits] }
+pub type Index { seed: u64 = 0, slots: [u16; 1 << slot_bits] = [0; 1 << slot_bits] }
 
 pub fn Index.empty() -> Index { Index {} }
 
@@ -52,7 +52,9 @@ pub fn Index.new(terms: [Term]) -> Index {
     for id, key in keys {
       if terms[id].size == 0 { continue }
       edit slot = index.slots[index.slot_of(key)]
-      if slot == 0 { slot = u8(id) } else { lost += 1 }
+
+      // No seed would part equal keys, such as those of a term that's the same in both forms.
+      if slot == 0 { slot = u16(id) } else if keys.get(slot) != key { lost += 1 }
     }
 
     if lost < fewest_lost { (best, fewest_lost) = (index, lost) }

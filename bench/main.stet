@@ -19,6 +19,14 @@ fn odd_names() -> List<Declaration> {
   ]
 }
 
+// Modes of this many bits, with a name for every value.
+fn named_modes(count: Size, width: Size) -> List<Declaration> {
+  List.filled_by(count, mode => {
+    values = List.filled_by(1 << width, number => ("value{number}of{mode}", u64(number)))
+    Declaration.mode("mode{mode}", ((u64(1) << width) - 1) << (width * mode), values)
+  })
+}
+
 fn many_names(count: Size) -> List<Declaration> {
   [Declaration.mode("id", 0xffff_ffff, List.filled_by(count, id => ("value{id}", u64(id))))]
     + List.filled_by(count, id => Declaration.alias("alias{id}", "id=value{id}"))
@@ -32,12 +40,19 @@ fn main() {
   rejected = timing.inputs(words.filter(word => not schema.allows(word)))
   expressions = timing.inputs(traffic.expressions)
   stacks = timing.inputs(traffic.calls.map(call => (Int(call.overrides[0]) / 2, Int(call.depth))))
+  printed = timing.inputs(words[..2000].map(word => schema.format(word)))
   to_declare = timing.inputs([sample.declarations()])
   changes = timing.inputs(traffic.pool)
   layers = traffic.pool.map(change => Layer { label: "command line", change })
 
   (tiny, strict) = (Schema([:flag("read", 0x1)]), Schema(many_rules(1024)))
   (odd, large) = (Schema(odd_names()), Schema(many_names(10_000)))
+  (narrow, wide) = (Schema(named_modes(15, 4)), Schema(named_modes(4, 6)))
+  narrow_texts =
+    timing.inputs(words[..2000].map(word => narrow.format(word & 0xfff_ffff_ffff_ffff)))
+  wide_words = words[..2000].map(word => word & 0xff_ffff)
+  (wide_texts, wide_inputs) =
+    (timing.inputs(wide_words.map(word => wide.format(word))), timing.inputs(wide_words))
   by_alias = Schema(many_rules(0) + [:alias("wide", "flag0|flag63"), :requires("flag1", "wide")])
   alias_words = timing.inputs(words.map(word => u64(word.count_ones() & 2) | 0x8000_0000_0000_0001))
   (ones, twos) = (timing.inputs([u64(1)]), timing.inputs([2]))
@@ -64,6 +79,7 @@ fn main() {
     })
 
     bench.time("parse", expressions, text => schema.parse(text))
+    bench.time("parse a printed word", printed, text => schema.parse(text))
     bench.time("format", allowed, word => schema.format(word))
     bench.time("format_to", allowed, word => {
       out.clear()
@@ -90,6 +106,9 @@ fn main() {
     bench.time("unusual: parse odd names", odd_texts, text => odd.parse(text))
     bench.time("unusual: parse numbers", number_texts, text => odd.parse(text))
     bench.time("unusual: parse 9,000 terms", long_texts, text => schema.parse(text))
+    bench.time("unusual: parse 15 narrow modes", narrow_texts, text => narrow.parse(text))
+    bench.time("unusual: parse 4 wide modes", wide_texts, text => wide.parse(text))
+    bench.time("unusual: format 4 wide modes", wide_inputs, word => wide.format(word))
     bench.time("unusual: format odd names", odd_words, word => odd.format(word))
     bench.time("unusual: format 64 flags", ones, one => strict.format(0 -% one))
     bench.time("unusual: format, 10,000 aliases", ids, word => large.format(word))
