@@ -10,15 +10,15 @@ const open_flags = Schema([
   :flag("append", 0o2000),
   :flag("close-on-exec", 0o2000000),
   :alias("new", "create | exclusive"),
-  :alias("overwrite", "access=write | create | truncate"),
-  :alias("log", "access=write | create | append"),
+  :alias("overwrite", "write | create | truncate"),
+  :alias("log", "write | create | append"),
   :requires("exclusive", "create"),
   :requires_any("truncate", ["access=write", "access=both"]),
   :excludes("append", "truncate"),
   :forbids("access=3"),
 ])
 
-const defaults = open_flags.parse("access=read | close-on-exec")
+const defaults = open_flags.parse("read | close-on-exec")
 
 fn main() -> u8 {
   stack = Env.args().map(argument => open_flags.parse_override(argument.utf8_lossy())) catch error {

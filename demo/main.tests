@@ -17,6 +17,16 @@ test "later arguments override earlier ones" {
   ]
 }
 
+test "a mode's value goes by its own name" {
+  (code, lines) = run_demo(["write | create"])
+  expect code == 0
+  expect lines == [
+    "the change is write|create",
+    "clear 0x2, set 0x41",
+    "0x80041 is write|create|close-on-exec",
+  ]
+}
+
 test "a word that breaks a rule is explained" {
   (code, lines) = run_demo(["log", "truncate"])
   expect code == 1
