@@ -4,7 +4,7 @@ pub module
 
 must not panic
 
-part promises, tracing, proofs/blame, proofs/sources
+part promises, tracing, proofs/blame, proofs/sources, proofs/values
 
 import ./fields
 import ./names { Names, Parts }
@@ -48,6 +48,7 @@ pub type Schema {
 } where sources.size == rulebook.rules.size and can_explain(names, sources)
   claim @names.is_finished()
   claim every declaration in @declarations { is_kept(@names, declaration) }
+  claim are_values_kept(@names, @declarations)
   claim are_rules_of(@names, @declarations, @declarations.size, @rulebook.rules, @sources)
 
 // Where a rule was declared, how it reads, and what its explanation describes.
@@ -96,9 +97,13 @@ fn names_of(declarations: [Declaration]) -> Names fails SchemaError {
     result.is_finished() and every declaration in declarations { is_kept(result, declaration) }
   }
 
-  var known = Names(settings_of(declarations))
+  claim if succeeds { are_values_kept(result, declarations) }
+
+  settings = settings_of(declarations)
+  var known = Names(settings)
   for position, declaration in declarations {
     invariant known.has_only_fields() and are_kept(known, declarations, position, 0)
+    invariant known.has_settings(settings)
 
     spec earlier = known
     add_if_field(edit known, declaration) catch problem {
@@ -110,6 +115,7 @@ fn names_of(declarations: [Declaration]) -> Names fails SchemaError {
 
   for position, declaration in declarations {
     invariant are_kept(known, declarations, declarations.size, position)
+    invariant known.has_settings(settings)
 
     :alias(name, expression) = declaration else continue
     known.add_alias(name, expression) catch problem {
@@ -118,23 +124,36 @@ fn names_of(declarations: [Declaration]) -> Names fails SchemaError {
   }
 
   known.finish()
+  proof values_are_kept(known, declarations, settings)
   known
 }
 
 // What each value's name does by itself, or none if several values have it. It leaves out the names
 // of flags, modes and aliases, even late ones, so that a name means the same in every expression.
 fn settings_of(declarations: [Declaration]) -> Map<Str, Override?> {
+  claim are_settings_of(declarations, result)
+
   var settings = Map<Str, Override?>()
-  for declaration in declarations {
+  for position, declaration in declarations {
+    // Each name so far has its value's setting, or none if it has come up twice.
+    invariant has_gathered(settings, declarations, position, 0)
+
     :mode(_, mask, values) = declaration else continue
     settings.reserve(values.size)
-    for (name, number) in values {
+    for at, (name, number) in values {
+      invariant has_gathered(settings, declarations, position, at)
+
       setting = fields.deposit(number, mask).map(bits => Override(clear: mask, set: bits))
       settings[name] = if settings.has(name) { none } else { setting }
     }
   }
 
+  spec gathered = settings
   for declaration in declarations {
+    invariant every name, setting in gathered {
+      is_taken(declarations, name) or settings.get(name) == some(setting)
+    }
+
     if declaration is :flag(name, _) | :mode(name, _, _) | :alias(name, _) {
       settings.swap_remove(name)
     }
@@ -287,6 +306,27 @@ pub proof fn turning_off_is_never_ignored(
   }
 
   names.alias_is_undone(schema.names, name, expression)
+}
+
+// A value's name never sets some other value or mode. If it's accepted, and isn't the name of a
+// flag, a mode or an alias, then it does just what its long form does.
+pub proof fn short_form_is_never_misread(
+  schema: Schema,
+  mode: Text,
+  mask: u64,
+  values: List<(Text, u64)>,
+  at: Size,
+  long: Text,
+) {
+  require schema.declarations.has(:mode(mode, mask, values)), at < values.size
+  require not is_taken(schema.declarations, values[at].0), long == mode + "=" + values[at].0
+  claim if schema.parse_override(values[at].0) returns change {
+    schema.parse_override(long) == change
+  }
+
+  if schema.declarations.find(:mode(mode, mask, values)) is some(position) {
+    value_is_kept(schema.names, schema.declarations, position, at)
+  }
 }
 
 // Writes any override as an expression that `parse_override` turns back into the same masks. It

@@ -93,6 +93,8 @@ spec fn is_safe_name(text: [u8]) -> Bool {
     and read_number(text) is none
 }
 
+spec fn is_valid_name(text: [u8]) -> Bool { is_safe_name(text) and not text.has(0x7f) }
+
 spec fn has_safe_names(meanings: Meanings) -> Bool {
   every name, meaning in meanings {
     is_safe_name(name) and if meaning is :mode(mode) { has_safe_values(mode.bits_of) }
@@ -123,12 +125,20 @@ pub spec fn Names.has_mode(self, name: Text, mask: u64, values: [(Text, u64)]) -
   opaque
 
   @reading("-" + name) == Override(clear: mask)
+    and (every value in values { is_valid_name(value.0) })
     and (every value in values { @gives_mode(name + "=" + value.0, mask, value.1) })
     and every number: u64 {
       if fields.spread(number, mask) is not none {
         @gives_mode(name + "=" + decimal(number), mask, number)
       }
     }
+}
+
+// The name has this reading with or without a plus sign, and is refused with a minus sign.
+pub spec fn Names.has_value(self, name: Text, setting: Override?) -> Bool {
+  opaque
+
+  @reading(name) == setting and @reading("+" + name) == setting and @reading("-" + name) is none
 }
 
 spec fn Names.gives_mode(self, text: [u8], mask: u64, number: u64) -> Bool {

@@ -112,7 +112,7 @@ fn are_blocks_in_range(blocks: [AliasBlock], alias_count: Size) -> Bool {
 // Starts with the values' names, which no flag, mode or alias can then have. A bad name is left for
 // `add_mode` to refuse.
 pub fn Names.new(settings: Map<Str, Override?>) -> Names {
-  claim result.has_only_fields()
+  claim result.has_only_fields() and result.has_settings(settings)
 
   var meanings = Meanings()
   meanings.reserve(settings.size)
@@ -230,7 +230,7 @@ pub spec fn Names.is_finished(self) -> Bool {
 }
 
 fn Names.add_field(edit self, take field: Field, take meaning: Meaning) fails SchemaProblem {
-  proved require field.has_meaning(meaning), @has_only_fields()
+  proved require field.has_meaning(meaning), field.has_values_in(@meanings), @has_only_fields()
   claim @has_only_fields()
   claim if succeeds {
     @keeps_all_of(old self)
@@ -280,7 +280,7 @@ const not_in_names = ascii_set_where(c => c <= ' ' or c is '|' | ',' | '=' | 0x7
 
 // Anything can be a name, unless it would be read back as something else.
 fn is_name(text: Str) -> Bool {
-  claim result == (is_safe_name(text) and not text.bytes.has(0x7f))
+  claim result == is_valid_name(text)
 
   first = text.get(0) else return false
   first is not '+' | '-' and text.find_in(not_in_names) is none and parse_number(text) is none

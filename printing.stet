@@ -37,18 +37,15 @@ fn Names.spell_out(edit self, field: Field) {
 
   proof narrow_mask(field.mask)
   proof top_bit(field.mask)
-  spell_values(edit @terms, field, place, :short)
+  @spell_values(field, place, :short)
   if is_mode {
-    spell_values(edit @terms, field, place, :long)
+    @spell_values(field, place, :long)
     proof name_is_spelled(@meanings, field.name)
     @terms.push(Term("-{field.name}", Override(clear: field.mask)))
   }
 
-  proof {
-    more_terms_keep_places(@fields, @named, @places, old @terms, @terms)
-    place_leads_to_form(place, @terms, field, :long)
-    place_leads_to_form(place, @terms, field, :short)
-  }
+  proof more_terms_keep_places(@fields, @named, @places, old @terms, @terms)
+  prove leads_to_terms(place, @terms, field)
 
   @places[top] = place
   @lower_bits |= field.mask & (field.mask >> 1)
@@ -58,16 +55,30 @@ fn Names.spell_out(edit self, field: Field) {
   }
 }
 
-fn spell_values(edit spelled: List<Term>, field: Field, place: Place, form: Form) {
-  require place.value_mask <= field.mask >> place.shift
-  claim spelled.size == old spelled.size + place.value_mask + 1
+// It's inline so that the shift needs no guard. With a `require` in its place, `stet prove` can't
+// handle a constant schema.
+inline fn Names.spell_values(edit self, field: Field, place: Place, form: Form) {
+  proved require u64(place.value_mask) <<% place.shift == field.mask
+  proved require (place.value_mask + 1).is_power_of_two()
+  proved require field.is_in(@meanings), @terms.size == place.start_of(form)
+  claim (old @terms).is_prefix_of(@terms) and leads_to_form(place, @terms, field, form)
+  claim @terms.size == old @terms.size + place.value_mask + 1
 
   for value in 0..Int(place.value_mask) + 1 {
+    invariant are_spelled(@meanings, @terms)
+    invariant (old @terms).is_prefix_of(@terms)
+    invariant @terms.size == place.start_of(form) + value
+
     bits = u64(value) << place.shift
+    prove (bits & field.mask) == bits by bits
+    proof field_is_spelled(@meanings, field, bits, form)
     var text = ""
     field.format_to(edit text, bits, form)
-    spelled.push(Term(text, Override(clear: field.mask, set: bits)))
+    @terms.push(Term(text, Override(clear: field.mask, set: bits)))
   }
+
+  proof more_terms_keep_places(@fields, @named, @places, old @terms, @terms)
+  proof place_leads_to_form(place, @terms, field, form)
 }
 
 const block_size = 32

@@ -163,3 +163,38 @@ spec fn is_kept(known: Names, declaration: Declaration) -> Bool {
     :requires(..) | :requires_any(..) | :excludes(..) | :forbids(..) => true
   }
 }
+
+// A value's name means what its long form does, or is refused if another value has it too. The
+// names of flags, modes and aliases are left to `is_kept`.
+spec fn are_values_kept(known: Names, declarations: [Declaration]) -> Bool {
+  opaque
+
+  every position, declaration in declarations {
+    if declaration is :mode(mode, _, values) {
+      every at, value in values {
+        if not is_taken(declarations, value.0) {
+          long = known.reading(mode + "=" + value.0)
+          known.has_value(
+            value.0,
+            if is_shared(declarations, position, at, value.0) { none } else { long },
+          )
+        }
+      }
+    }
+  }
+}
+
+spec fn is_taken(declarations: [Declaration], name: [u8]) -> Bool {
+  any declaration in declarations {
+    declaration is :flag(own, _) | :mode(own, _, _) | :alias(own, _) and own == name
+  }
+}
+
+// Whether any value has the name, apart from the one at this place.
+spec fn is_shared(declarations: [Declaration], position: Int, at: Int, name: [u8]) -> Bool {
+  any other_position, other in declarations {
+    other is :mode(_, _, values) and any other_at, value in values {
+      (other_position != position or other_at != at) and value.0 == name
+    }
+  }
+}

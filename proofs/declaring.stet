@@ -10,7 +10,9 @@ pub spec fn Names.keeps_all_of(self, earlier: Names) -> Bool {
 
 spec fn has_values(mode: Mode, values: [(Text, u64)]) -> Bool {
   every value in values {
-    mode.bits_of.get(value.0) is some(bits) and fields.spread(value.1, mode.mask) == bits
+    is_valid_name(value.0)
+      and mode.bits_of.get(value.0) is some(bits)
+      and fields.spread(value.1, mode.mask) == bits
   }
 }
 
@@ -35,6 +37,57 @@ proof fn minus_is_read(meanings: Meanings, name: [u8]) {
   solid_is_trimmed("-" + name)
   one_term_is_read(meanings, "-" + name)
   prove ("-" + name)[1..] == name
+}
+
+pub spec fn Names.has_settings(self, settings: Map<Str, Override?>) -> Bool {
+  every name, setting in settings {
+    if is_valid_name(name) { @meanings.get(name) is some(:value(own)) and own == setting }
+  }
+}
+
+// The long form is read as the declared number, and the name as its setting if it has one.
+pub spec fn Names.reads_value(
+  self,
+  settings: Map<Str, Override?>,
+  mode: Text,
+  mask: u64,
+  value: (Text, u64),
+) -> Bool {
+  @reading(mode + "=" + value.0) == setting_of(mask, value.1)
+    and if settings.get(value.0) is some(setting) { @has_value(value.0, setting) }
+}
+
+pub proof fn values_are_read(
+  known: Names,
+  settings: Map<Str, Override?>,
+  mode: Text,
+  mask: u64,
+  values: [(Text, u64)],
+) {
+  require known.has_settings(settings), known.has_mode(mode, mask, values)
+  claim every value in values { known.reads_value(settings, mode, mask, value) } by {
+    unfold known.has_mode(mode, mask, values)
+    prove is_valid_name(value.0)
+    minus_is_read(known.meanings, value.0)
+    plus_is_read(known.meanings, value.0)
+  }
+}
+
+pub spec fn setting_of(mask: u64, number: u64) -> Override? {
+  Override(clear: mask, set: try fields.spread(number, mask))
+}
+
+proof fn plus_is_read(meanings: Meanings, name: [u8]) {
+  require is_safe_name(name)
+  claim read_expression(meanings, name) == read_name(meanings, name, false)
+  claim read_expression(meanings, "+" + name) == read_name(meanings, name, false)
+
+  unfold is_safe_name(name)
+  solid_is_trimmed(name)
+  solid_is_trimmed("+" + name)
+  one_term_is_read(meanings, name)
+  one_term_is_read(meanings, "+" + name)
+  prove ("+" + name)[1..] == name
 }
 
 proof fn mode_is_read(known: Names, name: Text, mask: u64, values: [(Text, u64)]) {

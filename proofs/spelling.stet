@@ -13,7 +13,17 @@ spec fn are_declared(meanings: Meanings, declared: [Field]) -> Bool {
 }
 
 spec fn Field.is_in(self, meanings: Meanings) -> Bool {
-  meanings.get(@name) is some(meaning) and @has_meaning(meaning)
+  meanings.get(@name) is some(meaning) and @has_meaning(meaning) and @has_values_in(meanings)
+}
+
+// Each name that it would print alone is read as the value that it's printed for.
+spec fn Field.has_values_in(self, meanings: Meanings) -> Bool {
+  value_names = @value_names else return true
+  every bits, name in value_names.value {
+    if name.stands_alone {
+      is_value(meanings, name.text, Override(clear: @mask, set: bits))
+    }
+  }
 }
 
 // Whether printing's record of a field agrees with parsing's.
@@ -95,6 +105,7 @@ proof fn field_is_spelled(meanings: Meanings, field: Field, word: u64, form: For
     if value_names.get(word & field.mask) is some(value) {
       prove is_safe_name(value.text)
       setting_is_spelled(meanings, field.name, value.text)
+      name_is_spelled(meanings, value.text)
     } else {
       number = fields.gathered(word, field.mask)
       decimal_is_read(number)
