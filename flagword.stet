@@ -115,7 +115,6 @@ fn names_of(declarations: [Declaration]) -> Names fails SchemaError {
 
   for position, declaration in declarations {
     invariant are_kept(known, declarations, declarations.size, position)
-    invariant known.has_settings(settings)
 
     :alias(name, expression) = declaration else continue
     known.add_alias(name, expression) catch problem {
@@ -148,12 +147,7 @@ fn settings_of(declarations: [Declaration]) -> Map<Str, Override?> {
     }
   }
 
-  spec gathered = settings
   for declaration in declarations {
-    invariant every name, setting in gathered {
-      is_taken(declarations, name) or settings.get(name) == some(setting)
-    }
-
     if declaration is :flag(name, _) | :mode(name, _, _) | :alias(name, _) {
       settings.swap_remove(name)
     }

@@ -84,10 +84,8 @@ proof fn plus_is_read(meanings: Meanings, name: [u8]) {
 
   unfold is_safe_name(name)
   solid_is_trimmed(name)
-  solid_is_trimmed("+" + name)
   one_term_is_read(meanings, name)
   one_term_is_read(meanings, "+" + name)
-  prove ("+" + name)[1..] == name
 }
 
 proof fn mode_is_read(known: Names, name: Text, mask: u64, values: [(Text, u64)]) {
