@@ -16,14 +16,14 @@ const options = Schema([
   :mode("sync", 0x30, [("data", 1), ("full", 2)]),
   :alias("rw", "read | write"),
   :requires("append", "write"),
-  :excludes("sync=full", "append"),
+  :excludes("full", "append"),
 ])
 
 fn main() {
-  defaults = options.parse("rw | sync=data | 0x100")
+  defaults = options.parse("rw | data | 0x100")
   Console.print(options.format(defaults))  // rw|data|0x100
 
-  stack = ["append, sync=full", "-write, -sync"].map(text => options.parse_override(text))
+  stack = ["append, full", "-write, -sync"].map(text => options.parse_override(text))
   folded = Override.fold(stack)
   Console.print("clear {folded.clear}, set {folded.set}")  // clear 50, set 4
   Console.print(options.format_override(folded))  // -write|append|sync=0
@@ -46,14 +46,14 @@ demo/main.stet folds its arguments over the flags for opening a file, and says w
 each rule:
 
     stet build demo/main.stet -o tmp/demo
-    tmp/demo log '-append, truncate'
+    tmp/demo 'write | create' log '-append, truncate'
 
 ## Declarations
 | Declaration | What it declares |
 |-|-|
 | `:flag(name, mask)` | One bit |
 | `:mode(name, mask, values)` | A field that holds a number, and names for any of its values. The number is counted from the mask's lowest bit, and the mask may have gaps |
-| `:alias(name, expression)` | A name for an expression, which can use flags, modes and earlier aliases |
+| `:alias(name, expression)` | A name for an expression, which can use flags, modes, values and earlier aliases |
 | `:requires(a, b)` | A word that has `a` must have `b` |
 | `:requires_any(a, [b, c])` | A word that has `a` must have at least one of the others |
 | `:excludes(a, b)` | No word may have both |
@@ -73,8 +73,14 @@ Terms are separated by `|` or `,`, and apply from left to right.
 |-|-|
 | `write`, `+write`, `-write` | Sets or clears a flag |
 | `sync=full`, `sync=2`, `-sync` | Gives a mode a value, or resets it to 0 |
+| `full`, `+full` | The short form of `sync=full`, which decides the whole mode. `-full` is refused |
 | `rw`, `-rw` | Applies an alias, or clears each bit that it sets and resets each whole mode that it turns on |
 | `0x100`, `-0x100` | Sets or clears bits by number, which can also be written `256`, `0o400` or `0b100000000` |
+
+A value has no short form if a flag, a mode, an alias or another mode's value has the same name. The
+flag, mode or alias keeps the name, and one that only values share is refused. The long form always
+works. Words and overrides are printed in the short form where there is one. Explanations and blame
+use the long form, so that the reader sees which mode to mend.
 
 `-alias` is refused if the alias sets no bit, since there's no knowing what to put back. With `quiet`
 as `-verbose`, write `verbose` and not `-quiet`. That goes for aliases and rules too.
@@ -95,11 +101,11 @@ even if that only repeats what was there, or to the defaults if no layer does.
 ## Calls
 The times are from bench/main.stet on one x86-64 core, with 40 flags, 6 modes, 20 aliases and 60
 rules. It parses expressions of 1 to 8 terms, and prints words of about 10 options. That schema takes
-about 80 KB.
+about 95 KB.
 
 | Call | What it does | Time |
 |-|-|-:|
-| `Schema(declarations)` | Makes a schema, or fails with a `SchemaError` | 170 µs |
+| `Schema(declarations)` | Makes a schema, or fails with a `SchemaError` | 180 µs |
 | `schema.parse(text)`, `parse_override(text)` | Reads a word or an `Override`, or fails with a `ParseError`. It doesn't check the rules | 57 ns |
 | `schema.format(word)`, `format_to(edit out, word)` | Prints the aliases that fit, broadest first, and then whatever they leave unsaid | 75 ns, 69 ns |
 | `schema.format_override(change)` | Prints an override in the same way, with what it clears too | 45 ns for 1 to 3 terms |
@@ -115,10 +121,10 @@ with a 32 KB table. A rule is looked at by itself only if it's broken, or if it 
 and has several alternatives whose bits each span two bytes or more.
 
 Parsing and printing are fastest for ASCII terms of up to 32 bytes, and for modes of up to 4 bits with
-no gaps, since a schema spells those out when it's declared. Parsing indexes the first 255 spellings,
-counting `write` and `-write` as two, apart from any that collide. Spellings always collide if they
-have the same length and the same first and last 8 bytes. Any other term gives the same answers, at
-about 25 ns each.
+no gaps, since a schema spells those out when it's declared. Parsing indexes the first 511 spellings,
+apart from any that collide. Each flag, alias and value of such a mode counts as two, as with `write`
+and `-write`, or `full` and `sync=full`. Spellings always collide if they have the same length and the
+same first and last 8 bytes. Any other term gives the same answers, at about 25 ns each.
 
 bench/load.stet serves a mix of all these calls, at about 35 ns each. package.counts holds its branch
 counts, which make it 3% faster. Take them again after changing the busy code:
@@ -144,6 +150,9 @@ The claims are in those words, so read them as part of the claims. The lemmas ar
   expression does. `-alias` is refused just when the alias sets no bit, so it's never an empty
   override. Otherwise it sets nothing, clears every bit that the alias sets, and leaves alone every
   bit that the alias does. No later declaration changes any of those.
+- **Short forms.** If no flag, mode, alias or other value has a value's name, then `value` and `+value`
+  are accepted and do just what `mode=value` does. If only other values have it, both are refused.
+  `-value` is refused in either case. A flag, mode or alias that has the name keeps its meaning above.
 - **Checking.** `allows` and `check` reject a word just when it breaks a declared rule. A `Violation`
   has the position and the wording of the first declaration that it breaks. What it says the word has
   is true, and any word that has that breaks the same rule.
@@ -169,7 +178,9 @@ that. Make the schema a `const`, as the example does, or else write `must only p
 ## What's only tested
 The proofs stop short of these:
 - **Which declarations are accepted,** and the position and problem in a `SchemaError`. Bad ones are
-  tested by examples, and good ones by made-up schemas and one with thousands of declarations.
+  tested by examples, and good ones by made-up schemas and one with thousands of declarations. That
+  includes accepting a value whose name something else has.
+- **That a mode's name by itself is refused,** also where a value has that name.
 - **That a name you didn't declare is refused, and never printed.** The grammar looks names up in the
   schema's table, which is proved to have every declared name and value, but not to have only those.
 - **Which of an alias's off bits `-alias` clears too.** They're those of each whole mode that it turns
@@ -177,9 +188,9 @@ The proofs stop short of these:
 - **The position, term and problem in a `ParseError`,** and the messages that errors and broken
   rules are shown with.
 - **Which of the true texts is printed:** the order of aliases that are as broad, the order of flags
-  and modes, that each term adds to those before it, which name a value gets, and when a mode at 0 is
-  shown. The same goes for an explanation, a blame entry and a printed override, including which
-  aliases that uses, and which bits are written as numbers.
+  and modes, that each term adds to those before it, which name a value gets, whether it has the short
+  or the long form, and when a mode at 0 is shown. The same goes for an explanation, a blame entry and
+  a printed override, including which aliases that uses, and which bits are written as numbers.
 - **Which bits an explanation describes** beyond those that it needs, and that `trace` and `check` word
   it alike.
 - **That usual terms take the fast path.** One that misses it still gets the proved answer.
