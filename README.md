@@ -146,20 +146,20 @@ The claims are in those words, so read them as part of the claims. The lemmas ar
 - **Parsing.** An expression is accepted just when the grammar accepts it, and has the grammar's
   meaning. Parsing and printing always end.
 - **Names.** `flag` and `-flag` set and clear the declared bit. `mode=value` and `mode=3` put the
-  declared or given number in the mode's bits, and `-mode` clears them. An alias means what its
-  expression does. `-alias` is refused just when the alias sets no bit, so it's never an empty
-  override. Otherwise it sets nothing, clears every bit that the alias sets, and leaves alone every
-  bit that the alias does. No later declaration changes any of those.
-- **Short forms.** If no flag, mode, alias or other value has a value's name, then `value` and `+value`
-  are accepted and do just what `mode=value` does. If only other values have it, both are refused.
-  `-value` is refused in either case. A flag, mode or alias that has the name keeps its meaning above.
+  declared or given number in the mode's bits, and `-mode` clears them.
+- **Aliases.** An alias means what its expression means in the finished schema. `-alias` is refused
+  just when the alias sets no bit. Otherwise it clears every bit that the alias sets, sets nothing,
+  and touches no bit that the alias doesn't decide.
+- **Short forms.** If nothing else has a value's name, `value` and `+value` do just what `mode=value`
+  does, and `-value` is refused. If only other values share the name, all three are refused. If a
+  flag, a mode or an alias has the name, it keeps its own meaning.
 - **Checking.** `allows` and `check` reject a word just when it breaks a declared rule. A `Violation`
   has the position and the wording of the first declaration that it breaks. What it says the word has
   is true, and any word that has that breaks the same rule.
 - **Overrides.** A folded override does to every word exactly what its parts would do in order, and an
   override leaves alone the bits that it doesn't mention.
-- **The change between two words** turns the first into the second. It decides the whole of each flag
-  and mode that differs, the unnamed bits that differ, and nothing else.
+- **The change between two words** turns the first into the second. It decides the bits that differ,
+  the rest of any mode that they're in, and nothing else. That it knows of every mode is only tested.
 - **Tracing.** A trace's word is what its layers make of the defaults, in order. A share has just the
   bits that its layer is the last to decide, as the layer decides them. The trace lists each declared
   rule that the word breaks, once and in order, and no other, with its position, its wording, and an
@@ -169,6 +169,10 @@ The claims are in those words, so read them as part of the claims. The lemmas ar
   in order, have their owners' positions and labels, and say only what those owners said.
 - Nothing in the package can panic, short of running out of memory, so none of this rests on a check
   at run time. `allows` and `fold` never allocate.
+
+All of this is about one schema, and not about two versions of it. If you add a flag or an alias called
+`full`, then `full` stops meaning `sync=full` with no warning, in your aliases and rules and in any text
+that was printed before. The long form keeps its meaning.
 
 Under your own `must not panic`, you can use overrides and make any call on a schema. Stet only
 rejects calling `Schema(declarations)` at run time. That keeps two guards, on how many fields and
@@ -181,16 +185,18 @@ The proofs stop short of these:
   tested by examples, and good ones by made-up schemas and one with thousands of declarations. That
   includes accepting a value whose name something else has.
 - **That a mode's name by itself is refused,** also where a value has that name.
-- **That a name you didn't declare is refused, and never printed.** The grammar looks names up in the
-  schema's table, which is proved to have every declared name and value, but not to have only those.
-- **Which of an alias's off bits `-alias` clears too.** They're those of each whole mode that it turns
-  on. A rule that uses `-alias` is proved to be checked by whatever it parses to.
+- **That a name you didn't declare is refused, and never printed.** Parsing is proved to know every
+  declared name, but not to know only those.
+- **That printing and `change_between` know of every declared flag and mode.** If they missed one, its
+  bits would count as unnamed. They'd print as a number, and a change could decide just part of a mode.
+- **That `-alias` resets the whole of each mode that the alias turns on,** and clears no other bit that
+  the alias turns off. A rule that uses `-alias` is proved to be checked by whatever it parses to.
 - **The position, term and problem in a `ParseError`,** and the messages that errors and broken
   rules are shown with.
 - **Which of the true texts is printed:** the order of aliases that are as broad, the order of flags
   and modes, that each term adds to those before it, which name a value gets, whether it has the short
-  or the long form, and when a mode at 0 is shown. The same goes for an explanation, a blame entry and
-  a printed override, including which aliases that uses, and which bits are written as numbers.
+  or the long form, and when a mode at 0 is shown. That goes for words, overrides, explanations and
+  blame. For an override, the choice of aliases is only tested too.
 - **Which bits an explanation describes** beyond those that it needs, and that `trace` and `check` word
   it alike.
 - **That usual terms take the fast path.** One that misses it still gets the proved answer.
