@@ -49,3 +49,43 @@ is about the schema's own list of flags and modes, and no claim says that the li
 one. In a scratch copy that left a mode at 0xff00000000000000 off the list, all 199 claims were still
 proved. The change from 0 to that mode's value 1 then decided one bit of the eight, and the value
 printed in hex. The committed code gets this right, and tests cover it. README.md now names the gap.
+
+## 2027-01-07, a second review, at b9b55dd
+**No bug was found.** This review looked where the first didn't.
+
+### What was tried
+- **Other builds.** One importer made up 600 schemas, and printed 91,000 lines of parses, errors, words,
+  overrides, checks and traces. They were the same, to the byte, in a development build, a plain one,
+  `--min`, `--no-avx512`, a release, WASI and JavaScript, and in a shorter run under valgrind. It also
+  builds for ARM and RISC-V, but wasn't run there. Windows and Mac weren't tried.
+- **Other languages,** through a small library with a constant schema. From C, 8 threads printed, parsed,
+  checked and traced 4 million words at once, with each text right beside an unreadable page. There was
+  no wrong answer and no crash, and it took under 3 MB. `allows` and `fold` work with `--freestanding`.
+  Python, JavaScript and Wasm each kept bits 53 and 63 in a round trip.
+- **Releases.** The package's own `stet release --scripts` passes. So does an importer that proves claims
+  of its own from those of `check`, `fold` and `round_trip`, and one under `must not panic` with two
+  constant schemas, kept in a list and in a record. A misspelled name in a constant stops the build, and
+  the message says which.
+- **A real set of flags.** Linux's termios, whose speed is a mode with a gap: 20,000 overrides matched
+  plain masking with the system's constants, and read back after printing.
+- **Text as people give it** to the demo: a byte order mark, CR, a newline, a no-break space, escape
+  codes, bad UTF-8, `--create`, `~create` and `create=0`. Only the CR was accepted, as space, and the
+  log escapes control characters.
+- **Awkward shapes,** at 100,000 and a million items: values in the top bits or in a mask with gaps, names
+  that differ only in the middle, a chain of aliases, terms longer than a window, `format_to` on one
+  growing text, and 10,000 broken rules over 64 owners. Time grew in step with size, to about 1 s.
+
+### For the owner to decide
+Both follow README.md, but could hurt a user. The first review's five are still open.
+
+1. **`-alias` can leave an alias in force, and change something else.** Declare termios's mode `csize` at
+   0x30, with `cs5` 0 to `cs8` 3, and the alias `raw` for `-icanon|-echo|-isig|-parenb|cs8`. Then `-raw` is
+   accepted and means just `cs5`. So `raw, -raw` leaves echo, line editing and signals off, and picks
+   5-bit characters. Someone who knows `stty -raw` expects line editing back. An earlier ticket refused
+   `-quiet` for this harm, and kept `-alias` for any alias that sets a bit. Should it also be refused
+   where the alias turns a flag off?
+2. **A printed word, given back as a layer, doesn't restore that word.** The demo, given
+   `-close-on-exec|log`, prints "0x441 is log". Given `log`, it gives 0x80441, since a word's text needn't
+   mention a flag that's off, and the defaults have that one on. `parse` does give 0x441. A program that
+   saves `format(word)` and loads it with `parse_override` silently undoes what its user turned off.
+   Should README.md warn of this?
