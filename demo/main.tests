@@ -47,3 +47,9 @@ test "a misspelled name prints no word" {
   (code, lines) = run_demo(["lgo"])
   expect code == 2 and lines.is_empty()
 }
+
+test "two values of a mode are refused in one argument, but not in two" {
+  (code, lines) = run_demo(["read|write|create"])
+  expect code == 2 and lines.is_empty()
+  expect run_demo(["read", "write|create"]).0 == 0
+}
