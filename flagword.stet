@@ -323,6 +323,22 @@ pub proof fn short_form_is_never_misread(
   }
 }
 
+// An accepted expression never has the short forms of two different values of one mode.
+pub proof fn short_forms_never_clash(
+  schema: Schema,
+  mode: Text,
+  mask: u64,
+  values: List<(Text, u64)>,
+  a: (Text, u64),
+  b: (Text, u64),
+  text: Text,
+) {
+  require schema.declarations.has(:mode(mode, mask, values)), values.has(a), values.has(b)
+  require not is_taken(schema.declarations, a.0), not is_taken(schema.declarations, b.0)
+  require names.mentions(text, a.0), names.mentions(text, b.0)
+  claim if schema.parse_override(text) returns _ { a.1 == b.1 }
+}
+
 // Writes any override as an expression that `parse_override` turns back into the same masks. It
 // uses the aliases whose bits it all decides in the same way, and chooses among them as `format`
 // does.

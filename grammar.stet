@@ -35,6 +35,23 @@ spec fn read_term(meanings: Meanings, term: [u8]) -> Override? {
   }
 }
 
+// The name that's all of a term but for any sign, or none if the term gives it a value.
+spec fn name_in(term: [u8]) -> [u8]? {
+  if term.size == 0 { return none }
+  (name, value) = term[Int(term[0] == '-' or term[0] == '+')..].cut('=')
+  if value is none { name.trim() } else { none }
+}
+
+// Whether one of an expression's terms is this name, with or without a sign.
+pub spec fn mentions(text: [u8], name: [u8]) -> Bool {
+  opaque
+
+  decreases text.size
+
+  end = text.find_where(byte => is_separator(byte)) else return name_in(text.trim()) == name
+  name_in(text[..end].trim()) == name or mentions(text[end + 1..], name)
+}
+
 spec fn read_name(meanings: Meanings, name: [u8], is_off: Bool) -> Override? {
   if read_number(name) is some(bits) {
     return if is_off { Override(clear: bits) } else { Override(set: bits) }

@@ -1,9 +1,10 @@
 // Makes up whole schemas, and compares the package with a model that works one bit at a time.
-import flagword { Declaration, Override, ParseError, Schema, Violation }
+import flagword { Declaration, Override, ParseError, Schema, SchemaError, Violation }
 import random { Rng }
 
-// An expression, and the bits that it turns on or off, in order.
-data Term { text: Text, steps: List<(Int, Bool)> }
+// An expression, and the bits that it turns on or off, in order. A short form also has the name of
+// its mode and the number that it gives it.
+data Term { text: Text, steps: List<(Int, Bool)>, choice: (Text, Int)? = none }
 
 // The rules are kept as they were declared, and their options are looked up in `terms`.
 data Model {
@@ -27,6 +28,13 @@ fn Term.apply(self, word: u64) -> u64 {
 
 fn Term.bits(self) -> Set<Int> { Set.of(@steps.map(step => step.0)) }
 
+fn Term.clashes_with(self, other: Term) -> Bool {
+  @choice is some((mode, number))
+    and other.choice is some((other_mode, other_number))
+    and mode == other_mode
+    and number != other_number
+}
+
 fn Model.has(self, word: u64, option: Str) -> Bool {
   term = @terms.first_where(term => term.text == option) else panic("the option was made up here")
   term.apply(word) == word
@@ -47,8 +55,14 @@ fn any_word(edit rng: Rng) -> u64 { (u64(rng.below(1 << 32)) << 32) | u64(rng.be
 
 fn Model.any_term(self, edit rng: Rng) -> Term { @terms[rng.below(@terms.size)] }
 
+// One that has to be accepted.
 fn Model.any_expression(self, edit rng: Rng) -> Term {
-  terms = List.filled_by(1 + rng.below(4), _ => @any_term(edit rng))
+  var terms = List<Term>()
+  for _ in 0..1 + rng.below(4) {
+    term = @any_term(edit rng)
+    if not terms.any(earlier => earlier.clashes_with(term)) { terms.push(term) }
+  }
+
   Term { text: terms.map(term => term.text).join("|"), steps: terms.flat_map(term => term.steps) }
 }
 
@@ -68,7 +82,9 @@ fn Model.add_mode(edit self, edit rng: Rng, name: Str, mask: u64, bits: [Int]) {
     if is_named { values.push((value, u64(number))) }
     steps = List.filled_by(bits.size, digit => (bits[digit], is_on(u64(number), digit)))
     @terms.push(Term { text: if is_named { "{name}={value}" } else { "{name}={number}" }, steps })
-    if is_named and is_own { @terms.push(Term { text: value, steps }) }
+    if is_named and is_own {
+      @terms.push(Term { text: value, steps, choice: (name, number) })
+    }
   }
 
   @declarations.push(:mode(name, mask, values))
@@ -182,6 +198,44 @@ test "a folded stack of expressions does what their terms do in order" (seed: u3
   }
 }
 
+test "an expression is refused just when two short forms clash, and at the later one" (seed: u32) {
+  var rng = random.new(seed)
+  model = any_model(edit rng, 0)
+  schema = Schema(model.declarations)
+
+  for mode in model.modes {
+    // Most of the terms are about this mode, in either form or by an alias or a number.
+    rivals = model.terms.filter(term => term.bits().has_any(Set.of(mode)))
+    var text = "", terms = List<Term>(), clash: Size? = none, expected: u64 = 0
+    for count in 0..1 + rng.below([4, 30][rng.below(2)]) {
+      term = if rng.below(4) == 0 {
+        model.any_term(edit rng)
+      } else {
+        rivals[rng.below(rivals.size)]
+      }
+
+      if count > 0 { text.add(["|", ",", " | ", ",\t "][rng.below(4)]) }
+      if clash is none and terms.any(earlier => earlier.clashes_with(term)) { clash = text.size }
+      if not term.text.starts_with("-") and rng.below(4) == 0 { text.push('+') }
+      text.add(term.text)
+      expected = term.apply(expected)
+      terms.push(term)
+    }
+
+    as_alias = model.declarations + [:alias("drawn", text)]
+    if clash is some(start) {
+      expect schema.parse(text) fails ParseError { at: start, .. }
+      expect Schema(as_alias) fails SchemaError {
+        declaration: model.declarations.size,
+        problem: :bad_expression(ParseError { at: start, .. }),
+      }
+    } else {
+      expect schema.parse(text) == expected
+      expect Schema(as_alias).parse("drawn") == expected
+    }
+  }
+}
+
 test "a minus sign undoes an alias, or is refused wherever it stands if it can't" (seed: u32) {
   var rng = random.new(seed)
   model = any_model(edit rng, 0)
@@ -189,8 +243,9 @@ test "a minus sign undoes an alias, or is refused wherever it stands if it can't
 
   for alias in model.aliases {
     term = "-{alias.text}"
-    before = if rng.below(2) == 0 { "" } else { "{model.any_expression(edit rng).text}, " }
-    after = if rng.below(2) == 0 { "" } else { "|{model.any_expression(edit rng).text}" }
+    others = model.any_expression(edit rng).text
+    before = if rng.below(2) == 0 { "" } else { "{others}, " }
+    after = if rng.below(2) == 0 { "" } else { "|{others}" }
     if alias.apply(0) == 0 {
       expect schema.parse(before + term + after) fails ParseError {
         at: before.size,
