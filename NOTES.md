@@ -20,6 +20,7 @@
 11. A term that's accepted as a value's name does just what its long form, `mode=value`, does.
 12. A value may have the same name as a flag, a mode, an alias or another mode's value. That never gets
     my declarations refused, and never changes what the flag, mode, alias or long form means.
+13. No accepted expression has two short forms that disagree about a mode.
 
 ## Other rules
 - An alias's breadth is the number of bits that it decides, on or off. Of two that are as broad, the
@@ -67,6 +68,7 @@
   declared, so its own expression and those of earlier aliases need the long form too.
 - A name that values of several modes have is refused by itself, with its own message.
 - `-value` and `value=1` are refused with the same message as `-mode=value`.
+- A rule's option such as `read|write` is refused for not being one option, and not for its clash.
 - A bit or a mode value with no name passes the check, unless a rule says otherwise.
 - `-alias` means the same in a rule as in an expression, so a word has it only if applying it would
   change nothing. All of what the alias turns on has to be off, and a mode is off only at 0.

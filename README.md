@@ -82,6 +82,10 @@ flag, mode or alias keeps the name, and one that only values share is refused. T
 works. Words and overrides are printed in the short form where there is one. Explanations and blame
 use the long form, so that the reader sees which mode to mend.
 
+A mode holds only one value, so an expression is refused if two of its short forms give one mode
+different values, whatever stands between them. The error is at the later one. Long forms, aliases,
+numbers and separate layers do override, so `data|full` is refused, and `data|sync=full` is `full`.
+
 `-alias` is refused if the alias sets no bit, since there's no knowing what to put back. With `quiet`
 as `-verbose`, write `verbose` and not `-quiet`. That goes for aliases and rules too.
 
@@ -152,7 +156,8 @@ The claims are in those words, so read them as part of the claims. The lemmas ar
   and touches no bit that the alias doesn't decide.
 - **Short forms.** If nothing else has a value's name, `value` and `+value` do just what `mode=value`
   does, and `-value` is refused. If only other values share the name, all three are refused. If a
-  flag, a mode or an alias has the name, it keeps its own meaning.
+  flag, a mode or an alias has the name, it keeps its own meaning. No accepted expression has the short
+  forms of two different values of one mode.
 - **Checking.** `allows` and `check` reject a word just when it breaks a declared rule. A `Violation`
   has the position and the wording of the first declaration that it breaks. What it says the word has
   is true, and any word that has that breaks the same rule.

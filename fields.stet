@@ -83,7 +83,7 @@ pub proof fn deposit_undoes_extract(word: u64, mask: u64) {
   spreads_back(word, mask)
 }
 
-proof fn gathers_back(number: u64, mask: u64, word: u64) {
+pub proof fn gathers_back(number: u64, mask: u64, word: u64) {
   decreases mask
   claim if spread(number, mask) is some(bits) {
     (bits & ~mask) == 0 and (bits != (word & mask) or gathered(word, mask) == number)

@@ -212,7 +212,8 @@ fn parse_options(known: Names, options: [Text]) -> List<Override> fails SchemaPr
   parsed
 }
 
-// Reads an expression as a change to a word. Where two terms disagree, the later one wins.
+// Reads an expression as a change to a word. Where two terms disagree, the later one wins, but two
+// short forms that give one mode different values are refused.
 pub fn Schema.parse_override(self, expression: Str) -> Override fails ParseError {
   // It accepts just what grammar.stet does, with the same meaning.
   claim if succeeds {
@@ -337,6 +338,15 @@ pub proof fn short_forms_never_clash(
   require not is_taken(schema.declarations, a.0), not is_taken(schema.declarations, b.0)
   require names.mentions(text, a.0), names.mentions(text, b.0)
   claim if schema.parse_override(text) returns _ { a.1 == b.1 }
+
+  if schema.parse_override(text) returns _
+      and schema.declarations.find(:mode(mode, mask, values)) is some(position)
+      and values.find(a) is some(a_at)
+      and values.find(b) is some(b_at) {
+    mentioned_value_is_chosen(schema.names, schema.declarations, position, a_at, text)
+    mentioned_value_is_chosen(schema.names, schema.declarations, position, b_at, text)
+    names.chosen_values_are_equal(schema.names, text, mask, a.1, b.1)
+  }
 }
 
 // Writes any override as an expression that `parse_override` turns back into the same masks. It

@@ -97,7 +97,7 @@ test word_of {
   " read , + write | sync = full\n" => 0x23
   "sync=all"                        => 0x20
   "full"                            => 0x20
-  "data|all"                        => 0x20
+  "full|all"                        => 0x20
   "sync=3"                          => 0x30
   "level=5"                         => 0x8100
   "read|0x8000000000000000"         => 0x8000_0000_0000_0001
@@ -138,6 +138,7 @@ test parse_problem {
   "sync=fast"           => (0, :unknown_value)
   "sync=full=1"         => (0, :unknown_value)
   "sync=4"              => (0, :value_too_large)
+  "data|all"            => (5, :clashing_values)
 }
 
 test "a parse error quotes the term that's wrong" {

@@ -7,7 +7,8 @@ part of names
 pub spec fn Names.reading(self, text: [u8]) -> Override? { read_expression(@meanings, text) }
 
 spec fn read_expression(meanings: Meanings, text: [u8]) -> Override? {
-  if text.trim().size == 0 { Override() } else { read_terms(meanings, text) }
+  if text.trim().size == 0 { return Override() }
+  if read_choices(meanings, text) is none { none } else { read_terms(meanings, text) }
 }
 
 spec fn read_terms(meanings: Meanings, text: [u8]) -> Override? {
@@ -22,6 +23,27 @@ spec fn read_terms(meanings: Meanings, text: [u8]) -> Override? {
 spec fn is_separator(byte: u8) -> Bool { byte == '|' or byte == ',' }
 
 spec fn in_order(first: Override?, second: Override?) -> Override? { (try first).then(try second) }
+
+// What an expression's short forms ask for between them, or none if two of them clash.
+spec fn read_choices(meanings: Meanings, text: [u8]) -> Override? {
+  opaque
+
+  decreases text.size
+
+  end = text.find_where(byte => is_separator(byte)) else return choice_of(meanings, text.trim())
+  together(choice_of(meanings, text[..end].trim()), read_choices(meanings, text[end + 1..]))
+}
+
+spec fn together(a: Override?, b: Override?) -> Override? { (try a).together_with(try b) }
+
+// A short form asks for its value's setting, and any other term for nothing.
+spec fn choice_of(meanings: Meanings, term: [u8]) -> Override {
+  opaque
+
+  name = name_in(term) else return Override()
+  if read_number(name) is not none or not is_utf8(name) { return Override() }
+  if meanings.get(name) is some(:value(some(setting))) { setting } else { Override() }
+}
 
 spec fn read_term(meanings: Meanings, term: [u8]) -> Override? {
   opaque
@@ -151,11 +173,17 @@ pub spec fn Names.has_mode(self, name: Text, mask: u64, values: [(Text, u64)]) -
     }
 }
 
-// The name has this reading with or without a plus sign, and is refused with a minus sign.
+// The name has this reading with or without a plus sign, and is refused with a minus sign. It
+// counts as a short form.
 pub spec fn Names.has_value(self, name: Text, setting: Override?) -> Bool {
   opaque
 
-  @reading(name) == setting and @reading("+" + name) == setting and @reading("-" + name) is none
+  @reading(name) == setting
+    and @reading("+" + name) == setting
+    and @reading("-" + name) is none
+    and is_safe_name(name)
+    and @meanings.get(name) is some(:value(own))
+    and own == setting
 }
 
 spec fn Names.gives_mode(self, text: [u8], mask: u64, number: u64) -> Bool {

@@ -179,6 +179,7 @@ pub fn Names.add_alias(edit self, name: Str, expression: Str) fails SchemaProble
   @meanings[name] = :switch(on, off)
   proof new_name_keeps_the_rest(earlier, @meanings, @fields, @aliases, @terms)
   proof name_is_spelled(@meanings, name)
+  proof name_chooses_nothing(@meanings, name)
   term = Term(name, on)
   @aliases.push(Alias { name, meaning: on, term })
 

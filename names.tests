@@ -58,5 +58,5 @@ fn Names.finds(self, text: Str) -> Bool {
   var bytes = window.empty()
   _ = window.fill(edit bytes, text)
   (start, size) = window.trimmed(bytes, 0, text.size)
-  @index.find(@terms, bytes, start, size) == @parse(text)
+  @index.find(@terms, bytes, start, size)?.meaning == @parse(text)
 }

@@ -36,6 +36,12 @@ pub fn Override.holds_in(self, word: u64) -> Bool {
   (word & @mask()) == @set
 }
 
+// The override that does all that both do, or none if one sets a bit that the other clears.
+pub fn Override.together_with(self, other: Override) -> Override? {
+  (clear, set) = (@clear | other.clear, @set | other.set)
+  if (clear & set) == 0 { Override { clear, set } } else { none }
+}
+
 // The one override that does what this one and then the later one would do.
 pub fn Override.then(self, later: Override) -> Override {
   claim every word: u64 { result.apply(word) == later.apply(@apply(word)) }

@@ -12,6 +12,7 @@ pub table ParseProblem | message: Str {
   value_too_large      | "the number doesn't fit in the mode"
   nothing_to_turn_off  | "the alias turns nothing on, so it can't be turned off"
   ambiguous_value      | "several modes have that value, so write it as mode=value"
+  clashing_values      | "an earlier term gave its mode another value, and a mode holds only one"
 }
 
 // `at` is where the term starts in the expression, in bytes.
@@ -29,8 +30,8 @@ pub fn Names.parse(self, expression: Str) -> Override fails ParseError {
 
   // Filling a window takes longer than reading one short term without it.
   if expression.size <= 8 and expression.find_in(separators) is none {
-    proof read_one_more(@meanings, expression, Override(), 0, expression.size)
-    return @parse_slowly(Span { expression, from: 0, to: expression.size })
+    proof read_one_more(@meanings, expression, Override(), Override(), 0, expression.size)
+    return @parse_alone(Span { expression, from: 0, to: expression.size })
   }
 
   @parse_by_window(expression)
@@ -39,16 +40,17 @@ pub fn Names.parse(self, expression: Str) -> Override fails ParseError {
 simd fn Names.parse_by_window(self, expression: Str) -> Override fails ParseError {
   claim if succeeds { @reading(expression) == result } else { @reading(expression) is none }
 
-  var folded = Override(), base: Size = 0
+  // `chosen` is what the short forms so far do.
+  var folded = Override(), chosen = Override(), base: Size = 0
   while base <= expression.size {
-    invariant is_read_up_to(@meanings, expression, base, folded)
+    invariant is_read_up_to(@meanings, expression, base, folded, chosen)
     decreases expression.size + 1 - base
 
     var bytes = window.empty(), from: Size = 0
     var ends = window.fill(edit bytes, expression.bytes[base..])
     while ends.next() is some(to) {
       invariant from <= window.window_size
-        and is_read_up_to(@meanings, expression, base + from, folded)
+        and is_read_up_to(@meanings, expression, base + from, folded, chosen)
       invariant every place in 0..window.window_size {
         ends.has(place) == (place >= from and ends_term(expression, base + place))
       }
@@ -57,10 +59,10 @@ simd fn Names.parse_by_window(self, expression: Str) -> Override fails ParseErro
       decreases window.window_size - from
 
       prove is_one_term(expression, base + from, base + to)
-      proof read_one_more(@meanings, expression, folded, base + from, base + to)
+      proof read_one_more(@meanings, expression, folded, chosen, base + from, base + to)
       (start, size) = window.trimmed(bytes, from, to)
       known = @index.find(@terms, bytes, start, size)
-      proof if known is some(meaning) {
+      proof if known is some(Term { meaning, choice, .. }) {
         prove bytes[start..start + size]
           == expression.bytes[base + from..base + to][start - from - 1..start - from - 1 + size]
         padding_is_ignored(
@@ -71,9 +73,15 @@ simd fn Names.parse_by_window(self, expression: Str) -> Override fails ParseErro
           meaning,
         )
         prove read_at(@meanings, expression, base + from, base + to) == meaning
+        prove choice_at(@meanings, expression, base + from, base + to) == choice
       }
 
-      change = known else @parse_slowly(Span { expression, from: base + from, to: base + to })
+      change = if known is some(term) and choose(edit chosen, term.choice) {
+        term.meaning
+      } else {
+        @parse_slowly(Span { expression, from: base + from, to: base + to }, edit chosen)
+      }
+
       folded = folded.then(change)
       from = to + 1
     }
@@ -81,8 +89,8 @@ simd fn Names.parse_by_window(self, expression: Str) -> Override fails ParseErro
     // This term is longer than a window.
     if from == 0 {
       to = base + expression.bytes[base..].find_in_or_end(separators)
-      proof read_one_more(@meanings, expression, folded, base, to)
-      folded = folded.then(@parse_slowly(Span { expression, from: base, to }))
+      proof read_one_more(@meanings, expression, folded, chosen, base, to)
+      folded = folded.then(@parse_slowly(Span { expression, from: base, to }, edit chosen))
       base = to + 1
     }
 
@@ -92,16 +100,42 @@ simd fn Names.parse_by_window(self, expression: Str) -> Override fails ParseErro
   folded
 }
 
+// Adds a short form's setting to those before it, unless one of them gave its mode another value.
+inline fn choose(edit chosen: Override, setting: Override) -> Bool {
+  chosen = chosen.together_with(setting) else return false
+  true
+}
+
 // Where a term is in an expression, with any space around it.
 type Span { expression: Str, from: Size, to: Size }
   where from <= to
     and (from == 0 or window.can_cut(expression, from - 1))
     and window.can_cut(expression, to)
 
-// Reads any term, or says what's wrong with it.
-fn Names.parse_slowly(self, span: Span) -> Override fails ParseError {
+// It's inline so that it needs no guard. With a `require` in its place, `stet prove` can't handle a
+// constant schema.
+inline fn Span.starting_at(expression: Str, from: Size) -> Span {
+  Span { expression, from, to: from + expression.bytes[from..].find_in_or_end(separators) }
+}
+
+// Reads a term as if no short form came before it.
+inline fn Names.parse_alone(self, span: Span) -> Override fails ParseError {
   spec meaning = read_at(@meanings, span.expression, span.from, span.to)
   claim if succeeds { meaning == result } else { meaning is none }
+
+  var chosen = Override()
+  @parse_slowly(span, edit chosen)
+}
+
+// Reads any term, or says what's wrong with it.
+fn Names.parse_slowly(self, span: Span, edit chosen: Override) -> Override fails ParseError {
+  spec meaning = read_at(@meanings, span.expression, span.from, span.to)
+  spec more = (old chosen).together_with(choice_at(@meanings, span.expression, span.from, span.to))
+  claim if succeeds {
+    meaning == result and more == chosen
+  } else {
+    meaning is none or more is none
+  }
 
   Span { expression, from, to } = span
   padded = expression[from..to]
@@ -109,7 +143,9 @@ fn Names.parse_slowly(self, span: Span) -> Override fails ParseError {
   if rest.is_empty() and to - from == expression.size { return Override() }
   term = rest.trim_end()
   prove term == padded.bytes.trim()
-  @parse_term(term) catch problem { fail ParseError { at: to - rest.size, term, problem } }
+  @parse_term(term, edit chosen) catch problem {
+    fail ParseError { at: to - rest.size, term, problem }
+  }
 }
 
 // Reads one side of a rule. It can't have several terms, because "a|b" would look like "a or b"
@@ -121,17 +157,34 @@ pub fn Names.parse_option(self, text: Str) -> Override fails SchemaProblem {
       and change.mask() != 0
       and not text.bytes.any(byte => is_separator(byte)))
 
-  option = @parse(text) catch error { fail SchemaProblem.bad_expression(error) }
+  // Each term is read alone, so that "read|write" is refused for having two, and not as a clash.
+  var option = Override(), from: Size = 0
+  while from <= text.size {
+    invariant starts_term(text, from)
+    invariant if from > 0 and not text.bytes.any(byte => is_separator(byte)) {
+      @reading(text) == option
+    }
+
+    decreases text.size + 1 - from
+
+    span = Span.starting_at(text, from)
+    proof if not text.bytes.any(byte => is_separator(byte)) { one_term_is_read(@meanings, text) }
+    option = @parse_alone(span) catch error { fail SchemaProblem.bad_expression(error) }
+    from = span.to + 1
+  }
+
   if option.mask() == 0 or text.find_in(separators) is not none { fail :not_one_option(text) }
   option
 }
 
-fn Names.parse_term(self, term: Str) -> Override fails ParseProblem {
+fn Names.parse_term(self, term: Str, edit chosen: Override) -> Override fails ParseProblem {
   proved require term.bytes.trim() == term
+  spec meaning = read_term(@meanings, term)
+  spec more = (old chosen).together_with(choice_of(@meanings, term))
   claim if succeeds {
-    read_term(@meanings, term) == result
+    meaning == result and more == chosen
   } else {
-    read_term(@meanings, term) is none
+    meaning is none or more is none
   }
 
   is_off = term.starts_with("-")
@@ -140,6 +193,7 @@ fn Names.parse_term(self, term: Str) -> Override fails ParseProblem {
   // No name is a number, so there's no need to look for one.
   proof {
     unfold read_term(@meanings, term)
+    unfold choice_of(@meanings, term)
     prove term.size == 0 or unsigned == term.bytes[Int(term[0] == '-' or term[0] == '+')..]
     prove is_off == (term.size > 0 and term[0] == '-')
     number_is_solid(unsigned)
@@ -166,7 +220,11 @@ fn Names.parse_term(self, term: Str) -> Override fails ParseProblem {
     some(:mode(mode)) => Override(clear: mode.mask)
     some(:switch(on, off)) => if is_off { off else fail :nothing_to_turn_off } else { on }
     some(:value(_)) if is_off => fail :unexpected_value
-    some(:value(setting)) => setting else fail :ambiguous_value
+    some(:value(none)) => fail :ambiguous_value
+    some(:value(some(setting))) => {
+      if not choose(edit chosen, setting) { fail :clashing_values }
+      setting
+    }
     none => {
       if name.is_empty() { fail :missing_name }
       bits = parse_number(name) else fail unless_numeric(name, :unknown_name)

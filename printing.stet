@@ -41,6 +41,7 @@ fn Names.spell_out(edit self, field: Field) {
   if is_mode {
     @spell_values(field, place, :long)
     proof name_is_spelled(@meanings, field.name)
+    proof name_chooses_nothing(@meanings, field.name)
     @terms.push(Term("-{field.name}", Override(clear: field.mask)))
   }
 
@@ -74,7 +75,10 @@ inline fn Names.spell_values(edit self, field: Field, place: Place, form: Form) 
     proof field_is_spelled(@meanings, field, bits, form)
     var text = ""
     field.format_to(edit text, bits, form)
-    @terms.push(Term(text, Override(clear: field.mask, set: bits)))
+    proof field_is_chosen(@meanings, field, bits, form, text)
+    setting = Override(clear: field.mask, set: bits)
+    choice = if is_value(@meanings, text, setting) { setting } else { Override() }
+    @terms.push(Term(text, setting, choice))
   }
 
   proof more_terms_keep_places(@fields, @named, @places, old @terms, @terms)

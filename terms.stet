@@ -14,14 +14,18 @@ pub type Term {
   pub readonly row: [Ascii; row_size],
   pub readonly size: TermSize,
   pub readonly meaning: Override,
+  pub readonly choice: Override,  // The same as `meaning` for a short form, and otherwise empty.
 }
 
-pub const blank = Term { row: [0; row_size], size: 0, meaning: Override() }
+pub const blank = Term { row: [0; row_size], size: 0, meaning: Override(), choice: Override() }
 
 pub spec fn Term.text(self) -> [u8] { @row[..@size] }
 
-pub fn Term.new(text: Str, meaning: Override) -> Term {
-  claim if result.size > 0 { result.text() == text and result.meaning == meaning }
+pub fn Term.new(text: Str, meaning: Override, choice: Override = Override()) -> Term {
+  claim if result.size > 0 {
+    result.text() == text and result.meaning == meaning and result.choice == choice
+  }
+
   claim (result.size > 0)
     == (1 <= text.size <= row_size and every byte in text.bytes { byte < 128 })
 
@@ -29,7 +33,7 @@ pub fn Term.new(text: Str, meaning: Override) -> Term {
   letters = text.bytes.ascii() else return blank
   var row: [Ascii; row_size] = [0; row_size]
   row[..letters.size].copy_from(letters)
-  Term { row, size: TermSize(letters.size), meaning }
+  Term { row, size: TermSize(letters.size), meaning, choice }
 }
 
 pub const max_indexed = 512
@@ -80,13 +84,12 @@ inline fn key_of(bytes: [u8], start: Size, size: Size) -> u64 {
 
 inline fn Index.slot_of(self, key: u64) -> Size { Size((key *% @seed) >> (64 - slot_bits)) }
 
-// The meaning of the term that has just these bytes. A whole row has to be there to load.
-pub inline fn Index.find(self, terms: [Term], bytes: [u8], start: Size, size: Int) -> Override? {
+// The term that has just these bytes. A whole row has to be there to load.
+pub inline fn Index.find(self, terms: [Term], bytes: [u8], start: Size, size: Int) -> read Term? {
+  from terms
   require start + row_size <= bytes.size
-  claim if result is some(meaning) {
-    1 <= size <= row_size and any term in terms {
-      term.text() == bytes[start..start + size] and term.meaning == meaning
-    }
+  claim if result is some(found) {
+    1 <= size <= row_size and found.text() == bytes[start..start + size] and terms.has(found)
   }
 
   if size < 1 or size > row_size { return none }
@@ -94,5 +97,5 @@ pub inline fn Index.find(self, terms: [Term], bytes: [u8], start: Size, size: In
   same = masks.bitmask_x32(k => bytes[start + k] == term.row[k])
   if term.size != size or (~same).trailing_zeros() < size { return none }
   prove every k in 0..size { has_bit(same, k) }
-  term.meaning
+  term
 }

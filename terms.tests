@@ -1,5 +1,5 @@
 fn look_up(index: Index, terms: [Term], text: Str) -> Override? {
-  index.find(terms, "{text}{"|".repeat(row_size)}", 0, text.size)
+  index.find(terms, "{text}{"|".repeat(row_size)}", 0, text.size)?.meaning
 }
 
 // A miss would still parse correctly, so only this test would show that the index had stopped

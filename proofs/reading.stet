@@ -33,10 +33,16 @@ spec fn read_at(meanings: Meanings, text: [u8], from: Int, to: Int) -> Override?
   if term.size == 0 and to - from == text.size { Override() } else { read_term(meanings, term) }
 }
 
-// The meaning of the terms from here on.
+spec fn choice_at(meanings: Meanings, text: [u8], from: Int, to: Int) -> Override {
+  require 0 <= from <= to <= text.size
+
+  choice_of(meanings, text[from..to].trim())
+}
+
+// The meaning of the terms from here on, if their short forms don't clash.
 spec fn read_from(meanings: Meanings, text: [u8], at: Int) -> Override? {
   if at <= 0 {
-    read_expression(meanings, text)
+    if text.trim().size == 0 { Override() } else { read_terms(meanings, text) }
   } else if at > text.size {
     Override()
   } else {
@@ -44,25 +50,73 @@ spec fn read_from(meanings: Meanings, text: [u8], at: Int) -> Override? {
   }
 }
 
-// Whether `folded` stands for the terms before this position.
-spec fn is_read_up_to(meanings: Meanings, text: [u8], at: Int, folded: Override) -> Bool {
-  starts_term(text, at)
-    and read_expression(meanings, text) == in_order(folded, read_from(meanings, text, at))
+spec fn choices_from(meanings: Meanings, text: [u8], at: Int) -> Override? {
+  if 0 <= at <= text.size { read_choices(meanings, text[at..]) } else { Override() }
 }
 
-proof fn read_one_more(meanings: Meanings, text: [u8], folded: Override, from: Int, to: Int) {
-  require is_one_term(text, from, to), is_read_up_to(meanings, text, from, folded)
-  claim match read_at(meanings, text, from, to) {
-    some(meaning) => is_read_up_to(meanings, text, to + 1, folded.then(meaning))
-    none => read_expression(meanings, text) is none
+// Whether `folded` stands for the terms before this position, and `chosen` for their short forms.
+spec fn is_read_up_to(
+  meanings: Meanings,
+  text: [u8],
+  at: Int,
+  folded: Override,
+  chosen: Override,
+) -> Bool {
+  starts_term(text, at)
+    and read_from(meanings, text, 0) == in_order(folded, read_from(meanings, text, at))
+    and read_choices(meanings, text) == together(chosen, choices_from(meanings, text, at))
+}
+
+proof fn read_one_more(
+  meanings: Meanings,
+  text: [u8],
+  folded: Override,
+  chosen: Override,
+  from: Int,
+  to: Int,
+) {
+  require is_one_term(text, from, to), is_read_up_to(meanings, text, from, folded, chosen)
+  claim if read_at(meanings, text, from, to) is some(meaning)
+      and chosen.together_with(choice_at(meanings, text, from, to)) is some(more) {
+    is_read_up_to(meanings, text, to + 1, folded.then(meaning), more)
+  } else {
+    read_expression(meanings, text) is none
   }
 
   read_first_term(meanings, text, from, to)
+  read_first_choice(meanings, text, from, to)
   order_is_all_that_matters(
     folded,
     read_at(meanings, text, from, to),
     read_from(meanings, text, to + 1),
   )
+  grouping_does_not_matter(
+    chosen,
+    choice_at(meanings, text, from, to),
+    choices_from(meanings, text, to + 1),
+  )
+  blank_has_no_clash(meanings, text)
+}
+
+proof fn blank_has_no_clash(meanings: Meanings, text: [u8]) {
+  claim if text.trim().size == 0 { read_choices(meanings, text) is not none }
+
+  if text.find_where(byte => is_separator(byte)) is some(end) { not_blank(text, end) }
+}
+
+proof fn read_first_choice(meanings: Meanings, text: [u8], from: Int, to: Int) {
+  require is_one_term(text, from, to)
+  claim choices_from(meanings, text, from)
+    == together(choice_at(meanings, text, from, to), choices_from(meanings, text, to + 1))
+
+  if to < text.size {
+    split_at_first(meanings, text[from..], to - from)
+    prove text[from..][..to - from] == text[from..to]
+    prove text[from..][to - from + 1..] == text[to + 1..]
+  } else {
+    one_term_is_read(meanings, text[from..])
+    prove text[from..] == text[from..to]
+  }
 }
 
 proof fn read_first_term(meanings: Meanings, text: [u8], from: Int, to: Int) {
@@ -86,6 +140,7 @@ proof fn not_blank(text: [u8], at: Int) {
 proof fn one_term_is_read(meanings: Meanings, text: [u8]) {
   require every byte in text { not is_separator(byte) }
   claim read_terms(meanings, text) == read_term(meanings, text.trim())
+  claim read_choices(meanings, text) == choice_of(meanings, text.trim())
 }
 
 proof fn split_at_first(meanings: Meanings, text: [u8], end: Int) {
@@ -94,10 +149,16 @@ proof fn split_at_first(meanings: Meanings, text: [u8], end: Int) {
     every at in 0..end { not is_separator(text[at]) }
   claim read_terms(meanings, text)
     == in_order(read_term(meanings, text[..end].trim()), read_terms(meanings, text[end + 1..]))
+  claim read_choices(meanings, text)
+    == together(choice_of(meanings, text[..end].trim()), read_choices(meanings, text[end + 1..]))
 }
 
 proof fn order_is_all_that_matters(a: Override?, b: Override?, c: Override?) {
   claim in_order(in_order(a, b), c) == in_order(a, in_order(b, c))
+}
+
+proof fn grouping_does_not_matter(a: Override?, b: Override?, c: Override?) {
+  claim together(together(a, b), c) == together(a, together(b, c))
 }
 
 // What the window trims from a term doesn't change its meaning.
@@ -111,7 +172,89 @@ proof fn padding_is_ignored(
   require window.is_padded(padded, start, size),
     spells(meanings, padded[start..start + size], meaning)
   claim padded.trim().size > 0 and read_term(meanings, padded.trim()) == meaning
+  claim choice_of(meanings, padded.trim()) == choice_of(meanings, padded[start..start + size])
 
   term = padded[start..start + size]
   prove term[0] == padded[start] and term[size - 1] == padded[start + size - 1]
+}
+
+spec fn includes(whole: Override, part: Override) -> Bool {
+  (part.clear & ~whole.clear) == 0 and (part.set & ~whole.set) == 0
+}
+
+// An expression's choices include the setting of each value that it mentions.
+proof fn mention_is_chosen(meanings: Meanings, text: [u8], name: Text, setting: Override) {
+  require mentions(text, name), is_safe_name(name), is_value(meanings, name, setting)
+  decreases text.size
+  claim if read_choices(meanings, text) is some(chosen) { includes(chosen, setting) }
+
+  unfold mentions(text, name)
+  unfold is_safe_name(name)
+  if text.find_where(byte => is_separator(byte)) is some(end) {
+    split_at_first(meanings, text, end)
+    if mentions(text[end + 1..], name) {
+      mention_is_chosen(meanings, text[end + 1..], name, setting)
+    } else {
+      prove choice_of(meanings, text[..end].trim()) == setting
+    }
+  } else {
+    one_term_is_read(meanings, text)
+    prove choice_of(meanings, text.trim()) == setting
+  }
+}
+
+// A value's name is refused wherever it stands, if several modes have it.
+proof fn ambiguous_is_refused(meanings: Meanings, text: [u8], name: Text) {
+  require mentions(text, name), is_safe_name(name), meanings.get(name) is some(:value(none))
+  decreases text.size
+  claim read_terms(meanings, text) is none
+
+  unfold mentions(text, name)
+  unfold is_safe_name(name)
+  if text.find_where(byte => is_separator(byte)) is some(end) {
+    split_at_first(meanings, text, end)
+    if mentions(text[end + 1..], name) { ambiguous_is_refused(meanings, text[end + 1..], name) }
+  } else {
+    one_term_is_read(meanings, text)
+  }
+}
+
+// If the expression is accepted, then the name has a setting, which is among its choices.
+pub spec fn Names.has_chosen(self, text: [u8], setting: Override?) -> Bool {
+  setting is some(own) and read_choices(@meanings, text) is some(chosen) and includes(chosen, own)
+}
+
+pub proof fn value_is_chosen(known: Names, text: [u8], name: Text, setting: Override?) {
+  require known.has_value(name, setting), mentions(text, name), known.reading(text) is not none
+  claim known.has_chosen(text, setting)
+
+  unfold known.has_value(name, setting)
+  prove text.trim().size > 0 by {
+    unfold mentions(text, name)
+    if text.find_where(byte => is_separator(byte)) is some(end) { not_blank(text, end) }
+  }
+
+  if setting is some(own) {
+    mention_is_chosen(known.meanings, text, name, own)
+  } else {
+    ambiguous_is_refused(known.meanings, text, name)
+  }
+}
+
+pub proof fn chosen_values_are_equal(known: Names, text: [u8], mask: u64, a: u64, b: u64) {
+  require known.has_chosen(text, setting_of(mask, a)), known.has_chosen(text, setting_of(mask, b))
+  claim a == b
+
+  if read_choices(known.meanings, text) is some(chosen) {
+    value_is_gathered(chosen, mask, a)
+    value_is_gathered(chosen, mask, b)
+  }
+}
+
+proof fn value_is_gathered(chosen: Override, mask: u64, number: u64) {
+  require setting_of(mask, number) is some(own) and includes(chosen, own)
+  claim fields.gathered(chosen.set, mask) == number
+
+  fields.gathers_back(number, mask, chosen.set)
+  if fields.spread(number, mask) is some(bits) { prove (chosen.set & mask) == bits by bits }
 }

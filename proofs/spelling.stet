@@ -3,9 +3,13 @@
 part of names
 
 spec fn are_spelled(meanings: Meanings, spelled: [Term]) -> Bool {
-  every term in spelled {
-    term.size == 0 or spells(meanings, term.text(), term.meaning)
-  }
+  every term in spelled { is_spelled(meanings, term) }
+}
+
+spec fn is_spelled(meanings: Meanings, term: Term) -> Bool {
+  term.size == 0
+    or (spells(meanings, term.text(), term.meaning)
+      and term.choice == choice_of(meanings, term.text()))
 }
 
 spec fn are_declared(meanings: Meanings, declared: [Field]) -> Bool {
@@ -49,6 +53,9 @@ spec fn extends(later: Meanings, earlier: Meanings) -> Bool {
 proof fn term_keeps_its_meaning(earlier: Meanings, later: Meanings, term: [u8]) {
   require extends(later, earlier)
   claim if read_term(earlier, term) is some(meaning) { read_term(later, term) == meaning }
+  claim if read_term(earlier, term) is not none {
+    choice_of(later, term) == choice_of(earlier, term)
+  }
 }
 
 proof fn new_name_keeps_the_rest(
@@ -64,7 +71,7 @@ proof fn new_name_keeps_the_rest(
   claim are_declared(later, declared)
   claim are_spelled(later, spelled)
 
-  prove every term in spelled { term.size == 0 or spells(later, term.text(), term.meaning) } by {
+  prove every term in spelled { is_spelled(later, term) } by {
     term_keeps_its_meaning(earlier, later, term.text())
   }
 }
@@ -74,10 +81,37 @@ proof fn name_is_spelled(meanings: Meanings, name: [u8]) {
   claim if read_name(meanings, name, false) is some(on) { spells(meanings, name, on) }
   claim if read_name(meanings, name, true) is some(off) { spells(meanings, "-" + name, off) }
   claim read_number(name) is none
+  claim name_in(name) == name and name_in("-" + name) == name
 
   unfold is_safe_name(name)
   solid_is_trimmed(name)
   prove ("-" + name)[1..] == name
+}
+
+// Only a value's name is a short form.
+proof fn name_chooses_nothing(meanings: Meanings, name: Text) {
+  require is_safe_name(name), meanings.get(name) is not some(:value(_))
+  claim choice_of(meanings, name) == Override() and choice_of(meanings, "-" + name) == Override()
+
+  name_is_spelled(meanings, name)
+}
+
+// A field's term chooses its value if it's that value's name, and otherwise nothing.
+proof fn field_is_chosen(meanings: Meanings, field: Field, word: u64, form: Form, text: Text) {
+  require has_safe_names(meanings), field.is_in(meanings), text == field.text(word, form)
+
+  spec setting = part_of(word, field.mask)
+  claim choice_of(meanings, text)
+    == if is_value(meanings, text, setting) { setting } else { Override() }
+
+  field_is_spelled(meanings, field, word, form)
+  spelling_is_read(meanings, text, setting)
+  if meanings.has(text) {
+    name_is_spelled(meanings, text)
+  } else {
+    unfold spells(meanings, text, setting)
+    solid_is_trimmed(text)
+  }
 }
 
 proof fn setting_is_spelled(meanings: Meanings, name: [u8], value: [u8]) {

@@ -87,3 +87,39 @@ proof fn value_is_kept(known: Names, declarations: [Declaration], position: Size
 
   unfold are_values_kept(known, declarations)
 }
+
+proof fn mentioned_value_is_chosen(
+  known: Names,
+  declarations: [Declaration],
+  position: Int,
+  at: Int,
+  text: [u8],
+) {
+  require are_values_kept(known, declarations), known.reading(text) is not none
+  require 0 <= position < declarations.size, is_kept(known, declarations[position])
+  claim if declarations[position] is :mode(_, mask, values)
+      and 0 <= at < values.size
+      and not is_taken(declarations, values[at].0)
+      and names.mentions(text, values[at].0) {
+    known.has_chosen(text, names.setting_of(mask, values[at].1))
+  }
+
+  unfold are_values_kept(known, declarations)
+  if declarations[position] is :mode(mode, mask, values)
+      and 0 <= at < values.size
+      and not is_taken(declarations, values[at].0)
+      and names.mentions(text, values[at].0) {
+    name = values[at].0
+    long = known.reading(mode + "=" + name)
+    prove long == names.setting_of(mask, values[at].1) by {
+      unfold known.has_mode(mode, mask, values)
+    }
+
+    names.value_is_chosen(
+      known,
+      text,
+      name,
+      if is_shared(declarations, position, at, name) { none } else { long },
+    )
+  }
+}

@@ -67,12 +67,18 @@ const separators = ascii_set("|,")
 pub fn PlainSchema.parse_override(self, expression: Str) -> Override fails ParseError {
   var clear: u64 = 0, set: u64 = 0, rest = expression.trim_start()
   if rest.is_empty() { return Override() }
+  var given = Map<Text, u64>()  // The value that a short form gave each mode.
 
   loop {
     (padded, after) = rest.cut_in(separators)
     term = padded.trim_end()
     change = @parse_term(term) catch problem {
       fail ParseError { at: expression.size - rest.size, term, problem }
+    }
+
+    if @mode_of_short_form(term.trim_prefix("+").trim()) is some(mode)
+        and given.get_or_insert(mode, change.set) != change.set {
+      fail ParseError { at: expression.size - rest.size, term, problem: :clashing_values }
     }
 
     (clear, set) = (clear | change.clear, (set & ~change.clear) | change.set)
@@ -111,6 +117,10 @@ fn PlainSchema.parse_term(self, term: Str) -> Override fails ParseProblem {
 
 fn PlainSchema.modes_with(self, value: Str) -> List<Field> {
   @fields.filter(field => field.mode is some(mode) and mode.values.any(named => named.0 == value))
+}
+
+fn PlainSchema.mode_of_short_form(self, name: Str) -> Text? {
+  if not @meanings.has(name) and @modes_with(name) is [mode] { mode.name } else { none }
 }
 
 fn Mode.parse_value(self, value: Str) -> u64 fails ParseProblem {

@@ -51,6 +51,7 @@ test "the benchmark's calls get the plain answers" {
 data Draft {
   declarations: List<Declaration> = [],
   terms: List<Text> = [],
+  long_forms: Map<Text, Text> = Map(),  // Of those that are short forms.
   name_count: Size = 0,
   untaken: List<Text> = common_names,  // Those that no flag, mode or alias has yet.
 }
@@ -91,7 +92,11 @@ fn Draft.add_mode(edit self, edit rng: Rng, name: Str, mask: u64) {
   @declarations.push(:mode(name, mask, values))
   for (value, _) in values {
     @terms.push("{name}={value}")
-    if not common_names.has(value) { @terms.extend([value, "+{value}"]) }
+    if common_names.has(value) { continue }
+    for short in [value, "+{value}"] {
+      @terms.push(short)
+      @long_forms[short] = "{name}={value}"
+    }
   }
 
   @terms.extend(["-{name}", "{name}=0", "{name}={any_word(edit rng) & largest}"])
@@ -118,11 +123,22 @@ fn Draft.add_fields(edit self, edit rng: Rng) {
   }
 }
 
-fn Draft.any_expression(self, edit rng: Rng, most_terms: Size) -> Text {
-  var text = pick(edit rng, @terms)
-  for _ in 0..rng.below(most_terms) {
-    text.add(pick(edit rng, ["|", "|", ",", " | ", ", ", "\t|\n  "]))
-    text.add(pick(edit rng, @terms))
+// Unless they may clash, a mode's second value and any later ones are put in the long form.
+fn Draft.any_expression(self, edit rng: Rng, most_terms: Size, may_clash: Bool = false) -> Text {
+  var text = "", first_of_mode = Map<Str, Text>()
+  for count in 0..1 + rng.below(most_terms) {
+    if count > 0 {
+      text.add(pick(edit rng, ["|", "|", ",", " | ", ", ", "\t|\n  "]))
+    }
+
+    term = pick(edit rng, @terms)
+    if not may_clash
+        and @long_forms.get(term) is some(long)
+        and first_of_mode.get_or_insert(long.cut('=').0, long) != long {
+      text.add(long)
+    } else {
+      text.add(term)
+    }
   }
 
   text
@@ -171,6 +187,7 @@ test "made-up schemas read good and garbled expressions as the plain version doe
     pair.compare_text(text.replace("=", pick(edit rng, [" =", "= ", " = "])))
     pair.compare_text(text + pick(edit rng, [" ", "|", ", ", "\u{0}"]))
     pair.compare_text(garbled(edit rng, text))
+    pair.compare_text(draft.any_expression(edit rng, 40, may_clash: true))
   }
 
   for name in common_names {

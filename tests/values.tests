@@ -22,7 +22,7 @@ const open_flags = Schema(declarations)
 test "a value's name decides the whole of its mode" {
   expect open_flags.parse(each("write|create", "access=write|create")) == 0x41
   expect open_flags.parse_override("+both, full") == Override(clear: 0x1001, set: 0x2002)
-  expect open_flags.parse_override("write, read") == Override(clear: 0x3)
+  expect open_flags.parse_override("access=write, read") == Override(clear: 0x3)
 }
 
 fn refusal(schema: Schema, expression: Str) -> (Int, ParseProblem)? {
@@ -40,6 +40,7 @@ test open_refusal {
   "WRITE"                => (0, :unknown_name)
   "access"               => (0, :missing_value)
   "sync=write"           => (0, :unknown_value)
+  "write, read"          => (7, :clashing_values)
   "write, -access"       => none
 }
 
