@@ -76,3 +76,58 @@ test "a rule is told that it needs one option, even if its terms clash" {
   expect schema_refusal(declarations + [:requires("create", "write|both|bogus")])
     == "declaration 6: can't read 'bogus' at byte 11: nothing has that name"
 }
+
+const not_yet = "a value has that name, and so does a flag or an alias that isn't declared yet"
+
+fn rival_of_full() -> Declaration {
+  each(Declaration.flag("full", 0x100), :alias("full", "create"))
+}
+
+test "a later flag or alias can't take a value's name from a rule" {
+  expect not open_flags.allows(0x2400)
+  expect schema_refusal(declarations + [rival_of_full()])
+    == "declaration 5: can't read 'full' at byte 0: {not_yet}"
+}
+
+test "a rule in the long form keeps its meaning beside a later flag or alias" {
+  schema = Schema(declarations[..5].list() + [:excludes("sync=full", "append"), rival_of_full()])
+  expect not schema.allows(0x2400) and schema.allows(0x500) and schema.allows(0x440)
+}
+
+test "a flag that's declared earlier keeps the name" {
+  schema = Schema([Declaration.flag("full", 0x100)] + declarations)
+  expect not schema.allows(0x500) and schema.allows(0x2400)
+}
+
+test "an alias can take a value's name only before another alias uses it" {
+  write = Declaration.alias("write", "access=write")
+  expect schema_refusal(declarations + [write])
+    == "declaration 4: can't read 'write' at byte 0: {not_yet}"
+  expect Schema(declarations[..4].list() + [write] + declarations[4..].list()).parse("log") == 0x441
+}
+
+// The declaration comes before the flag `data`, and before the mode that has that value too.
+fn early_refusal(declaration: Declaration) -> Text? {
+  schema_refusal([declaration, :flag("data", 0x100), :flag("other", 0x200)] + declarations)
+}
+
+test early_refusal {
+  :alias("a", "create | -data")            => "declaration 0: can't read '-data' at byte 9: {not_yet}"
+  :alias("a", "+ data, bogus")             => "declaration 0: can't read '+ data' at byte 0: {not_yet}"
+  :alias("a", "bogus, data")               => "declaration 0: can't read 'bogus' at byte 0: nothing has that name"
+  :alias("a", "read|write|data")           => "declaration 0: can't read 'write' at byte 5: {two_values}"
+  :alias("a", "data=1")                    => "declaration 0: can't read 'data=1' at byte 0: only a mode that's being set can have a value"
+  :alias("a", "sync=data|other")           => none
+  :alias("rw", "rw")                       => "declaration 0: can't read 'rw' at byte 0: {not_yet}"
+  :requires("create", " -data")            => "declaration 0: can't read '-data' at byte 1: {not_yet}"
+  :requires_any("other", ["log", "+data"]) => "declaration 0: can't read '+data' at byte 0: {not_yet}"
+  :excludes("data", "create")              => "declaration 0: can't read 'data' at byte 0: {not_yet}"
+  :forbids("other|data")                   => "declaration 0: can't read 'data' at byte 6: {not_yet}"
+  :requires("other", "log")                => none
+}
+
+test "a name that's declared both before and after its use is refused as a duplicate" {
+  full = Declaration.flag("full", 0x100)
+  expect schema_refusal([full] + declarations + [:alias("full", "create")])
+    == "declaration 7: 'full' is declared twice"
+}
