@@ -7,7 +7,7 @@ must not panic
 part promises, tracing, proofs/blame, proofs/sources, proofs/values
 
 import ./fields
-import ./names { Names, Parts }
+import ./names { Names, Parts, mentions }
 import ./overrides { applied_in_order, is_share, owner_of, owns_just }
 import ./rules { Rule, Rulebook }
 
@@ -60,6 +60,9 @@ fn can_explain(known: Names, sources: [Source]) -> Bool {
 
 pub fn Schema.new(declarations: [Declaration]) -> Schema fails SchemaError {
   claim if succeeds { result.declarations == declarations }
+  claim if succeeds {
+    every position in 0..declarations.size { has_no_late_takeover(declarations, position) }
+  }
 
   known = names_of(declarations)
 
@@ -336,7 +339,7 @@ pub proof fn short_forms_never_clash(
 ) {
   require schema.declarations.has(:mode(mode, mask, values)), values.has(a), values.has(b)
   require not is_taken(schema.declarations, a.0), not is_taken(schema.declarations, b.0)
-  require names.mentions(text, a.0), names.mentions(text, b.0)
+  require mentions(text, a.0), mentions(text, b.0)
   claim if schema.parse_override(text) returns _ { a.1 == b.1 }
 
   if schema.parse_override(text) returns _

@@ -198,3 +198,33 @@ spec fn is_shared(declarations: [Declaration], position: Int, at: Int, name: [u8
     }
   }
 }
+
+// If an alias or a rule uses a value's name by itself, then either no flag or alias has that name,
+// or one has it already.
+spec fn has_no_late_takeover(declarations: [Declaration], position: Int) -> Bool {
+  opaque
+
+  every declaration in declarations {
+    if declaration is :mode(_, _, values) {
+      every value in values {
+        if declarations.get(position) is some(user) and is_used_by(user, value.0) and taken_at(declarations, value.0) is some(taken) {
+          taken < position
+        }
+      }
+    }
+  }
+}
+
+// The position of the first flag or alias that has the name.
+spec fn taken_at(declarations: [Declaration], name: [u8]) -> Int? {
+  declarations.find_where(declaration => declaration is :flag(own, _) | :alias(own, _) and own == name)
+}
+
+spec fn is_used_by(declaration: Declaration, name: [u8]) -> Bool {
+  match declaration {
+    :flag(..) | :mode(..) => false
+    :alias(_, text) | :forbids(text) => mentions(text, name)
+    :requires(a, b) | :excludes(a, b) => mentions(a, name) or mentions(b, name)
+    :requires_any(option, others) => mentions(option, name) or any other in others { mentions(other, name) }
+  }
+}

@@ -100,7 +100,7 @@ proof fn mentioned_value_is_chosen(
   claim if declarations[position] is :mode(_, mask, values)
       and 0 <= at < values.size
       and not is_taken(declarations, values[at].0)
-      and names.mentions(text, values[at].0) {
+      and mentions(text, values[at].0) {
     known.has_chosen(text, names.setting_of(mask, values[at].1))
   }
 
@@ -108,7 +108,7 @@ proof fn mentioned_value_is_chosen(
   if declarations[position] is :mode(mode, mask, values)
       and 0 <= at < values.size
       and not is_taken(declarations, values[at].0)
-      and names.mentions(text, values[at].0) {
+      and mentions(text, values[at].0) {
     name = values[at].0
     long = known.reading(mode + "=" + name)
     prove long == names.setting_of(mask, values[at].1) by {

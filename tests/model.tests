@@ -309,6 +309,63 @@ test "a word is rejected just when it breaks a rule, and the first is named" (se
   }
 }
 
+// The first alias that has this name as a term, or else the first such rule.
+fn first_user(declarations: [Declaration], name: Str) -> Size? {
+  declarations.find_where(each => each is :alias(_, text) and text.split('|').has(name))
+    else declarations.find_where(each => match each {
+      :flag(..) | :mode(..) | :alias(..) => false
+      :requires(a, b) | :excludes(a, b) => a == name or b == name
+      :requires_any(option, others) => option == name or others.any(other => other == name)
+      :forbids(option) => option == name
+    })
+}
+
+// A declaration that has this value's name, and where to put it. It means something else if it's
+// last.
+fn Model.any_rival(self, edit rng: Rng, name: Str, mode: Str) -> (Declaration, Size) {
+  end = @declarations.size
+  spare = List.filled_by(64, bit => u64(1) << bit).first_where(bit => {
+    not @declarations.any(each => each is :flag(_, mask) | :mode(_, mask, _) and (mask & bit) != 0)
+  })
+
+  match (rng.below(3), spare) {
+    (0, some(bit)) => (:flag(name, bit), end)
+    (1, _) => (:alias(name, "{any_word(edit rng)}"), end)
+    else => (:alias(name, "{mode}={name}"), rng.below(end + 1))
+  }
+}
+
+test "a new name changes no earlier alias or rule, and is refused just when it would" (seed: u32) {
+  set_time_limit(120s)
+  var rng = random.new(seed)
+  model = any_model(edit rng, 20)
+  words = model.words(edit rng)
+
+  for term in model.terms {
+    (mode, _) = term.choice else continue
+    (rival, position) = model.any_rival(edit rng, term.text, mode)
+    var longer = copy model.declarations
+    longer.insert(position, rival)
+
+    if first_user(longer[..position], term.text) is some(user) {
+      expect Schema(longer) fails SchemaError {
+        declaration: user,
+        problem: :bad_expression(ParseError { term: term.text, .. }),
+      }
+
+      continue
+    }
+
+    schema = Schema(longer)
+    for word in words {
+      expect schema.allows(word) == not model.declarations.any(rule => model.breaks(word, rule))
+      for alias in model.aliases {
+        expect schema.parse_override(alias.text).apply(word) == alias.apply(word)
+      }
+    }
+  }
+}
+
 fn violation_of(schema: Schema, word: u64) -> Violation? {
   schema.check(word) catch violation { return violation }
   none
