@@ -1,8 +1,7 @@
 # Notes
 
 ## Open questions
-- Should a value's name that several modes have be refused by itself? The ticket doesn't say. It's
-  refused for now, since picking one of the modes could change the wrong bits without a word.
+None.
 
 ## Rules that must always hold
 1. A word that I print and parse back has the same bits, including bits with no name.
@@ -18,9 +17,11 @@
 10. A trace lists just the rules that its final word breaks, and that word is what folding the stack
     gives.
 11. A term that's accepted as a value's name does just what its long form, `mode=value`, does.
-12. A value may have the same name as a flag, a mode, an alias or another mode's value. That never gets
-    my declarations refused, and never changes what the flag, mode, alias or long form means.
+12. A value may have the same name as a flag, a mode, an alias or another mode's value. That gets my
+    declarations refused only where an alias or a rule uses the name by itself, and never changes what
+    the flag, mode, alias or long form means.
 13. No accepted expression has two short forms that disagree about a mode.
+14. In an alias or a rule, a value's name never means a flag or an alias that's declared later.
 
 ## Other rules
 - An alias's breadth is the number of bits that it decides, on or off. Of two that are as broad, the
@@ -64,8 +65,8 @@
 - A name may look like a number, unless it would be read as one. So `0644` and
   `18446744073709551616` can name any bits, but a mode's value can't be named `9600`.
 - Flags and modes can't share a bit. They and the aliases can't share a name.
-- A value doesn't go by a name that a flag, a mode or an alias has. That holds wherever the alias is
-  declared, so its own expression and those of earlier aliases need the long form too.
+- An alias isn't declared yet in its own expression. So one that has a value's name needs the long form
+  there.
 - A name that values of several modes have is refused by itself, with its own message.
 - `-value` and `value=1` are refused with the same message as `-mode=value`.
 - A rule's option such as `read|write` is refused for not being one option, and not for its clash.
@@ -74,6 +75,6 @@
   change nothing. All of what the alias turns on has to be off, and a mode is off only at 0.
 - An alias that sets part of a mode by number turns off just the bits that it sets.
 - Of several bad declarations, the first bad flag or mode is reported, or else the first bad alias, or
-  else the first bad rule.
+  else the first bad rule. Of several bad terms in one, the first is reported.
 - A rule's option has to decide at least one bit, and `requires_any` needs at least one alternative.
 - Rules that contradict each other are accepted, and reject the words that break them.

@@ -89,6 +89,17 @@ numbers and separate layers do override, so `data|full` is refused, and `data|sy
 `-alias` is refused if the alias sets no bit, since there's no knowing what to put back. With `quiet`
 as `-verbose`, write `verbose` and not `-quiet`. That goes for aliases and rules too.
 
+### Adding a name
+An alias or a rule is refused if one of its terms, with or without a sign, is a name that a value shares
+with a flag or an alias that isn't declared before it. But a flag or an alias that's declared earlier
+keeps the name. So if you put a flag `full` above `:excludes("full", "append")`, that rule is about the
+flag from then on, with no warning.
+
+To add a flag or an alias safely, put it at the end of the list. Each alias or rule whose meaning it
+would change is then refused, and you can write `sync=full` there. Any that should use the new name go
+after it. Text that's outside the schema, such as a config file or a word that was printed before, isn't
+checked, and `full` there gets the new meaning. If that matters, choose a name that no value has.
+
 ## Traces
 `schema.trace(defaults, layers)` never fails. It puts each bit down to the last layer that decides it,
 even if that only repeats what was there, or to the defaults if no layer does.
@@ -157,7 +168,8 @@ The claims are in those words, so read them as part of the claims. The lemmas ar
 - **Short forms.** If nothing else has a value's name, `value` and `+value` do just what `mode=value`
   does, and `-value` is refused. If only other values share the name, all three are refused. If a
   flag, a mode or an alias has the name, it keeps its own meaning. No accepted expression has the short
-  forms of two different values of one mode.
+  forms of two different values of one mode. If an alias or a rule uses a value's name, and a flag or
+  an alias has that name too, then one that has it is declared earlier.
 - **Checking.** `allows` and `check` reject a word just when it breaks a declared rule. A `Violation`
   has the position and the wording of the first declaration that it breaks. What it says the word has
   is true, and any word that has that breaks the same rule.
@@ -175,9 +187,8 @@ The claims are in those words, so read them as part of the claims. The lemmas ar
 - Nothing in the package can panic, short of running out of memory, so none of this rests on a check
   at run time. `allows` and `fold` never allocate.
 
-All of this is about one schema, and not about two versions of it. If you add a flag or an alias called
-`full`, then `full` stops meaning `sync=full` with no warning, in your aliases and rules and in any text
-that was printed before. The long form keeps its meaning.
+All of this is about one schema, and not about two versions of it. That a flag or an alias at the end of
+the list leaves your other aliases and rules as they were, or else is refused, is only tested.
 
 Under your own `must not panic`, you can use overrides and make any call on a schema. Stet only
 rejects calling `Schema(declarations)` at run time. That keeps two guards, on how many fields and

@@ -4,10 +4,10 @@ pub module
 
 must not panic
 
-part promises, tracing, proofs/blame, proofs/sources, proofs/values
+part promises, tracing, proofs/blame, proofs/sources, proofs/takeovers, proofs/values
 
 import ./fields
-import ./names { Names, Parts, mentions }
+import ./names { Names, Parts, Scope, mentions }
 import ./overrides { applied_in_order, is_share, owner_of, owns_just }
 import ./rules { Rule, Rulebook }
 
@@ -64,7 +64,8 @@ pub fn Schema.new(declarations: [Declaration]) -> Schema fails SchemaError {
     every position in 0..declarations.size { has_no_late_takeover(declarations, position) }
   }
 
-  known = names_of(declarations)
+  takeovers = takeovers_of(declarations)
+  known = names_of(declarations, takeovers)
 
   // The lists are sized ahead, since shrinking `sources` would leave a guard on Schema's `where`.
   rule_count = declarations.count(each => each is not :flag(..) | :mode(..) | :alias(..))
@@ -74,8 +75,9 @@ pub fn Schema.new(declarations: [Declaration]) -> Schema fails SchemaError {
   for position, declaration in declarations {
     // No rule so far has been left out, or put out of order.
     invariant are_rules_of(known, declarations, position, declared, sources)
+    invariant every earlier in 0..position { is_in_scope(declarations, earlier, takeovers) }
 
-    made = rule_of(declaration, known) catch problem {
+    made = rule_of(declaration, known, Scope { position, takeovers }) catch problem {
       fail SchemaError { declaration: position, problem }
     }
 
@@ -86,6 +88,7 @@ pub fn Schema.new(declarations: [Declaration]) -> Schema fails SchemaError {
     declared.push(rule)
   }
 
+  proof nothing_is_taken_late(declarations, takeovers)
   Schema {
     names: known,
     rulebook: Rulebook(declared),
@@ -95,12 +98,15 @@ pub fn Schema.new(declarations: [Declaration]) -> Schema fails SchemaError {
 }
 
 // Adds the flags and modes first, so that an alias can use any of them.
-fn names_of(declarations: [Declaration]) -> Names fails SchemaError {
+fn names_of(declarations: [Declaration], takeovers: Map<Str, Size>) -> Names fails SchemaError {
   claim if succeeds {
     result.is_finished() and every declaration in declarations { is_kept(result, declaration) }
   }
 
   claim if succeeds { are_values_kept(result, declarations) }
+  claim if succeeds {
+    are_aliases_in_scope(declarations, declarations.size, takeovers)
+  }
 
   settings = settings_of(declarations)
   var known = Names(settings)
@@ -118,9 +124,10 @@ fn names_of(declarations: [Declaration]) -> Names fails SchemaError {
 
   for position, declaration in declarations {
     invariant are_kept(known, declarations, declarations.size, position)
+    invariant are_aliases_in_scope(declarations, position, takeovers)
 
     :alias(name, expression) = declaration else continue
-    known.add_alias(name, expression) catch problem {
+    known.add_alias(name, expression, Scope { position, takeovers }) catch problem {
       fail SchemaError { declaration: position, problem }
     }
   }
@@ -159,6 +166,37 @@ fn settings_of(declarations: [Declaration]) -> Map<Str, Override?> {
   settings
 }
 
+// For each name that a value shares with a flag or an alias, the position of the first of those.
+fn takeovers_of(declarations: [Declaration]) -> Map<Str, Size> {
+  claim are_takeovers_of(declarations, result)
+
+  var value_names = Set<Str>()
+  for position, declaration in declarations {
+    invariant has_value_names(value_names, declarations, position)
+
+    :mode(_, _, values) = declaration else continue
+    for at, (name, _) in values {
+      invariant has_value_names(value_names, declarations, position)
+      invariant every earlier in 0..at { value_names.has(values[earlier].0) }
+
+      value_names.add(name)
+    }
+  }
+
+  var takeovers = Map<Str, Size>()
+  for position, declaration in declarations {
+    invariant has_takeovers(takeovers, value_names, declarations, position)
+
+    if declaration is :flag(name, _) | :alias(name, _)
+        and value_names.has(name)
+        and not takeovers.has(name) {
+      takeovers[name] = position
+    }
+  }
+
+  takeovers
+}
+
 fn add_if_field(edit known: Names, declaration: Declaration) fails SchemaProblem {
   proved require known.has_only_fields()
 
@@ -170,7 +208,9 @@ fn add_if_field(edit known: Names, declaration: Declaration) fails SchemaProblem
 }
 
 // The rule that a declaration makes, if any, and its wording.
-fn rule_of(declaration: Declaration, known: Names) -> (Rule, Text)? fails SchemaProblem {
+fn rule_of(declaration: Declaration, known: Names, scope: Scope) -> (Rule, Text)?
+    fails SchemaProblem {
+  claim if succeeds and is_rule(declaration) { fits_scope(declaration, scope) }
   claim if succeeds { (result is not none) == is_rule(declaration) }
   claim if succeeds and result is some((rule, wording)) {
     is_rule_of(known, declaration, rule) and is_wording_of(declaration, wording)
@@ -179,19 +219,27 @@ fn rule_of(declaration: Declaration, known: Names) -> (Rule, Text)? fails Schema
   match declaration {
     :flag(..) | :mode(..) | :alias(..) => none
     :requires(option, needed) => {
-      (parse_rule(known, [option], [needed]), "{option} requires {needed}")
+      (parse_rule(known, scope, [option], [needed]), "{option} requires {needed}")
     }
     :requires_any(option, alternatives) => {
       if alternatives.is_empty() { fail :no_alternatives }
-      (parse_rule(known, [option], alternatives), "{option} requires {alternatives.join(" or ")}")
+      (
+        parse_rule(known, scope, [option], alternatives),
+        "{option} requires {alternatives.join(" or ")}",
+      )
     }
     :excludes(option, other) =>
-      (parse_rule(known, [option, other], []), "{option} excludes {other}")
-    :forbids(option) => (parse_rule(known, [option], []), "{option} is forbidden")
+      (parse_rule(known, scope, [option, other], []), "{option} excludes {other}")
+    :forbids(option) => (parse_rule(known, scope, [option], []), "{option} is forbidden")
   }
 }
 
-fn parse_rule(known: Names, triggers: [Text], remedies: [Text]) -> Rule fails SchemaProblem {
+fn parse_rule(known: Names, scope: Scope, triggers: [Text], remedies: [Text]) -> Rule
+    fails SchemaProblem {
+  claim if succeeds {
+    are_allowed(triggers, scope) and are_allowed(remedies, scope)
+  }
+
   claim if succeeds {
     every word: u64 {
       result.is_broken_by(word)
@@ -200,10 +248,15 @@ fn parse_rule(known: Names, triggers: [Text], remedies: [Text]) -> Rule fails Sc
     }
   }
 
-  Rule { triggers: parse_options(known, triggers), remedies: parse_options(known, remedies) }
+  Rule {
+    triggers: parse_options(known, scope, triggers),
+    remedies: parse_options(known, scope, remedies),
+  }
 }
 
-fn parse_options(known: Names, options: [Text]) -> List<Override> fails SchemaProblem {
+fn parse_options(known: Names, scope: Scope, options: [Text]) -> List<Override>
+    fails SchemaProblem {
+  claim if succeeds { are_allowed(options, scope) }
   claim if succeeds {
     result.size == options.size
       and every at, option in options { known.reading(option) == result[at] }
@@ -211,7 +264,7 @@ fn parse_options(known: Names, options: [Text]) -> List<Override> fails SchemaPr
 
   var parsed = List<Override>()
   parsed.reserve(options.size)
-  for option in options { parsed.push(known.parse_option(option)) }
+  for option in options { parsed.push(known.parse_option(option, scope)) }
   parsed
 }
 

@@ -168,11 +168,12 @@ fn is_value(meanings: Meanings, name: Str, setting: Override) -> Bool {
 }
 
 // The flags and modes have to be added first.
-pub fn Names.add_alias(edit self, name: Str, expression: Str) fails SchemaProblem {
+pub fn Names.add_alias(edit self, name: Str, expression: Str, scope: Scope) fails SchemaProblem {
   claim if succeeds { @keeps_all_of(old self) and @has_alias(name, expression) }
+  claim if succeeds { scope.allows(expression) }
 
   @check_new_name(name)
-  on = @parse(expression) catch error { fail SchemaProblem.bad_expression(error) }
+  on = @parse_alias(expression, scope) catch error { fail SchemaProblem.bad_expression(error) }
   off = @off_for(on)
 
   spec earlier = @meanings

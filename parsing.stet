@@ -13,6 +13,7 @@ pub table ParseProblem | message: Str {
   nothing_to_turn_off  | "the alias turns nothing on, so it can't be turned off"
   ambiguous_value      | "several modes have that value, so write it as mode=value"
   clashing_values      | "an earlier term gave its mode another value, and a mode holds only one"
+  declared_later       | "a value has that name, and so does a flag or an alias that isn't declared yet"
 }
 
 // `at` is where the term starts in the expression, in bytes.
@@ -118,6 +119,16 @@ inline fn Span.starting_at(expression: Str, from: Size) -> Span {
   Span { expression, from, to: from + expression.bytes[from..].find_in_or_end(separators) }
 }
 
+fn Span.term(self) -> Str {
+  claim result == @expression.bytes[@from..@to].trim()
+
+  @expression[@from..@to].trim_start().trim_end()
+}
+
+fn Span.error(self, problem: ParseProblem) -> ParseError {
+  ParseError { at: @to - @expression[@from..@to].trim_start().size, term: @term(), problem }
+}
+
 // Reads a term as if no short form came before it.
 inline fn Names.parse_alone(self, span: Span) -> Override fails ParseError {
   spec meaning = read_at(@meanings, span.expression, span.from, span.to)
@@ -137,30 +148,69 @@ fn Names.parse_slowly(self, span: Span, edit chosen: Override) -> Override fails
     meaning is none or more is none
   }
 
-  Span { expression, from, to } = span
-  padded = expression[from..to]
-  rest = padded.trim_start()
-  if rest.is_empty() and to - from == expression.size { return Override() }
-  term = rest.trim_end()
-  prove term == padded.bytes.trim()
-  @parse_term(term, edit chosen) catch problem {
-    fail ParseError { at: to - rest.size, term, problem }
+  term = span.term()
+  if term.is_empty() and span.to - span.from == span.expression.size { return Override() }
+  @parse_term(term, edit chosen) catch problem { fail span.error(problem) }
+}
+
+// Where an alias or a rule is among the declarations. `takeovers` has each name that a value shares
+// with a flag or an alias, and where that's declared.
+pub data Scope { position: Size, takeovers: read Map<Str, Size> }
+
+// No term of the text is a value's name that a flag or an alias has yet to take.
+pub spec fn Scope.allows(self, text: [u8]) -> Bool {
+  every name, taken in @takeovers { taken < @position or not mentions(text, name) }
+}
+
+// There's no knowing whether such a name was meant for the value, or for what takes it over.
+fn Scope.check(self, span: Span) fails ParseError {
+  claim succeeds == every name, taken in @takeovers {
+    taken < @position or name_in(span.expression.bytes[span.from..span.to].trim()) != name
   }
+
+  term = span.term()
+  if term.is_empty() { return }
+  (name, value) = without_sign(term).cut('=')
+  if value is none and @takeovers.get(name.trim()) is some(taken) and taken >= @position {
+    fail span.error(:declared_later)
+  }
+}
+
+fn Names.parse_alias(self, expression: Str, scope: Scope) -> Override fails ParseError {
+  claim if succeeds { @reading(expression) == result }
+  claim succeeds == (@reading(expression) is not none and scope.allows(expression))
+
+  var folded = Override(), chosen = Override(), from: Size = 0
+  while from <= expression.size {
+    invariant is_read_up_to(@meanings, expression, from, folded, chosen)
+    invariant scope.allows(expression) == scope.allows_from(expression, from)
+    decreases expression.size + 1 - from
+
+    span = Span.starting_at(expression, from)
+    proof read_one_more(@meanings, expression, folded, chosen, from, span.to)
+    proof check_one_more(scope, expression, from, span.to)
+    scope.check(span)
+    folded = folded.then(@parse_slowly(span, edit chosen))
+    from = span.to + 1
+  }
+
+  folded
 }
 
 // Reads one side of a rule. It can't have several terms, because "a|b" would look like "a or b"
 // there, and mean "a and b".
-pub fn Names.parse_option(self, text: Str) -> Override fails SchemaProblem {
+pub fn Names.parse_option(self, text: Str, scope: Scope) -> Override fails SchemaProblem {
   claim if succeeds { @reading(text) == result }
   claim succeeds
     == (@reading(text) is some(change)
       and change.mask() != 0
+      and scope.allows(text)
       and not text.bytes.any(byte => is_separator(byte)))
 
   // Each term is read alone, so that "read|write" is refused for having two, and not as a clash.
   var option = Override(), from: Size = 0
   while from <= text.size {
-    invariant starts_term(text, from)
+    invariant starts_term(text, from) and scope.allows(text) == scope.allows_from(text, from)
     invariant if from > 0 and not text.bytes.any(byte => is_separator(byte)) {
       @reading(text) == option
     }
@@ -169,6 +219,8 @@ pub fn Names.parse_option(self, text: Str) -> Override fails SchemaProblem {
 
     span = Span.starting_at(text, from)
     proof if not text.bytes.any(byte => is_separator(byte)) { one_term_is_read(@meanings, text) }
+    proof check_one_more(scope, text, from, span.to)
+    scope.check(span) catch error { fail SchemaProblem.bad_expression(error) }
     option = @parse_alone(span) catch error { fail SchemaProblem.bad_expression(error) }
     from = span.to + 1
   }
@@ -180,26 +232,32 @@ pub fn Names.parse_option(self, text: Str) -> Override fails SchemaProblem {
 fn Names.parse_term(self, term: Str, edit chosen: Override) -> Override fails ParseProblem {
   proved require term.bytes.trim() == term
   spec meaning = read_term(@meanings, term)
-  spec more = (old chosen).together_with(choice_of(@meanings, term))
+  spec choice = choice_of(@meanings, term)
+  claim if succeeds { meaning == result }
   claim if succeeds {
-    meaning == result and more == chosen
-  } else {
-    meaning is none or more is none
+    if choice == Override() {
+      chosen == old chosen
+    } else {
+      (old chosen).together_with(choice) == chosen
+    }
+  }
+
+  claim if fails {
+    meaning is none or (old chosen).together_with(choice) is none
   }
 
   is_off = term.starts_with("-")
-  unsigned = if is_off { term.trim_prefix("-") } else { term.trim_prefix("+") }
+  unsigned = without_sign(term)
 
   // No name is a number, so there's no need to look for one.
   proof {
     unfold read_term(@meanings, term)
-    unfold choice_of(@meanings, term)
-    prove term.size == 0 or unsigned == term.bytes[Int(term[0] == '-' or term[0] == '+')..]
     prove is_off == (term.size > 0 and term[0] == '-')
     number_is_solid(unsigned)
     solid_is_trimmed(unsigned)
   }
 
+  proof choice_goes_by_name(@meanings, term, unsigned)
   if parse_number(unsigned) is some(bits) { return change_by_number(bits, is_off) }
 
   (padded, value) = unsigned.cut('=')
@@ -207,6 +265,14 @@ fn Names.parse_term(self, term: Str, edit chosen: Override) -> Override fails Pa
   prove if @meanings.has(name) {
     is_safe_name(name) and name.size > 0 and read_number(name) is none
   }
+
+  // Only a value's name by itself is a choice. Saying so once keeps the search short.
+  prove choice_of(@meanings, term)
+    == if value is none and @meanings.get(name) is some(:value(some(own))) {
+      own
+    } else {
+      Override()
+    }
 
   match @meanings.get(name) {
     some(:mode(mode)) if not is_off => {
@@ -232,6 +298,12 @@ fn Names.parse_term(self, term: Str, edit chosen: Override) -> Override fails Pa
       change_by_number(bits, is_off)
     }
   }
+}
+
+inline fn without_sign(term: Str) -> Str {
+  claim result == term.bytes[Int(term.size > 0 and (term[0] == '-' or term[0] == '+'))..]
+
+  if term.starts_with("-") { term.trim_prefix("-") } else { term.trim_prefix("+") }
 }
 
 fn change_by_number(bits: u64, is_off: Bool) -> Override {

@@ -207,7 +207,9 @@ spec fn has_no_late_takeover(declarations: [Declaration], position: Int) -> Bool
   every declaration in declarations {
     if declaration is :mode(_, _, values) {
       every value in values {
-        if declarations.get(position) is some(user) and is_used_by(user, value.0) and taken_at(declarations, value.0) is some(taken) {
+        if declarations.get(position) is some(user)
+            and is_used_by(user, value.0)
+            and taken_at(declarations, value.0) is some(taken) {
           taken < position
         }
       }
@@ -217,7 +219,9 @@ spec fn has_no_late_takeover(declarations: [Declaration], position: Int) -> Bool
 
 // The position of the first flag or alias that has the name.
 spec fn taken_at(declarations: [Declaration], name: [u8]) -> Int? {
-  declarations.find_where(declaration => declaration is :flag(own, _) | :alias(own, _) and own == name)
+  declarations.find_where(
+    declaration => declaration is :flag(own, _) | :alias(own, _) and own == name
+  )
 }
 
 spec fn is_used_by(declaration: Declaration, name: [u8]) -> Bool {
@@ -225,6 +229,7 @@ spec fn is_used_by(declaration: Declaration, name: [u8]) -> Bool {
     :flag(..) | :mode(..) => false
     :alias(_, text) | :forbids(text) => mentions(text, name)
     :requires(a, b) | :excludes(a, b) => mentions(a, name) or mentions(b, name)
-    :requires_any(option, others) => mentions(option, name) or any other in others { mentions(other, name) }
+    :requires_any(option, others) => mentions(option, name)
+      or any other in others { mentions(other, name) }
   }
 }

@@ -258,3 +258,59 @@ proof fn value_is_gathered(chosen: Override, mask: u64, number: u64) {
   fields.gathers_back(number, mask, chosen.set)
   if fields.spread(number, mask) is some(bits) { prove (chosen.set & mask) == bits by bits }
 }
+
+spec fn mentions_from(text: [u8], at: Int, name: [u8]) -> Bool {
+  0 <= at <= text.size and mentions(text[at..], name)
+}
+
+spec fn Scope.allows_from(self, text: [u8], at: Int) -> Bool {
+  every name, taken in @takeovers { taken < @position or not mentions_from(text, at, name) }
+}
+
+proof fn check_one_more(scope: Scope, text: [u8], from: Int, to: Int) {
+  require is_one_term(text, from, to)
+  claim every name, _ in scope.takeovers {
+    mentions_from(text, from, name)
+      == (name_in(text[from..to].trim()) == name or mentions_from(text, to + 1, name))
+  } by {
+    first_or_later(text, from, to, name)
+  }
+}
+
+proof fn first_or_later(text: [u8], from: Int, to: Int, name: [u8]) {
+  require is_one_term(text, from, to)
+  claim mentions_from(text, from, name)
+    == (name_in(text[from..to].trim()) == name or mentions_from(text, to + 1, name))
+
+  unfold mentions(text[from..], name)
+  if to < text.size {
+    prove text[from..].find_where(byte => is_separator(byte)) == to - from
+    prove text[from..][..to - from] == text[from..to]
+    prove text[from..][to - from + 1..] == text[to + 1..]
+  } else {
+    prove text[from..] == text[from..to]
+  }
+}
+
+// A term's choice, in the words of `parse_term`.
+proof fn choice_goes_by_name(meanings: Meanings, term: [u8], unsigned: [u8]) {
+  require has_safe_names(meanings)
+  require unsigned == term[Int(term.size > 0 and (term[0] == '-' or term[0] == '+'))..]
+
+  spec (name, value) = (unsigned.cut('=').0, unsigned.cut('=').1)
+  claim choice_of(meanings, term)
+    == if value is none
+        and is_utf8(name.trim())
+        and meanings.get(name.trim()) is some(:value(some(setting))) {
+          setting
+        } else {
+          Override()
+        }
+
+  claim if read_number(unsigned) is not none { choice_of(meanings, term) == Override() }
+
+  unfold choice_of(meanings, term)
+  unfold is_safe_name(name.trim())
+  number_is_solid(unsigned)
+  solid_is_trimmed(unsigned)
+}

@@ -172,7 +172,7 @@ test "an alias that was declared by hand for a value keeps its minus sign" {
 // Otherwise `write` would mean one thing in that expression, and another everywhere else.
 test "an alias's name never stands for a value, even before the alias is declared" {
   first = Declaration.alias(each("write", "earlier"), "write")
-  problem = ParseError { at: 0, term: "write", problem: :unknown_name }
+  problem = ParseError { at: 0, term: "write", problem: :declared_later }
   expect Schema(declarations + [first, :alias("write", "both")]) fails SchemaError {
     declaration: 13,
     problem: :bad_expression(problem),
