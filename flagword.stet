@@ -344,7 +344,7 @@ pub proof fn no_broader_alias_is_passed_over(
 }
 
 // If a minus sign before a declared alias is accepted, then it clears some bit, and no word has the
-// alias afterward.
+// alias afterward. It clears just the bits that the alias decides, so none of them is passed over.
 pub proof fn turning_off_is_never_ignored(
   schema: Schema,
   name: Text,
@@ -353,7 +353,10 @@ pub proof fn turning_off_is_never_ignored(
 ) {
   require schema.declarations.has(:alias(name, expression)), term == "-" + name
   claim if schema.parse_override(name) returns on and schema.parse_override(term) returns off {
-    off.clear != 0 and every word: u64 { not on.holds_in(off.apply(word)) }
+    off.clear != 0
+      and every word: u64 { not on.holds_in(off.apply(word)) }
+      and off.clear == on.mask()
+      and off.set == 0
   }
 
   names.alias_is_undone(schema.names, name, expression)
