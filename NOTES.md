@@ -22,6 +22,7 @@ None.
     the flag, mode, alias or long form means.
 13. No accepted expression has two short forms that disagree about a mode.
 14. In an alias or a rule, a value's name never means a flag or an alias that's declared later.
+15. An accepted `-alias` clears exactly the bits that the alias decides.
 
 ## Other rules
 - An alias's breadth is the number of bits that it decides, on or off. Of two that are as broad, the
@@ -73,7 +74,8 @@ None.
 - A bit or a mode value with no name passes the check, unless a rule says otherwise.
 - `-alias` means the same in a rule as in an expression, so a word has it only if applying it would
   change nothing. All of what the alias turns on has to be off, and a mode is off only at 0.
-- An alias that sets part of a mode by number turns off just the bits that it sets.
+- `-alias` goes by what the alias does in the end, and not by its terms. So it's accepted for
+  `-create|create`, and for numbers that give a whole mode a value other than 0.
 - Of several bad declarations, the first bad flag or mode is reported, or else the first bad alias, or
   else the first bad rule. Of several bad terms in one, the first is reported.
 - A rule's option has to decide at least one bit, and `requires_any` needs at least one alternative.

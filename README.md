@@ -74,7 +74,7 @@ Terms are separated by `|` or `,`, and apply from left to right.
 | `write`, `+write`, `-write` | Sets or clears a flag |
 | `sync=full`, `sync=2`, `-sync` | Gives a mode a value, or resets it to 0 |
 | `full`, `+full` | The short form of `sync=full`, which decides the whole mode. `-full` is refused |
-| `rw`, `-rw` | Applies an alias, or clears each bit that it sets and resets each whole mode that it turns on |
+| `rw`, `-rw` | Applies an alias, or clears each bit that it decides |
 | `0x100`, `-0x100` | Sets or clears bits by number, which can also be written `256`, `0o400` or `0b100000000` |
 
 A value has no short form if a flag, a mode, an alias or another mode's value has the same name. The
@@ -86,8 +86,10 @@ A mode holds only one value, so an expression is refused if two of its short for
 different values, whatever stands between them. The error is at the later one. Long forms, aliases,
 numbers and separate layers do override, so `data|full` is refused, and `data|sync=full` is `full`.
 
-`-alias` is refused if the alias sets no bit, since there's no knowing what to put back. With `quiet`
-as `-verbose`, write `verbose` and not `-quiet`. That goes for aliases and rules too.
+`-alias` is refused if the alias sets no bit or turns something off, since there's no knowing what to
+put back. It turns something off if it clears a flag, puts a mode at 0, or clears any other bit outside
+a whole mode that it turns on. With `raw` as `-icanon|-echo|cs8`, declare an alias for the way back, and
+don't write `-raw`. That goes for aliases and rules too.
 
 ### Adding a name
 An alias or a rule is refused if one of its terms, with or without a sign, is a name that a value shares
@@ -163,8 +165,9 @@ The claims are in those words, so read them as part of the claims. The lemmas ar
 - **Names.** `flag` and `-flag` set and clear the declared bit. `mode=value` and `mode=3` put the
   declared or given number in the mode's bits, and `-mode` clears them.
 - **Aliases.** An alias means what its expression means in the finished schema. `-alias` is refused
-  just when the alias sets no bit. Otherwise it clears every bit that the alias sets, sets nothing,
-  and touches no bit that the alias doesn't decide.
+  just when the alias sets no bit, or clears one outside a whole mode that it turns on. Otherwise it
+  clears exactly the bits that the alias decides, and sets nothing. That it knows of every mode is
+  only tested.
 - **Short forms.** If nothing else has a value's name, `value` and `+value` do just what `mode=value`
   does, and `-value` is refused. If only other values share the name, all three are refused. If a
   flag, a mode or an alias has the name, it keeps its own meaning. No accepted expression has the short
@@ -203,10 +206,9 @@ The proofs stop short of these:
 - **That a mode's name by itself is refused,** also where a value has that name.
 - **That a name you didn't declare is refused, and never printed.** Parsing is proved to know every
   declared name, but not to know only those.
-- **That printing and `change_between` know of every declared flag and mode.** If they missed one, its
-  bits would count as unnamed. They'd print as a number, and a change could decide just part of a mode.
-- **That `-alias` resets the whole of each mode that the alias turns on,** and clears no other bit that
-  the alias turns off. A rule that uses `-alias` is proved to be checked by whatever it parses to.
+- **That printing, `change_between` and `-alias` know of every declared flag and mode.** If they missed
+  one, its bits would count as unnamed. They'd print as a number, a change could decide just part of a
+  mode, and `-alias` could be refused for an alias that only turns that mode on.
 - **The position, term and problem in a `ParseError`,** and the messages that errors and broken
   rules are shown with.
 - **Which of the true texts is printed:** the order of aliases that are as broad, the order of flags

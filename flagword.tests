@@ -157,12 +157,13 @@ test "an alias stands for its expression" {
 
 test "a minus sign turns off what an alias turns on, and resets the whole of a mode" {
   expect files.parse_override("-journal") == Override(clear: 0x3b)
-  expect files.parse_override("-frozen") == Override(clear: 0x1)
+  expect files.parse_override("-frozen") fails ParseError { problem: :turns_something_off, .. }
 }
 
 test "turning off an alias clears the unnamed bits that it sets, and no others" {
-  schema = Schema([:mode("sync", 0x3, []), :alias("odd", "0x11|-0x20")])
+  schema = Schema([:mode("sync", 0x3, []), :alias("odd", "0x11"), :alias("mixed", "0x11|-0x20")])
   expect schema.parse_override("-odd") == Override(clear: 0x11)
+  expect schema.parse_override("-mixed") fails ParseError { problem: :turns_something_off, .. }
 }
 
 // A flag can't overlap a mode, so an alias is the only way to name one of a mode's bits.
@@ -218,9 +219,9 @@ test refusal_of {
   "quiet, readonly, nosync"    => none
 }
 
-test "an alias that sets a bit can be turned off, and so can 0" {
+test "an alias that only turns things on can be turned off, and so can 0" {
   schema = Schema(logging)
-  expect schema.parse_override("-ro") == Override(clear: 0x1)
+  expect schema.parse_override("-ro") fails ParseError { problem: :turns_something_off, .. }
   expect schema.parse_override("-fast") == Override(clear: 0x30)
   expect schema.parse_override("+quiet") == Override(clear: 0x4)
   expect schema.parse_override("-0") == Override()

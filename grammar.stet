@@ -190,20 +190,29 @@ spec fn Names.gives_mode(self, text: [u8], mask: u64, number: u64) -> Bool {
   fields.spread(number, mask) is some(bits) and @reading(text) == Override(clear: mask, set: bits)
 }
 
-// The name means what the expression does, and printing knows of it. A minus sign turns it off, or
-// is refused if it sets no bit.
+// The name means what the expression does, and printing knows of it. A minus sign gives its
+// opposite, or is refused if it has none.
 pub spec fn Names.has_alias(self, name: Text, expression: Text) -> Bool {
   opaque
 
   @reading(expression) is some(meaning)
     and @reading(name) == meaning
-    and (@reading("-" + name) is none) == (meaning.set == 0)
-    and (if @reading("-" + name) is some(off) { turns_off(off, meaning) })
+    and @reading("-" + name) == opposite_of(meaning, @fields)
     and @meanings.has(name)
     and any alias in @aliases { alias.name == name }
 }
 
-// It sets nothing, clears all that `on` sets, and leaves alone every bit that `on` does.
-spec fn turns_off(off: Override, on: Override) -> Bool {
-  off.set == 0 and (on.set & ~off.clear) == 0 and (off.clear & ~on.mask()) == 0
+// It clears all that `on` decides. There's only one if `on` turns something on, and nothing off.
+spec fn opposite_of(on: Override, declared: [Field]) -> Override? {
+  opaque
+
+  only_turns_on = every bit in 0..64 { has_bit(on.mask(), bit) == turns_on(on, declared, bit) }
+  if on.set != 0 and only_turns_on { Override(clear: on.mask()) } else { none }
+}
+
+// Whether it sets the bit, or gives the whole of the bit's mode a value other than 0.
+spec fn turns_on(on: Override, declared: [Field], bit: Int) -> Bool {
+  has_bit(on.set, bit) or any field in declared {
+    has_bit(field.mask, bit) and (field.mask & ~on.mask()) == 0 and (field.mask & on.set) != 0
+  }
 }

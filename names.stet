@@ -59,7 +59,8 @@ type ValueName { text: Text, stands_alone: Bool }
 type Alias { name: Text, meaning: Override, term: Term }
 
 // A switch is a name that's turned on by itself, and off with a minus sign. An alias that
-// turns nothing on has no `off`. A value's name has no `setting` if several modes have it.
+// turns nothing on, or something off, has no `off`. A value's name has no `setting` if several
+// modes have it.
 type Meaning = switch(on: Override, off: Override?) | mode(Box<Mode>) | value(setting: Override?)
 type Meanings = Map<Text, Meaning>
 
@@ -196,20 +197,24 @@ pub fn Names.add_alias(edit self, name: Str, expression: Str, scope: Scope) fail
 }
 
 // What a minus sign before an alias does. If the alias gives a mode a value, the whole mode is
-// reset, since clearing part could leave some other value. If the alias sets no bit, there's no
-// knowing what to put back.
+// reset, since clearing part could leave some other value. If the alias sets no bit, or clears any
+// other, there's no knowing what to put back.
 fn Names.off_for(self, on: Override) -> Override? {
-  claim (result is none) == (on.set == 0)
-  claim if result is some(off) { turns_off(off, on) }
+  claim result == opposite_of(on, @fields)
 
   if on.set == 0 { return none }
   var turned_on = on.set
-  for field in @fields {
+  for done, field in @fields {
+    invariant every bit in 0..64 {
+      has_bit(turned_on, bit) == turns_on(on, @fields[..done], bit)
+    }
+
     is_whole = (field.mask & ~on.mask()) == 0
     if is_whole and (field.mask & on.set) != 0 { turned_on |= field.mask }
   }
 
-  Override(clear: turned_on)
+  proof all_is_turned_on(on, @fields, turned_on)
+  if turned_on == on.mask() { Override(clear: turned_on) } else { none }
 }
 
 // Call this after the last alias is added. Ties stay in the order that they were declared.

@@ -14,6 +14,7 @@ pub table ParseProblem | message: Str {
   ambiguous_value      | "several modes have that value, so write it as mode=value"
   clashing_values      | "an earlier term gave its mode another value, and a mode holds only one"
   declared_later       | "a value has that name, and so does a flag or an alias that isn't declared yet"
+  turns_something_off  | "the alias turns something off, so there's no knowing what to put back"
 }
 
 // `at` is where the term starts in the expression, in bytes.
@@ -284,7 +285,9 @@ fn Names.parse_term(self, term: Str, edit chosen: Override) -> Override fails Pa
     }
     some(_) if value is not none => fail :unexpected_value
     some(:mode(mode)) => Override(clear: mode.mask)
-    some(:switch(on, off)) => if is_off { off else fail :nothing_to_turn_off } else { on }
+    some(:switch(on, _)) if not is_off => on
+    some(:switch(on, off)) => off
+      else fail if on.set == 0 { :nothing_to_turn_off } else { :turns_something_off }
     some(:value(_)) if is_off => fail :unexpected_value
     some(:value(none)) => fail :ambiguous_value
     some(:value(some(setting))) => {

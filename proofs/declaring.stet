@@ -3,9 +3,11 @@
 part of names
 
 pub spec fn Names.keeps_all_of(self, earlier: Names) -> Bool {
-  extends(@meanings, earlier.meanings) and every alias in earlier.aliases {
-    any kept in @aliases { kept.name == alias.name }
-  }
+  extends(@meanings, earlier.meanings)
+    and (earlier.aliases.is_empty() or identical(@fields, earlier.fields))
+    and every alias in earlier.aliases {
+      any kept in @aliases { kept.name == alias.name }
+    }
 }
 
 spec fn has_values(mode: Mode, values: [(Text, u64)]) -> Bool {
@@ -203,18 +205,32 @@ pub proof fn alias_is_kept(earlier: Names, later: Names, name: Text, expression:
   minus_is_read(later.meanings, name)
 }
 
+proof fn all_is_turned_on(on: Override, declared: [Field], turned_on: u64) {
+  require on.set != 0, every bit in 0..64 { has_bit(turned_on, bit) == turns_on(on, declared, bit) }
+  claim opposite_of(on, declared)
+    == if turned_on == on.mask() { Override(clear: turned_on) } else { none }
+
+  unfold opposite_of(on, declared)
+  prove (turned_on == on.mask())
+    == every bit in 0..64 { has_bit(turned_on, bit) == has_bit(on.mask(), bit) } by bits
+}
+
 pub proof fn alias_is_undone(known: Names, name: Text, expression: Text) {
   require known.has_alias(name, expression)
   claim if known.reading(name) is some(on) and known.reading("-" + name) is some(off) {
-    off.clear != 0 and every word: u64 { not on.holds_in(off.apply(word)) }
+    off.clear != 0
+      and (every word: u64 { not on.holds_in(off.apply(word)) })
+      and off == Override(clear: on.mask())
   }
 
   if known.reading(name) is some(on) and known.reading("-" + name) is some(off) {
+    unfold known.has_alias(name, expression)
+    unfold opposite_of(on, known.fields)
     off_undoes_on(off, on)
   }
 }
 
 proof fn off_undoes_on(off: Override, on: Override) {
-  require turns_off(off, on), on.set != 0
+  require off == Override(clear: on.mask()), on.set != 0
   claim off.clear != 0 and every word: u64 { not on.holds_in(off.apply(word)) }
 }

@@ -1,5 +1,5 @@
 // Makes up whole schemas, and compares the package with a model that works one bit at a time.
-import flagword { Declaration, Override, ParseError, Schema, SchemaError, Violation }
+import flagword { Declaration, Override, ParseError, ParseProblem, Schema, SchemaError, Violation }
 import random { Rng }
 
 // An expression, and the bits that it turns on or off, in order. A short form also has the name of
@@ -101,11 +101,14 @@ fn Model.add_alias(edit self, name: Str, expression: Term) {
   @terms.push(alias)
   @aliases.push(alias)
 
-  // An alias that turns nothing on can't be turned off.
-  off = alias.bits().filter(bit => @is_turned_on_by(alias, bit))
-  if not off.is_empty() {
-    @terms.push(Term { text: "-{name}", steps: off.map(bit => (bit, false)) })
+  if @can_turn_off(alias) {
+    @terms.push(Term { text: "-{name}", steps: alias.bits().map(bit => (bit, false)) })
   }
+}
+
+// It has to turn something on, and nothing off.
+fn Model.can_turn_off(self, alias: Term) -> Bool {
+  alias.apply(0) != 0 and alias.bits().all(bit => @is_turned_on_by(alias, bit))
 }
 
 // Whether the alias sets this bit, or gives the whole of its mode a value other than 0.
@@ -246,10 +249,17 @@ test "a minus sign undoes an alias, or is refused wherever it stands if it can't
     others = model.any_expression(edit rng).text
     before = if rng.below(2) == 0 { "" } else { "{others}, " }
     after = if rng.below(2) == 0 { "" } else { "|{others}" }
-    if alias.apply(0) == 0 {
+    if not model.can_turn_off(alias) {
+      problem: ParseProblem = if alias.apply(0) == 0 {
+        :nothing_to_turn_off
+      } else {
+        :turns_something_off
+      }
+
       expect schema.parse(before + term + after) fails ParseError {
         at: before.size,
         term: term,
+        problem: problem,
         ..,
       }
     } else {

@@ -31,14 +31,9 @@ pub fn PlainSchema.new(declarations: [Declaration]) -> PlainSchema {
   for declaration in declarations {
     :alias(name, expression) = declaration else continue
     on = plain.parse_override(expression)
-    var turned_on = on.set
-    for field in plain.fields {
-      if (field.mask & on.set) == 0 { continue }
-      if (field.mask & on.mask()) == field.mask { turned_on |= field.mask }
-    }
-
-    plain.meanings[name] =
-      :switch(on, if on.apply(0) == 0 { none } else { Override(clear: turned_on) })
+    is_refused =
+      on.set == 0 or bits_of(on.clear).any(bit => not plain.is_in_mode_turned_on(on, bit))
+    plain.meanings[name] = :switch(on, if is_refused { none } else { Override(clear: on.mask()) })
     plain.aliases.push((name, on))
   }
 
@@ -54,6 +49,11 @@ pub fn PlainSchema.new(declarations: [Declaration]) -> PlainSchema {
   }
 
   plain
+}
+
+fn PlainSchema.is_in_mode_turned_on(self, on: Override, bit: Int) -> Bool {
+  mode = @fields.first_where(field => is_on(field.mask, bit))?.mode else return false
+  bits_of(mode.mask).all(own => decision(on, own) is not none) and mode.number_in(on.set) != 0
 }
 
 fn PlainSchema.add_rule(edit self, declaration: Size, wording: Str, given: [Text], needed: [Text]) {
@@ -99,7 +99,8 @@ fn PlainSchema.parse_term(self, term: Str) -> Override fails ParseProblem {
     }
     some(_) if value is not none => fail :unexpected_value
     some(:mode(mode)) => Override(clear: mode.mask)
-    some(:switch(on, off)) => if is_off { off else fail :nothing_to_turn_off } else { on }
+    some(:switch(on, _)) if is_off and on.set == 0 => fail :nothing_to_turn_off
+    some(:switch(on, off)) => if is_off { off else fail :turns_something_off } else { on }
     none => {
       if name.is_empty() { fail :missing_name }
       if @modes_with(name) is [mode, ..] {
