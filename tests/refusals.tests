@@ -169,3 +169,21 @@ test turned_off {
   "0x1000|-0x2000" => "0x3000"
   "-create|create" => "0x40"
 }
+
+const only_modes = "only a mode that's being set can have a value"
+
+fn advice_on(expression: Str) -> Text? { refusal(open_flags, expression) }
+
+test advice_on {
+  "create|-write" => "can't read '-write' at byte 7: a value can't be turned off, so write '-access' to reset its mode"
+  "-full"         => "can't read '-full' at byte 0: a value can't be turned off, so write '-sync' to reset its mode"
+  "write, - read" => "can't read '- read' at byte 7: a value can't be turned off, so write '-access' to reset its mode"
+  "-access=write" => "can't read '-access=write' at byte 0: {only_modes}"
+  "write=1"       => "can't read 'write=1' at byte 0: {only_modes}"
+  "-write=1"      => "can't read '-write=1' at byte 0: {only_modes}"
+}
+
+test "a rule that turns a value off gets the same advice" {
+  expect schema_refusal(declarations + [:requires("create", "-rw")])
+    == "declaration 6: can't read '-rw' at byte 0: a value can't be turned off, so write '-access' to reset its mode"
+}
