@@ -239,6 +239,24 @@ test "an expression is refused just when two short forms clash, and at the later
   }
 }
 
+test "a minus sign before any short form is refused, with a term that resets its mode" (seed: u32) {
+  var rng = random.new(seed)
+  model = any_model(edit rng, 0)
+  schema = Schema(model.declarations)
+
+  for term in model.terms {
+    (mode, _) = term.choice else continue
+    _ = schema.parse("-{term.text}") catch error {
+      expect "{error}".ends_with("so write '-{mode}' to reset its mode")
+      expect schema.parse_override("-{mode}")
+        == Override(clear: schema.parse_override(term.text).mask())
+      continue
+    }
+
+    expect false
+  }
+}
+
 test "a minus sign undoes an alias, or is refused wherever it stands if it can't" (seed: u32) {
   var rng = random.new(seed)
   model = any_model(edit rng, 0)
