@@ -69,7 +69,8 @@ None.
 - An alias isn't declared yet in its own expression. So one that has a value's name needs the long form
   there.
 - A name that values of several modes have is refused by itself, with its own message.
-- `-value` and `value=1` are refused with the same message as `-mode=value`.
+- `value=1` is refused with the same message as `-mode=value`. So is `-value` if several modes have that
+  name, since there's no one mode to reset.
 - A rule's option such as `read|write` is refused for not being one option, and not for its clash.
 - A bit or a mode value with no name passes the check, unless a rule says otherwise.
 - `-alias` means the same in a rule as in an expression, so a word has it only if applying it would

@@ -73,7 +73,7 @@ Terms are separated by `|` or `,`, and apply from left to right.
 |-|-|
 | `write`, `+write`, `-write` | Sets or clears a flag |
 | `sync=full`, `sync=2`, `-sync` | Gives a mode a value, or resets it to 0 |
-| `full`, `+full` | The short form of `sync=full`, which decides the whole mode. `-full` is refused |
+| `full`, `+full` | The short form of `sync=full`, which decides the whole mode. `-full` is refused, with the advice to write `-sync` |
 | `rw`, `-rw` | Applies an alias, or clears each bit that it decides |
 | `0x100`, `-0x100` | Sets or clears bits by number, which can also be written `256`, `0o400` or `0b100000000` |
 

@@ -2,26 +2,45 @@
 
 part of names
 
-pub table ParseProblem | message: Str {
-  missing_name         | "a name or a number is missing"
-  unknown_name         | "nothing has that name"
-  bad_number           | "that isn't a 64-bit number such as 9, 0x1f, 0o17 or 0b11"
-  missing_value        | "a mode needs a value"
-  unexpected_value     | "only a mode that's being set can have a value"
-  unknown_value        | "the mode has no such value"
-  value_too_large      | "the number doesn't fit in the mode"
-  nothing_to_turn_off  | "the alias turns nothing on, so it can't be turned off"
-  ambiguous_value      | "several modes have that value, so write it as mode=value"
-  clashing_values      | "an earlier term gave its mode another value, and a mode holds only one"
-  declared_later       | "a value has that name, and so does a flag or an alias that isn't declared yet"
-  turns_something_off  | "the alias turns something off, so there's no knowing what to put back"
+pub type ParseProblem =
+  | missing_name
+  | unknown_name
+  | bad_number
+  | missing_value
+  | unexpected_value
+  | unknown_value
+  | value_too_large
+  | nothing_to_turn_off
+  | ambiguous_value
+  | clashing_values
+  | declared_later
+  | turns_something_off
+  | value_turned_off(mode: Text)
+
+pub fn ParseProblem.message(self) -> Text {
+  match self {
+    :missing_name => "a name or a number is missing"
+    :unknown_name => "nothing has that name"
+    :bad_number => "that isn't a 64-bit number such as 9, 0x1f, 0o17 or 0b11"
+    :missing_value => "a mode needs a value"
+    :unexpected_value => "only a mode that's being set can have a value"
+    :unknown_value => "the mode has no such value"
+    :value_too_large => "the number doesn't fit in the mode"
+    :nothing_to_turn_off => "the alias turns nothing on, so it can't be turned off"
+    :ambiguous_value => "several modes have that value, so write it as mode=value"
+    :clashing_values => "an earlier term gave its mode another value, and a mode holds only one"
+    :declared_later =>
+      "a value has that name, and so does a flag or an alias that isn't declared yet"
+    :turns_something_off => "the alias turns something off, so there's no knowing what to put back"
+    :value_turned_off(mode) => "a value can't be turned off, so write '-{mode}' to reset its mode"
+  }
 }
 
 // `at` is where the term starts in the expression, in bytes.
 pub data ParseError { at: Size, term: Text, problem: ParseProblem }
 
 ParseError is Shown {
-  fn text(self) -> Text { "can't read '{@term}' at byte {@at}: {@problem.message}" }
+  fn text(self) -> Text { "can't read '{@term}' at byte {@at}: {@problem.message()}" }
 }
 
 const separators = ascii_set("|,")
@@ -126,7 +145,7 @@ fn Span.term(self) -> Str {
   @expression[@from..@to].trim_start().trim_end()
 }
 
-fn Span.error(self, problem: ParseProblem) -> ParseError {
+fn Span.error(self, take problem: ParseProblem) -> ParseError {
   ParseError { at: @to - @expression[@from..@to].trim_start().size, term: @term(), problem }
 }
 
@@ -288,7 +307,7 @@ fn Names.parse_term(self, term: Str, edit chosen: Override) -> Override fails Pa
     some(:switch(on, _)) if not is_off => on
     some(:switch(on, off)) => off
       else fail if on.set == 0 { :nothing_to_turn_off } else { :turns_something_off }
-    some(:value(_)) if is_off => fail :unexpected_value
+    some(:value(setting)) if is_off => fail @problem_turning_off(setting)
     some(:value(none)) => fail :ambiguous_value
     some(:value(some(setting))) => {
       if not choose(edit chosen, setting) { fail :clashing_values }
@@ -301,6 +320,12 @@ fn Names.parse_term(self, term: Str, edit chosen: Override) -> Override fails Pa
       change_by_number(bits, is_off)
     }
   }
+}
+
+// A name that several modes have has no setting, and so no one mode to reset instead.
+fn Names.problem_turning_off(self, setting: Override?) -> ParseProblem {
+  mode = @fields.first_where(field => field.mask == setting?.mask()) else return :unexpected_value
+  :value_turned_off(mode.name)
 }
 
 inline fn without_sign(term: Str) -> Str {
@@ -331,7 +356,7 @@ fn Mode.parse_value(self, value: Str) -> u64 fails ParseProblem {
 }
 
 // Something unknown that starts with a digit was probably meant as a number.
-fn unless_numeric(text: Str, problem: ParseProblem) -> ParseProblem {
+fn unless_numeric(text: Str, take problem: ParseProblem) -> ParseProblem {
   if text.get(0) is some('0'..='9') { :bad_number } else { problem }
 }
 

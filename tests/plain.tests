@@ -104,6 +104,10 @@ fn PlainSchema.parse_term(self, term: Str) -> Override fails ParseProblem {
     none => {
       if name.is_empty() { fail :missing_name }
       if @modes_with(name) is [mode, ..] {
+        if is_off and value is none and @modes_with(name).size == 1 {
+          fail :value_turned_off(mode.name)
+        }
+
         if is_off or value is not none { fail :unexpected_value }
         if @modes_with(name).size > 1 { fail :ambiguous_value }
         return @parse_term("{mode.name}={name}")

@@ -151,7 +151,7 @@ test "an alias that turns flags off can't be turned off, wherever it's used" {
 // What a minus sign before an alias for this expression clears, or why it's refused.
 fn turned_off(expression: Str) -> Text {
   schema = Schema(declarations + [:alias("it", expression)])
-  off = schema.parse_override("-it") catch error { return error.problem.message }
+  off = schema.parse_override("-it") catch error { return error.problem.message() }
   expect off.set == 0
   "0x{off.clear.hex(1)}"
 }

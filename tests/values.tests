@@ -33,9 +33,9 @@ fn refusal(schema: Schema, expression: Str) -> (Int, ParseProblem)? {
 fn open_refusal(expression: Str) -> (Int, ParseProblem)? { refusal(open_flags, expression) }
 
 test open_refusal {
-  "create|-write"        => (7, :unexpected_value)
+  "create|-write"        => (7, :value_turned_off("access"))
   "create|-access=write" => (7, :unexpected_value)
-  "-read"                => (0, :unexpected_value)
+  "-read"                => (0, :value_turned_off("access"))
   "write=1"              => (0, :unexpected_value)
   "WRITE"                => (0, :unknown_name)
   "access"               => (0, :missing_value)
