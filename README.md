@@ -91,6 +91,14 @@ put back. It turns something off if it clears a flag, puts a mode at 0, or clear
 a whole mode that it turns on. With `raw` as `-icanon|-echo|cs8`, declare an alias for the way back, and
 don't write `-raw`. That goes for aliases and rules too.
 
+### Saving a word
+Don't load a printed word as a layer. It needn't mention a flag that's off, or a mode at 0, so whatever
+the defaults have there comes back. Either read it with `parse` and use it in place of the defaults, or
+save an override:
+
+    options.format_override(options.change_between(defaults, word))    // restores it over those defaults
+    options.format_override(Override(clear: ~word, set: word))         // restores it over any
+
 ### Adding a name
 An alias or a rule is refused if one of its terms, with or without a sign, is a name that a value shares
 with a flag or an alias that isn't declared before it. But a flag or an alias that's declared earlier

@@ -69,6 +69,17 @@ test "the change between two words turns the first into the second" (before: u64
   expect open_flags.change_between(before, after).apply(before) == after
 }
 
+test "a printed word doesn't turn off a default, but a saved override does" (other: u64) {
+  (defaults, word) = (open_flags.parse("create|full"), open_flags.parse("write|append"))
+  expect open_flags.parse_override(open_flags.format(word)).apply(defaults) == 0x2441
+
+  change = open_flags.format_override(open_flags.change_between(defaults, word))
+  expect open_flags.parse_override(change).apply(defaults) == word
+
+  whole = open_flags.format_override(Override(clear: ~word, set: word))
+  expect open_flags.parse_override(whole).apply(other) == word
+}
+
 fn trace_of(defaults: u64, said: [(Text, Text)]) -> Trace {
   layers = said.map(((label, text)) => Layer { label, change: open_flags.parse_override(text) })
   open_flags.trace(defaults, layers)
