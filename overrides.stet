@@ -37,7 +37,7 @@ pub fn Override.holds_in(self, word: u64) -> Bool {
 }
 
 // The override that does all that both do, or none if one sets a bit that the other clears.
-pub fn Override.together_with(self, other: Override) -> Override? {
+internal fn Override.together_with(self, other: Override) -> Override? {
   (clear, set) = (@clear | other.clear, @set | other.set)
   if (clear & set) == 0 { Override { clear, set } } else { none }
 }

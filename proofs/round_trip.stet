@@ -51,6 +51,10 @@ proof fn say_more(
 proof fn true_choices_agree(a: Override, b: Override, word: u64) {
   require a.holds_in(word), b.holds_in(word)
   claim a.together_with(b) is some(both) and both.holds_in(word)
+
+  // These keep the search short enough for an importer, who doesn't get proofs/found.
+  prove ((a.clear | b.clear) & (a.set | b.set)) == 0 by bits
+  prove (word & ((a.clear | b.clear) | (a.set | b.set))) == (a.set | b.set) by bits
 }
 
 proof fn parts_add_up(word: u64, mask: u64, meaning: Override) {

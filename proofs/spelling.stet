@@ -99,6 +99,7 @@ proof fn name_chooses_nothing(meanings: Meanings, name: Text) {
 // A field's term chooses its value if it's that value's name, and otherwise nothing.
 proof fn field_is_chosen(meanings: Meanings, field: Field, word: u64, form: Form, text: Text) {
   require has_safe_names(meanings), field.is_in(meanings), text == field.text(word, form)
+  require text.size <= Size.max_items()
 
   spec setting = part_of(word, field.mask)
   claim choice_of(meanings, text)
