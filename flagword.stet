@@ -75,6 +75,8 @@ pub fn Schema.new(declarations: [Declaration]) -> Schema fails SchemaError {
   for position, declaration in declarations {
     // No rule so far has been left out, or put out of order.
     invariant are_rules_of(known, declarations, position, declared, sources)
+
+    // No alias, and no rule so far, uses a value's name before it's taken over.
     invariant every earlier in 0..position { is_in_scope(declarations, earlier, takeovers) }
 
     made = rule_of(declaration, known, Scope { position, takeovers }) catch problem {
@@ -88,6 +90,7 @@ pub fn Schema.new(declarations: [Declaration]) -> Schema fails SchemaError {
     declared.push(rule)
   }
 
+  // Each was checked against `takeovers`, which leaves out no shared name.
   proof nothing_is_taken_late(declarations, takeovers)
   Schema {
     names: known,
@@ -124,7 +127,6 @@ fn names_of(declarations: [Declaration], takeovers: Map<Str, Size>) -> Names fai
 
   for position, declaration in declarations {
     invariant are_kept(known, declarations, declarations.size, position)
-    invariant are_aliases_in_scope(declarations, position, takeovers)
 
     :alias(name, expression) = declaration else continue
     known.add_alias(name, expression, Scope { position, takeovers }) catch problem {
@@ -172,8 +174,6 @@ fn takeovers_of(declarations: [Declaration]) -> Map<Str, Size> {
 
   var value_names = Set<Str>()
   for position, declaration in declarations {
-    invariant has_value_names(value_names, declarations, position)
-
     :mode(_, _, values) = declaration else continue
     for at, (name, _) in values {
       invariant has_value_names(value_names, declarations, position)
@@ -354,9 +354,8 @@ pub proof fn turning_off_is_never_ignored(
   require schema.declarations.has(:alias(name, expression)), term == "-" + name
   claim if schema.parse_override(name) returns on and schema.parse_override(term) returns off {
     off.clear != 0
+      and off == Override(clear: on.mask())
       and every word: u64 { not on.holds_in(off.apply(word)) }
-      and off.clear == on.mask()
-      and off.set == 0
   }
 
   names.alias_is_undone(schema.names, name, expression)

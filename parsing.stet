@@ -196,6 +196,7 @@ fn Scope.check(self, span: Span) fails ParseError {
   }
 }
 
+// Reads an alias's expression a term at a time, so that the first bad one is the one reported.
 fn Names.parse_alias(self, expression: Str, scope: Scope) -> Override fails ParseError {
   claim if succeeds { @reading(expression) == result }
   claim succeeds == (@reading(expression) is not none and scope.allows(expression))

@@ -210,7 +210,6 @@ proof fn all_is_turned_on(on: Override, declared: [Field], turned_on: u64) {
   claim opposite_of(on, declared)
     == if turned_on == on.mask() { Override(clear: turned_on) } else { none }
 
-  unfold opposite_of(on, declared)
   prove (turned_on == on.mask())
     == every bit in 0..64 { has_bit(turned_on, bit) == has_bit(on.mask(), bit) } by bits
 }
@@ -225,7 +224,6 @@ pub proof fn alias_is_undone(known: Names, name: Text, expression: Text) {
 
   if known.reading(name) is some(on) and known.reading("-" + name) is some(off) {
     unfold known.has_alias(name, expression)
-    unfold opposite_of(on, known.fields)
     off_undoes_on(off, on)
   }
 }

@@ -95,13 +95,6 @@ proof fn read_one_more(
     choice_at(meanings, text, from, to),
     choices_from(meanings, text, to + 1),
   )
-  blank_has_no_clash(meanings, text)
-}
-
-proof fn blank_has_no_clash(meanings: Meanings, text: [u8]) {
-  claim if text.trim().size == 0 { read_choices(meanings, text) is not none }
-
-  if text.find_where(byte => is_separator(byte)) is some(end) { not_blank(text, end) }
 }
 
 proof fn read_first_choice(meanings: Meanings, text: [u8], from: Int, to: Int) {
@@ -109,14 +102,7 @@ proof fn read_first_choice(meanings: Meanings, text: [u8], from: Int, to: Int) {
   claim choices_from(meanings, text, from)
     == together(choice_at(meanings, text, from, to), choices_from(meanings, text, to + 1))
 
-  if to < text.size {
-    split_at_first(meanings, text[from..], to - from)
-    prove text[from..][..to - from] == text[from..to]
-    prove text[from..][to - from + 1..] == text[to + 1..]
-  } else {
-    one_term_is_read(meanings, text[from..])
-    prove text[from..] == text[from..to]
-  }
+  if to == text.size { one_term_is_read(meanings, text[from..]) }
 }
 
 proof fn read_first_term(meanings: Meanings, text: [u8], from: Int, to: Int) {
@@ -189,7 +175,6 @@ proof fn mention_is_chosen(meanings: Meanings, text: [u8], name: Text, setting: 
   claim if read_choices(meanings, text) is some(chosen) { includes(chosen, setting) }
 
   unfold mentions(text, name)
-  unfold is_safe_name(name)
   if text.find_where(byte => is_separator(byte)) is some(end) {
     split_at_first(meanings, text, end)
     if mentions(text[end + 1..], name) {
@@ -198,7 +183,6 @@ proof fn mention_is_chosen(meanings: Meanings, text: [u8], name: Text, setting: 
       prove choice_of(meanings, text[..end].trim()) == setting
     }
   } else {
-    one_term_is_read(meanings, text)
     prove choice_of(meanings, text.trim()) == setting
   }
 }
@@ -210,12 +194,8 @@ proof fn ambiguous_is_refused(meanings: Meanings, text: [u8], name: Text) {
   claim read_terms(meanings, text) is none
 
   unfold mentions(text, name)
-  unfold is_safe_name(name)
   if text.find_where(byte => is_separator(byte)) is some(end) {
-    split_at_first(meanings, text, end)
     if mentions(text[end + 1..], name) { ambiguous_is_refused(meanings, text[end + 1..], name) }
-  } else {
-    one_term_is_read(meanings, text)
   }
 }
 
@@ -227,12 +207,6 @@ pub spec fn Names.has_chosen(self, text: [u8], setting: Override?) -> Bool {
 pub proof fn value_is_chosen(known: Names, text: [u8], name: Text, setting: Override?) {
   require known.has_value(name, setting), mentions(text, name), known.reading(text) is not none
   claim known.has_chosen(text, setting)
-
-  unfold known.has_value(name, setting)
-  prove text.trim().size > 0 by {
-    unfold mentions(text, name)
-    if text.find_where(byte => is_separator(byte)) is some(end) { not_blank(text, end) }
-  }
 
   if setting is some(own) {
     mention_is_chosen(known.meanings, text, name, own)
@@ -272,23 +246,6 @@ proof fn check_one_more(scope: Scope, text: [u8], from: Int, to: Int) {
   claim every name, _ in scope.takeovers {
     mentions_from(text, from, name)
       == (name_in(text[from..to].trim()) == name or mentions_from(text, to + 1, name))
-  } by {
-    first_or_later(text, from, to, name)
-  }
-}
-
-proof fn first_or_later(text: [u8], from: Int, to: Int, name: [u8]) {
-  require is_one_term(text, from, to)
-  claim mentions_from(text, from, name)
-    == (name_in(text[from..to].trim()) == name or mentions_from(text, to + 1, name))
-
-  unfold mentions(text[from..], name)
-  if to < text.size {
-    prove text[from..].find_where(byte => is_separator(byte)) == to - from
-    prove text[from..][..to - from] == text[from..to]
-    prove text[from..][to - from + 1..] == text[to + 1..]
-  } else {
-    prove text[from..] == text[from..to]
   }
 }
 
@@ -309,7 +266,6 @@ proof fn choice_goes_by_name(meanings: Meanings, term: [u8], unsigned: [u8]) {
 
   claim if read_number(unsigned) is not none { choice_of(meanings, term) == Override() }
 
-  unfold choice_of(meanings, term)
   unfold is_safe_name(name.trim())
   number_is_solid(unsigned)
   solid_is_trimmed(unsigned)

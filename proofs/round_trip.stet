@@ -70,7 +70,6 @@ proof fn spelling_is_read(meanings: Meanings, term: [u8], meaning: Override) {
   claim read_choices(meanings, term) == choice_of(meanings, term)
   claim choice_of(meanings, term) == meaning or choice_of(meanings, term) == Override()
 
-  unfold spells(meanings, term, meaning)
   solid_is_trimmed(term)
   one_term_is_read(meanings, term)
 }
@@ -93,10 +92,6 @@ proof fn terms_are_joined(meanings: Meanings, a: [u8], b: [u8]) {
       read_choices(meanings, a[end + 1..]),
       read_choices(meanings, b),
     )
-  } else {
-    one_term_is_read(meanings, a)
-    split_at_first(meanings, both, a.size)
-    prove both[..a.size] == a and both[a.size + 1..] == b
   }
 }
 

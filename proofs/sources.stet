@@ -78,18 +78,12 @@ proof fn explanation_is_enough(
     // The steps keep the search short enough for an importer, who doesn't get proofs/found.
     both_agree(found, mask, word, other)
     rules.other_bits_are_ignored(rule, mask, word, other)
-    is_broken_alike(known, declaration, rule, other)
   }
 }
 
 proof fn both_agree(found: Override, mask: u64, a: u64, b: u64) {
   require (mask & ~found.mask()) == 0
   claim if found.holds_in(a) and found.holds_in(b) { (a & mask) == (b & mask) } by bits
-}
-
-proof fn is_broken_alike(known: Names, declaration: Declaration, rule: Rule, word: u64) {
-  require is_rule_of(known, declaration, rule)
-  claim rule.is_broken_by(word) == breaks(known, word, declaration)
 }
 
 // The flags and modes before one position are kept, and so are the aliases before another.

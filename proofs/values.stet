@@ -104,7 +104,6 @@ proof fn mentioned_value_is_chosen(
     known.has_chosen(text, names.setting_of(mask, values[at].1))
   }
 
-  unfold are_values_kept(known, declarations)
   if declarations[position] is :mode(mode, mask, values)
       and 0 <= at < values.size
       and not is_taken(declarations, values[at].0)
