@@ -91,6 +91,9 @@ put back. It turns something off if it clears a flag, puts a mode at 0, or clear
 a whole mode that it turns on. With `raw` as `-icanon|-echo|cs8`, declare an alias for the way back, and
 don't write `-raw`. That goes for aliases and rules too.
 
+A `ParseError` has the first bad `term`, the byte that it's `at`, and its `problem`, which
+`problem.message()` puts in words.
+
 ### Saving a word
 Don't load a printed word as a layer. It needn't mention a flag that's off, or a mode at 0, so whatever
 the defaults have there comes back. Either read it with `parse` and use it in place of the defaults, or
@@ -126,12 +129,12 @@ even if that only repeats what was there, or to the defaults if no layer does.
 ## Calls
 The times are from bench/main.stet on one x86-64 core, with 40 flags, 6 modes, 20 aliases and 60
 rules. It parses expressions of 1 to 8 terms, and prints words of about 10 options. That schema takes
-about 95 KB.
+about 100 KB.
 
 | Call | What it does | Time |
 |-|-|-:|
 | `Schema(declarations)` | Makes a schema, or fails with a `SchemaError` | 180 µs |
-| `schema.parse(text)`, `parse_override(text)` | Reads a word or an `Override`, or fails with a `ParseError`. It doesn't check the rules | 57 ns |
+| `schema.parse(text)`, `parse_override(text)` | Reads a word or an `Override`, or fails with a `ParseError`. It doesn't check the rules | 60 ns |
 | `schema.format(word)`, `format_to(edit out, word)` | Prints the aliases that fit, broadest first, and then whatever they leave unsaid | 75 ns, 69 ns |
 | `schema.format_override(change)` | Prints an override in the same way, with what it clears too | 45 ns for 1 to 3 terms |
 | `schema.change_between(before, after)` | The override that decides each flag and unnamed bit that differs, and the whole of each mode that does | 40 ns |
@@ -211,6 +214,7 @@ The proofs stop short of these:
 - **Which declarations are accepted,** and the position and problem in a `SchemaError`. Bad ones are
   tested by examples, and good ones by made-up schemas and one with thousands of declarations. That
   includes accepting a value whose name something else has.
+- **That an alias or a flag never counts as a short form,** and so still overrides a value.
 - **That a mode's name by itself is refused,** also where a value has that name.
 - **That a name you didn't declare is refused, and never printed.** Parsing is proved to know every
   declared name, but not to know only those.
