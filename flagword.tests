@@ -1,3 +1,5 @@
+import ./tests/helpers { basic, files, refusal, schema_refusal }
+
 // Declares one more thing among some good ones.
 fn problem_with(declaration: Declaration) -> SchemaProblem? {
   earlier: List<Declaration> = [:flag("read", 0x1), :mode("sync", 0x30, [])]
@@ -66,27 +68,6 @@ test "every bit can be a flag, and then no other field fits" {
   }
 }
 
-const files = Schema([
-  :flag("read", 0x1),
-  :flag("write", 0x2),
-  :flag("exec", 0x4),
-  :flag("append", 0x8),
-  :mode("sync", 0x30, [("data", 1), ("full", 2), ("all", 2)]),
-  :flag("create", 0x40),
-  :flag("truncate", 0x80),
-  :mode("level", 0x9100, []),  // Its bits are apart, and its values have no names.
-  :alias("rw", "read|write"),
-  :alias("rx", "read|exec"),
-  :alias("journal", "rw|append|sync=data"),
-  :alias("frozen", "-write|-append|-truncate|read"),
-  :requires("truncate", "write"),
-  :requires_any("create", ["write", "append"]),
-  :excludes("truncate", "append"),
-  :forbids("sync=3"),
-  :requires("level=7", "journal"),
-  :excludes("-read", "exec"),
-])
-
 fn word_of(expression: Str) -> u64 { files.parse(expression) }
 
 test word_of {
@@ -112,42 +93,42 @@ test "an expression as an override mentions only its own bits" {
   expect files.parse_override("") == Override()
 }
 
-fn parse_problem(expression: Str) -> (Int, ParseProblem)? {
-  _ = files.parse(expression) catch error { return (error.at, error.problem) }
-  none
+test refusal {
+  files, "read|"               => ParseError { at: 5, term: "", problem: :missing_name }
+  files, "read||write"         => ParseError { at: 5, term: "", problem: :missing_name }
+  files, "-"                   => ParseError { at: 0, term: "-", problem: :missing_name }
+  files, "=full"               => ParseError { at: 0, term: "=full", problem: :missing_name }
+  files, " read | wirte"       => ParseError { at: 8, term: "wirte", problem: :unknown_name }
+  files, "READ"                => ParseError { at: 0, term: "READ", problem: :unknown_name }
+  files, "read write"          => ParseError { at: 0, term: "read write", problem: :unknown_name }
+  files, "--read"              => ParseError { at: 0, term: "--read", problem: :unknown_name }
+  files, "FULL"                => ParseError { at: 0, term: "FULL", problem: :unknown_name }
+  files, "é|read"              => ParseError { at: 0, term: "é", problem: :unknown_name }
+  files, "0644"                => ParseError { at: 0, term: "0644", problem: :bad_number }
+  files, "0x10000000000000000" => ParseError { at: 0, term: "0x10000000000000000", problem: :bad_number }
+  files, "sync"                => ParseError { at: 0, term: "sync", problem: :missing_value }
+  files, "sync= "              => ParseError { at: 0, term: "sync=", problem: :missing_value }
+  files, "read=1"              => ParseError { at: 0, term: "read=1", problem: :unexpected_value }
+  files, "1=1"                 => ParseError { at: 0, term: "1=1", problem: :unexpected_value }
+  files, "-sync=full"          => ParseError { at: 0, term: "-sync=full", problem: :unexpected_value }
+  files, "sync=fast"           => ParseError { at: 0, term: "sync=fast", problem: :unknown_value }
+  files, "sync=full=1"         => ParseError { at: 0, term: "sync=full=1", problem: :unknown_value }
+  files, "sync=4"              => ParseError { at: 0, term: "sync=4", problem: :value_too_large }
+  files, "data|all"            => ParseError { at: 5, term: "all", problem: :clashing_values }
 }
 
-test parse_problem {
-  "read|"               => (5, :missing_name)
-  "read||write"         => (5, :missing_name)
-  "-"                   => (0, :missing_name)
-  "=full"               => (0, :missing_name)
-  " read | wirte"       => (8, :unknown_name)
-  "READ"                => (0, :unknown_name)
-  "read write"          => (0, :unknown_name)
-  "--read"              => (0, :unknown_name)
-  "FULL"                => (0, :unknown_name)
-  "é|read"              => (0, :unknown_name)
-  "0644"                => (0, :bad_number)
-  "0x10000000000000000" => (0, :bad_number)
-  "sync"                => (0, :missing_value)
-  "sync= "              => (0, :missing_value)
-  "read=1"              => (0, :unexpected_value)
-  "1=1"                 => (0, :unexpected_value)
-  "-sync=full"          => (0, :unexpected_value)
-  "sync=fast"           => (0, :unknown_value)
-  "sync=full=1"         => (0, :unknown_value)
-  "sync=4"              => (0, :value_too_large)
-  "data|all"            => (5, :clashing_values)
+fn message_of(schema: Schema, expression: Str) -> Text? {
+  refusal(schema, expression).map(error => "{error}")
 }
 
-test "a parse error quotes the term that's wrong" {
-  _ = files.parse("read | sync=fast | write") catch error {
-    expect "{error}" == "can't read 'sync=fast' at byte 7: the mode has no such value"
-    return
-  }
-
-  expect false
+test message_of {
+  files, "read | sync=fast | write" => "can't read 'sync=fast' at byte 7: the mode has no such value"
+  basic, "read|bogus|write"         => "can't read 'bogus' at byte 5: nothing has that name"
+  basic, "write=1"                  => "can't read 'write=1' at byte 0: only a mode that's being set can have a value"
+  basic, "read|write|create"        => "can't read 'write' at byte 5: an earlier term gave its mode another value, and a mode holds only one"
+  basic, "create|-write"            => "can't read '-write' at byte 7: a value can't be turned off, so write '-access' to reset its mode"
+  basic, "-full"                    => "can't read '-full' at byte 0: a value can't be turned off, so write '-sync' to reset its mode"
+  files, "-frozen"                  => "can't read '-frozen' at byte 0: the alias turns something off, so there's no knowing what to put back"
 }
 
 test "an alias stands for its expression" {
@@ -184,7 +165,7 @@ test "a rule that needs part of a mode off doesn't look at the rest" {
 }
 
 // Three of these aliases turn nothing on.
-const logging: List<Declaration> = [
+const logging_declarations: List<Declaration> = [
   :flag("read", 0x1),
   :flag("write", 0x2),
   :flag("verbose", 0x4),
@@ -196,39 +177,29 @@ const logging: List<Declaration> = [
   :alias("fast", "sync=data"),
 ]
 
+const logging = Schema(logging_declarations)
+
 const nothing_on = "the alias turns nothing on, so it can't be turned off"
 
-fn refusal_of(expression: Str) -> Text? {
-  schema = Schema(logging)
-  _ = schema.parse_override(expression) catch error {
-    expect schema.parse(expression) fails error
-    return "{error}"
-  }
-
-  expect schema.parse(expression) succeeds
-  none
-}
-
-test refusal_of {
-  "read | -quiet"              => "can't read '-quiet' at byte 7: {nothing_on}"
-  "-readonly"                  => "can't read '-readonly' at byte 0: {nothing_on}"
-  "-nosync"                    => "can't read '-nosync' at byte 0: {nothing_on}"
-  "readonly, -readonly, write" => "can't read '-readonly' at byte 10: {nothing_on}"
-  "read, - quiet "             => "can't read '- quiet' at byte 6: {nothing_on}"
-  "-quiet=1"                   => "can't read '-quiet=1' at byte 0: only a mode that's being set can have a value"
-  "quiet, readonly, nosync"    => none
+test refusal {
+  logging, "read | -quiet"              => ParseError { at: 7, term: "-quiet", problem: :nothing_to_turn_off }
+  logging, "-readonly"                  => ParseError { at: 0, term: "-readonly", problem: :nothing_to_turn_off }
+  logging, "-nosync"                    => ParseError { at: 0, term: "-nosync", problem: :nothing_to_turn_off }
+  logging, "readonly, -readonly, write" => ParseError { at: 10, term: "-readonly", problem: :nothing_to_turn_off }
+  logging, "read, - quiet "             => ParseError { at: 6, term: "- quiet", problem: :nothing_to_turn_off }
+  logging, "-quiet=1"                   => ParseError { at: 0, term: "-quiet=1", problem: :unexpected_value }
+  logging, "quiet, readonly, nosync"    => none
 }
 
 test "an alias that only turns things on can be turned off, and so can 0" {
-  schema = Schema(logging)
-  expect schema.parse_override("-ro") fails ParseError { problem: :turns_something_off, .. }
-  expect schema.parse_override("-fast") == Override(clear: 0x30)
-  expect schema.parse_override("+quiet") == Override(clear: 0x4)
-  expect schema.parse_override("-0") == Override()
+  expect logging.parse_override("-ro") fails ParseError { problem: :turns_something_off, .. }
+  expect logging.parse_override("-fast") == Override(clear: 0x30)
+  expect logging.parse_override("+quiet") == Override(clear: 0x4)
+  expect logging.parse_override("-0") == Override()
 }
 
 fn refusal_of_tenth(declaration: Declaration) -> Text? {
-  _ = Schema(logging + [declaration]) catch error {
+  _ = Schema(logging_declarations + [declaration]) catch error {
     expect error.declaration == 9 and error.problem is :bad_expression(_)
     return "{error.problem}"
   }
@@ -246,17 +217,17 @@ test refusal_of_tenth {
 }
 
 test "an alias that decides no bit is read, but can't be turned off and is never printed" {
-  schema = Schema(logging + [:alias("nothing", "0")])
+  schema = Schema(logging_declarations + [:alias("nothing", "0")])
   expect schema.parse("nothing") == 0
   expect schema.parse("-nothing") fails ParseError { at: 0, term: "-nothing", .. }
   expect schema.format(0) == "nosync|readonly|quiet"
 }
 
 test "requiring an alias to be off rejects more than excluding it does" {
-  off = Schema(logging + [:requires("read", "-fast")])
+  off = Schema(logging_declarations + [:requires("read", "-fast")])
   expect off.allows(0x1) and not off.allows(0x11) and not off.allows(0x21)
 
-  excluded = Schema(logging + [:excludes("read", "fast")])
+  excluded = Schema(logging_declarations + [:excludes("read", "fast")])
   expect excluded.allows(0x1) and not excluded.allows(0x11) and excluded.allows(0x21)
 }
 
@@ -337,14 +308,9 @@ test "an explanation covers bits with no name" {
   expect schema.check(0x111) fails Violation { found: "read|0x10|-0x20", .. }
 }
 
-fn schema_error(declaration: Declaration) -> Text {
-  _ = Schema([:flag("read", 0x1), declaration]) catch error { return "{error}" }
-  ""
-}
-
-test schema_error {
-  :flag("write", 0x1) => "declaration 1: its mask overlaps that of 'read'"
-  :forbids("raed")    => "declaration 1: can't read 'raed' at byte 0: nothing has that name"
+test schema_refusal {
+  [:flag("read", 0x1), :flag("write", 0x1)] => "declaration 1: its mask overlaps that of 'read'"
+  [:flag("read", 0x1), :forbids("raed")]    => "declaration 1: can't read 'raed' at byte 0: nothing has that name"
 }
 
 // Declaring may refuse the name, but a name that it accepts must never be misread.

@@ -1,21 +1,6 @@
 // Examples of printing overrides and tracing stacks of them, with the flags for opening a file.
 import flagword { Blame, Layer, Override, Schema, Trace }
-
-const open_flags = Schema([
-  :mode("access", 0x3, [("read", 0), ("write", 1), ("both", 2)]),
-  :flag("create", 0x40),
-  :flag("exclusive", 0x80),
-  :flag("append", 0x400),
-  :flag("truncate", 0x200),
-  :mode("sync", 0x3000, [("data", 1), ("full", 2)]),
-  :alias("new", "create|exclusive"),
-  :alias("overwrite", "access=write|create|truncate"),
-  :alias("log", "access=write|create|append"),
-  :requires("exclusive", "create"),
-  :requires_any("truncate", ["access=write", "access=both"]),
-  :excludes("append", "truncate"),
-  :forbids("access=3"),
-])
+import ./helpers { open_flags }
 
 fn reprinted(expression: Str) -> Text {
   change = open_flags.parse_override(expression)

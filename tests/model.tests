@@ -1,6 +1,7 @@
 // Makes up whole schemas, and compares the package with a model that works one bit at a time.
 import flagword { Declaration, Override, ParseError, ParseProblem, Schema, SchemaError, Violation }
 import random { Rng }
+import ./helpers { any_word, violation_of }
 
 // An expression, and the bits that it turns on or off, in order. A short form also has the name of
 // its mode and the number that it gives it.
@@ -50,8 +51,6 @@ fn Model.breaks(self, word: u64, declaration: Declaration) -> Bool {
     :forbids(option) => @has(word, option)
   }
 }
-
-fn any_word(edit rng: Rng) -> u64 { (u64(rng.below(1 << 32)) << 32) | u64(rng.below(1 << 32)) }
 
 fn Model.any_term(self, edit rng: Rng) -> Term { @terms[rng.below(@terms.size)] }
 
@@ -392,9 +391,4 @@ test "a new name changes no earlier alias or rule, and is refused just when it w
       }
     }
   }
-}
-
-fn violation_of(schema: Schema, word: u64) -> Violation? {
-  schema.check(word) catch violation { return violation }
-  none
 }

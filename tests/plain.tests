@@ -1,5 +1,6 @@
-// The package as it was before it was tuned, with maps, lists and one loop for each job. It only
-// takes valid declarations. It shares no code with the package, and should stay that way.
+// A plain version of the whole package, with maps, lists and one loop for each job, which
+// same_as_plain.tests compares it with. It only takes valid declarations. It shares no code with
+// the package or with model.tests, and should stay that way.
 import flagword {
   Blame, BrokenRule, Declaration, Layer, Override, ParseError, ParseProblem, Trace, Violation,
 }

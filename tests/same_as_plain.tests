@@ -1,6 +1,7 @@
 // Compares every answer, to the byte, with the plain version's.
 import flagword { Declaration, Layer, Override, ParseError, Schema, Violation }
 import random { Rng }
+import ./helpers { any_word, violation_of }
 import ./plain { PlainSchema }
 import ../bench/sample { Traffic }
 
@@ -18,11 +19,6 @@ fn reading(parse: fn() -> Override fails ParseError) -> Reading {
 
 fn Pair.compare_text(self, text: Str) {
   expect reading(() => @fast.parse_override(text)) == reading(() => @plain.parse_override(text))
-}
-
-fn violation_of(schema: Schema, word: u64) -> Violation? {
-  schema.check(word) catch violation { return violation }
-  none
 }
 
 fn Pair.compare_word(self, word: u64) {
@@ -58,8 +54,6 @@ data Draft {
 
 // Each of these may name values of several modes, and a flag, a mode or an alias too.
 const common_names: List<Text> = ["on", "off", "auto", "4k", "größe", "c".repeat(33)]
-
-fn any_word(edit rng: Rng) -> u64 { (u64(rng.below(1 << 32)) << 32) | u64(rng.below(1 << 32)) }
 
 fn pick(edit rng: Rng, choices: [Text]) -> Text { choices[rng.below(choices.size)] }
 

@@ -1,23 +1,6 @@
 // Examples of a mode's value going by its own name, and of names that it has to share.
 import flagword { Declaration, Layer, Override, ParseError, ParseProblem, Schema, SchemaError }
-
-const declarations: List<Declaration> = [
-  :mode("access", 0x3, [("read", 0), ("write", 1), ("both", 2)]),
-  :flag("create", 0x40),
-  :flag("exclusive", 0x80),
-  :flag("append", 0x400),
-  :flag("truncate", 0x200),
-  :mode("sync", 0x3000, [("data", 1), ("full", 2)]),
-  :alias("new", "create|exclusive"),
-  :alias("overwrite", "access=write|create|truncate"),
-  :alias("log", "access=write|create|append"),
-  :requires("exclusive", "create"),
-  :requires_any("truncate", ["access=write", "access=both"]),
-  :excludes("append", "truncate"),
-  :forbids("access=3"),
-]
-
-const open_flags = Schema(declarations)
+import ./helpers { open_declarations, open_flags, refusal }
 
 test "a value's name decides the whole of its mode" {
   expect open_flags.parse(each("write|create", "access=write|create")) == 0x41
@@ -25,23 +8,16 @@ test "a value's name decides the whole of its mode" {
   expect open_flags.parse_override("access=write, read") == Override(clear: 0x3)
 }
 
-fn refusal(schema: Schema, expression: Str) -> (Int, ParseProblem)? {
-  _ = schema.parse(expression) catch error { return (error.at, error.problem) }
-  none
-}
-
-fn open_refusal(expression: Str) -> (Int, ParseProblem)? { refusal(open_flags, expression) }
-
-test open_refusal {
-  "create|-write"        => (7, :value_turned_off("access"))
-  "create|-access=write" => (7, :unexpected_value)
-  "-read"                => (0, :value_turned_off("access"))
-  "write=1"              => (0, :unexpected_value)
-  "WRITE"                => (0, :unknown_name)
-  "access"               => (0, :missing_value)
-  "sync=write"           => (0, :unknown_value)
-  "write, read"          => (7, :clashing_values)
-  "write, -access"       => none
+test refusal {
+  open_flags, "create|-write"        => ParseError { at: 7, term: "-write", problem: :value_turned_off("access") }
+  open_flags, "create|-access=write" => ParseError { at: 7, term: "-access=write", problem: :unexpected_value }
+  open_flags, "-read"                => ParseError { at: 0, term: "-read", problem: :value_turned_off("access") }
+  open_flags, "write=1"              => ParseError { at: 0, term: "write=1", problem: :unexpected_value }
+  open_flags, "WRITE"                => ParseError { at: 0, term: "WRITE", problem: :unknown_name }
+  open_flags, "access"               => ParseError { at: 0, term: "access", problem: :missing_value }
+  open_flags, "sync=write"           => ParseError { at: 0, term: "sync=write", problem: :unknown_value }
+  open_flags, "write, read"          => ParseError { at: 7, term: "read", problem: :clashing_values }
+  open_flags, "write, -access"       => none
 }
 
 fn text_of(word: u64) -> Text { open_flags.format(word) }
@@ -76,8 +52,9 @@ test "a trace's shares print in the short form, and its blame has the long one" 
 }
 
 test "an alias and a rule can use a value's name, and the explanation has the long form" {
-  schema =
-    Schema(declarations + [:alias("journal", "write|append|full"), :excludes("full", "truncate")])
+  schema = Schema(
+    open_declarations + [:alias("journal", "write|append|full"), :excludes("full", "truncate")]
+  )
   expect schema.parse("journal") == 0x2401
   expect schema.format(0x2401) == "journal"
   expect schema.parse_override("-journal") == Override(clear: 0x3403)
@@ -124,15 +101,13 @@ test crowded_change {
   "+größe"      => (0xfb_0000, 0x4_0000)
 }
 
-fn crowded_refusal(expression: Str) -> (Int, ParseProblem)? { refusal(crowded, expression) }
-
-test crowded_refusal {
-  "auto"        => (0, :ambiguous_value)
-  "less, +auto" => (6, :ambiguous_value)
-  "-auto"       => (0, :unexpected_value)
-  "pager"       => (0, :missing_value)
-  "color"       => (0, :missing_value)
-  "wide"        => (0, :missing_value)
+test refusal {
+  crowded, "auto"        => ParseError { at: 0, term: "auto", problem: :ambiguous_value }
+  crowded, "less, +auto" => ParseError { at: 6, term: "+auto", problem: :ambiguous_value }
+  crowded, "-auto"       => ParseError { at: 0, term: "-auto", problem: :unexpected_value }
+  crowded, "pager"       => ParseError { at: 0, term: "pager", problem: :missing_value }
+  crowded, "color"       => ParseError { at: 0, term: "color", problem: :missing_value }
+  crowded, "wide"        => ParseError { at: 0, term: "wide", problem: :missing_value }
 }
 
 fn crowded_text(word: u64) -> Text {
@@ -163,7 +138,7 @@ test "a name that several modes have is refused with advice" {
 }
 
 test "an alias that was declared by hand for a value keeps its minus sign" {
-  schema = Schema(declarations + [:alias("write", "access=write")])
+  schema = Schema(open_declarations + [:alias("write", "access=write")])
   expect schema.parse("write|create") == 0x41
   expect schema.parse_override("-write") == Override(clear: 0x3)
   expect schema.format(0x41) == "write|create"
@@ -173,7 +148,7 @@ test "an alias that was declared by hand for a value keeps its minus sign" {
 test "an alias's name never stands for a value, even before the alias is declared" {
   first = Declaration.alias(each("write", "earlier"), "write")
   problem = ParseError { at: 0, term: "write", problem: :declared_later }
-  expect Schema(declarations + [first, :alias("write", "both")]) fails SchemaError {
+  expect Schema(open_declarations + [first, :alias("write", "both")]) fails SchemaError {
     declaration: 13,
     problem: :bad_expression(problem),
   }
