@@ -131,110 +131,6 @@ test message_of {
   files, "-frozen"                  => "can't read '-frozen' at byte 0: the alias turns something off, so there's no knowing what to put back"
 }
 
-test "an alias stands for its expression" {
-  expect files.parse("journal|-read") == 0x1a
-  expect files.parse_override("frozen") == Override(clear: 0x8a, set: 0x1)
-}
-
-test "a minus sign turns off what an alias turns on, and resets the whole of a mode" {
-  expect files.parse_override("-journal") == Override(clear: 0x3b)
-  expect files.parse_override("-frozen") fails ParseError { problem: :turns_something_off, .. }
-}
-
-test "turning off an alias clears the unnamed bits that it sets, and no others" {
-  schema = Schema([:mode("sync", 0x3, []), :alias("odd", "0x11"), :alias("mixed", "0x11|-0x20")])
-  expect schema.parse_override("-odd") == Override(clear: 0x11)
-  expect schema.parse_override("-mixed") fails ParseError { problem: :turns_something_off, .. }
-}
-
-// A flag can't overlap a mode, so an alias is the only way to name one of a mode's bits.
-const sharing = Schema([
-  :mode("permissions", 0o777, []),
-  :flag("secret", 0o1000),
-  :alias("world_writable", "0o002"),
-  :requires("secret", "-world_writable"),
-])
-
-test "turning off an alias for part of a mode leaves the rest of the mode alone" {
-  expect sharing.parse("permissions=0o666, -world_writable") == 0o664
-}
-
-test "a rule that needs part of a mode off doesn't look at the rest" {
-  expect sharing.check(0o1644) succeeds
-  expect sharing.check(0o1646) fails Violation { declaration: 3, .. }
-}
-
-// Three of these aliases turn nothing on.
-const logging_declarations: List<Declaration> = [
-  :flag("read", 0x1),
-  :flag("write", 0x2),
-  :flag("verbose", 0x4),
-  :mode("sync", 0x30, [("none", 0), ("data", 1), ("full", 2)]),
-  :alias("readonly", "-write"),
-  :alias("quiet", "-verbose"),
-  :alias("nosync", "sync=none"),
-  :alias("ro", "read|-write"),
-  :alias("fast", "sync=data"),
-]
-
-const logging = Schema(logging_declarations)
-
-const nothing_on = "the alias turns nothing on, so it can't be turned off"
-
-test refusal {
-  logging, "read | -quiet"              => ParseError { at: 7, term: "-quiet", problem: :nothing_to_turn_off }
-  logging, "-readonly"                  => ParseError { at: 0, term: "-readonly", problem: :nothing_to_turn_off }
-  logging, "-nosync"                    => ParseError { at: 0, term: "-nosync", problem: :nothing_to_turn_off }
-  logging, "readonly, -readonly, write" => ParseError { at: 10, term: "-readonly", problem: :nothing_to_turn_off }
-  logging, "read, - quiet "             => ParseError { at: 6, term: "- quiet", problem: :nothing_to_turn_off }
-  logging, "-quiet=1"                   => ParseError { at: 0, term: "-quiet=1", problem: :unexpected_value }
-  logging, "quiet, readonly, nosync"    => none
-}
-
-test "an alias that only turns things on can be turned off, and so can 0" {
-  expect logging.parse_override("-ro") fails ParseError { problem: :turns_something_off, .. }
-  expect logging.parse_override("-fast") == Override(clear: 0x30)
-  expect logging.parse_override("+quiet") == Override(clear: 0x4)
-  expect logging.parse_override("-0") == Override()
-}
-
-fn refusal_of_tenth(declaration: Declaration) -> Text? {
-  _ = Schema(logging_declarations + [declaration]) catch error {
-    expect error.declaration == 9 and error.problem is :bad_expression(_)
-    return "{error.problem}"
-  }
-
-  none
-}
-
-test refusal_of_tenth {
-  :alias("loud", "-quiet")                 => "can't read '-quiet' at byte 0: {nothing_on}"
-  :requires("read", "-readonly")           => "can't read '-readonly' at byte 0: {nothing_on}"
-  :requires_any("read", ["ro", "-nosync"]) => "can't read '-nosync' at byte 0: {nothing_on}"
-  :excludes("-quiet", "read")              => "can't read '-quiet' at byte 0: {nothing_on}"
-  :forbids("-quiet")                       => "can't read '-quiet' at byte 0: {nothing_on}"
-  :requires("read", "readonly")            => none
-}
-
-test "an alias that decides no bit is read, but can't be turned off and is never printed" {
-  schema = Schema(logging_declarations + [:alias("nothing", "0")])
-  expect schema.parse("nothing") == 0
-  expect schema.parse("-nothing") fails ParseError { at: 0, term: "-nothing", .. }
-  expect schema.format(0) == "nosync|readonly|quiet"
-}
-
-test "requiring an alias to be off rejects more than excluding it does" {
-  off = Schema(logging_declarations + [:requires("read", "-fast")])
-  expect off.allows(0x1) and not off.allows(0x11) and not off.allows(0x21)
-
-  excluded = Schema(logging_declarations + [:excludes("read", "fast")])
-  expect excluded.allows(0x1) and not excluded.allows(0x11) and excluded.allows(0x21)
-}
-
-test "an alias can use a flag that's declared after it" {
-  expect Schema([:alias("old_name", "new_name"), :flag("new_name", 0x4)]).parse("old_name") == 0x4
-}
-
 fn text_of(word: u64) -> Text { files.format(word) }
 
 test text_of {

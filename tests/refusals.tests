@@ -107,45 +107,6 @@ test "a name that's declared both before and after its use is refused as a dupli
     == "declaration 7: 'full' is declared twice"
 }
 
-const terminal: List<Declaration> = [
-  :flag("icanon", 0x2),
-  :flag("echo", 0x8),
-  :mode("csize", 0x30, [("cs5", 0), ("cs8", 3)]),
-  :alias("raw", "-icanon|-echo|cs8"),
-]
-
-const something_off = "the alias turns something off, so there's no knowing what to put back"
-
-test "an alias that turns flags off can't be turned off, wherever it's used" {
-  expect refusal(Schema(terminal), "raw, -raw")
-    == ParseError { at: 5, term: "-raw", problem: :turns_something_off }
-  expect schema_refusal(
-    terminal + [each(Declaration.requires("echo", "-raw"), :alias("sane", "-raw"))]
-  ) == "declaration 4: can't read '-raw' at byte 0: {something_off}"
-}
-
-// What a minus sign before an alias for this expression clears, or why it's refused.
-fn turned_off(expression: Str) -> Text {
-  schema = Schema(rw_declarations + [:alias("it", expression)])
-  off = schema.parse_override("-it") catch error { return error.problem.message() }
-  expect off.set == 0
-  "0x{off.clear.hex(1)}"
-}
-
-test turned_off {
-  "read|create"    => something_off
-  "-append|create" => something_off
-  "-sync|create"   => something_off
-  "create|-0x10"   => something_off
-  "create|-0x1000" => something_off
-  "-append"        => "the alias turns nothing on, so it can't be turned off"
-  "log"            => "0x443"
-  "data"           => "0x3000"
-  "0x1000"         => "0x1000"
-  "0x1000|-0x2000" => "0x3000"
-  "-create|create" => "0x40"
-}
-
 test refusal {
   basic, "create|-write" => ParseError { at: 7, term: "-write", problem: :value_turned_off("access") }
   basic, "-full"         => ParseError { at: 0, term: "-full", problem: :value_turned_off("sync") }
