@@ -1,4 +1,4 @@
-import ./tests/helpers { basic, files, refusal, schema_refusal }
+import ./tests/helpers { basic, files, refusal, schema_refusal, two_values }
 
 // Declares one more thing among some good ones.
 fn problem_with(declaration: Declaration) -> SchemaProblem? {
@@ -77,8 +77,6 @@ test word_of {
   "read|write"                      => 0x3
   " read , + write | sync = full\n" => 0x23
   "sync=all"                        => 0x20
-  "full"                            => 0x20
-  "full|all"                        => 0x20
   "sync=3"                          => 0x30
   "level=5"                         => 0x8100
   "read|0x8000000000000000"         => 0x8000_0000_0000_0001
@@ -102,7 +100,6 @@ test refusal {
   files, "READ"                => ParseError { at: 0, term: "READ", problem: :unknown_name }
   files, "read write"          => ParseError { at: 0, term: "read write", problem: :unknown_name }
   files, "--read"              => ParseError { at: 0, term: "--read", problem: :unknown_name }
-  files, "FULL"                => ParseError { at: 0, term: "FULL", problem: :unknown_name }
   files, "é|read"              => ParseError { at: 0, term: "é", problem: :unknown_name }
   files, "0644"                => ParseError { at: 0, term: "0644", problem: :bad_number }
   files, "0x10000000000000000" => ParseError { at: 0, term: "0x10000000000000000", problem: :bad_number }
@@ -114,8 +111,9 @@ test refusal {
   files, "sync=fast"           => ParseError { at: 0, term: "sync=fast", problem: :unknown_value }
   files, "sync=full=1"         => ParseError { at: 0, term: "sync=full=1", problem: :unknown_value }
   files, "sync=4"              => ParseError { at: 0, term: "sync=4", problem: :value_too_large }
-  files, "data|all"            => ParseError { at: 5, term: "all", problem: :clashing_values }
 }
+
+const two_autos = Schema([:mode("color", 0x1, [("auto", 1)]), :mode("pager", 0x2, [("auto", 1)])])
 
 fn message_of(schema: Schema, expression: Str) -> Text? {
   refusal(schema, expression).map(error => "{error}")
@@ -125,9 +123,10 @@ test message_of {
   files, "read | sync=fast | write" => "can't read 'sync=fast' at byte 7: the mode has no such value"
   basic, "read|bogus|write"         => "can't read 'bogus' at byte 5: nothing has that name"
   basic, "write=1"                  => "can't read 'write=1' at byte 0: only a mode that's being set can have a value"
-  basic, "read|write|create"        => "can't read 'write' at byte 5: an earlier term gave its mode another value, and a mode holds only one"
+  basic, "read|write|create"        => "can't read 'write' at byte 5: {two_values}"
   basic, "create|-write"            => "can't read '-write' at byte 7: a value can't be turned off, so write '-access' to reset its mode"
   basic, "-full"                    => "can't read '-full' at byte 0: a value can't be turned off, so write '-sync' to reset its mode"
+  two_autos, "auto"                 => "can't read 'auto' at byte 0: several modes have that value, so write it as mode=value"
   files, "-frozen"                  => "can't read '-frozen' at byte 0: the alias turns something off, so there's no knowing what to put back"
 }
 

@@ -15,11 +15,6 @@ pub const basic_declarations: List<Declaration> = [
 
 pub const basic = Schema(basic_declarations)
 
-// The same, with `rw` as a second name for `both`.
-pub const rw_declarations: List<Declaration> = [
-  Declaration.mode("access", 0x3, [("read", 0), ("write", 1), ("both", 2), ("rw", 2)]),
-] + basic_declarations[1..].list()
-
 // The flags for opening a file, with each kind of rule.
 pub const open_declarations: List<Declaration> = [
   :mode("access", 0x3, [("read", 0), ("write", 1), ("both", 2)]),
@@ -60,6 +55,8 @@ pub const files = Schema([
   :requires("level=7", "journal"),
   :excludes("-read", "exec"),
 ])
+
+pub const two_values = "an earlier term gave its mode another value, and a mode holds only one"
 
 // Why an expression is refused, which has to be the same for a word as for an override.
 pub fn refusal(schema: Schema, expression: Str) -> ParseError? {

@@ -12,6 +12,8 @@ fn reprinted(expression: Str) -> Text {
 test reprinted {
   "log, -truncate, exclusive"         => "log|new|-truncate"
   "create|append"                     => "create|append"
+  "sync=data, -append, access=both"   => "both|-append|data"
+  "-sync"                             => "sync=0"
   "-log"                              => "read|-create|-append"
   ""                                  => "0"
   "-sync, -append, truncate"          => "truncate|-append|sync=0"
