@@ -1,6 +1,6 @@
 // Examples of checking a word against the rules, and of how a rejection is explained.
 import flagword { Schema, Violation }
-import ./helpers { files, violation_of }
+import ./helpers { basic_declarations, files, violation_of }
 
 fn objection_to(expression: Str) -> Text? {
   word = files.parse(expression)
@@ -30,4 +30,16 @@ test "of several broken rules, the first one declared is named" {
 test "an explanation covers bits with no name" {
   schema = Schema([:flag("read", 0x1), :requires("read", "0x30")])
   expect schema.check(0x111) fails Violation { found: "read|0x10|-0x20", .. }
+}
+
+test "rules may contradict each other, and a number is forbidden only in full" {
+  schema = Schema(
+    basic_declarations
+      + [:requires("create", "append"), :excludes("create", "append"), :forbids("0xf0000")]
+  )
+  expect schema.allows(0) and schema.allows(0x10000)
+  expect schema.check(0x40) fails Violation { declaration: 6, .. }
+  expect schema.check(0x440) fails Violation { declaration: 7, .. }
+  expect violation_of(schema, 0xf0000).map(violation => "{violation}")
+    == "0xf0000 is forbidden, but the word has 0xf0000"
 }

@@ -1,6 +1,6 @@
 // Examples of which declarations are accepted, and of how a bad one is reported.
 import flagword { Declaration, ParseError, Schema, SchemaError, SchemaProblem, Violation }
-import ./helpers { schema_refusal }
+import ./helpers { basic_declarations, schema_refusal }
 
 // Declares one more thing among some good ones.
 fn problem_with(declaration: Declaration) -> SchemaProblem? {
@@ -46,6 +46,25 @@ test problem_with {
 test schema_refusal {
   [:flag("read", 0x1), :flag("write", 0x1)] => "declaration 1: its mask overlaps that of 'read'"
   [:flag("read", 0x1), :forbids("raed")]    => "declaration 1: can't read 'raed' at byte 0: nothing has that name"
+}
+
+fn refusal_of_last(declaration: Declaration) -> Text? {
+  schema_refusal(basic_declarations + [declaration])
+}
+
+test refusal_of_last {
+  :flag("wide", 0xc)                => "declaration 6: a flag's mask must have exactly one bit"
+  :mode("level", 0, [])             => "declaration 6: a mode's mask must have at least one bit"
+  :mode("level", 0xc, [("max", 4)]) => "declaration 6: the value 'max' doesn't fit in the mode's mask"
+  :mode("baud", 0xc, [("9600", 1)]) => "declaration 6: '9600' can't be a name"
+  :requires_any("create", [])       => "declaration 6: the list of alternatives is empty"
+}
+
+test "a bad flag is reported before a bad alias, and a bad alias before a bad rule" {
+  bad: List<Declaration> = [:forbids("nope"), :alias("bad", "nope"), :flag("wide", 0xc)]
+  expect Schema(basic_declarations + bad) fails SchemaError { declaration: 8, .. }
+  expect Schema(basic_declarations + bad[..2].list()) fails SchemaError { declaration: 7, .. }
+  expect Schema(basic_declarations + bad[..1].list()) fails SchemaError { declaration: 6, .. }
 }
 
 // The proofs say nothing of a schema that's refused.

@@ -1,4 +1,4 @@
-// Examples of reading expressions, and the message for each way that one can be wrong.
+// Examples of reading expressions, and of how a bad one is reported.
 import flagword { Override, ParseError, Schema }
 import ./helpers { basic, files, refusal, two_values }
 
@@ -54,6 +54,10 @@ fn message_of(schema: Schema, expression: Str) -> Text? {
 }
 
 test message_of {
+  basic, "create||append"           => "can't read '' at byte 7: a name or a number is missing"
+  basic, "0644"                     => "can't read '0644' at byte 0: that isn't a 64-bit number such as 9, 0x1f, 0o17 or 0b11"
+  basic, "create, sync"             => "can't read 'sync' at byte 8: a mode needs a value"
+  basic, "sync=4"                   => "can't read 'sync=4' at byte 0: the number doesn't fit in the mode"
   files, "read | sync=fast | write" => "can't read 'sync=fast' at byte 7: the mode has no such value"
   basic, "read|bogus|write"         => "can't read 'bogus' at byte 5: nothing has that name"
   basic, "write=1"                  => "can't read 'write=1' at byte 0: only a mode that's being set can have a value"

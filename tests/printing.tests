@@ -1,5 +1,5 @@
 // Examples of printing words and overrides, and of saving a word as the change from another.
-import flagword { Override, Schema }
+import flagword { Declaration, Override, Schema }
 import ./helpers { files, open_flags }
 
 fn text_of(word: u64) -> Text { files.format(word) }
@@ -22,6 +22,25 @@ test text_of {
 test "a mode is printed at 0 only if that value has a name" {
   schema = Schema([:mode("access", 0x3, [("read", 0)]), :mode("sync", 0xc, [("data", 1)])])
   expect schema.format(0) == "read"
+}
+
+test "an alias is printed even if later ones cover it, but not if earlier ones do" {
+  flags: List<Declaration> = [:flag("a", 0x1), :flag("b", 0x2), :flag("c", 0x4), :flag("d", 0x8)]
+  first = Schema(flags + [:alias("bc", "b|c"), :alias("ab", "a|b"), :alias("cd", "c|d")])
+  expect first.format(0xf) == "bc|ab|cd"
+  expect first.format_override(Override(set: 0xf)) == "bc|ab|cd"
+
+  last = Schema(flags + [:alias("ab", "a|b"), :alias("cd", "c|d"), :alias("bc", "b|c")])
+  expect last.format(0xf) == "ab|cd"
+  expect last.format_override(Override(set: 0xf)) == "ab|cd"
+}
+
+test "a word's mode with gaps goes by its lowest set bit, unless its 0 has a name" {
+  unnamed = Schema([:mode("level", 0x5, []), :flag("fast", 0x2)])
+  expect unnamed.format(0x3) == "level=1|fast" and unnamed.format(0x6) == "fast|level=2"
+
+  named = Schema([:mode("level", 0x5, [("low", 0)]), :flag("fast", 0x2)])
+  expect named.format(0x6) == "level=2|fast" and named.format(0x2) == "low|fast"
 }
 
 test "format_to keeps what the text already has" {

@@ -67,6 +67,14 @@ test "an alias that was declared by hand for a value keeps its minus sign" {
   expect schema.format(0x41) == "write|create"
 }
 
+test "an alias that was declared by hand for a value is no short form, and so never clashes" {
+  write = Declaration.alias("write", "access=write")
+  schema = Schema(basic_declarations[..4].list() + [write] + basic_declarations[4..].list())
+  expect schema.parse("read|write") == 0x1 and schema.parse("write|read") == 0
+  expect refusal(schema, "read|write|both")
+    == ParseError { at: 11, term: "both", problem: :clashing_values }
+}
+
 const not_yet = "a value has that name, and so does a flag or an alias that isn't declared yet"
 
 fn rival_of_full() -> Declaration {
