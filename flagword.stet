@@ -401,9 +401,9 @@ pub proof fn short_forms_never_clash(
       and schema.declarations.find(:mode(mode, mask, values)) is some(position)
       and values.find(a) is some(a_at)
       and values.find(b) is some(b_at) {
-    mentioned_value_is_chosen(schema.names, schema.declarations, position, a_at, text)
-    mentioned_value_is_chosen(schema.names, schema.declarations, position, b_at, text)
-    names.chosen_values_are_equal(schema.names, text, mask, a.1, b.1)
+    mentioned_value_is_asked_for(schema.names, schema.declarations, position, a_at, text)
+    mentioned_value_is_asked_for(schema.names, schema.declarations, position, b_at, text)
+    names.asked_values_are_equal(schema.names, text, mask, a.1, b.1)
   }
 }
 

@@ -8,7 +8,7 @@ pub spec fn Names.reading(self, text: [u8]) -> Override? { read_expression(@mean
 
 spec fn read_expression(meanings: Meanings, text: [u8]) -> Override? {
   if text.trim().size == 0 { return Override() }
-  if read_choices(meanings, text) is none { none } else { read_terms(meanings, text) }
+  if read_short_forms(meanings, text) is none { none } else { read_terms(meanings, text) }
 }
 
 spec fn read_terms(meanings: Meanings, text: [u8]) -> Override? {
@@ -25,19 +25,19 @@ spec fn is_separator(byte: u8) -> Bool { byte == '|' or byte == ',' }
 spec fn in_order(first: Override?, second: Override?) -> Override? { (try first).then(try second) }
 
 // What an expression's short forms ask for between them, or none if two of them clash.
-spec fn read_choices(meanings: Meanings, text: [u8]) -> Override? {
+spec fn read_short_forms(meanings: Meanings, text: [u8]) -> Override? {
   opaque
 
   decreases text.size
 
-  end = text.find_where(byte => is_separator(byte)) else return choice_of(meanings, text.trim())
-  together(choice_of(meanings, text[..end].trim()), read_choices(meanings, text[end + 1..]))
+  end = text.find_where(byte => is_separator(byte)) else return short_form_of(meanings, text.trim())
+  together(short_form_of(meanings, text[..end].trim()), read_short_forms(meanings, text[end + 1..]))
 }
 
 spec fn together(a: Override?, b: Override?) -> Override? { (try a).together_with(try b) }
 
 // A short form asks for its value's setting, and any other term for nothing.
-spec fn choice_of(meanings: Meanings, term: [u8]) -> Override {
+spec fn short_form_of(meanings: Meanings, term: [u8]) -> Override {
   opaque
 
   name = name_in(term) else return Override()

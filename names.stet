@@ -53,8 +53,8 @@ type Mode { mask: u64, bits_of: Map<Text, u64> }
 // A flag or a mode. Only a mode has `value_names`, whose keys are the bits in the word.
 type Field { name: Text, mask: u64, value_names: Box<Map<u64, ValueName>>? } where mask != 0
 
-// A name stands alone if it's read as this value even without its mode.
-type ValueName { text: Text, stands_alone: Bool }
+// A name is a short form if it's read as this value even without its mode.
+type ValueName { text: Text, is_short_form: Bool }
 
 type Alias { name: Text, meaning: Override, term: Term }
 
@@ -154,8 +154,8 @@ pub fn Names.add_mode(edit self, name: Str, mask: u64, values: [(Text, u64)]) fa
     bits = fields.deposit(number, mask) else fail :value_too_large(value)
     mode.bits_of[value] = bits
     if value_names.has(bits) { continue }
-    stands_alone = is_value(@meanings, value, Override(clear: mask, set: bits))
-    value_names[bits] = ValueName { text: value, stands_alone }
+    is_short_form = is_short_form_of(@meanings, value, Override(clear: mask, set: bits))
+    value_names[bits] = ValueName { text: value, is_short_form }
   }
 
   has_zero = value_names.has(0)
@@ -164,7 +164,7 @@ pub fn Names.add_mode(edit self, name: Str, mask: u64, values: [(Text, u64)]) fa
   proof mode_is_read(self, name, mask, values)
 }
 
-fn is_value(meanings: Meanings, name: Str, setting: Override) -> Bool {
+fn is_short_form_of(meanings: Meanings, name: Str, setting: Override) -> Bool {
   meanings.get(name) is some(:value(own)) and own == setting
 }
 
@@ -181,7 +181,7 @@ pub fn Names.add_alias(edit self, name: Str, expression: Str, scope: Scope) fail
   @meanings[name] = :switch(on, off)
   proof new_name_keeps_the_rest(earlier, @meanings, @fields, @aliases, @terms)
   proof name_is_spelled(@meanings, name)
-  proof name_chooses_nothing(@meanings, name)
+  proof name_is_no_short_form(@meanings, name)
   term = Term(name, on)
   @aliases.push(Alias { name, meaning: on, term })
 

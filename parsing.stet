@@ -61,17 +61,17 @@ pub fn Names.parse(self, expression: Str) -> Override fails ParseError {
 simd fn Names.parse_by_window(self, expression: Str) -> Override fails ParseError {
   claim if succeeds { @reading(expression) == result } else { @reading(expression) is none }
 
-  // `chosen` is what the short forms so far do.
-  var folded = Override(), chosen = Override(), base: Size = 0
+  // `short_forms` is what the short forms so far do.
+  var folded = Override(), short_forms = Override(), base: Size = 0
   while base <= expression.size {
-    invariant is_read_up_to(@meanings, expression, base, folded, chosen)
+    invariant is_read_up_to(@meanings, expression, base, folded, short_forms)
     decreases expression.size + 1 - base
 
     var bytes = window.empty(), from: Size = 0
     var ends = window.fill(edit bytes, expression.bytes[base..])
     while ends.next() is some(to) {
       invariant from <= window.window_size
-        and is_read_up_to(@meanings, expression, base + from, folded, chosen)
+        and is_read_up_to(@meanings, expression, base + from, folded, short_forms)
       invariant every place in 0..window.window_size {
         ends.has(place) == (place >= from and ends_term(expression, base + place))
       }
@@ -80,10 +80,10 @@ simd fn Names.parse_by_window(self, expression: Str) -> Override fails ParseErro
       decreases window.window_size - from
 
       prove is_one_term(expression, base + from, base + to)
-      proof read_one_more(@meanings, expression, folded, chosen, base + from, base + to)
+      proof read_one_more(@meanings, expression, folded, short_forms, base + from, base + to)
       (start, size) = window.trimmed(bytes, from, to)
       known = @index.find(@terms, bytes, start, size)
-      proof if known is some(Term { meaning, choice, .. }) {
+      proof if known is some(Term { meaning, short_form, .. }) {
         prove bytes[start..start + size]
           == expression.bytes[base + from..base + to][start - from - 1..start - from - 1 + size]
         padding_is_ignored(
@@ -94,13 +94,13 @@ simd fn Names.parse_by_window(self, expression: Str) -> Override fails ParseErro
           meaning,
         )
         prove read_at(@meanings, expression, base + from, base + to) == meaning
-        prove choice_at(@meanings, expression, base + from, base + to) == choice
+        prove short_form_at(@meanings, expression, base + from, base + to) == short_form
       }
 
-      change = if known is some(term) and choose(edit chosen, term.choice) {
+      change = if known is some(term) and add_short_form(edit short_forms, term.short_form) {
         term.meaning
       } else {
-        @parse_slowly(Span { expression, from: base + from, to: base + to }, edit chosen)
+        @parse_slowly(Span { expression, from: base + from, to: base + to }, edit short_forms)
       }
 
       folded = folded.then(change)
@@ -110,8 +110,8 @@ simd fn Names.parse_by_window(self, expression: Str) -> Override fails ParseErro
     // This term is longer than a window.
     if from == 0 {
       to = base + expression.bytes[base..].find_in_or_end(separators)
-      proof read_one_more(@meanings, expression, folded, chosen, base, to)
-      folded = folded.then(@parse_slowly(Span { expression, from: base, to }, edit chosen))
+      proof read_one_more(@meanings, expression, folded, short_forms, base, to)
+      folded = folded.then(@parse_slowly(Span { expression, from: base, to }, edit short_forms))
       base = to + 1
     }
 
@@ -122,8 +122,8 @@ simd fn Names.parse_by_window(self, expression: Str) -> Override fails ParseErro
 }
 
 // Adds a short form's setting to those before it, unless one of them gave its mode another value.
-inline fn choose(edit chosen: Override, setting: Override) -> Bool {
-  chosen = chosen.together_with(setting) else return false
+inline fn add_short_form(edit short_forms: Override, setting: Override) -> Bool {
+  short_forms = short_forms.together_with(setting) else return false
   true
 }
 
@@ -154,23 +154,24 @@ inline fn Names.parse_alone(self, span: Span) -> Override fails ParseError {
   spec meaning = read_at(@meanings, span.expression, span.from, span.to)
   claim if succeeds { meaning == result } else { meaning is none }
 
-  var chosen = Override()
-  @parse_slowly(span, edit chosen)
+  var short_forms = Override()
+  @parse_slowly(span, edit short_forms)
 }
 
 // Reads any term, or says what's wrong with it.
-fn Names.parse_slowly(self, span: Span, edit chosen: Override) -> Override fails ParseError {
+fn Names.parse_slowly(self, span: Span, edit short_forms: Override) -> Override fails ParseError {
   spec meaning = read_at(@meanings, span.expression, span.from, span.to)
-  spec more = (old chosen).together_with(choice_at(@meanings, span.expression, span.from, span.to))
+  spec more =
+    (old short_forms).together_with(short_form_at(@meanings, span.expression, span.from, span.to))
   claim if succeeds {
-    meaning == result and more == chosen
+    meaning == result and more == short_forms
   } else {
     meaning is none or more is none
   }
 
   term = span.term()
   if term.is_empty() and span.to - span.from == span.expression.size { return Override() }
-  @parse_term(term, edit chosen) catch problem { fail span.error(problem) }
+  @parse_term(term, edit short_forms) catch problem { fail span.error(problem) }
 }
 
 // Where an alias or a rule is among the declarations. `takeovers` has each name that a value shares
@@ -201,17 +202,17 @@ fn Names.parse_alias(self, expression: Str, scope: Scope) -> Override fails Pars
   claim if succeeds { @reading(expression) == result }
   claim succeeds == (@reading(expression) is not none and scope.allows(expression))
 
-  var folded = Override(), chosen = Override(), from: Size = 0
+  var folded = Override(), short_forms = Override(), from: Size = 0
   while from <= expression.size {
-    invariant is_read_up_to(@meanings, expression, from, folded, chosen)
+    invariant is_read_up_to(@meanings, expression, from, folded, short_forms)
     invariant scope.allows(expression) == scope.allows_from(expression, from)
     decreases expression.size + 1 - from
 
     span = Span.starting_at(expression, from)
-    proof read_one_more(@meanings, expression, folded, chosen, from, span.to)
+    proof read_one_more(@meanings, expression, folded, short_forms, from, span.to)
     proof check_one_more(scope, expression, from, span.to)
     scope.check(span)
-    folded = folded.then(@parse_slowly(span, edit chosen))
+    folded = folded.then(@parse_slowly(span, edit short_forms))
     from = span.to + 1
   }
 
@@ -250,21 +251,21 @@ pub fn Names.parse_option(self, text: Str, scope: Scope) -> Override fails Schem
   option
 }
 
-fn Names.parse_term(self, term: Str, edit chosen: Override) -> Override fails ParseProblem {
+fn Names.parse_term(self, term: Str, edit short_forms: Override) -> Override fails ParseProblem {
   proved require term.bytes.trim() == term
   spec meaning = read_term(@meanings, term)
-  spec choice = choice_of(@meanings, term)
+  spec short_form = short_form_of(@meanings, term)
   claim if succeeds { meaning == result }
   claim if succeeds {
-    if choice == Override() {
-      chosen == old chosen
+    if short_form == Override() {
+      short_forms == old short_forms
     } else {
-      (old chosen).together_with(choice) == chosen
+      (old short_forms).together_with(short_form) == short_forms
     }
   }
 
   claim if fails {
-    meaning is none or (old chosen).together_with(choice) is none
+    meaning is none or (old short_forms).together_with(short_form) is none
   }
 
   is_off = term.starts_with("-")
@@ -278,7 +279,7 @@ fn Names.parse_term(self, term: Str, edit chosen: Override) -> Override fails Pa
     solid_is_trimmed(unsigned)
   }
 
-  proof choice_goes_by_name(@meanings, term, unsigned)
+  proof short_form_goes_by_name(@meanings, term, unsigned)
   if parse_number(unsigned) is some(bits) { return change_by_number(bits, is_off) }
 
   (padded, value) = unsigned.cut('=')
@@ -287,8 +288,8 @@ fn Names.parse_term(self, term: Str, edit chosen: Override) -> Override fails Pa
     is_safe_name(name) and name.size > 0 and read_number(name) is none
   }
 
-  // Only a value's name by itself is a choice. Saying so once keeps the search short.
-  prove choice_of(@meanings, term)
+  // Only a value's name by itself is a short form. Saying so once keeps the search short.
+  prove short_form_of(@meanings, term)
     == if value is none and @meanings.get(name) is some(:value(some(own))) {
       own
     } else {
@@ -311,7 +312,7 @@ fn Names.parse_term(self, term: Str, edit chosen: Override) -> Override fails Pa
     some(:value(setting)) if is_off => fail @problem_turning_off(setting)
     some(:value(none)) => fail :ambiguous_value
     some(:value(some(setting))) => {
-      if not choose(edit chosen, setting) { fail :clashing_values }
+      if not add_short_form(edit short_forms, setting) { fail :clashing_values }
       setting
     }
     none => {

@@ -2,8 +2,8 @@
 
 part of names
 
-// A mode's value is `sync=full` in the long form. In the short form it's `full`, if that name
-// stands alone.
+// A mode's value is `sync=full` in the long form. In the short form it's `full`, if nothing
+// else has that name.
 type Form = long | short
 
 // A mode is narrow if it has no gaps and at most this many bits. Each of its values gets a term in
@@ -41,7 +41,7 @@ fn Names.spell_out(edit self, field: Field) {
   if is_mode {
     @spell_values(field, place, :long)
     proof name_is_spelled(@meanings, field.name)
-    proof name_chooses_nothing(@meanings, field.name)
+    proof name_is_no_short_form(@meanings, field.name)
     @terms.push(Term("-{field.name}", Override(clear: field.mask)))
   }
 
@@ -75,10 +75,10 @@ inline fn Names.spell_values(edit self, field: Field, place: Place, form: Form) 
     proof field_is_spelled(@meanings, field, bits, form)
     var text = ""
     field.format_to(edit text, bits, form)
-    proof field_is_chosen(@meanings, field, bits, form, text)
+    proof short_form_is_marked(@meanings, field, bits, form, text)
     setting = Override(clear: field.mask, set: bits)
-    choice = if is_value(@meanings, text, setting) { setting } else { Override() }
-    @terms.push(Term(text, setting, choice))
+    short_form = if is_short_form_of(@meanings, text, setting) { setting } else { Override() }
+    @terms.push(Term(text, setting, short_form))
   }
 
   proof more_terms_keep_places(@fields, @named, @places, old @terms, @terms)
@@ -229,7 +229,7 @@ pub spec fn Names.is_text_of(self, word: u64, text: [u8]) -> Bool {
     // Each of its terms is true of the word, so it has no alias that doesn't fit.
     and are_all_true(@meanings, text, word)
     // It starts with the broadest aliases that fit.
-    and listed(chosen(@aliases, @aliases.size, word)).is_prefix_of(text + "|")
+    and listed(printed_aliases(@aliases, @aliases.size, word)).is_prefix_of(text + "|")
 }
 
 // Whether some term of the text decides this bit, and at least this many in all.
@@ -248,11 +248,11 @@ spec fn are_all_true(meanings: Meanings, text: [u8], word: u64) -> Bool {
 }
 
 // Of the first `count` aliases, those that fit the word and decide a bit that no earlier one did.
-spec fn chosen(aliases: [Alias], count: Int, word: u64) -> [Alias] {
+spec fn printed_aliases(aliases: [Alias], count: Int, word: u64) -> [Alias] {
   decreases max(count, 0)
 
   if count <= 0 { return [] }
-  earlier = chosen(aliases, count - 1, word)
+  earlier = printed_aliases(aliases, count - 1, word)
   if not fits_at(aliases, count - 1, word) { return earlier }
   alias = aliases[count - 1]
   if (alias.meaning.mask() & ~decided_by(earlier)) == 0 { earlier } else { earlier + [alias] }
@@ -521,7 +521,7 @@ fn Field.format_to(self, edit out: Text, word: u64, form: Form) {
   }
 
   named = value_names.get(word & @mask)
-  if not (form == :short and named is some(name) and name.stands_alone) {
+  if not (form == :short and named is some(name) and name.is_short_form) {
     out.add(@name)
     out.push('=')
   }
@@ -538,7 +538,7 @@ spec fn Field.text(self, word: u64, form: Form) -> [u8] {
 
   value_names = @value_names else return if (word & @mask) == 0 { "-" + @name } else { @name }
   match value_names.get(word & @mask) {
-    some(name) => if form == :short and name.stands_alone {
+    some(name) => if form == :short and name.is_short_form {
       name.text
     } else {
       @name + "=" + name.text

@@ -14,16 +14,17 @@ pub type Term {
   pub readonly row: [Ascii; row_size],
   pub readonly size: TermSize,
   pub readonly meaning: Override,
-  pub readonly choice: Override,  // The same as `meaning` for a short form, and otherwise empty.
+  // The same as `meaning` for a short form, and otherwise empty.
+  pub readonly short_form: Override,
 }
 
-pub const blank = Term { row: [0; row_size], size: 0, meaning: Override(), choice: Override() }
+pub const blank = Term { row: [0; row_size], size: 0, meaning: Override(), short_form: Override() }
 
 pub spec fn Term.text(self) -> [u8] { @row[..@size] }
 
-pub fn Term.new(text: Str, meaning: Override, choice: Override = Override()) -> Term {
+pub fn Term.new(text: Str, meaning: Override, short_form: Override = Override()) -> Term {
   claim if result.size > 0 {
-    result.text() == text and result.meaning == meaning and result.choice == choice
+    result.text() == text and result.meaning == meaning and result.short_form == short_form
   }
 
   claim (result.size > 0)
@@ -33,7 +34,7 @@ pub fn Term.new(text: Str, meaning: Override, choice: Override = Override()) -> 
   letters = text.bytes.ascii() else return blank
   var row: [Ascii; row_size] = [0; row_size]
   row[..letters.size].copy_from(letters)
-  Term { row, size: TermSize(letters.size), meaning, choice }
+  Term { row, size: TermSize(letters.size), meaning, short_form }
 }
 
 pub const max_indexed = 512

@@ -36,13 +36,14 @@ spec fn are_in_blocks(aliases: [Alias], blocks: [AliasBlock]) -> Bool {
 
 // What's been written and said, once this many aliases have been tried.
 spec fn has_tried(aliases: [Alias], count: Int, word: u64, text: [u8], said: u64) -> Bool {
-  text == listed(chosen(aliases, count, word)) and said == decided_by(chosen(aliases, count, word))
+  text == listed(printed_aliases(aliases, count, word))
+    and said == decided_by(printed_aliases(aliases, count, word))
 }
 
 proof fn skip_misfits(aliases: [Alias], from: Int, to: Int, word: u64) {
   require 0 <= from <= to, every at in from..to { not fits_at(aliases, at, word) }
   decreases to
-  claim chosen(aliases, to, word) == chosen(aliases, from, word)
+  claim printed_aliases(aliases, to, word) == printed_aliases(aliases, from, word)
 
   if from < to { skip_misfits(aliases, from, to - 1, word) }
 }
@@ -93,11 +94,11 @@ proof fn bit_is_printed(known: Names, word: u64, text: [u8], at: Int, bit: Int) 
   require fits_at(known.aliases, at, word), has_bit(known.aliases[at].meaning.mask(), bit)
   claim known.decides(text, bit, known.aliases[at].breadth())
 
-  so_far = chosen(known.aliases, at + 1, word)
-  all = chosen(known.aliases, known.aliases.size, word)
+  so_far = printed_aliases(known.aliases, at + 1, word)
+  all = printed_aliases(known.aliases, known.aliases.size, word)
   one_decides(so_far, bit)
-  chosen_are_earlier(known.aliases, at + 1, word)
-  chosen_stay_chosen(known.aliases, at + 1, known.aliases.size, word)
+  printed_are_earlier(known.aliases, at + 1, word)
+  printed_stay_printed(known.aliases, at + 1, known.aliases.size, word)
 
   listed_are_parts(all, text + "|")
   parts_join(text, '|', "")
@@ -119,22 +120,22 @@ proof fn one_decides(aliases: [Alias], bit: Int) {
   }
 }
 
-proof fn chosen_are_earlier(aliases: [Alias], count: Int, word: u64) {
+proof fn printed_are_earlier(aliases: [Alias], count: Int, word: u64) {
   require 0 <= count <= aliases.size
   decreases count
-  claim every alias in chosen(aliases, count, word) {
+  claim every alias in printed_aliases(aliases, count, word) {
     any at in 0..count { aliases[at] == alias }
   }
 
-  if count > 0 { chosen_are_earlier(aliases, count - 1, word) }
+  if count > 0 { printed_are_earlier(aliases, count - 1, word) }
 }
 
-proof fn chosen_stay_chosen(aliases: [Alias], from: Int, to: Int, word: u64) {
+proof fn printed_stay_printed(aliases: [Alias], from: Int, to: Int, word: u64) {
   require 0 <= from <= to
   decreases to
-  claim chosen(aliases, from, word).is_prefix_of(chosen(aliases, to, word))
+  claim printed_aliases(aliases, from, word).is_prefix_of(printed_aliases(aliases, to, word))
 
-  if from < to { chosen_stay_chosen(aliases, from, to - 1, word) }
+  if from < to { printed_stay_printed(aliases, from, to - 1, word) }
 }
 
 proof fn listed_are_parts(aliases: [Alias], text: [u8]) {

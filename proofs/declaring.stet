@@ -134,7 +134,7 @@ proof fn terms_keep_their_meaning(earlier: Meanings, later: Meanings, text: [u8]
   decreases text.size
   claim if read_terms(earlier, text) is some(meaning) { read_terms(later, text) == meaning }
   claim if read_terms(earlier, text) is not none {
-    read_choices(later, text) == read_choices(earlier, text)
+    read_short_forms(later, text) == read_short_forms(earlier, text)
   }
 
   if text.find_where(byte => is_separator(byte)) is some(end) {

@@ -33,10 +33,10 @@ spec fn read_at(meanings: Meanings, text: [u8], from: Int, to: Int) -> Override?
   if term.size == 0 and to - from == text.size { Override() } else { read_term(meanings, term) }
 }
 
-spec fn choice_at(meanings: Meanings, text: [u8], from: Int, to: Int) -> Override {
+spec fn short_form_at(meanings: Meanings, text: [u8], from: Int, to: Int) -> Override {
   require 0 <= from <= to <= text.size
 
-  choice_of(meanings, text[from..to].trim())
+  short_form_of(meanings, text[from..to].trim())
 }
 
 // The meaning of the terms from here on, if their short forms don't clash.
@@ -50,57 +50,59 @@ spec fn read_from(meanings: Meanings, text: [u8], at: Int) -> Override? {
   }
 }
 
-spec fn choices_from(meanings: Meanings, text: [u8], at: Int) -> Override? {
-  if 0 <= at <= text.size { read_choices(meanings, text[at..]) } else { Override() }
+spec fn short_forms_from(meanings: Meanings, text: [u8], at: Int) -> Override? {
+  if 0 <= at <= text.size { read_short_forms(meanings, text[at..]) } else { Override() }
 }
 
-// Whether `folded` stands for the terms before this position, and `chosen` for their short forms.
+// Whether `folded` stands for the terms before this position, and `short_forms` for their short
+// forms.
 spec fn is_read_up_to(
   meanings: Meanings,
   text: [u8],
   at: Int,
   folded: Override,
-  chosen: Override,
+  short_forms: Override,
 ) -> Bool {
   starts_term(text, at)
     and read_from(meanings, text, 0) == in_order(folded, read_from(meanings, text, at))
-    and read_choices(meanings, text) == together(chosen, choices_from(meanings, text, at))
+    and read_short_forms(meanings, text)
+      == together(short_forms, short_forms_from(meanings, text, at))
 }
 
 proof fn read_one_more(
   meanings: Meanings,
   text: [u8],
   folded: Override,
-  chosen: Override,
+  short_forms: Override,
   from: Int,
   to: Int,
 ) {
-  require is_one_term(text, from, to), is_read_up_to(meanings, text, from, folded, chosen)
+  require is_one_term(text, from, to), is_read_up_to(meanings, text, from, folded, short_forms)
   claim if read_at(meanings, text, from, to) is some(meaning)
-      and chosen.together_with(choice_at(meanings, text, from, to)) is some(more) {
+      and short_forms.together_with(short_form_at(meanings, text, from, to)) is some(more) {
     is_read_up_to(meanings, text, to + 1, folded.then(meaning), more)
   } else {
     read_expression(meanings, text) is none
   }
 
   read_first_term(meanings, text, from, to)
-  read_first_choice(meanings, text, from, to)
+  read_first_short_form(meanings, text, from, to)
   order_is_all_that_matters(
     folded,
     read_at(meanings, text, from, to),
     read_from(meanings, text, to + 1),
   )
   grouping_does_not_matter(
-    chosen,
-    choice_at(meanings, text, from, to),
-    choices_from(meanings, text, to + 1),
+    short_forms,
+    short_form_at(meanings, text, from, to),
+    short_forms_from(meanings, text, to + 1),
   )
 }
 
-proof fn read_first_choice(meanings: Meanings, text: [u8], from: Int, to: Int) {
+proof fn read_first_short_form(meanings: Meanings, text: [u8], from: Int, to: Int) {
   require is_one_term(text, from, to)
-  claim choices_from(meanings, text, from)
-    == together(choice_at(meanings, text, from, to), choices_from(meanings, text, to + 1))
+  claim short_forms_from(meanings, text, from)
+    == together(short_form_at(meanings, text, from, to), short_forms_from(meanings, text, to + 1))
 
   if to == text.size { one_term_is_read(meanings, text[from..]) }
 }
@@ -126,7 +128,7 @@ proof fn not_blank(text: [u8], at: Int) {
 proof fn one_term_is_read(meanings: Meanings, text: [u8]) {
   require every byte in text { not is_separator(byte) }
   claim read_terms(meanings, text) == read_term(meanings, text.trim())
-  claim read_choices(meanings, text) == choice_of(meanings, text.trim())
+  claim read_short_forms(meanings, text) == short_form_of(meanings, text.trim())
 }
 
 proof fn split_at_first(meanings: Meanings, text: [u8], end: Int) {
@@ -135,8 +137,10 @@ proof fn split_at_first(meanings: Meanings, text: [u8], end: Int) {
     every at in 0..end { not is_separator(text[at]) }
   claim read_terms(meanings, text)
     == in_order(read_term(meanings, text[..end].trim()), read_terms(meanings, text[end + 1..]))
-  claim read_choices(meanings, text)
-    == together(choice_of(meanings, text[..end].trim()), read_choices(meanings, text[end + 1..]))
+  claim read_short_forms(meanings, text) == together(
+    short_form_of(meanings, text[..end].trim()),
+    read_short_forms(meanings, text[end + 1..]),
+  )
 }
 
 proof fn order_is_all_that_matters(a: Override?, b: Override?, c: Override?) {
@@ -158,7 +162,8 @@ proof fn padding_is_ignored(
   require window.is_padded(padded, start, size),
     spells(meanings, padded[start..start + size], meaning)
   claim padded.trim().size > 0 and read_term(meanings, padded.trim()) == meaning
-  claim choice_of(meanings, padded.trim()) == choice_of(meanings, padded[start..start + size])
+  claim short_form_of(meanings, padded.trim())
+    == short_form_of(meanings, padded[start..start + size])
 
   term = padded[start..start + size]
   prove term[0] == padded[start] and term[size - 1] == padded[start + size - 1]
@@ -168,22 +173,22 @@ spec fn includes(whole: Override, part: Override) -> Bool {
   (part.clear & ~whole.clear) == 0 and (part.set & ~whole.set) == 0
 }
 
-// An expression's choices include the setting of each value that it mentions.
-proof fn mention_is_chosen(meanings: Meanings, text: [u8], name: Text, setting: Override) {
-  require mentions(text, name), is_safe_name(name), is_value(meanings, name, setting)
+// What an expression's short forms ask for includes the setting of each value that it mentions.
+proof fn mention_is_asked_for(meanings: Meanings, text: [u8], name: Text, setting: Override) {
+  require mentions(text, name), is_safe_name(name), is_short_form_of(meanings, name, setting)
   decreases text.size
-  claim if read_choices(meanings, text) is some(chosen) { includes(chosen, setting) }
+  claim if read_short_forms(meanings, text) is some(short_forms) { includes(short_forms, setting) }
 
   unfold mentions(text, name)
   if text.find_where(byte => is_separator(byte)) is some(end) {
     split_at_first(meanings, text, end)
     if mentions(text[end + 1..], name) {
-      mention_is_chosen(meanings, text[end + 1..], name, setting)
+      mention_is_asked_for(meanings, text[end + 1..], name, setting)
     } else {
-      prove choice_of(meanings, text[..end].trim()) == setting
+      prove short_form_of(meanings, text[..end].trim()) == setting
     }
   } else {
-    prove choice_of(meanings, text.trim()) == setting
+    prove short_form_of(meanings, text.trim()) == setting
   }
 }
 
@@ -199,38 +204,40 @@ proof fn ambiguous_is_refused(meanings: Meanings, text: [u8], name: Text) {
   }
 }
 
-// If the expression is accepted, then the name has a setting, which is among its choices.
-pub spec fn Names.has_chosen(self, text: [u8], setting: Override?) -> Bool {
-  setting is some(own) and read_choices(@meanings, text) is some(chosen) and includes(chosen, own)
+// If the expression is accepted, then the name has a setting, which its short forms ask for.
+pub spec fn Names.asks_for(self, text: [u8], setting: Override?) -> Bool {
+  setting is some(own)
+    and read_short_forms(@meanings, text) is some(short_forms)
+    and includes(short_forms, own)
 }
 
-pub proof fn value_is_chosen(known: Names, text: [u8], name: Text, setting: Override?) {
+pub proof fn value_is_asked_for(known: Names, text: [u8], name: Text, setting: Override?) {
   require known.has_value(name, setting), mentions(text, name), known.reading(text) is not none
-  claim known.has_chosen(text, setting)
+  claim known.asks_for(text, setting)
 
   if setting is some(own) {
-    mention_is_chosen(known.meanings, text, name, own)
+    mention_is_asked_for(known.meanings, text, name, own)
   } else {
     ambiguous_is_refused(known.meanings, text, name)
   }
 }
 
-pub proof fn chosen_values_are_equal(known: Names, text: [u8], mask: u64, a: u64, b: u64) {
-  require known.has_chosen(text, setting_of(mask, a)), known.has_chosen(text, setting_of(mask, b))
+pub proof fn asked_values_are_equal(known: Names, text: [u8], mask: u64, a: u64, b: u64) {
+  require known.asks_for(text, setting_of(mask, a)), known.asks_for(text, setting_of(mask, b))
   claim a == b
 
-  if read_choices(known.meanings, text) is some(chosen) {
-    value_is_gathered(chosen, mask, a)
-    value_is_gathered(chosen, mask, b)
+  if read_short_forms(known.meanings, text) is some(short_forms) {
+    value_is_gathered(short_forms, mask, a)
+    value_is_gathered(short_forms, mask, b)
   }
 }
 
-proof fn value_is_gathered(chosen: Override, mask: u64, number: u64) {
-  require setting_of(mask, number) is some(own) and includes(chosen, own)
-  claim fields.gathered(chosen.set, mask) == number
+proof fn value_is_gathered(short_forms: Override, mask: u64, number: u64) {
+  require setting_of(mask, number) is some(own) and includes(short_forms, own)
+  claim fields.gathered(short_forms.set, mask) == number
 
-  fields.gathers_back(number, mask, chosen.set)
-  if fields.spread(number, mask) is some(bits) { prove (chosen.set & mask) == bits by bits }
+  fields.gathers_back(number, mask, short_forms.set)
+  if fields.spread(number, mask) is some(bits) { prove (short_forms.set & mask) == bits by bits }
 }
 
 spec fn mentions_from(text: [u8], at: Int, name: [u8]) -> Bool {
@@ -249,13 +256,13 @@ proof fn check_one_more(scope: Scope, text: [u8], from: Int, to: Int) {
   }
 }
 
-// A term's choice, in the words of `parse_term`.
-proof fn choice_goes_by_name(meanings: Meanings, term: [u8], unsigned: [u8]) {
+// Whether a term is a short form, in the words of `parse_term`.
+proof fn short_form_goes_by_name(meanings: Meanings, term: [u8], unsigned: [u8]) {
   require has_safe_names(meanings)
   require unsigned == term[Int(term.size > 0 and (term[0] == '-' or term[0] == '+'))..]
 
   spec (name, value) = (unsigned.cut('=').0, unsigned.cut('=').1)
-  claim choice_of(meanings, term)
+  claim short_form_of(meanings, term)
     == if value is none
         and is_utf8(name.trim())
         and meanings.get(name.trim()) is some(:value(some(setting))) {
@@ -264,7 +271,7 @@ proof fn choice_goes_by_name(meanings: Meanings, term: [u8], unsigned: [u8]) {
           Override()
         }
 
-  claim if read_number(unsigned) is not none { choice_of(meanings, term) == Override() }
+  claim if read_number(unsigned) is not none { short_form_of(meanings, term) == Override() }
 
   unfold is_safe_name(name.trim())
   number_is_solid(unsigned)

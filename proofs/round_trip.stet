@@ -11,12 +11,12 @@ spec fn says(meanings: Meanings, text: [u8], word: u64, mask: u64) -> Bool {
     and text[0] > ' '
     and read_terms(meanings, finished(text)) == part_of(word, mask)
     and are_all_true(meanings, finished(text), word)
-    and are_choices_true(meanings, finished(text), word)
+    and are_short_forms_true(meanings, finished(text), word)
 }
 
 // Short forms that are all true of one word can't clash.
-spec fn are_choices_true(meanings: Meanings, text: [u8], word: u64) -> Bool {
-  read_choices(meanings, text) is some(chosen) and chosen.holds_in(word)
+spec fn are_short_forms_true(meanings: Meanings, text: [u8], word: u64) -> Bool {
+  read_short_forms(meanings, text) is some(short_forms) and short_forms.holds_in(word)
 }
 
 spec fn finished(text: [u8]) -> [u8] {
@@ -42,13 +42,13 @@ proof fn say_more(
     prove finished(longer) == term
   } else {
     terms_are_joined(meanings, finished(text), term)
-    if read_choices(meanings, finished(text)) is some(chosen) {
-      true_choices_agree(chosen, choice_of(meanings, term), word)
+    if read_short_forms(meanings, finished(text)) is some(short_forms) {
+      true_short_forms_agree(short_forms, short_form_of(meanings, term), word)
     }
   }
 }
 
-proof fn true_choices_agree(a: Override, b: Override, word: u64) {
+proof fn true_short_forms_agree(a: Override, b: Override, word: u64) {
   require a.holds_in(word), b.holds_in(word)
   claim a.together_with(b) is some(both) and both.holds_in(word)
 
@@ -67,8 +67,8 @@ proof fn spelling_is_read(meanings: Meanings, term: [u8], meaning: Override) {
   require spells(meanings, term, meaning)
   claim read_terms(meanings, term) == meaning and read_expression(meanings, term) == meaning
   claim is_solid(term) and term.parts('|') == [term]
-  claim read_choices(meanings, term) == choice_of(meanings, term)
-  claim choice_of(meanings, term) == meaning or choice_of(meanings, term) == Override()
+  claim read_short_forms(meanings, term) == short_form_of(meanings, term)
+  claim short_form_of(meanings, term) == meaning or short_form_of(meanings, term) == Override()
 
   solid_is_trimmed(term)
   one_term_is_read(meanings, term)
@@ -78,8 +78,8 @@ proof fn terms_are_joined(meanings: Meanings, a: [u8], b: [u8]) {
   decreases a.size
   claim read_terms(meanings, a + "|" + b)
     == in_order(read_terms(meanings, a), read_terms(meanings, b))
-  claim read_choices(meanings, a + "|" + b)
-    == together(read_choices(meanings, a), read_choices(meanings, b))
+  claim read_short_forms(meanings, a + "|" + b)
+    == together(read_short_forms(meanings, a), read_short_forms(meanings, b))
 
   both = a + "|" + b
   if a.find_where(byte => is_separator(byte)) is some(end) {
@@ -88,9 +88,9 @@ proof fn terms_are_joined(meanings: Meanings, a: [u8], b: [u8]) {
     prove both[..end] == a[..end] and both[end + 1..] == a[end + 1..] + "|" + b
     terms_are_joined(meanings, a[end + 1..], b)
     grouping_does_not_matter(
-      choice_of(meanings, a[..end].trim()),
-      read_choices(meanings, a[end + 1..]),
-      read_choices(meanings, b),
+      short_form_of(meanings, a[..end].trim()),
+      read_short_forms(meanings, a[end + 1..]),
+      read_short_forms(meanings, b),
     )
   }
 }

@@ -9,7 +9,7 @@ spec fn are_spelled(meanings: Meanings, spelled: [Term]) -> Bool {
 spec fn is_spelled(meanings: Meanings, term: Term) -> Bool {
   term.size == 0
     or (spells(meanings, term.text(), term.meaning)
-      and term.choice == choice_of(meanings, term.text()))
+      and term.short_form == short_form_of(meanings, term.text()))
 }
 
 spec fn are_declared(meanings: Meanings, declared: [Field]) -> Bool {
@@ -20,12 +20,12 @@ spec fn Field.is_in(self, meanings: Meanings) -> Bool {
   meanings.get(@name) is some(meaning) and @has_meaning(meaning) and @has_values_in(meanings)
 }
 
-// Each name that it would print alone is read as the value that it's printed for.
+// Each short form that it would print is read as the value that it's printed for.
 spec fn Field.has_values_in(self, meanings: Meanings) -> Bool {
   value_names = @value_names else return true
   every bits, name in value_names.value {
-    if name.stands_alone {
-      is_value(meanings, name.text, Override(clear: @mask, set: bits))
+    if name.is_short_form {
+      is_short_form_of(meanings, name.text, Override(clear: @mask, set: bits))
     }
   }
 }
@@ -54,7 +54,7 @@ proof fn term_keeps_its_meaning(earlier: Meanings, later: Meanings, term: [u8]) 
   require extends(later, earlier)
   claim if read_term(earlier, term) is some(meaning) { read_term(later, term) == meaning }
   claim if read_term(earlier, term) is not none {
-    choice_of(later, term) == choice_of(earlier, term)
+    short_form_of(later, term) == short_form_of(earlier, term)
   }
 }
 
@@ -89,21 +89,22 @@ proof fn name_is_spelled(meanings: Meanings, name: [u8]) {
 }
 
 // Only a value's name is a short form.
-proof fn name_chooses_nothing(meanings: Meanings, name: Text) {
+proof fn name_is_no_short_form(meanings: Meanings, name: Text) {
   require is_safe_name(name), meanings.get(name) is not some(:value(_))
-  claim choice_of(meanings, name) == Override() and choice_of(meanings, "-" + name) == Override()
+  claim short_form_of(meanings, name) == Override()
+    and short_form_of(meanings, "-" + name) == Override()
 
   name_is_spelled(meanings, name)
 }
 
-// A field's term chooses its value if it's that value's name, and otherwise nothing.
-proof fn field_is_chosen(meanings: Meanings, field: Field, word: u64, form: Form, text: Text) {
+// A field's term is a short form just when it's the value's name by itself.
+proof fn short_form_is_marked(meanings: Meanings, field: Field, word: u64, form: Form, text: Text) {
   require has_safe_names(meanings), field.is_in(meanings), text == field.text(word, form)
   require text.size <= Size.max_items()
 
   spec setting = part_of(word, field.mask)
-  claim choice_of(meanings, text)
-    == if is_value(meanings, text, setting) { setting } else { Override() }
+  claim short_form_of(meanings, text)
+    == if is_short_form_of(meanings, text, setting) { setting } else { Override() }
 
   field_is_spelled(meanings, field, word, form)
   spelling_is_read(meanings, text, setting)

@@ -88,7 +88,7 @@ proof fn value_is_kept(known: Names, declarations: [Declaration], position: Size
   unfold are_values_kept(known, declarations)
 }
 
-proof fn mentioned_value_is_chosen(
+proof fn mentioned_value_is_asked_for(
   known: Names,
   declarations: [Declaration],
   position: Int,
@@ -101,7 +101,7 @@ proof fn mentioned_value_is_chosen(
       and 0 <= at < values.size
       and not is_taken(declarations, values[at].0)
       and mentions(text, values[at].0) {
-    known.has_chosen(text, names.setting_of(mask, values[at].1))
+    known.asks_for(text, names.setting_of(mask, values[at].1))
   }
 
   if declarations[position] is :mode(mode, mask, values)
@@ -114,7 +114,7 @@ proof fn mentioned_value_is_chosen(
       unfold known.has_mode(mode, mask, values)
     }
 
-    names.value_is_chosen(
+    names.value_is_asked_for(
       known,
       text,
       name,

@@ -5,7 +5,7 @@ import ./helpers { any_word, violation_of }
 
 // An expression, and the bits that it turns on or off, in order. A short form also has the name of
 // its mode and the number that it gives it.
-data Term { text: Text, steps: List<(Int, Bool)>, choice: (Text, Int)? = none }
+data Term { text: Text, steps: List<(Int, Bool)>, short_form: (Text, Int)? = none }
 
 // The rules are kept as they were declared, and their options are looked up in `terms`.
 data Model {
@@ -30,8 +30,8 @@ fn Term.apply(self, word: u64) -> u64 {
 fn Term.bits(self) -> Set<Int> { Set.of(@steps.map(step => step.0)) }
 
 fn Term.clashes_with(self, other: Term) -> Bool {
-  @choice is some((mode, number))
-    and other.choice is some((other_mode, other_number))
+  @short_form is some((mode, number))
+    and other.short_form is some((other_mode, other_number))
     and mode == other_mode
     and number != other_number
 }
@@ -82,7 +82,7 @@ fn Model.add_mode(edit self, edit rng: Rng, name: Str, mask: u64, bits: [Int]) {
     steps = List.filled_by(bits.size, digit => (bits[digit], is_on(u64(number), digit)))
     @terms.push(Term { text: if is_named { "{name}={value}" } else { "{name}={number}" }, steps })
     if is_named and is_own {
-      @terms.push(Term { text: value, steps, choice: (name, number) })
+      @terms.push(Term { text: value, steps, short_form: (name, number) })
     }
   }
 
@@ -244,7 +244,7 @@ test "a minus sign before any short form is refused, with a term that resets its
   schema = Schema(model.declarations)
 
   for term in model.terms {
-    (mode, _) = term.choice else continue
+    (mode, _) = term.short_form else continue
     _ = schema.parse("-{term.text}") catch error {
       expect "{error}".ends_with("so write '-{mode}' to reset its mode")
       expect schema.parse_override("-{mode}")
@@ -369,7 +369,7 @@ test "a new name changes no earlier alias or rule, and is refused just when it w
   words = model.words(edit rng)
 
   for term in model.terms {
-    (mode, _) = term.choice else continue
+    (mode, _) = term.short_form else continue
     (rival, position) = model.any_rival(edit rng, term.text, mode)
     var longer = copy model.declarations
     longer.insert(position, rival)
