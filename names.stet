@@ -174,7 +174,7 @@ pub fn Names.add_alias(edit self, name: Str, expression: Str, scope: Scope) fail
   claim if succeeds { scope.allows(expression) }
 
   @check_new_name(name)
-  on = @parse_alias(expression, scope) catch error { fail SchemaProblem.bad_expression(error) }
+  on = @parse_in_scope(expression, scope) catch error { fail SchemaProblem.bad_expression(error) }
   off = @off_for(on)
 
   spec earlier = @meanings

@@ -52,7 +52,8 @@ pub fn Names.parse(self, expression: Str) -> Override fails ParseError {
   // Filling a window takes longer than reading one short term without it.
   if expression.size <= 8 and expression.find_in(separators) is none {
     proof read_one_more(@meanings, expression, Override(), Override(), 0, expression.size)
-    return @parse_alone(Span { expression, from: 0, to: expression.size })
+    var short_forms = Override()
+    return @parse_slowly(Span { expression, from: 0, to: expression.size }, edit short_forms)
   }
 
   @parse_by_window(expression)
@@ -97,7 +98,7 @@ simd fn Names.parse_by_window(self, expression: Str) -> Override fails ParseErro
         prove short_form_at(@meanings, expression, base + from, base + to) == short_form
       }
 
-      change = if known is some(term) and add_short_form(edit short_forms, term.short_form) {
+      change = if known is some(term) and try_add_short_form(edit short_forms, term.short_form) {
         term.meaning
       } else {
         @parse_slowly(Span { expression, from: base + from, to: base + to }, edit short_forms)
@@ -122,9 +123,14 @@ simd fn Names.parse_by_window(self, expression: Str) -> Override fails ParseErro
 }
 
 // Adds a short form's setting to those before it, unless one of them gave its mode another value.
-inline fn add_short_form(edit short_forms: Override, setting: Override) -> Bool {
+inline fn try_add_short_form(edit short_forms: Override, setting: Override) -> Bool {
   short_forms = short_forms.together_with(setting) else return false
   true
+}
+
+inline fn add_short_form(edit short_forms: Override, setting: Override, span: Span)
+    fails ParseError {
+  if not try_add_short_form(edit short_forms, setting) { fail span.error(:clashing_values) }
 }
 
 // Where a term is in an expression, with any space around it.
@@ -142,23 +148,41 @@ inline fn Span.starting_at(expression: Str, from: Size) -> Span {
 fn Span.term(self) -> Str {
   claim result == @expression.bytes[@from..@to].trim()
 
-  @expression[@from..@to].trim_start().trim_end()
+  @expression[@from..@to].trim()
 }
+
+fn Span.is_whole(self) -> Bool { @to - @from == @expression.size }
 
 fn Span.error(self, take problem: ParseProblem) -> ParseError {
   ParseError { at: @to - @expression[@from..@to].trim_start().size, term: @term(), problem }
 }
 
-// Reads a term as if no short form came before it.
-inline fn Names.parse_alone(self, span: Span) -> Override fails ParseError {
-  spec meaning = read_at(@meanings, span.expression, span.from, span.to)
-  claim if succeeds { meaning == result } else { meaning is none }
+// A term that's been taken apart, as `-sync` or `sync = full` is. `number` is the name's, if that's
+// written as one.
+type SplitTerm { span: Span, text: Str, is_off: Bool, name: Str, number: u64?, value: Str? }
+  claim @text == @span.expression.bytes[@span.from..@span.to].trim()
+  claim is_split_into(@text, @is_off, @name, @value) and @number == read_number(@name)
 
-  var short_forms = Override()
-  @parse_slowly(span, edit short_forms)
+inline fn Span.split(self) -> SplitTerm {
+  claim identical(result.span, self)
+
+  text = @term()
+  is_off = text.get(0) == '-'
+  unsigned = if text.get(0) is some('-' | '+') { text[1..] } else { text }
+
+  // This is only for speed. A number has no `=` or space, so there's no need to look for them.
+  if parse_number(unsigned) is some(number) {
+    proof number_is_solid(unsigned)
+    proof solid_is_trimmed(unsigned)
+    return SplitTerm { span: self, text, is_off, name: unsigned, number, value: none }
+  }
+
+  (padded, value) = unsigned.cut('=')
+  name = padded.trim()
+  SplitTerm { span: self, text, is_off, name, number: parse_number(name), value: value?.trim() }
 }
 
-// Reads any term, or says what's wrong with it.
+// Reads a term that the index doesn't have, or says what's wrong with it.
 fn Names.parse_slowly(self, span: Span, edit short_forms: Override) -> Override fails ParseError {
   spec meaning = read_at(@meanings, span.expression, span.from, span.to)
   spec more =
@@ -169,9 +193,9 @@ fn Names.parse_slowly(self, span: Span, edit short_forms: Override) -> Override 
     meaning is none or more is none
   }
 
-  term = span.term()
-  if term.is_empty() and span.to - span.from == span.expression.size { return Override() }
-  @parse_term(term, edit short_forms) catch problem { fail span.error(problem) }
+  parsed = @parse_term(span.split())
+  if parsed.is_short_form { add_short_form(edit short_forms, parsed.meaning, span) }
+  parsed.meaning
 }
 
 // Where an alias or a rule is among the declarations. `takeovers` has each name that a value shares
@@ -184,35 +208,46 @@ pub spec fn Scope.allows(self, text: [u8]) -> Bool {
 }
 
 // There's no knowing whether such a name was meant for the value, or for what takes it over.
-fn Scope.check(self, span: Span) fails ParseError {
-  claim succeeds == every name, taken in @takeovers {
-    taken < @position or name_in(span.expression.bytes[span.from..span.to].trim()) != name
-  }
+fn Scope.check(self, term: SplitTerm) fails ParseError {
+  claim succeeds
+    == every name, taken in @takeovers { taken < @position or name_in(term.text) != name }
 
-  term = span.term()
-  if term.is_empty() { return }
-  (name, value) = without_sign(term).cut('=')
-  if value is none and @takeovers.get(name.trim()) is some(taken) and taken >= @position {
-    fail span.error(:declared_later)
+  if term.text.is_empty() { return }
+  if term.value is none and @takeovers.get(term.name) is some(taken) and taken >= @position {
+    fail term.span.error(:declared_later)
   }
 }
 
-// Reads an alias's expression a term at a time, so that the first bad one is the one reported.
-fn Names.parse_alias(self, expression: Str, scope: Scope) -> Override fails ParseError {
-  claim if succeeds { @reading(expression) == result }
-  claim succeeds == (@reading(expression) is not none and scope.allows(expression))
+// Reads the expression of an alias or a rule a term at a time, so that the first bad one is the one
+// reported.
+fn Names.parse_in_scope(self, expression: Str, scope: Scope, may_clash: Bool = false) -> Override
+    fails ParseError {
+  claim if succeeds and not may_clash { @reading(expression) == result }
+  claim if not may_clash {
+    succeeds == (@reading(expression) is not none and scope.allows(expression))
+  }
 
   var folded = Override(), short_forms = Override(), from: Size = 0
   while from <= expression.size {
-    invariant is_read_up_to(@meanings, expression, from, folded, short_forms)
+    invariant starts_term(expression, from)
+    invariant may_clash or is_read_up_to(@meanings, expression, from, folded, short_forms)
     invariant scope.allows(expression) == scope.allows_from(expression, from)
     decreases expression.size + 1 - from
 
     span = Span.starting_at(expression, from)
-    proof read_one_more(@meanings, expression, folded, short_forms, from, span.to)
+    proof if not may_clash {
+      read_one_more(@meanings, expression, folded, short_forms, from, span.to)
+    }
+
     proof check_one_more(scope, expression, from, span.to)
-    scope.check(span)
-    folded = folded.then(@parse_slowly(span, edit short_forms))
+    term = span.split()
+    scope.check(term)
+    parsed = @parse_term(term)
+    if parsed.is_short_form and not may_clash {
+      add_short_form(edit short_forms, parsed.meaning, span)
+    }
+
+    folded = folded.then(parsed.meaning)
     from = span.to + 1
   }
 
@@ -229,98 +264,65 @@ pub fn Names.parse_option(self, text: Str, scope: Scope) -> Override fails Schem
       and scope.allows(text)
       and not text.bytes.any(byte => is_separator(byte)))
 
-  // Each term is read alone, so that "read|write" is refused for having two, and not as a clash.
-  var option = Override(), from: Size = 0
-  while from <= text.size {
-    invariant starts_term(text, from) and scope.allows(text) == scope.allows_from(text, from)
-    invariant if from > 0 and not text.bytes.any(byte => is_separator(byte)) {
-      @reading(text) == option
-    }
-
-    decreases text.size + 1 - from
-
-    span = Span.starting_at(text, from)
-    proof if not text.bytes.any(byte => is_separator(byte)) { one_term_is_read(@meanings, text) }
-    proof check_one_more(scope, text, from, span.to)
-    scope.check(span) catch error { fail SchemaProblem.bad_expression(error) }
-    option = @parse_alone(span) catch error { fail SchemaProblem.bad_expression(error) }
-    from = span.to + 1
+  // "read|write" is refused for having two terms, and not as a clash.
+  has_several = text.find_in(separators) is not none
+  option = @parse_in_scope(text, scope, may_clash: has_several) catch error {
+    fail SchemaProblem.bad_expression(error)
   }
 
-  if option.mask() == 0 or text.find_in(separators) is not none { fail :not_one_option(text) }
+  if has_several or option.mask() == 0 { fail :not_one_option(text) }
   option
 }
 
-fn Names.parse_term(self, term: Str, edit short_forms: Override) -> Override fails ParseProblem {
-  proved require term.bytes.trim() == term
-  spec meaning = read_term(@meanings, term)
-  spec short_form = short_form_of(@meanings, term)
-  claim if succeeds { meaning == result }
+type Parsed { meaning: Override, is_short_form: Bool = false }
+
+// Reads one term, without regard to any other. It may only be blank if it's all there is.
+inline fn Names.parse_term(self, term: SplitTerm) -> Parsed fails ParseError {
+  spec meaning = read_at(@meanings, term.span.expression, term.span.from, term.span.to)
+  claim if succeeds { meaning == result.meaning } else { meaning is none }
   claim if succeeds {
-    if short_form == Override() {
-      short_forms == old short_forms
-    } else {
-      (old short_forms).together_with(short_form) == short_forms
-    }
+    short_form_of(@meanings, term.text)
+      == if result.is_short_form { result.meaning } else { Override() }
   }
 
-  claim if fails {
-    meaning is none or (old short_forms).together_with(short_form) is none
+  if term.text.is_empty() and term.span.is_whole() { return Parsed { meaning: Override() } }
+  if term.value is some(value) {
+    setting = @parse_setting(term, value) catch problem { fail term.span.error(problem) }
+    return Parsed { meaning: setting }
   }
 
-  is_off = term.starts_with("-")
-  unsigned = without_sign(term)
+  @parse_name(term) catch problem { fail term.span.error(problem) }
+}
 
-  // No name is a number, so there's no need to look for one.
-  proof {
-    unfold read_term(@meanings, term)
-    prove is_off == (term.size > 0 and term[0] == '-')
-    number_is_solid(unsigned)
-    solid_is_trimmed(unsigned)
+// Reads a term that has no `=`.
+inline fn Names.parse_name(self, term: SplitTerm) -> Parsed fails ParseProblem {
+  spec meaning = read_name(@meanings, term.name, term.is_off)
+  claim if succeeds { meaning == result.meaning } else { meaning is none }
+  claim if succeeds {
+    result.is_short_form == (term.number is none and @meanings.get(term.name) is some(:value(_)))
   }
 
-  proof short_form_goes_by_name(@meanings, term, unsigned)
-  if parse_number(unsigned) is some(bits) { return change_by_number(bits, is_off) }
-
-  (padded, value) = unsigned.cut('=')
-  name = padded.trim()
-  prove if @meanings.has(name) {
-    is_safe_name(name) and name.size > 0 and read_number(name) is none
+  is_off = term.is_off
+  if term.number is some(bits) {
+    return Parsed { meaning: if is_off { Override(clear: bits) } else { Override(set: bits) } }
   }
 
-  // Only a value's name by itself is a short form. Saying so once keeps the search short.
-  prove short_form_of(@meanings, term)
-    == if value is none and @meanings.get(name) is some(:value(some(own))) {
-      own
-    } else {
-      Override()
-    }
+  match @meanings.get(term.name) {
+    some(:switch(on, _)) if not is_off => Parsed { meaning: on }
+    some(:switch(_, some(off))) => Parsed { meaning: off }
+    some(:mode(mode)) if is_off => Parsed { meaning: Override(clear: mode.mask) }
+    some(:value(some(setting))) if not is_off => Parsed { meaning: setting, is_short_form: true }
+    else => fail @problem_with_name(term.name, is_off)
+  }
+}
 
+// Says why `parse_name` refuses a name.
+fn Names.problem_with_name(self, name: Str, is_off: Bool) -> ParseProblem {
   match @meanings.get(name) {
-    some(:mode(mode)) if not is_off => {
-      text = value else fail :missing_value
-      prove text.size == 0 or text[text.size - 1] == term[term.size - 1]
-      prove text.trim_start() == text.bytes.trim()
-      bits = mode.parse_value(text.trim_start())
-      Override(clear: mode.mask, set: bits)
-    }
-    some(_) if value is not none => fail :unexpected_value
-    some(:mode(mode)) => Override(clear: mode.mask)
-    some(:switch(on, _)) if not is_off => on
-    some(:switch(on, off)) => off
-      else fail if on.set == 0 { :nothing_to_turn_off } else { :turns_something_off }
-    some(:value(setting)) if is_off => fail @problem_turning_off(setting)
-    some(:value(none)) => fail :ambiguous_value
-    some(:value(some(setting))) => {
-      if not add_short_form(edit short_forms, setting) { fail :clashing_values }
-      setting
-    }
-    none => {
-      if name.is_empty() { fail :missing_name }
-      bits = parse_number(name) else fail unless_numeric(name, :unknown_name)
-      if value is not none { fail :unexpected_value }
-      change_by_number(bits, is_off)
-    }
+    some(:switch(on, _)) => if on.set == 0 { :nothing_to_turn_off } else { :turns_something_off }
+    some(:mode(_)) => :missing_value
+    some(:value(setting)) => if is_off { @problem_turning_off(setting) } else { :ambiguous_value }
+    none => problem_with_unknown(name)
   }
 }
 
@@ -330,14 +332,21 @@ fn Names.problem_turning_off(self, setting: Override?) -> ParseProblem {
   :value_turned_off(mode.name)
 }
 
-inline fn without_sign(term: Str) -> Str {
-  claim result == term.bytes[Int(term.size > 0 and (term[0] == '-' or term[0] == '+'))..]
-
-  if term.starts_with("-") { term.trim_prefix("-") } else { term.trim_prefix("+") }
+fn problem_with_unknown(name: Str) -> ParseProblem {
+  if name.is_empty() { :missing_name } else { unless_numeric(name, :unknown_name) }
 }
 
-fn change_by_number(bits: u64, is_off: Bool) -> Override {
-  if is_off { Override(clear: bits) } else { Override(set: bits) }
+// Reads a term of the form `name=value`.
+inline fn Names.parse_setting(self, term: SplitTerm, value: Str) -> Override fails ParseProblem {
+  spec meaning = if term.is_off { none } else { read_setting(@meanings, term.name, value) }
+  claim if succeeds { meaning == result } else { meaning is none }
+
+  if not term.is_off and @meanings.get(term.name) is some(:mode(mode)) {
+    return Override(clear: mode.mask, set: mode.parse_value(value))
+  }
+
+  is_known = term.number is not none or @meanings.has(term.name)
+  fail if is_known { :unexpected_value } else { problem_with_unknown(term.name) }
 }
 
 fn Mode.parse_value(self, value: Str) -> u64 fails ParseProblem {

@@ -256,24 +256,11 @@ proof fn check_one_more(scope: Scope, text: [u8], from: Int, to: Int) {
   }
 }
 
-// Whether a term is a short form, in the words of `parse_term`.
-proof fn short_form_goes_by_name(meanings: Meanings, term: [u8], unsigned: [u8]) {
-  require has_safe_names(meanings)
-  require unsigned == term[Int(term.size > 0 and (term[0] == '-' or term[0] == '+'))..]
-
-  spec (name, value) = (unsigned.cut('=').0, unsigned.cut('=').1)
-  claim short_form_of(meanings, term)
-    == if value is none
-        and is_utf8(name.trim())
-        and meanings.get(name.trim()) is some(:value(some(setting))) {
-          setting
-        } else {
-          Override()
-        }
-
-  claim if read_number(unsigned) is not none { short_form_of(meanings, term) == Override() }
-
-  unfold is_safe_name(name.trim())
-  number_is_solid(unsigned)
-  solid_is_trimmed(unsigned)
+// These are the term's sign, its name and any value, as `read_term` finds them.
+spec fn is_split_into(term: [u8], is_off: Bool, name: Str, value: Str?) -> Bool {
+  (before, after) = term[Int(term.size > 0 and (term[0] == '-' or term[0] == '+'))..].cut('=')
+  is_off == (term.size > 0 and term[0] == '-') and name == before.trim() and match after {
+    some(text) => value is some(own) and own == text.trim()
+    none => value is none
+  }
 }
