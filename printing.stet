@@ -77,8 +77,7 @@ inline fn Names.spell_values(edit self, field: Field, place: Place, form: Form) 
     field.format_to(edit text, bits, form)
     proof short_form_is_marked(@meanings, field, bits, form, text)
     setting = Override(clear: field.mask, set: bits)
-    short_form = if is_short_form_of(@meanings, text, setting) { setting } else { Override() }
-    @terms.push(Term(text, setting, short_form))
+    @terms.push(Term(text, setting, is_short_form_of(@meanings, text, setting)))
   }
 
   proof more_terms_keep_places(@fields, @named, @places, old @terms, @terms)

@@ -10,11 +10,14 @@ pub const row_size = 32
 pub type TermSize = u8 where it <= row_size
 
 // A term that's too long for a row, or isn't ASCII, is blank. Its size is 0.
+//
+// `short_form` is the meaning again if the term is a short form, and is otherwise empty. So the
+// parser can test every term for a clash in the same way. With a Bool in its place, parsing took 4%
+// to 8% longer.
 pub type Term {
   pub readonly row: [Ascii; row_size],
   pub readonly size: TermSize,
   pub readonly meaning: Override,
-  // The same as `meaning` for a short form, and otherwise empty.
   pub readonly short_form: Override,
 }
 
@@ -22,9 +25,11 @@ pub const blank = Term { row: [0; row_size], size: 0, meaning: Override(), short
 
 pub spec fn Term.text(self) -> [u8] { @row[..@size] }
 
-pub fn Term.new(text: Str, meaning: Override, short_form: Override = Override()) -> Term {
+pub fn Term.new(text: Str, meaning: Override, is_short_form: Bool = false) -> Term {
   claim if result.size > 0 {
-    result.text() == text and result.meaning == meaning and result.short_form == short_form
+    result.text() == text
+      and result.meaning == meaning
+      and result.short_form == if is_short_form { meaning } else { Override() }
   }
 
   claim (result.size > 0)
@@ -34,6 +39,7 @@ pub fn Term.new(text: Str, meaning: Override, short_form: Override = Override())
   letters = text.bytes.ascii() else return blank
   var row: [Ascii; row_size] = [0; row_size]
   row[..letters.size].copy_from(letters)
+  short_form = if is_short_form { meaning } else { Override() }
   Term { row, size: TermSize(letters.size), meaning, short_form }
 }
 
