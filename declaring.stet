@@ -8,8 +8,8 @@ pub fn Schema.new(declarations: [Declaration]) -> Schema fails SchemaError {
     every position in 0..declarations.size { has_no_late_takeover(declarations, position) }
   }
 
-  takeovers = takeovers_of(declarations)
-  known = names_of(declarations, takeovers)
+  holders = holders_of(declarations)
+  known = names_of(declarations, holders)
 
   // The lists are sized ahead, since shrinking `sources` would leave a guard on Schema's `where`.
   rule_count = declarations.count(each => each is not :flag(..) | :mode(..) | :alias(..))
@@ -21,21 +21,20 @@ pub fn Schema.new(declarations: [Declaration]) -> Schema fails SchemaError {
     invariant are_rules_of(known, declarations, position, declared, sources)
 
     // No alias, and no rule so far, uses a value's name before it's taken over.
-    invariant every earlier in 0..position { is_in_scope(declarations, earlier, takeovers) }
+    invariant every earlier in 0..position { has_no_late_takeover(declarations, earlier) }
 
-    made = rule_of(declaration, known, Scope { position, takeovers }) catch problem {
+    made = rule_of(declaration, known, Scope { position, holders }) catch problem {
       fail SchemaError { declaration: position, problem }
     }
 
     (rule, wording) = take made else continue
+    proof nothing_is_taken_late(declarations, Scope { position, holders })
     parts = known.parts_of(known.widened(rule.mask()))
     source = Source { declaration: position, wording, parts }
     sources.push(source)
     declared.push(rule)
   }
 
-  // Each was checked against `takeovers`, which leaves out no shared name.
-  proof nothing_is_taken_late(declarations, takeovers)
   Schema {
     names: known,
     rulebook: Rulebook(declared),
@@ -45,21 +44,23 @@ pub fn Schema.new(declarations: [Declaration]) -> Schema fails SchemaError {
 }
 
 // Adds the flags and modes first, so that an alias can use any of them.
-fn names_of(declarations: [Declaration], takeovers: Map<Str, Size>) -> Names fails SchemaError {
+fn names_of(declarations: [Declaration], holders: Holders) -> Names fails SchemaError {
+  proved require are_holders_of(declarations, holders)
   claim if succeeds {
     result.is_finished() and every declaration in declarations { is_kept(result, declaration) }
   }
 
   claim if succeeds { are_values_kept(result, declarations) }
   claim if succeeds {
-    are_aliases_in_scope(declarations, declarations.size, takeovers)
+    every position, declaration in declarations {
+      is_rule(declaration) or has_no_late_takeover(declarations, position)
+    }
   }
 
-  settings = settings_of(declarations)
-  var known = Names(settings)
+  var known = Names(holders)
   for position, declaration in declarations {
     invariant known.has_only_fields() and are_kept(known, declarations, position, 0)
-    invariant known.has_settings(settings)
+    invariant known.has_settings(holders)
 
     spec earlier = known
     add_if_field(edit known, declaration) catch problem {
@@ -71,74 +72,55 @@ fn names_of(declarations: [Declaration], takeovers: Map<Str, Size>) -> Names fai
 
   for position, declaration in declarations {
     invariant are_kept(known, declarations, declarations.size, position)
+    invariant every earlier in 0..position {
+      is_rule(declarations[earlier]) or has_no_late_takeover(declarations, earlier)
+    }
 
     :alias(name, expression) = declaration else continue
-    known.add_alias(name, expression, Scope { position, takeovers }) catch problem {
+    known.add_alias(name, expression, Scope { position, holders }) catch problem {
       fail SchemaError { declaration: position, problem }
     }
+
+    proof nothing_is_taken_late(declarations, Scope { position, holders })
   }
 
   known.finish()
-  proof values_are_kept(known, declarations, settings)
+  proof values_are_kept(known, declarations, holders)
   known
 }
 
-// What each value's name does by itself, or none if several values have it. It leaves out the names
-// of flags, modes and aliases, even late ones, so that a name means the same in every expression.
-fn settings_of(declarations: [Declaration]) -> Map<Str, Override?> {
-  claim are_settings_of(declarations, result)
+// Works out who has each value's name. It counts even the flags and aliases that are declared late,
+// so that a name means the same in every expression.
+fn holders_of(declarations: [Declaration]) -> Holders {
+  claim are_holders_of(declarations, result)
 
-  var settings = Map<Str, Override?>()
+  var holders = Holders()
   for position, declaration in declarations {
     // Each name so far has its value's setting, or none if it has come up twice.
-    invariant has_gathered(settings, declarations, position, 0)
+    invariant has_gathered(holders, declarations, position, 0)
 
     :mode(_, mask, values) = declaration else continue
-    settings.reserve(values.size)
+    holders.reserve(values.size)
     for at, (name, number) in values {
-      invariant has_gathered(settings, declarations, position, at)
+      invariant has_gathered(holders, declarations, position, at)
 
       setting = fields.deposit(number, mask).map(bits => Override(clear: mask, set: bits))
-      settings[name] = if settings.has(name) { none } else { setting }
+      holders[name] = :value(if holders.has(name) { none } else { setting })
     }
   }
 
-  for declaration in declarations {
-    if declaration is :flag(name, _) | :mode(name, _, _) | :alias(name, _) {
-      settings.swap_remove(name)
-    }
-  }
-
-  settings
-}
-
-// For each name that a value shares with a flag or an alias, the position of the first of those.
-fn takeovers_of(declarations: [Declaration]) -> Map<Str, Size> {
-  claim are_takeovers_of(declarations, result)
-
-  var value_names = Set<Str>()
+  spec gathered = holders
   for position, declaration in declarations {
-    :mode(_, _, values) = declaration else continue
-    for at, (name, _) in values {
-      invariant has_value_names(value_names, declarations, position)
-      invariant every earlier in 0..at { value_names.has(values[earlier].0) }
+    // Each flag, mode and alias so far has taken its name from the values.
+    invariant has_handed_over(gathered, holders, declarations, position)
 
-      value_names.add(name)
+    if declaration is :flag(name, _) | :mode(name, _, _) | :alias(name, _)
+        and holders.get(name) is some(:value(_) | :mode) {
+      holders[name] = if declaration is :mode(..) { :mode } else { :flag_or_alias(position) }
     }
   }
 
-  var takeovers = Map<Str, Size>()
-  for position, declaration in declarations {
-    invariant has_takeovers(takeovers, value_names, declarations, position)
-
-    if declaration is :flag(name, _) | :alias(name, _)
-        and value_names.has(name)
-        and not takeovers.has(name) {
-      takeovers[name] = position
-    }
-  }
-
-  takeovers
+  holders
 }
 
 fn add_if_field(edit known: Names, declaration: Declaration) fails SchemaProblem {
@@ -154,60 +136,47 @@ fn add_if_field(edit known: Names, declaration: Declaration) fails SchemaProblem
 // The rule that a declaration makes, if any, and its wording.
 fn rule_of(declaration: Declaration, known: Names, scope: Scope) -> (Rule, Text)?
     fails SchemaProblem {
-  claim if succeeds and is_rule(declaration) { fits_scope(declaration, scope) }
+  claim if succeeds and is_rule(declaration) {
+    every text in expressions_of(declaration) { scope.allows(text) }
+  }
+
   claim if succeeds { (result is not none) == is_rule(declaration) }
   claim if succeeds and result is some((rule, wording)) {
     is_rule_of(known, declaration, rule) and is_wording_of(declaration, wording)
   }
 
+  written = try written_rule(declaration)
+  rule = Rule {
+    triggers: known.parse_options(written.triggers, scope),
+    remedies: known.parse_options(written.remedies, scope),
+  }
+
+  (rule, take written.wording)
+}
+
+// A Rule whose options haven't been read yet, and its wording.
+type WrittenRule { triggers: List<Str>, remedies: List<Str> = [], wording: Text }
+
+fn written_rule(declaration: Declaration) -> WrittenRule? fails SchemaProblem {
   match declaration {
     :flag(..) | :mode(..) | :alias(..) => none
-    :requires(option, needed) => {
-      (parse_rule(known, scope, [option], [needed]), "{option} requires {needed}")
+    :requires(option, needed) => WrittenRule {
+      triggers: [option],
+      remedies: [needed],
+      wording: "{option} requires {needed}",
     }
     :requires_any(option, alternatives) => {
       if alternatives.is_empty() { fail :no_alternatives }
-      (
-        parse_rule(known, scope, [option], alternatives),
-        "{option} requires {alternatives.join(" or ")}",
-      )
+      WrittenRule {
+        triggers: [option],
+        remedies: alternatives.map(other => other[..]),
+        wording: "{option} requires {alternatives.join(" or ")}",
+      }
     }
-    :excludes(option, other) =>
-      (parse_rule(known, scope, [option, other], []), "{option} excludes {other}")
-    :forbids(option) => (parse_rule(known, scope, [option], []), "{option} is forbidden")
-  }
-}
-
-fn parse_rule(known: Names, scope: Scope, triggers: [Text], remedies: [Text]) -> Rule
-    fails SchemaProblem {
-  claim if succeeds {
-    are_allowed(triggers, scope) and are_allowed(remedies, scope)
-  }
-
-  claim if succeeds {
-    every word: u64 {
-      result.is_broken_by(word)
-        == ((every option in triggers { has(known, word, option) })
-          and every option in remedies { not has(known, word, option) })
+    :excludes(option, other) => WrittenRule {
+      triggers: [option, other],
+      wording: "{option} excludes {other}",
     }
+    :forbids(option) => WrittenRule { triggers: [option], wording: "{option} is forbidden" }
   }
-
-  Rule {
-    triggers: parse_options(known, scope, triggers),
-    remedies: parse_options(known, scope, remedies),
-  }
-}
-
-fn parse_options(known: Names, scope: Scope, options: [Text]) -> List<Override>
-    fails SchemaProblem {
-  claim if succeeds { are_allowed(options, scope) }
-  claim if succeeds {
-    result.size == options.size
-      and every at, option in options { known.reading(option) == result[at] }
-  }
-
-  var parsed = List<Override>()
-  parsed.reserve(options.size)
-  for option in options { parsed.push(known.parse_option(option, scope)) }
-  parsed
 }

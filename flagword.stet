@@ -4,10 +4,10 @@ pub module
 
 must not panic
 
-part declaring, promises, tracing, proofs/blame, proofs/sources, proofs/takeovers, proofs/values
+part declaring, promises, tracing, proofs/blame, proofs/holders, proofs/sources, proofs/values
 
 import ./fields
-import ./names { Names, Parts, Scope, mentions }
+import ./names { Holder, Holders, Names, Parts, Scope, mentions }
 import ./overrides { applied_in_order, is_share, owner_of, owns_just }
 import ./rules { Rule, Rulebook }
 

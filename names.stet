@@ -3,6 +3,7 @@
 must not panic
 
 part grammar
+part holders
 part parsing
 part printing
 part proofs/aliases
@@ -110,15 +111,15 @@ fn are_blocks_in_range(blocks: [AliasBlock], alias_count: Size) -> Bool {
   blocks.all(block => block.start + block.size <= alias_count)
 }
 
-// Starts with the values' names, which no flag, mode or alias can then have. A bad name is left for
-// `add_mode` to refuse.
-pub fn Names.new(settings: Map<Str, Override?>) -> Names {
-  claim result.has_only_fields() and result.has_settings(settings)
+// Starts with the names that only values have. The others get their meanings as their flags, modes
+// and aliases are added. A bad name is left for `add_mode` to refuse.
+pub fn Names.new(holders: Holders) -> Names {
+  claim result.has_only_fields() and result.has_settings(holders)
 
   var meanings = Meanings()
-  meanings.reserve(settings.size)
-  for name, setting in settings {
-    if is_name(name) { meanings[name] = :value(setting) }
+  meanings.reserve(holders.size)
+  for name, holder in holders {
+    if holder is :value(setting) and is_name(name) { meanings[name] = :value(setting) }
   }
 
   Names { meanings }

@@ -34,12 +34,12 @@ test parse_number {
 
 // A miss gives the same answer slowly, so no proof or comparison would notice one.
 test "usual terms are found in the index, with the padding that people write" {
-  var settings = Map<Str, Override?>()
-  settings["full"] = Override(clear: 0x30, set: 0x20)
-  var known = Names(settings)
+  var holders = Holders()
+  holders["full"] = :value(Override(clear: 0x30, set: 0x20))
+  var known = Names(holders)
   known.add_flag("read", 0x1)
   known.add_mode("sync", 0x30, [("full", 2)])
-  known.add_alias("safe", "read|sync=full", Scope { position: 2, takeovers: Map() })
+  known.add_alias("safe", "read|sync=full", Scope { position: 2, holders })
   known.finish()
 
   for text in ["read", "-read", "+read", " read ", " +safe", "-safe"] { expect known.finds(text) }
@@ -49,7 +49,7 @@ test "usual terms are found in the index, with the padding that people write" {
 test "spelling modes in both forms leaves room in the index for an alias after them" {
   var known = Names(Map())
   for mode in 0..14 { known.add_mode("mode{mode}", u64(0xf) << (4 * mode), []) }
-  known.add_alias("last", "mode0=1", Scope { position: 14, takeovers: Map() })
+  known.add_alias("last", "mode0=1", Scope { position: 14, holders: Map() })
   known.finish()
   expect known.finds("last") and known.finds("-last")
 }

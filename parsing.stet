@@ -198,26 +198,6 @@ fn Names.parse_slowly(self, span: Span, edit short_forms: Override) -> Override 
   parsed.meaning
 }
 
-// Where an alias or a rule is among the declarations. `takeovers` has each name that a value shares
-// with a flag or an alias, and where that's declared.
-pub data Scope { position: Size, takeovers: read Map<Str, Size> }
-
-// No term of the text is a value's name that a flag or an alias has yet to take.
-pub spec fn Scope.allows(self, text: [u8]) -> Bool {
-  every name, taken in @takeovers { taken < @position or not mentions(text, name) }
-}
-
-// There's no knowing whether such a name was meant for the value, or for what takes it over.
-fn Scope.check(self, term: SplitTerm) fails ParseError {
-  claim succeeds
-    == every name, taken in @takeovers { taken < @position or name_in(term.text) != name }
-
-  if term.text.is_empty() { return }
-  if term.value is none and @takeovers.get(term.name) is some(taken) and taken >= @position {
-    fail term.span.error(:declared_later)
-  }
-}
-
 // Reads the expression of an alias or a rule a term at a time, so that the first bad one is the one
 // reported.
 fn Names.parse_in_scope(self, expression: Str, scope: Scope, may_clash: Bool = false) -> Override
@@ -231,7 +211,8 @@ fn Names.parse_in_scope(self, expression: Str, scope: Scope, may_clash: Bool = f
   while from <= expression.size {
     invariant starts_term(expression, from)
     invariant may_clash or is_read_up_to(@meanings, expression, from, folded, short_forms)
-    invariant scope.allows(expression) == scope.allows_from(expression, from)
+    invariant scope.allows(expression)
+      == (from > expression.size or scope.allows(expression.bytes[from..]))
     decreases expression.size + 1 - from
 
     span = Span.starting_at(expression, from)
@@ -254,9 +235,26 @@ fn Names.parse_in_scope(self, expression: Str, scope: Scope, may_clash: Bool = f
   folded
 }
 
-// Reads one side of a rule. It can't have several terms, because "a|b" would look like "a or b"
-// there, and mean "a and b".
-pub fn Names.parse_option(self, text: Str, scope: Scope) -> Override fails SchemaProblem {
+// Reads one side of a rule.
+pub fn Names.parse_options(self, options: [Str], scope: Scope) -> List<Override>
+    fails SchemaProblem {
+  claim if succeeds {
+    every option in options { scope.allows(option) }
+  }
+
+  claim if succeeds {
+    result.size == options.size and every at, option in options { @reading(option) == result[at] }
+  }
+
+  var parsed = List<Override>()
+  parsed.reserve(options.size)
+  for option in options { parsed.push(@parse_option(option, scope)) }
+  parsed
+}
+
+// An option can't have several terms, because "a|b" would look like "a or b" in a rule, and mean
+// "a and b".
+fn Names.parse_option(self, text: Str, scope: Scope) -> Override fails SchemaProblem {
   claim if succeeds { @reading(text) == result }
   claim succeeds
     == (@reading(text) is some(change)

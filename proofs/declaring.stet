@@ -41,33 +41,35 @@ proof fn minus_is_read(meanings: Meanings, name: [u8]) {
   prove ("-" + name)[1..] == name
 }
 
-pub spec fn Names.has_settings(self, settings: Map<Str, Override?>) -> Bool {
-  every name, setting in settings {
-    if is_valid_name(name) { @meanings.get(name) is some(:value(own)) and own == setting }
+pub spec fn Names.has_settings(self, holders: Holders) -> Bool {
+  every name, holder in holders {
+    if holder is :value(setting) and is_valid_name(name) {
+      @meanings.get(name) is some(:value(own)) and own == setting
+    }
   }
 }
 
 // The long form is read as the declared number, and the name as its setting if it has one.
 pub spec fn Names.reads_value(
   self,
-  settings: Map<Str, Override?>,
+  holders: Holders,
   mode: Text,
   mask: u64,
   value: (Text, u64),
 ) -> Bool {
   @reading(mode + "=" + value.0) == setting_of(mask, value.1)
-    and if settings.get(value.0) is some(setting) { @has_value(value.0, setting) }
+    and if holders.get(value.0) is some(:value(setting)) { @has_value(value.0, setting) }
 }
 
 pub proof fn values_are_read(
   known: Names,
-  settings: Map<Str, Override?>,
+  holders: Holders,
   mode: Text,
   mask: u64,
   values: [(Text, u64)],
 ) {
-  require known.has_settings(settings), known.has_mode(mode, mask, values)
-  claim every value in values { known.reads_value(settings, mode, mask, value) } by {
+  require known.has_settings(holders), known.has_mode(mode, mask, values)
+  claim every value in values { known.reads_value(holders, mode, mask, value) } by {
     unfold known.has_mode(mode, mask, values)
     prove is_valid_name(value.0)
     minus_is_read(known.meanings, value.0)

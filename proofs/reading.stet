@@ -240,19 +240,12 @@ proof fn value_is_gathered(short_forms: Override, mask: u64, number: u64) {
   if fields.spread(number, mask) is some(bits) { prove (short_forms.set & mask) == bits by bits }
 }
 
-spec fn mentions_from(text: [u8], at: Int, name: [u8]) -> Bool {
-  0 <= at <= text.size and mentions(text[at..], name)
-}
-
-spec fn Scope.allows_from(self, text: [u8], at: Int) -> Bool {
-  every name, taken in @takeovers { taken < @position or not mentions_from(text, at, name) }
-}
-
 proof fn check_one_more(scope: Scope, text: [u8], from: Int, to: Int) {
   require is_one_term(text, from, to)
-  claim every name, _ in scope.takeovers {
-    mentions_from(text, from, name)
-      == (name_in(text[from..to].trim()) == name or mentions_from(text, to + 1, name))
+  claim every name, _ in scope.holders {
+    mentions(text[from..], name)
+      == (name_in(text[from..to].trim()) == name
+        or (to < text.size and mentions(text[to + 1..], name)))
   }
 }
 
