@@ -162,7 +162,8 @@ pub proof fn short_form_is_never_misread(
   long: Text,
 ) {
   require schema.declarations.has(:mode(mode, mask, values)), at < values.size
-  require not is_taken(schema.declarations, values[at].0), long == mode + "=" + values[at].0
+  require not is_flag_mode_or_alias(schema.declarations, values[at].0),
+    long == mode + "=" + values[at].0
   claim if schema.parse_override(values[at].0) returns change {
     schema.parse_override(long) == change
   }
@@ -183,7 +184,8 @@ pub proof fn short_forms_never_clash(
   text: Text,
 ) {
   require schema.declarations.has(:mode(mode, mask, values)), values.has(a), values.has(b)
-  require not is_taken(schema.declarations, a.0), not is_taken(schema.declarations, b.0)
+  require not is_flag_mode_or_alias(schema.declarations, a.0),
+    not is_flag_mode_or_alias(schema.declarations, b.0)
   require mentions(text, a.0), mentions(text, b.0)
   claim if schema.parse_override(text) returns _ { a.1 == b.1 }
 

@@ -172,7 +172,7 @@ spec fn are_values_kept(known: Names, declarations: [Declaration]) -> Bool {
   every position, declaration in declarations {
     if declaration is :mode(mode, _, values) {
       every at, value in values {
-        if not is_taken(declarations, value.0) {
+        if not is_flag_mode_or_alias(declarations, value.0) {
           long = known.reading(mode + "=" + value.0)
           known.has_value(
             value.0,
@@ -184,7 +184,7 @@ spec fn are_values_kept(known: Names, declarations: [Declaration]) -> Bool {
   }
 }
 
-spec fn is_taken(declarations: [Declaration], name: [u8]) -> Bool {
+spec fn is_flag_mode_or_alias(declarations: [Declaration], name: [u8]) -> Bool {
   any declaration in declarations {
     declaration is :flag(own, _) | :mode(own, _, _) | :alias(own, _) and own == name
   }
@@ -209,7 +209,7 @@ spec fn has_no_late_takeover(declarations: [Declaration], position: Int) -> Bool
       every value in values {
         if declarations.get(position) is some(user)
             and is_used_by(user, value.0)
-            and taken_at(declarations, value.0) is some(taken) {
+            and first_flag_or_alias(declarations, value.0) is some(taken) {
           taken < position
         }
       }
@@ -218,7 +218,7 @@ spec fn has_no_late_takeover(declarations: [Declaration], position: Int) -> Bool
 }
 
 // The position of the first flag or alias that has the name.
-spec fn taken_at(declarations: [Declaration], name: [u8]) -> Int? {
+spec fn first_flag_or_alias(declarations: [Declaration], name: [u8]) -> Int? {
   declarations.find_where(
     declaration => declaration is :flag(own, _) | :alias(own, _) and own == name
   )

@@ -7,10 +7,10 @@ spec fn are_holders_of(declarations: [Declaration], holders: Holders) -> Bool {
     if declaration is :mode(_, mask, values) {
       every at, value in values {
         holders.get(value.0) is some(holder)
-          and (if taken_at(declarations, value.0) is some(first) {
+          and (if first_flag_or_alias(declarations, value.0) is some(first) {
             holder is :flag_or_alias(taken) and taken >= first
           })
-          and if not is_taken(declarations, value.0) {
+          and if not is_flag_mode_or_alias(declarations, value.0) {
             holder is :value(setting)
               and setting
                 == if is_shared(declarations, position, at, value.0) {
@@ -68,7 +68,7 @@ spec fn has_handed_over(
 ) -> Bool {
   (every name, first in gathered {
     holders.get(name) is some(holder)
-      and (holder == first or is_taken(declarations, name))
+      and (holder == first or is_flag_mode_or_alias(declarations, name))
       and if holder is :flag_or_alias(at) {
         declarations.get(at) is some(:flag(own, _) | :alias(own, _)) and own == name
       }

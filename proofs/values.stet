@@ -23,7 +23,7 @@ proof fn value_is_kept(known: Names, declarations: [Declaration], position: Size
   require are_values_kept(known, declarations)
   claim if declarations.get(position) is some(:mode(mode, _, values))
       and at < values.size
-      and not is_taken(declarations, values[at].0) {
+      and not is_flag_mode_or_alias(declarations, values[at].0) {
     known.reading(values[at].0) is none
       or known.reading(values[at].0) == known.reading(mode + "=" + values[at].0)
   }
@@ -42,14 +42,14 @@ proof fn mentioned_value_is_asked_for(
   require 0 <= position < declarations.size, is_kept(known, declarations[position])
   claim if declarations[position] is :mode(_, mask, values)
       and 0 <= at < values.size
-      and not is_taken(declarations, values[at].0)
+      and not is_flag_mode_or_alias(declarations, values[at].0)
       and mentions(text, values[at].0) {
     known.asks_for(text, names.setting_of(mask, values[at].1))
   }
 
   if declarations[position] is :mode(mode, mask, values)
       and 0 <= at < values.size
-      and not is_taken(declarations, values[at].0)
+      and not is_flag_mode_or_alias(declarations, values[at].0)
       and mentions(text, values[at].0) {
     name = values[at].0
     long = known.reading(mode + "=" + name)
