@@ -5,7 +5,9 @@ must not panic
 part grammar
 part holders
 part parsing
+part parts
 part printing
+part tables
 part proofs/aliases
 part proofs/declaring
 part proofs/layout

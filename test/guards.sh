@@ -7,7 +7,7 @@ set -eu
 report=$(stet check -v flagword.stet 2>&1)
 left=$(echo "$report" | grep -E ': (counted|unproved|slow-guard):' | sed -E 's/:[0-9]+:[0-9]+:.* guard on (.*) can.t fail.*/: \1/')
 expected='names.stet: the `where`
-printing.stet: `u16(@terms.size)`'
+tables.stet: `u16(@terms.size)`'
 
 if [ "$left" != "$expected" ]; then
   printf 'These guards are left:\n%s\n' "$left"
