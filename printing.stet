@@ -19,6 +19,8 @@ pub simd fn Names.format_to(self, edit out: Text, word: u64) {
   spec var text: [u8] = []
   spec var tried = 0
   var said: u64 = 0
+
+  // For speed, this tests a block of aliases at once, where `format_override` tries each in turn.
   for number, block in @alias_blocks {
     invariant out + line.text() == old out + text and says(@meanings, text, word, said)
     invariant tried == block_size * number and has_tried(@aliases, tried, word, text, said)
@@ -45,7 +47,7 @@ pub simd fn Names.format_to(self, edit out: Text, word: u64) {
       alias = @aliases[block.start + lane]
       proof say_more(@meanings, text, word, said, alias.name, alias.meaning)
       said |= block.masks[lane]
-      if not line.add(edit out, alias.term) { out.add("{alias.name}|") }
+      write_alias(edit out, edit line, alias)
       spec text = text + alias.name + "|"
     }
 
@@ -56,6 +58,9 @@ pub simd fn Names.format_to(self, edit out: Text, word: u64) {
   proof skip_misfits(@aliases, @aliases.size, tried, word)
   spec alias_text = text
   spec var covered = said
+
+  // For speed, a flag or a narrow mode has one bit here, which leads straight to its term. Only
+  // another mode has to be looked up, to drop the rest of its bits.
   unsaid = @top_bits((word | @printed_when_zero) & @named & ~said)
   var pending = unsaid
   while pending != 0 {
@@ -68,29 +73,20 @@ pub simd fn Names.format_to(self, edit out: Text, word: u64) {
     bit = pending.trailing_zeros()
     proof take_lowest(@fields, @field_of_bit, @named, pending, word, covered)
     spec own = @fields[@field_of_bit[bit]]
-    proof field_is_spelled(@meanings, own, word, :short)
-    proof say_more(@meanings, text, word, covered, own.text(word, :short), part_of(word, own.mask))
+    proof say_field(@meanings, text, word, covered, own, :short)
     pending &= pending - 1
-    if not line.add(edit out, @term_at(bit, word, :short)) {
-      field = @field_at(bit)
-      field.format_to(edit out, word, :short)
-      out.push('|')
-      pending &= ~field.mask
-    }
-
+    was_spelled_out = @write_field(edit out, edit line, bit, word, :short)
+    if not was_spelled_out { pending &= ~@field_at(bit).mask }
     spec text = text + own.text(word, :short) + "|"
     spec covered = covered | own.mask
   }
 
   proof in_no_field(@fields, @field_of_bit, @named, word & ~covered)
   unnamed = word & ~@named & ~said
-  if unnamed != 0 {
-    proof hex_is_spelled(@meanings, unnamed)
-    proof say_more(@meanings, text, word, covered, hex_term(unnamed, false), Override(set: unnamed))
-    line.add_hex(edit out, unnamed)
-    spec text = text + hex_term(unnamed, false) + "|"
-    spec covered = covered | unnamed
-  }
+  proof say_numbers(@meanings, text, word, covered, unnamed, 0)
+  write_numbers(edit out, edit line, unnamed, 0)
+  spec text = text + numbers_for(unnamed, 0)
+  spec covered = covered | unnamed
 
   prove (word & ~covered) == 0
   proof all_is_said(@meanings, text, word, covered)
@@ -177,7 +173,8 @@ pub simd fn Names.describe(self, word: u64, parts: Parts) -> Text {
     proof lowest_bit(pending)
     field = @fields[pending.trailing_zeros()]
     pending &= pending - 1
-    @write_field(edit out, edit line, field, word, :long, proof_only(covered))
+    proof say_field(@meanings, out + line.text(), word, covered, field, :long)
+    _ = @write_field(edit out, edit line, field.top_bit(), word, :long)
     spec covered = covered | field.mask
   }
 
@@ -186,7 +183,10 @@ pub simd fn Names.describe(self, word: u64, parts: Parts) -> Text {
   }
 
   proof in_no_field(@fields, @field_of_bit, @named, parts.mask & ~parts.rest & ~covered)
-  @end_with_numbers(edit out, edit line, word, parts.rest, proof_only(covered))
+  prove (covered | parts.rest) == parts.mask
+  proof rest_is_said(@meanings, out + line.text(), word, covered, parts.rest)
+  write_numbers(edit out, edit line, parts.rest & word, parts.rest & ~word)
+  line.finish(edit out, 0)
   out
 }
 
@@ -204,7 +204,7 @@ pub fn Names.format_override(self, change: Override) -> Text {
     fits = (mask & ~decided) == 0 and alias.meaning.holds_in(word)
     if not fits or (mask & ~said) == 0 { continue }
     proof say_more(@meanings, out + line.text(), word, said, alias.name, alias.meaning)
-    if not line.add(edit out, alias.term) { out.add("{alias.name}|") }
+    write_alias(edit out, edit line, alias)
     said |= mask
   }
 
@@ -217,77 +217,57 @@ pub fn Names.format_override(self, change: Override) -> Text {
     field = @field_at(pending.trailing_zeros())
     pending &= (pending - 1) & ~field.mask
     if (field.mask & ~decided) != 0 { continue }
-    @write_field(edit out, edit line, field, word, :short, proof_only(said))
+    proof say_field(@meanings, out + line.text(), word, said, field, :short)
+    _ = @write_field(edit out, edit line, field.top_bit(), word, :short)
     said |= field.mask
   }
 
-  @end_with_numbers(edit out, edit line, word, decided & ~said, proof_only(said))
+  rest = decided & ~said
+  prove part_of(word, said | rest) == change
+  proof rest_is_said(@meanings, out + line.text(), word, said, rest)
+  write_numbers(edit out, edit line, rest & word, rest & ~word)
+  line.finish(edit out, 0)
   out
 }
 
+inline fn write_alias(edit out: Text, edit line: Line, alias: Alias) {
+  proved require is_blank_or(alias.term, alias.name)
+  claim out + line.text() == old out + (old line).text() + alias.name + "|"
+
+  if not line.add(edit out, alias.term) { out.add("{alias.name}|") }
+}
+
+// Writes what the word has in the field that has this bit, and says whether that term was spelled
+// out ahead. Only a field's top bit leads to such a term.
 inline fn Names.write_field(
   self,
   edit out: Text,
   edit line: Line,
-  field: Field,
+  bit: Int,
   word: u64,
   form: Form,
-  said: ProofOnly<u64>,
-) {
-  proved require any own in @fields { identical(own, field) }
-  proved require says(@meanings, out + line.text(), word, said)
-  claim says(@meanings, out + line.text(), word, said | field.mask)
-
-  spec text = out + line.text()
-  proof top_bit(field.mask)
-  proof field_is_spelled(@meanings, field, word, form)
-  proof say_more(@meanings, text, word, said, field.text(word, form), part_of(word, field.mask))
-  if not line.add(edit out, @term_at(field.mask.bit_width() - 1, word, form)) {
-    field.format_to(edit out, word, form)
-    out.push('|')
+) -> Bool {
+  require 0 <= bit < 64, @fields.size > 0
+  proved require has_bit(@named, bit)
+  claim every field in @fields {
+    if has_bit(field.mask, bit) {
+      out + line.text() == old out + (old line).text() + field.text(word, form) + "|"
+    }
   }
 
-  prove out + line.text() == text + field.text(word, form) + "|"
-  prove part_of(word, field.mask).mask() == field.mask
+  if line.add(edit out, @term_at(bit, word, form)) { return true }
+  @field_at(bit).format_to(edit out, word, form)
+  out.push('|')
+  false
 }
 
-// Ends a text with what the word has in the `rest` of its bits, as one number for those that are on
-// and one for those that are off.
-inline fn Names.end_with_numbers(
-  self,
-  edit out: Text,
-  edit line: Line,
-  word: u64,
-  rest: u64,
-  said: ProofOnly<u64>,
-) {
-  proved require says(@meanings, out + line.text(), word, said)
-  claim @reading(out) == part_of(word, said | rest)
+// Writes one number for some bits that are on, and one for some that are off, unless there are
+// none.
+inline fn write_numbers(edit out: Text, edit line: Line, on: u64, off: u64) {
+  claim out + line.text() == old out + (old line).text() + numbers_for(on, off)
 
-  spec var text: [u8] = out + line.text()
-  spec var covered: u64 = said
-  (on, off) = (rest & word, rest & ~word)
-  if on != 0 {
-    proof hex_is_spelled(@meanings, on)
-    proof say_more(@meanings, text, word, covered, hex_term(on, false), Override(set: on))
-    line.add_hex(edit out, on)
-    spec text = text + hex_term(on, false) + "|"
-    spec covered = covered | on
-  }
-
-  if off != 0 {
-    proof hex_is_spelled(@meanings, off)
-    proof say_more(@meanings, text, word, covered, hex_term(off, true), Override(clear: off))
-    line.add_hex(edit out, off, negated: true)
-    spec text = text + hex_term(off, true) + "|"
-    spec covered = covered | off
-  }
-
-  prove covered == (said | on | off)
-  prove (said | on | off) == (said | rest) by bits
-  proof all_is_said(@meanings, text, word, covered)
-  line.finish(edit out, 0)
-  prove out == finished(text)
+  if on != 0 { line.add_hex(edit out, on) }
+  if off != 0 { line.add_hex(edit out, off, negated: true) }
 }
 
 fn Field.format_to(self, edit out: Text, word: u64, form: Form) {

@@ -21,6 +21,14 @@ inline fn Place.start_of(self, form: Form) -> Int {
   Int(@first_term) + if form == :long { Int(@long_offset) } else { 0 }
 }
 
+// A field's place is kept under this bit.
+inline fn Field.top_bit(self) -> Int {
+  claim has_bit(@mask, result)
+
+  proof top_bit_is_set(@mask)
+  @mask.bit_width() - 1
+}
+
 fn Names.spell_out(edit self, field: Field) {
   proved require @fields.last() is some(last) and identical(last, field)
   proved require @terms.size <= max_field_terms * 64
@@ -30,7 +38,7 @@ fn Names.spell_out(edit self, field: Field) {
   largest = field.mask >> shift
   if largest >= 1 << narrow_width or not (largest + 1).is_power_of_two() { return }
 
-  top = field.mask.bit_width() - 1
+  top = field.top_bit()
   is_mode = field.value_names is not none
   place = Place {
     first_term: u16(@terms.size),
@@ -40,7 +48,6 @@ fn Names.spell_out(edit self, field: Field) {
   }
 
   proof narrow_mask(field.mask)
-  proof top_bit(field.mask)
   @spell_values(field, place, :short)
   if is_mode {
     @spell_values(field, place, :long)

@@ -212,7 +212,7 @@ proof fn field_is_widened(own: u64, mask: u64, bits: u64) {
   claim ((mask | bits) & own) == (bits & own) by bits
 }
 
-proof fn top_bit(mask: u64) {
+proof fn top_bit_is_set(mask: u64) {
   require mask != 0
   claim has_bit(mask, mask.bit_width() - 1) by bits
 }

@@ -48,6 +48,49 @@ proof fn say_more(
   }
 }
 
+proof fn say_field(meanings: Meanings, text: [u8], word: u64, mask: u64, field: Field, form: Form) {
+  require says(meanings, text, word, mask), has_safe_names(meanings), field.is_in(meanings)
+  claim says(meanings, text + field.text(word, form) + "|", word, mask | field.mask)
+
+  field_is_spelled(meanings, field, word, form)
+  say_more(meanings, text, word, mask, field.text(word, form), part_of(word, field.mask))
+  prove part_of(word, field.mask).mask() == field.mask
+}
+
+spec fn numbers_for(on: u64, off: u64) -> [u8] { number_for(on, false) + number_for(off, true) }
+
+spec fn number_for(bits: u64, negated: Bool) -> [u8] {
+  if bits == 0 { "" } else { hex_term(bits, negated) + "|" }
+}
+
+proof fn say_numbers(meanings: Meanings, text: [u8], word: u64, mask: u64, on: u64, off: u64) {
+  require says(meanings, text, word, mask), (word & on) == on, (word & off) == 0
+  claim says(meanings, text + numbers_for(on, off), word, mask | on | off)
+
+  say_number(meanings, text, word, mask, on, false)
+  say_number(meanings, text + number_for(on, false), word, mask | on, off, true)
+  prove text + number_for(on, false) + number_for(off, true) == text + numbers_for(on, off)
+}
+
+proof fn say_number(
+  meanings: Meanings,
+  text: [u8],
+  word: u64,
+  mask: u64,
+  bits: u64,
+  negated: Bool,
+) {
+  require says(meanings, text, word, mask), (word & bits) == if negated { 0 } else { bits }
+  claim says(meanings, text + number_for(bits, negated), word, mask | bits)
+
+  if bits != 0 {
+    hex_is_spelled(meanings, bits)
+    meaning = if negated { Override(clear: bits) } else { Override(set: bits) }
+    say_more(meanings, text, word, mask, hex_term(bits, negated), meaning)
+    prove text + hex_term(bits, negated) + "|" == text + number_for(bits, negated)
+  }
+}
+
 proof fn true_short_forms_agree(a: Override, b: Override, word: u64) {
   require a.holds_in(word), b.holds_in(word)
   claim a.together_with(b) is some(both) and both.holds_in(word)
@@ -115,6 +158,19 @@ proof fn all_is_said(meanings: Meanings, text: [u8], word: u64, mask: u64) {
 
     not_blank(finished(text), 0)
   }
+}
+
+// A text can be ended with numbers for the rest of the bits.
+proof fn rest_is_said(meanings: Meanings, text: [u8], word: u64, mask: u64, rest: u64) {
+  require says(meanings, text, word, mask)
+
+  spec all = text + numbers_for(rest & word, rest & ~word)
+  claim read_expression(meanings, finished(all)) == part_of(word, mask | rest)
+  claim all.size == 0 or all[all.size - 1] == '|'
+
+  say_numbers(meanings, text, word, mask, rest & word, rest & ~word)
+  prove (mask | (rest & word) | (rest & ~word)) == (mask | rest) by bits
+  all_is_said(meanings, all, word, mask | rest)
 }
 
 // Each field that has a bit still to say has a bit in `pending`, which has no unnamed ones.
