@@ -4,7 +4,9 @@ pub module
 
 must not panic
 
-part declaring, promises, tracing, proofs/blame, proofs/holders, proofs/sources, proofs/values
+part declaring, tracing
+part promises/declarations, promises/theorems
+part proofs/blame, proofs/holders, proofs/sources, proofs/values
 
 import ./fields
 import ./names { Holder, Holders, Names, Parts, Scope, mentions }
@@ -61,7 +63,7 @@ fn can_explain(known: Names, sources: [Source]) -> Bool {
 // Reads an expression as a change to a word. Where two terms disagree, the later one wins, but two
 // short forms that give one mode different values are refused.
 pub fn Schema.parse_override(self, expression: Str) -> Override fails ParseError {
-  // It accepts just what grammar.stet does, with the same meaning.
+  // It accepts just what promises/grammar.stet does, with the same meaning.
   claim if succeeds {
     @names.reading(expression) == result
   } else {
@@ -106,99 +108,6 @@ pub fn Schema.format_to(self, edit out: Text, word: u64) {
   @names.format_to(edit out, word)
 }
 
-// Printing a word and parsing it back never fails, and gives the same bits.
-pub proof fn round_trip(schema: Schema, word: u64) {
-  claim if schema.format(word) returns text { schema.parse(text) == word }
-}
-
-// If a declared alias fits the word, then each bit that it decides is decided by a printed term
-// that's at least as broad.
-pub proof fn no_broader_alias_is_passed_over(
-  schema: Schema,
-  word: u64,
-  name: Text,
-  expression: Text,
-) {
-  require schema.declarations.has(:alias(name, expression))
-  claim if schema.format(word) returns text
-      and schema.parse_override(name) returns alias
-      and alias.holds_in(word) {
-    every bit in 0..64 {
-      if has_bit(alias.mask(), bit) { schema.names.decides(text, bit, alias.mask().count_ones()) }
-    }
-  }
-
-  if schema.format(word) returns text {
-    names.broadest_are_printed(schema.names, word, text, name, expression)
-  }
-}
-
-// If a minus sign before a declared alias is accepted, then it clears some bit, and no word has the
-// alias afterward. It clears just the bits that the alias decides, so none of them is passed over.
-pub proof fn turning_off_is_never_ignored(
-  schema: Schema,
-  name: Text,
-  expression: Text,
-  term: Text,
-) {
-  require schema.declarations.has(:alias(name, expression)), term == "-" + name
-  claim if schema.parse_override(name) returns on and schema.parse_override(term) returns off {
-    off.clear != 0
-      and off == Override(clear: on.mask())
-      and every word: u64 { not on.holds_in(off.apply(word)) }
-  }
-
-  names.alias_is_undone(schema.names, name, expression)
-}
-
-// A value's name never sets some other value or mode. If it's accepted, and isn't the name of a
-// flag, a mode or an alias, then it does just what its long form does.
-pub proof fn short_form_is_never_misread(
-  schema: Schema,
-  mode: Text,
-  mask: u64,
-  values: List<(Text, u64)>,
-  at: Size,
-  long: Text,
-) {
-  require schema.declarations.has(:mode(mode, mask, values)), at < values.size
-  require not is_flag_mode_or_alias(schema.declarations, values[at].0),
-    long == mode + "=" + values[at].0
-  claim if schema.parse_override(values[at].0) returns change {
-    schema.parse_override(long) == change
-  }
-
-  if schema.declarations.find(:mode(mode, mask, values)) is some(position) {
-    value_is_kept(schema.names, schema.declarations, position, at)
-  }
-}
-
-// An accepted expression never has the short forms of two different values of one mode.
-pub proof fn short_forms_never_clash(
-  schema: Schema,
-  mode: Text,
-  mask: u64,
-  values: List<(Text, u64)>,
-  a: (Text, u64),
-  b: (Text, u64),
-  text: Text,
-) {
-  require schema.declarations.has(:mode(mode, mask, values)), values.has(a), values.has(b)
-  require not is_flag_mode_or_alias(schema.declarations, a.0),
-    not is_flag_mode_or_alias(schema.declarations, b.0)
-  require mentions(text, a.0), mentions(text, b.0)
-  claim if schema.parse_override(text) returns _ { a.1 == b.1 }
-
-  if schema.parse_override(text) returns _
-      and schema.declarations.find(:mode(mode, mask, values)) is some(position)
-      and values.find(a) is some(a_at)
-      and values.find(b) is some(b_at) {
-    mentioned_value_is_asked_for(schema.names, schema.declarations, position, a_at, text)
-    mentioned_value_is_asked_for(schema.names, schema.declarations, position, b_at, text)
-    names.asked_values_are_equal(schema.names, text, mask, a.1, b.1)
-  }
-}
-
 // Writes any override as an expression that `parse_override` turns back into the same masks. It
 // uses the aliases whose bits it all decides in the same way, and chooses among them as `format`
 // does.
@@ -207,11 +116,6 @@ pub fn Schema.format_override(self, change: Override) -> Text {
   claim terminates
 
   @names.format_override(change)
-}
-
-// Printing an override and parsing it back never fails, and gives the same two masks.
-pub proof fn override_round_trip(schema: Schema, change: Override) {
-  claim if schema.format_override(change) returns text { schema.parse_override(text) == change }
 }
 
 // The override that turns one word into another. It decides the bits that differ, and the rest of

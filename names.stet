@@ -2,12 +2,8 @@
 
 must not panic
 
-part grammar
-part holders
-part parsing
-part parts
-part printing
-part tables
+part holders, parsing, parts, printing, tables
+part promises/grammar, promises/printing
 part proofs/aliases
 part proofs/declaring
 part proofs/layout

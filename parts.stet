@@ -25,13 +25,6 @@ pub fn Names.widened(self, mask: u64) -> u64 {
   mask | in_fields
 }
 
-// It has all or none of each field, as the mask has some or none, and the mask's unnamed bits.
-pub spec fn Names.is_widened(self, mask: u64, wide: u64) -> Bool {
-  (mask & ~wide) == 0 and (wide & ~mask & ~@named) == 0 and every field in @fields {
-    (wide & field.mask) == if (mask & field.mask) != 0 { field.mask } else { 0 }
-  }
-}
-
 // A mask in parts: a bit for each of `fields` that's wholly inside it, and the rest of its bits.
 pub type Parts { fields: u64, rest: u64, pub readonly mask: u64 }
 

@@ -47,24 +47,6 @@ pub fn Schema.trace(self, defaults: u64, layers: [Layer]) -> Trace {
   Trace { word, shares, broken: @broken_rules(word, owners, proof_only(layers)) }
 }
 
-// Nobody is blamed for what they didn't say: an entry only repeats part of its own layer, or of the
-// defaults.
-pub proof fn blame_is_never_made_up(schema: Schema, defaults: u64, layers: [Layer]) {
-  claim if schema.trace(defaults, layers) returns traced {
-    every rule in traced.broken {
-      every entry in rule.blame { was_said(schema.names, entry, defaults, layers) }
-    }
-  }
-
-  if schema.trace(defaults, layers) returns traced {
-    prove every rule in traced.broken {
-      every entry in rule.blame { was_said(schema.names, entry, defaults, layers) }
-    } by {
-      blame_was_said(schema.names, rule, defaults, layers)
-    }
-  }
-}
-
 fn Schema.broken_rules(
   self,
   word: u64,

@@ -1,4 +1,4 @@
-// What each declaration promises, in the words that the claims use. None of it is compiled.
+// What each declaration and a trace promise, in the words that the claims use.
 
 part of flagword
 
