@@ -36,7 +36,7 @@ pub proof fn no_broader_alias_is_passed_over(
 }
 
 // If a minus sign before a declared alias is accepted, then it clears some bit, and no word has the
-// alias afterward. It clears just the bits that the alias decides, so none of them is passed over.
+// alias afterward.
 pub proof fn turning_off_is_never_ignored(
   schema: Schema,
   name: Text,
@@ -45,9 +45,23 @@ pub proof fn turning_off_is_never_ignored(
 ) {
   require schema.declarations.has(:alias(name, expression)), term == "-" + name
   claim if schema.parse_override(name) returns on and schema.parse_override(term) returns off {
-    off.clear != 0
-      and off == Override(clear: on.mask())
-      and every word: u64 { not on.holds_in(off.apply(word)) }
+    off.clear != 0 and every word: u64 { not on.holds_in(off.apply(word)) }
+  }
+
+  names.alias_is_undone(schema.names, name, expression)
+}
+
+// If a minus sign before a declared alias is accepted, then it clears just the bits that the alias
+// decides, and sets none.
+pub proof fn turning_off_clears_just_the_alias(
+  schema: Schema,
+  name: Text,
+  expression: Text,
+  term: Text,
+) {
+  require schema.declarations.has(:alias(name, expression)), term == "-" + name
+  claim if schema.parse_override(name) returns on and schema.parse_override(term) returns off {
+    off == Override(clear: on.mask())
   }
 
   names.alias_is_undone(schema.names, name, expression)
