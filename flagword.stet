@@ -1,4 +1,7 @@
 // An option word with named flags, small mode fields and consistency rules.
+//
+// The public calls are here, apart from `Schema.new` in declaring.stet, `trace` in tracing.stet and
+// those on an Override in overrides.stet.
 
 pub module
 

@@ -20,8 +20,9 @@ pub data Scope { position: Size, holders: read Holders }
 // Refuses a value's name that a flag or an alias has yet to take. There's no knowing which of the
 // two was meant.
 fn Scope.check(self, term: SplitTerm) fails ParseError {
-  claim succeeds
-    == every name, holder in @holders { not @is_before(holder) or name_in(term.text) != name }
+  claim succeeds == every name, holder in @holders {
+    not @is_too_early_for(holder) or name_in(term.text) != name
+  }
 
   if term.text.is_empty() or term.value is not none { return }
   if @holders.get(term.name) is some(:flag_or_alias(position)) and position >= @position {
@@ -31,9 +32,10 @@ fn Scope.check(self, term: SplitTerm) fails ParseError {
 
 // No term of the text is a value's name that a flag or an alias has yet to take.
 pub spec fn Scope.allows(self, text: [u8]) -> Bool {
-  every name, holder in @holders { not @is_before(holder) or not mentions(text, name) }
+  every name, holder in @holders { not @is_too_early_for(holder) or not mentions(text, name) }
 }
 
-spec fn Scope.is_before(self, holder: Holder) -> Bool {
+// Whether the alias or the rule is too early to use a name that has this holder.
+spec fn Scope.is_too_early_for(self, holder: Holder) -> Bool {
   holder is :flag_or_alias(position) and @position <= position
 }

@@ -199,7 +199,7 @@ fn Names.parse_slowly(self, span: Span, edit short_forms: Override) -> Override 
 }
 
 // Reads the expression of an alias or a rule a term at a time, so that the first bad one is the one
-// reported.
+// reported. `may_clash` is for a caller who is going to refuse the expression anyway.
 fn Names.parse_in_scope(self, expression: Str, scope: Scope, may_clash: Bool = false) -> Override
     fails ParseError {
   claim if succeeds and not may_clash { @reading(expression) == result }
@@ -272,9 +272,13 @@ fn Names.parse_option(self, text: Str, scope: Scope) -> Override fails SchemaPro
   option
 }
 
+// What one term does, and whether it has to agree with the other short forms in its expression.
 type Parsed { meaning: Override, is_short_form: Bool = false }
 
 // Reads one term, without regard to any other. It may only be blank if it's all there is.
+//
+// It's inline for speed. Otherwise `parse_slowly` is small enough to be put in the window's loop,
+// which makes that about a tenth longer.
 inline fn Names.parse_term(self, term: SplitTerm) -> Parsed fails ParseError {
   spec meaning = read_at(@meanings, term.span.expression, term.span.from, term.span.to)
   claim if succeeds { meaning == result.meaning } else { meaning is none }
@@ -305,22 +309,22 @@ inline fn Names.parse_name(self, term: SplitTerm) -> Parsed fails ParseProblem {
     return Parsed { meaning: if is_off { Override(clear: bits) } else { Override(set: bits) } }
   }
 
-  match @meanings.get(term.name) {
-    some(:switch(on, _)) if not is_off => Parsed { meaning: on }
-    some(:switch(_, some(off))) => Parsed { meaning: off }
-    some(:mode(mode)) if is_off => Parsed { meaning: Override(clear: mode.mask) }
-    some(:value(some(setting))) if not is_off => Parsed { meaning: setting, is_short_form: true }
-    else => fail @problem_with_name(term.name, is_off)
+  found = @meanings.get(term.name) else fail problem_with_unknown(term.name)
+  match found {
+    :switch(on, _) if not is_off => Parsed { meaning: on }
+    :switch(_, some(off)) => Parsed { meaning: off }
+    :mode(mode) if is_off => Parsed { meaning: Override(clear: mode.mask) }
+    :value(some(setting)) if not is_off => Parsed { meaning: setting, is_short_form: true }
+    else => fail @problem_with(found, is_off)
   }
 }
 
-// Says why `parse_name` refuses a name.
-fn Names.problem_with_name(self, name: Str, is_off: Bool) -> ParseProblem {
-  match @meanings.get(name) {
-    some(:switch(on, _)) => if on.set == 0 { :nothing_to_turn_off } else { :turns_something_off }
-    some(:mode(_)) => :missing_value
-    some(:value(setting)) => if is_off { @problem_turning_off(setting) } else { :ambiguous_value }
-    none => problem_with_unknown(name)
+// Says why `parse_name` refuses a declared name.
+fn Names.problem_with(self, found: Meaning, is_off: Bool) -> ParseProblem {
+  match found {
+    :switch(on, _) => if on.set == 0 { :nothing_to_turn_off } else { :turns_something_off }
+    :mode(_) => :missing_value
+    :value(setting) => if is_off { @problem_turning_off(setting) } else { :ambiguous_value }
   }
 }
 
@@ -339,12 +343,13 @@ inline fn Names.parse_setting(self, term: SplitTerm, value: Str) -> Override fai
   spec meaning = if term.is_off { none } else { read_setting(@meanings, term.name, value) }
   claim if succeeds { meaning == result } else { meaning is none }
 
-  if not term.is_off and @meanings.get(term.name) is some(:mode(mode)) {
-    return Override(clear: mode.mask, set: mode.parse_value(value))
+  found = @meanings.get(term.name) else {
+    fail if term.number is none { problem_with_unknown(term.name) } else { :unexpected_value }
   }
 
-  is_known = term.number is not none or @meanings.has(term.name)
-  fail if is_known { :unexpected_value } else { problem_with_unknown(term.name) }
+  :mode(mode) = found else fail :unexpected_value
+  if term.is_off { fail :unexpected_value }
+  Override(clear: mode.mask, set: mode.parse_value(value))
 }
 
 fn Mode.parse_value(self, value: Str) -> u64 fails ParseProblem {
