@@ -81,6 +81,7 @@ fn names_of(declarations: [Declaration], holders: Holders) -> Names fails Schema
       fail SchemaError { declaration: position, problem }
     }
 
+    // The alias was checked against `holders`, which leaves out no shared name.
     proof nothing_is_taken_late(declarations, Scope { position, holders })
   }
 

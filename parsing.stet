@@ -173,7 +173,6 @@ inline fn Span.split(self) -> SplitTerm {
   // This is only for speed. A number has no `=` or space, so there's no need to look for them.
   if parse_number(unsigned) is some(number) {
     proof number_is_solid(unsigned)
-    proof solid_is_trimmed(unsigned)
     return SplitTerm { span: self, text, is_off, name: unsigned, number, value: none }
   }
 

@@ -25,7 +25,6 @@ inline fn Place.start_of(self, form: Form) -> Int {
 inline fn Field.top_bit(self) -> Int {
   claim has_bit(@mask, result)
 
-  proof top_bit_is_set(@mask)
   @mask.bit_width() - 1
 }
 

@@ -94,6 +94,4 @@ proof fn nothing_is_taken_late(declarations: [Declaration], scope: Scope) {
   require are_holders_of(declarations, scope.holders), scope.position < declarations.size
   require every text in expressions_of(declarations[scope.position]) { scope.allows(text) }
   claim has_no_late_takeover(declarations, scope.position)
-
-  unfold has_no_late_takeover(declarations, scope.position)
 }

@@ -212,11 +212,6 @@ proof fn field_is_widened(own: u64, mask: u64, bits: u64) {
   claim ((mask | bits) & own) == (bits & own) by bits
 }
 
-proof fn top_bit_is_set(mask: u64) {
-  require mask != 0
-  claim has_bit(mask, mask.bit_width() - 1) by bits
-}
-
 proof fn narrow_mask(mask: u64) {
   require mask != 0
   claim (mask >> mask.trailing_zeros()) <<% mask.trailing_zeros() == mask by bits

@@ -69,7 +69,6 @@ proof fn say_numbers(meanings: Meanings, text: [u8], word: u64, mask: u64, on: u
 
   say_number(meanings, text, word, mask, on, false)
   say_number(meanings, text + number_for(on, false), word, mask | on, off, true)
-  prove text + number_for(on, false) + number_for(off, true) == text + numbers_for(on, off)
 }
 
 proof fn say_number(
