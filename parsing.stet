@@ -178,7 +178,7 @@ inline fn Span.split(self) -> SplitTerm {
 
   (padded, value) = unsigned.cut('=')
   name = padded.trim()
-  SplitTerm { span: self, text, is_off, name, number: parse_number(name), value: value?.trim() }
+  SplitTerm { span: self, text, is_off, name, number: parse_number(name), value }
 }
 
 // Reads a term that the index doesn't have, or says what's wrong with it.
@@ -192,7 +192,7 @@ fn Names.parse_slowly(self, span: Span, edit short_forms: Override) -> Override 
     meaning is none or more is none
   }
 
-  parsed = @parse_term(span.split())
+  parsed = @parse_term(span.split()) catch problem { fail span.error(problem) }
   if parsed.is_short_form { add_short_form(edit short_forms, parsed.meaning, span) }
   parsed.meaning
 }
@@ -222,7 +222,7 @@ fn Names.parse_in_scope(self, expression: Str, scope: Scope, may_clash: Bool = f
     proof check_one_more(scope, expression, from, span.to)
     term = span.split()
     scope.check(term)
-    parsed = @parse_term(term)
+    parsed = @parse_term(term) catch problem { fail span.error(problem) }
     if parsed.is_short_form and not may_clash {
       add_short_form(edit short_forms, parsed.meaning, span)
     }
@@ -278,7 +278,7 @@ type Parsed { meaning: Override, is_short_form: Bool = false }
 //
 // It's inline for speed. Otherwise `parse_slowly` is small enough to be put in the window's loop,
 // which makes that about a tenth longer.
-inline fn Names.parse_term(self, term: SplitTerm) -> Parsed fails ParseError {
+inline fn Names.parse_term(self, term: SplitTerm) -> Parsed fails ParseProblem {
   spec meaning = read_at(@meanings, term.span.expression, term.span.from, term.span.to)
   claim if succeeds { meaning == result.meaning } else { meaning is none }
   claim if succeeds {
@@ -286,29 +286,28 @@ inline fn Names.parse_term(self, term: SplitTerm) -> Parsed fails ParseError {
       == if result.is_short_form { result.meaning } else { Override() }
   }
 
-  if term.text.is_empty() and term.span.is_whole() { return Parsed { meaning: Override() } }
-  if term.value is some(value) {
-    setting = @parse_setting(term, value) catch problem { fail term.span.error(problem) }
-    return Parsed { meaning: setting }
+  match (term.number, term.value) {
+    (some(bits), none) => Parsed { meaning: change_by_number(bits, term.is_off) }
+    (_, some(value)) => Parsed { meaning: @parse_setting(term, value) }
+    _ if term.text.is_empty() and term.span.is_whole() => Parsed { meaning: Override() }
+    else => @parse_name(term.name, term.is_off)
   }
-
-  @parse_name(term) catch problem { fail term.span.error(problem) }
 }
 
-// Reads a term that has no `=`.
-inline fn Names.parse_name(self, term: SplitTerm) -> Parsed fails ParseProblem {
-  spec meaning = read_name(@meanings, term.name, term.is_off)
+fn change_by_number(bits: u64, is_off: Bool) -> Override {
+  if is_off { Override(clear: bits) } else { Override(set: bits) }
+}
+
+// Reads a term that's a name, with or without a sign.
+inline fn Names.parse_name(self, name: Str, is_off: Bool) -> Parsed fails ParseProblem {
+  proved require read_number(name) is none
+  spec meaning = read_name(@meanings, name, is_off)
   claim if succeeds { meaning == result.meaning } else { meaning is none }
   claim if succeeds {
-    result.is_short_form == (term.number is none and @meanings.get(term.name) is some(:value(_)))
+    result.is_short_form == (@meanings.get(name) is some(:value(_)))
   }
 
-  is_off = term.is_off
-  if term.number is some(bits) {
-    return Parsed { meaning: if is_off { Override(clear: bits) } else { Override(set: bits) } }
-  }
-
-  found = @meanings.get(term.name) else fail problem_with_unknown(term.name)
+  found = @meanings.get(name) else fail problem_with_unknown(name)
   match found {
     :switch(on, _) if not is_off => Parsed { meaning: on }
     :switch(_, some(off)) => Parsed { meaning: off }
@@ -339,7 +338,12 @@ fn problem_with_unknown(name: Str) -> ParseProblem {
 
 // Reads a term of the form `name=value`.
 inline fn Names.parse_setting(self, term: SplitTerm, value: Str) -> Override fails ParseProblem {
-  spec meaning = if term.is_off { none } else { read_setting(@meanings, term.name, value) }
+  spec meaning = if term.is_off {
+    none
+  } else {
+    read_setting(@meanings, term.name, value.bytes.trim())
+  }
+
   claim if succeeds { meaning == result } else { meaning is none }
 
   found = @meanings.get(term.name) else {
@@ -348,7 +352,7 @@ inline fn Names.parse_setting(self, term: SplitTerm, value: Str) -> Override fai
 
   :mode(mode) = found else fail :unexpected_value
   if term.is_off { fail :unexpected_value }
-  Override(clear: mode.mask, set: mode.parse_value(value))
+  Override(clear: mode.mask, set: mode.parse_value(value.trim()))
 }
 
 fn Mode.parse_value(self, value: Str) -> u64 fails ParseProblem {

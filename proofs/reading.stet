@@ -253,7 +253,7 @@ proof fn check_one_more(scope: Scope, text: [u8], from: Int, to: Int) {
 spec fn is_split_into(term: [u8], is_off: Bool, name: Str, value: Str?) -> Bool {
   (before, after) = term[Int(term.size > 0 and (term[0] == '-' or term[0] == '+'))..].cut('=')
   is_off == (term.size > 0 and term[0] == '-') and name == before.trim() and match after {
-    some(text) => value is some(own) and own == text.trim()
+    some(text) => value is some(own) and own == text
     none => value is none
   }
 }
