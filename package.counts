@@ -15,14 +15,13 @@
 =Schema_parse_override#51372351 226fa55c 4194304 abc380000080000001
 =Violation_text_for_Shown#b863bfb5 8288c5e9 1048576 f51780
 @./names
-=Names_describe#2b45faf6 391c1e2f 1048576 000180a3b884834b84c93b84c9aa841b748410dd010001010001841b748e3f7e8ec3c784000284585b010001841204801b7401000101985e01cb1001cb1001baff011b7401a0d001dbd3017c95011b74019d6b013a3d01a3b8801b7401000101985e01cb1001cb1001baff011b7401a0d001dbd3017c95011b74019d6b013a3d011b7480f080801b7401585b01000101000101000080
-=Names_format_to#1a57820a 3e0df027 4194304 0001801b74820001801b748a035a8a38b980e0408a000180a3b882a86e808e67801b748010dd010001010001801b748a3f7e8ac3c780000280000101000180000180bb3480949180a3b887a27a87c93b01c9aa871b748710dd010001010001871b74913f7e91c3c78700028774810100018776f8801b7401000101985e01cb1001cb1001baff011b7401a0d001dbd3017c95011b74019d6b013a3d011b7480f080801b7401585b01000101000101000080
-=Names_parse#9f2739b5 74007976 4194304 cb1080abc37982517900017900010110dd79000079000001abc380000080000001
+=Names_describe#2b45faf6 11ec0470 1048576 000180a3b8848d3484c93b84c9aa841b748410dd010001010001841b748e3f7e8ec3c78400028400018443af01000184cc0b801b7401000101985e01cb1001cb1001baff011b7401a0d001dbd3017c95011b74019d6b013a3d01a3b8801b7401000101985e01cb1001cb1001baff011b7401a0d001dbd3017c95011b74019d6b013a3d011b7480f080801b7401585b01000101000101000080
+=Names_format_to#1a57820a a108ca42 4194304 0001801b74820001801b748a035a8a38b980e0408a000180a3b882a86e808e67801b748010dd010001010001801b748a3f7e8ac3c780000280000101000180000180bb3480949180a3b887a27a87c93b01c9aa871b748710dd010001010001871b74913f7e91c3c78700028700018743af01000287cbe50100018776f8801b7401000101985e01cb1001cb1001baff011b7401a0d001dbd3017c95011b74019d6b013a3d01a3b8801b7401000101985e01cb1001cb1001baff011b7401a0d001dbd3017c95011b74019d6b013a3d011b7480f080801b7401585b01000101000101000080
+=Names_parse#9f2739b5 7ba69538 4194304 cb1080abc379825179000079000001abc380000080000001
 =Names_parse_by_window#c8ad926a c04a209b 4194304 43af80cb1082cb1080ae927e1b74893a3d8885387e1b74893a3d8885387e1b74893a3d8885387e1b74893a3d88ba8a7e585b7e585b80abc384d3d8841b7484000101e226841b74840001841b748e46ba8e38b98ce0408e5f7b8461578400017100018400010110dd84abc384000184000101000284000184caa271000171c6418400000110dd80abc30100010100010112e301c64101000001bb3480000080
-=Names_parse_slowly#66893739 895c6e49 262144 abc380f578012a3201abc3800000802a3201
-=Names_parse_term#aa1c635d 8a86bd28 262144 cb1080000180cb1080000180000280cb107e00017e00027e3e807e1b7401cb10012e1601253e0100027e00017e00010110dd7e00017e00010100017ecb107e00017e00027e3e80011b7401cb10012e1601253e0100020100010100017e10dd7e00010100017e00017e1b7480cb1080cb1080585b0100018010dd802a3201abc380bb340100018082518010dd8000020110dd01825101585b0100000100000110dd8000000110dd80585b0110dd8000028000017e10dd7e10dd7e00017e10dd0100010100010100000110dd010002012a320110dd0110dd0100000110dd0110dd01abc30100010100010100020100010100017e00018000018000018000000100000110dd010000011b7401cb1001cb1001585b0100010110dd0110dd01000001585b010000802a3201
+=Names_parse_slowly#66893739 1b714a0d 262144 d15a801b748000018000010110dd80253e80cb10801b748000018000010110dd8010dd8010dd7e00017e00017e1b7480cb1080cb1080585b0100018010dd80000101abc380bb3401000180121680cb1080cb1080585b0100018000018010dd8010dd01585b0110dd80abc30110dd01000201000101825101585b0100010100010110dd01585b0100010100010110dd0100010100010110dd803e8001585b01abc38010dd8000028000017e10dd7e10dd7e00017e10dd01000201585b0110dd0110dd01000201000101585b01585b0110dd8000018000010110dd80000280abc301000101000101000201000101585b0110dd010001010000010000802a3201
 =Names_top_bits#5d1f8675 997ccb21 4194304 0d8480
-=Span_term#8bffa07d 62aef67a 262144 30fd80
+=Span_term#8bffa07d 4f99c18e 262144 2a3280
 @./overrides
 =Override_apply#01f2fd29 bff2225d 268435456 cac780
 =Override_holds_in#0f01bef1 460c1f24 4194304 3efb80
