@@ -73,7 +73,8 @@ prints the folded change, that change's two masks, the final word, and each rule
     rejected: append excludes truncate, but the word has append from argument 1, truncate from argument 2
 
 ## Declarations
-`Schema` takes a list of these. If one is wrong, it fails with a `SchemaError` that has its position from 0.
+`Schema` takes a list of these. If one is wrong, it fails with a `SchemaError` that says which, counting
+from 0.
 
 | Declaration | What it declares |
 |-|-|
@@ -185,7 +186,7 @@ claims. The lemmas are all in proofs/, and you needn't read those.
 | fields.stet | Where a mode's number goes (`spread`) |
 
 ## What's only tested
-The proofs stop short of these, which the examples and comparisons in tests/ cover:
+The proofs stop short of these:
 - **Which declarations are accepted,** and the position and problem in a `SchemaError`. Bad ones are
   tested by examples, and good ones by made-up schemas and one with thousands of declarations. That
   includes accepting a value whose name something else has.

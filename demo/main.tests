@@ -17,6 +17,20 @@ test "later arguments override earlier ones" {
   ]
 }
 
+test "it prints what README.md shows" {
+  expect run_demo(["write | create", "log", "-append, truncate"]).1 == [
+    "the change is overwrite|-append",
+    "clear 0x402, set 0x241",
+    "0x80241 is overwrite|close-on-exec",
+  ]
+
+  expect run_demo(["log", "truncate"]).1[..3] == [
+    "the change is overwrite|log",
+    "clear 0x2, set 0x641",
+    "0x80641 is overwrite|log|close-on-exec",
+  ]
+}
+
 test "a mode's value goes by its own name" {
   (code, lines) = run_demo(["write | create"])
   expect code == 0
